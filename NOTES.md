@@ -1,0 +1,24 @@
+# Notes
+
+## Open questions about the spec
+- **May a door open where danger already exists?** If a dangerous animal can already reach someone,
+  a door from there to a part of the zoo with no people and no dangerous animals is granted. It gives
+  no animal a path to anyone, and it may be that person's only way out.
+- **What is an "occupied keeper area"?** Any area that anyone is checked in to, be it a den, a yard
+  or a corridor. An area's kind never affects a decision.
+- **Is an animal where it was last recorded?** It's taken to be. If it walks through an open door,
+  and the door is reported closed before the move is recorded, the service has it on the wrong side.
+- **Which requests are "every request"?** Every request by a signed-in person to change something,
+  whatever the answer. Reads aren't in the log, and nor is what the server turns away before a route
+  sees it: a missing or wrong token, an unknown route, an oversized body, or overload.
+
+## Rules that must always hold
+1. No opening is granted that gives a dangerous animal a path to a person, through any chain of open
+   doors.
+2. Two requests that are unsafe together are never both granted.
+3. A door that was granted counts as open until someone reports it closed.
+4. Nobody is overlooked. A check-in or an animal's move is recorded even if it reveals danger, and it
+   raises an alarm.
+5. Every request and its decision stay in the log, unchanged, even after a restart.
+6. Only supervisors edit the layout, say which animals are dangerous or read the log, and nobody does
+   anything without a token.
