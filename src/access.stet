@@ -1,0 +1,32 @@
+// Who is calling, and in which role.
+import settings
+import server/auth
+import server/config
+import server/http
+
+// `rank` is the server library's number for the role.
+pub table Role | rank: Int {
+  keeper       | 1
+  supervisor   | 2
+}
+
+pub type Tokens { keepers: config.Tokens, supervisors: config.Tokens }
+
+// Each of the two settings is a list of name:token pairs.
+pub fn Tokens.from_settings() -> Tokens {
+  keepers = config.tokens_from_env("KEEPER_TOKENS")
+  supervisors = config.tokens_from_env("SUPERVISOR_TOKENS")
+  if keepers.overlaps(supervisors) {
+    fail settings.invalid("KEEPER_TOKENS", "has a token that's also in SUPERVISOR_TOKENS")
+  }
+
+  Tokens { keepers, supervisors }
+}
+
+pub fn Tokens.sign_in(self, request: http.SignInRequest) -> auth.SignIn<Text> {
+  if auth.verify_token(request.bearer(), @supervisors) is some(proof) {
+    return auth.by_proof(proof, Role.supervisor.rank)
+  }
+
+  auth.by_proof(auth.verify_token(request.bearer(), @keepers), Role.keeper.rank)
+}

@@ -1,0 +1,35 @@
+// A door interlock for a zoo. NOTES.md has the rules that must always hold.
+
+import cores
+import settings
+import system
+import server/config
+import server/http
+import server/saved_state
+import ./access { Role, Tokens }
+import ./routes
+import ./state { database }
+
+fn main() {
+  system.private_file_modes()  // so that this machine's other users can't read what it saves
+  host = settings.host("HOST") else "127.0.0.1"
+  port = settings.port("PORT") else 8080
+  tokens = Tokens.from_settings()
+  http_config = http.Config { max_body: 65_536, staff_role: Role.supervisor.rank }
+
+  // Check the settings first, since opening the data may upgrade it, and that can't be undone.
+  http_config.validate(host)
+  with saved_state.Store = database.open() {
+    cores.each(config.core_count(port), _ => {
+      http.serve(
+        host,
+        port,
+        http_config,
+        request => tokens.sign_in(request),
+        http.coded_errors,
+        routes.add_routes,
+        store: database.upkeep(),
+      )
+    })
+  }
+}
