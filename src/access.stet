@@ -1,4 +1,5 @@
 // Who is calling, and in which role.
+import json { Json }
 import settings
 import server/auth
 import server/config
@@ -8,6 +9,12 @@ import server/http
 pub table Role | rank: Int {
   keeper       | 1
   supervisor   | 2
+}
+
+pub Role is Json
+
+pub fn Role.of_rank(rank: Int) -> Role {
+  Role.all.first_where(role => role.rank == rank) else panic("sign-in only gives a Role's rank")
 }
 
 pub type Tokens { keepers: config.Tokens, supervisors: config.Tokens }

@@ -1,5 +1,7 @@
 // These tests run the real server on a simulated network, disk and clock.
-import server/scenarios { TestClient, anonymous, as_user, kill, run_command, start, stored_rows }
+import server/scenarios {
+  TestClient, anonymous, as_user, kill, power_loss, run_command, start, stored_rows,
+}
 
 with scenarios
 
@@ -21,7 +23,7 @@ test "only a supervisor adds an area" {
     expect anonymous().put("/areas/den", den).status() == 401
     expect signed_in("mallory").put("/areas/den", den).status() == 401
     expect signed_in("ann").put("/areas/den", den).status() == 403
-    expect signed_in("sue").put("/areas/den", den).status() == 204
+    expect signed_in("sue").put("/areas/den", den).status() == 200
   })
 }
 
@@ -29,5 +31,36 @@ test "the server doesn't start if one token has both roles" {
   scenarios.run(main, autostart: false, () => {
     token = token_of("ann")
     expect run_command("KEEPER_TOKENS=ann:{token} SUPERVISOR_TOKENS=sue:{token}").exit_code == 2
+  })
+}
+
+test "requests and refusals stay in the log through a power loss" {
+  with_server(() => {
+    (ann, sue) = (signed_in("ann"), signed_in("sue"))
+    added = sue.put("/areas/den", `{"kind":"den"}`)
+    refused = ann.put("/areas/yard", `{"kind":"yard"}`)
+    power_loss()
+    start([])
+
+    expect sue.get("/log").body == "\{\"entries\":[{added.body},{refused.body}],\"last\":2}"
+    expect refused.int_at("number") == 2 and refused.text_at("at").starts_with("2027-03-01T09:")
+    expect refused.text_at("by") == "ann" and refused.text_at("role") == "keeper"
+    expect refused.json_at("request") == `{"action":"set_area","area":"yard","kind":"yard"}`
+    expect refused.json_at("decision") == `{"outcome":"refused","reason":"supervisors_only"}`
+  })
+}
+
+test "only a supervisor reads the log, a page at a time" {
+  with_server(() => {
+    sue = signed_in("sue")
+    for i in 1..=5 { _ = sue.put("/areas/den-{i}", `{"kind":"den"}`) }
+    expect anonymous().get("/log").status() == 401
+    expect signed_in("ann").get("/log").status() == 403
+
+    page = sue.get("/log?after=2&limit=2")
+    expect page.int_at("entries.size") == 2 and page.int_at("last") == 5
+    expect page.text_at("entries.0.request.area") == "den-3"
+    expect sue.get("/log?after=5").int_at("entries.size") == 0
+    expect sue.get("/log?{each("limit=0", "limit=201", "after=-1")}").status() == 400
   })
 }

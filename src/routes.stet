@@ -1,17 +1,56 @@
 // The HTTP API.
+import format
 import json { Json }
-import server/http { Request, Response, Staff }
+import server/http { Request, Response, SignedIn, Staff }
 import server/verbs { Verbs }
-import ./state { database }
+import ./access { Role }
+import ./actions { Action, Decision, SetArea }
+import ./state { database, Entry }
 import ./zoo { Kind, Name }
 
-pub fn add_routes(edit router: http.Router<Text>) { router.write("PUT /areas/:area", set_area) }
+pub fn add_routes(edit router: http.Router<Text>) {
+  router.write("PUT /areas/:area", set_area)
+  router.read("GET /log", read_log)
+}
+
+data NumberedEntry is Json { number: Int, entry: format.Flat<Entry> }
+data Decided is Json { decision: Decision }
+
+fn status_of(decision: Decision) -> u16 {
+  :refused(refused) = decision else return 200
+  match refused.reason {
+    :supervisors_only => 403
+  }
+}
+
+// Decides a request and logs it in one change, and replies with the log's entry. Changes run one
+// after another, so each decision sees all that was decided before it.
+fn submit(caller: SignedIn<Text>, request: Request, action: Action) -> Response {
+  saved = database.write(request, caller, (state, tx) => {
+    decision = actions.decide(edit state.zoo, Role.of_rank(tx.role), action)
+    entry = state.add_entry(tx, action, decision)
+    http.json_of(200, NumberedEntry { number: state.last_entry, entry: format.Flat(entry) })
+  })
+
+  // The store discards a change that returns a 4xx, so a refusal only gets its status here.
+  body = saved.bytes()?.utf8() else panic("the reply is the entry's JSON")
+  http.json(status_of(json.decode<Decided>(body).decision), body)
+}
 
 data AreaBody is Json { kind: Kind }
 
-fn set_area(caller: Staff<Text>, request: Request, area: Name, body: AreaBody) -> Response {
-  database.write(request, caller, (state, _) => {
-    state.zoo.set_area(area, body.kind)
-    http.empty(204)
+fn set_area(caller: SignedIn<Text>, request: Request, area: Name, body: AreaBody) -> Response {
+  submit(caller, request, :set_area(SetArea { area, kind: body.kind }))
+}
+
+type PageSize = Int where 1 <= it <= 200
+data LogQuery is http.Query { after: Size = 0, limit: PageSize = 50 }
+data LogPage is Json { entries: List<NumberedEntry>, last: Int }
+
+fn read_log(_: Staff<Text>, request: Request, query: LogQuery) -> LogPage {
+  database.read(request, state => {
+    rows = state.log.all().after(query.after).limit(query.limit)
+    entries = rows.map(row => NumberedEntry { number: row.key(), entry: format.Flat(row.value()) })
+    LogPage { entries, last: state.last_entry }
   })
 }

@@ -1,0 +1,49 @@
+// These tests break each rule in `State.rules` on purpose. The routes never do, so nothing else
+// would notice if a rule were weakened or removed.
+import ./actions { Refused, SetArea }
+
+// Logs a request. The rules don't look at which one it was.
+fn note(edit state: State, decision: Decision) {
+  tx = saved_state.fake_tx("sue", Moment.epoch(), Role.supervisor.rank)
+  _ = state.add_entry(tx, :set_area(SetArea { area: "den", kind: :den }), decision)
+}
+
+fn small_zoo() -> State {
+  var state = State {}
+  state.zoo.set_area("den", :den)
+  note(edit state, :recorded)
+  state
+}
+
+// Returns the rule that this edit of `small_zoo` breaks, if it's logged with `decision`.
+fn broken_rule(role: Role, decision: Decision?, make_edit: fn(edit State)) -> Text? {
+  before = small_zoo()
+  var after = copy before, tx = saved_state.fake_tx("someone", Moment.epoch(), role.rank)
+  make_edit(edit after)
+  if decision is some(logged) { note(edit after, logged) }
+  saved_state.run_rules(before, after, edit tx)
+  (tx.broken_rule?.text()).map(line => copy Str(line))
+}
+
+test "the log only grows, at its end" {
+  rule = "the log only grows, at its end"
+  expect broken_rule(:keeper, :recorded, _ => {}) is none
+  expect broken_rule(:supervisor, none, state => state.log.remove(1)) == rule
+  expect broken_rule(:supervisor, none, state => state.last_entry = 0) == rule
+  expect broken_rule(:supervisor, none, state => {
+    _ = state.log.update(1, entry => entry.by = "bo")
+  }) == rule
+}
+
+test "the zoo only changes by a logged request" {
+  decision = each(none, some(Decision.refused(Refused { reason: :supervisors_only })))
+  expect broken_rule(:supervisor, decision, state => state.zoo.set_area("yard", :yard))
+    == "the zoo only changes by a logged request"
+}
+
+test "only supervisors edit the layout" {
+  rule = "only supervisors edit the layout"
+  expect broken_rule(:supervisor, :recorded, state => state.zoo.set_area("yard", :yard)) is none
+  expect broken_rule(:keeper, :recorded, state => state.zoo.set_area("yard", :yard)) == rule
+  expect broken_rule(:keeper, :recorded, state => state.zoo.set_area("den", :yard)) == rule
+}
