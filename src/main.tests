@@ -1,6 +1,7 @@
 // These tests run the real server on a simulated network, disk and clock.
+import json
 import server/scenarios {
-  TestClient, anonymous, as_user, kill, power_loss, run_command, start, stored_rows,
+  Reply, TestClient, anonymous, as_user, kill, power_loss, run_command, start,
 }
 
 with scenarios
@@ -15,6 +16,26 @@ fn token_of(name: Str) -> Text { "{name}-0123456789abcdef" }
 
 fn signed_in(name: Str) -> TestClient {
   as_user(name).with_header("authorization", "Bearer {token_of(name)}")
+}
+
+fn door_between(from: Str, to: Str) -> Text {
+  json.object().put("from", from).put("to", to).finish()
+}
+
+// den -slide- yard -gate- hall
+fn build_zoo() {
+  sue = signed_in("sue")
+  expect sue.put("/areas/den", `{"kind":"den"}`).status() == 200
+  expect sue.put("/areas/yard", `{"kind":"yard"}`).status() == 200
+  expect sue.put("/areas/hall", `{"kind":"corridor"}`).status() == 200
+  expect sue.put("/doors/slide", door_between("den", "yard")).status() == 200
+  expect sue.put("/doors/gate", door_between("yard", "hall")).status() == 200
+}
+
+// The status, and then the reason for a refusal, or else the outcome.
+fn outcome(reply: Reply) -> Text {
+  field = if reply.status() == 200 { "decision.outcome" } else { "decision.reason" }
+  "{reply.status()} {reply.text_at(field)}"
 }
 
 test "only a supervisor adds an area" {
@@ -62,5 +83,23 @@ test "only a supervisor reads the log, a page at a time" {
     expect page.text_at("entries.0.request.area") == "den-3"
     expect sue.get("/log?after=5").int_at("entries.size") == 0
     expect sue.get("/log?{each("limit=0", "limit=201", "after=-1")}").status() == 400
+  })
+}
+
+test "a supervisor edits the layout, and a keeper can only see it" {
+  with_server(() => {
+    build_zoo()
+    (ann, sue) = (signed_in("ann"), signed_in("sue"))
+    expect outcome(ann.put("/doors/gate", door_between("den", "hall"))) == "403 supervisors_only"
+    expect outcome(ann.delete("/doors/gate")) == "403 supervisors_only"
+    expect outcome(ann.delete("/areas/hall")) == "403 supervisors_only"
+    expect outcome(sue.delete("/areas/hall")) == "409 area_in_use"
+    expect sue.delete("/doors/gate").status() == 200
+    expect sue.delete("/areas/hall").status() == 200
+
+    zoo = ann.get("/zoo")
+    expect zoo.int_at("areas.size") == 2 and zoo.text_at("areas.1.kind") == "yard"
+    expect zoo.json_at("doors") == `[{"name":"slide","from":"den","to":"yard","open":false}]`
+    expect anonymous().get("/zoo").status() == 401
   })
 }

@@ -4,12 +4,17 @@ import json { Json }
 import server/http { Request, Response, SignedIn, Staff }
 import server/verbs { Verbs }
 import ./access { Role }
-import ./actions { Action, Decision, SetArea }
+import ./actions { Action, Decision, OfArea, OfDoor, SetArea, SetDoor }
 import ./state { database, Entry }
+import ./views
 import ./zoo { Kind, Name }
 
 pub fn add_routes(edit router: http.Router<Text>) {
   router.write("PUT /areas/:area", set_area)
+  router.write("DELETE /areas/:area", remove_area)
+  router.write("PUT /doors/:door", set_door)
+  router.write("DELETE /doors/:door", remove_door)
+  router.read("GET /zoo", read_zoo)
   router.read("GET /log", read_log)
 }
 
@@ -17,10 +22,7 @@ data NumberedEntry is Json { number: Int, entry: format.Flat<Entry> }
 data Decided is Json { decision: Decision }
 
 fn status_of(decision: Decision) -> u16 {
-  :refused(refused) = decision else return 200
-  match refused.reason {
-    :supervisors_only => 403
-  }
+  if decision is :refused(refused) { refused.reason.status } else { 200 }
 }
 
 // Decides a request and logs it in one change, and replies with the log's entry. Changes run one
@@ -41,6 +43,24 @@ data AreaBody is Json { kind: Kind }
 
 fn set_area(caller: SignedIn<Text>, request: Request, area: Name, body: AreaBody) -> Response {
   submit(caller, request, :set_area(SetArea { area, kind: body.kind }))
+}
+
+fn remove_area(caller: SignedIn<Text>, request: Request, area: Name) -> Response {
+  submit(caller, request, :remove_area(OfArea { area }))
+}
+
+data DoorBody is Json { from: Name, to: Name }
+
+fn set_door(caller: SignedIn<Text>, request: Request, door: Name, body: DoorBody) -> Response {
+  submit(caller, request, :set_door(SetDoor { door, from: body.from, to: body.to }))
+}
+
+fn remove_door(caller: SignedIn<Text>, request: Request, door: Name) -> Response {
+  submit(caller, request, :remove_door(OfDoor { door }))
+}
+
+fn read_zoo(_: SignedIn<Text>, request: Request) -> views.ZooView {
+  database.read(request, state => views.of_zoo(state.zoo))
 }
 
 type PageSize = Int where 1 <= it <= 200

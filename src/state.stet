@@ -49,13 +49,16 @@ fn guard_log(before: State, after: State, edit tx: Tx) {
     and after.log.get(after.last_entry) is some(entry)
     and entry.decision is not :refused(_)
 
-  zoo_has_changed = has_changed(before.zoo.areas, after.zoo.areas)
+  zoo_has_changed =
+    has_changed(before.zoo.areas, after.zoo.areas) or has_changed(before.zoo.doors, after.zoo.doors)
+
   tx.guard_rule("the zoo only changes by a logged request", is_accepted or not zoo_has_changed)
 }
 
 fn guard_roles(before: Zoo, after: Zoo, edit tx: Tx) {
   if tx.role == Role.supervisor.rank { return }
-  same_layout = not has_changed(before.areas, after.areas)
+  same_layout =
+    not has_changed(before.areas, after.areas) and not has_changed(before.doors, after.doors)
   tx.guard_rule("only supervisors edit the layout", same_layout)
 }
 

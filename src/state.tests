@@ -11,6 +11,8 @@ fn note(edit state: State, decision: Decision) {
 fn small_zoo() -> State {
   var state = State {}
   state.zoo.set_area("den", :den)
+  state.zoo.set_area("hall", :corridor)
+  state.zoo.set_door("gate", "den", "hall")
   note(edit state, :recorded)
   state
 }
@@ -46,4 +48,5 @@ test "only supervisors edit the layout" {
   expect broken_rule(:supervisor, :recorded, state => state.zoo.set_area("yard", :yard)) is none
   expect broken_rule(:keeper, :recorded, state => state.zoo.set_area("yard", :yard)) == rule
   expect broken_rule(:keeper, :recorded, state => state.zoo.set_area("den", :yard)) == rule
+  expect broken_rule(:keeper, :recorded, state => state.zoo.remove_door("gate")) == rule
 }

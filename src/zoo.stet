@@ -14,10 +14,71 @@ pub Kind is Json
 
 pub data Area { kind: Kind }
 
-pub type Zoo { pub readonly areas: store.Table<Text, Area> = store.Table() }
+// A door can be passed in both directions.
+pub data Door { from: Text, to: Text, is_open: Bool = false }
+
+pub data DoorIndexes { area: store.Index<Text> }
+
+pub DoorIndexes is store.Indexes<Text, Door> {
+  fn add_keys(edit self, _name: Text, door: Door) {
+    @area.add(door.from)
+    @area.add(door.to)
+  }
+}
+
+// Each table is keyed by name.
+pub type Zoo {
+  pub readonly areas: store.Table<Text, Area> = store.Table(),
+  pub readonly doors: store.Table<Text, Door, store.InMemory, DoorIndexes> = store.Table(),
+}
+
 pub Zoo is store.Tables
 
 pub fn Zoo.new() -> Zoo { Zoo {} }
 
+// The most rows that each table may have.
+pub const max_rows = 10_000
+
+// Why a request was refused. The methods below fail with one before they change anything.
+pub table Reason   | status: u16 {
+  supervisors_only | 403
+  no_such_area     | 404
+  no_such_door     | 404
+  same_area        | 400
+  area_in_use      | 409
+  door_is_open     | 409
+  too_many         | 409
+}
+
+pub Reason is Json
+
 // Adds an area, or changes its kind.
-pub fn Zoo.set_area(edit self, name: Name, kind: Kind) { @areas.put(name, Area { kind }) }
+pub fn Zoo.set_area(edit self, name: Name, kind: Kind) {
+  if @areas.update(name, area => area.kind = kind) { return }
+  if @areas.size() >= max_rows { fail Reason.too_many }
+  @areas.insert(name, Area { kind })
+}
+
+pub fn Zoo.remove_area(edit self, name: Str) {
+  if not @areas.has(name) { fail Reason.no_such_area }
+  if @doors.count_by(it => it.area, name) > 0 { fail Reason.area_in_use }
+  @areas.remove(name)
+}
+
+// Adds a closed door, or changes which areas a closed door joins.
+pub fn Zoo.set_door(edit self, name: Name, from: Str, to: Str) {
+  if from == to { fail Reason.same_area }
+  if not (@areas.has(from) and @areas.has(to)) { fail Reason.no_such_area }
+  match @doors.get(name) {
+    some(door) => if door.is_open { fail Reason.door_is_open }
+    none => if @doors.size() >= max_rows { fail Reason.too_many }
+  }
+
+  @doors.put(name, Door { from, to })
+}
+
+pub fn Zoo.remove_door(edit self, name: Str) {
+  door = @doors.get(name) else fail Reason.no_such_door
+  if door.is_open { fail Reason.door_is_open }
+  @doors.remove(name)
+}

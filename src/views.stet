@@ -1,0 +1,16 @@
+// The zoo as clients see it.
+import json { Json }
+import ./zoo { Kind, Zoo }
+
+pub data ZooView is Json { areas: List<AreaView>, doors: List<DoorView> }
+pub data AreaView { name: Text, kind: Kind }
+pub data DoorView { name: Text, from: Text, to: Text, open: Bool }
+
+pub fn of_zoo(zoo: Zoo) -> ZooView {
+  ZooView {
+    areas: zoo.areas.all().to_list().map(((name, area)) => AreaView { name, kind: area.kind }),
+    doors: zoo.doors.all().to_list().map(((name, door)) => {
+      DoorView { name, from: door.from, to: door.to, open: door.is_open }
+    }),
+  }
+}
