@@ -3,7 +3,18 @@ import json { Json }
 import ./access { Role }
 import ./zoo { Kind, Name, Reason, Zoo }
 
-pub type Action = set_area(SetArea) | remove_area(OfArea) | set_door(SetDoor) | remove_door(OfDoor)
+pub type Action =
+  | set_area(SetArea)
+  | remove_area(OfArea)
+  | set_door(SetDoor)
+  | remove_door(OfDoor)
+  | add_animal(AddAnimal)
+  | remove_animal(OfAnimal)
+  | mark_animal(MarkAnimal)
+  | move_animal(MoveAnimal)
+  | check_in(OfArea)
+  | check_out(OfArea)
+  | check_out_other(OfPerson)
 
 pub Action is Json { tag = :member("action") }
 
@@ -11,6 +22,11 @@ pub data SetArea { area: Name, kind: Kind }
 pub data OfArea { area: Name }
 pub data SetDoor { door: Name, from: Name, to: Name }
 pub data OfDoor { door: Name }
+pub data AddAnimal { animal: Name, area: Name, dangerous: Bool }
+pub data OfAnimal { animal: Name }
+pub data MarkAnimal { animal: Name, dangerous: Bool }
+pub data MoveAnimal { animal: Name, to: Name }
+pub data OfPerson { area: Name, person: Text }
 
 pub type Decision = recorded | refused(Refused)
 pub Decision is Json { tag = :member("outcome") }
@@ -20,24 +36,33 @@ pub data Refused { reason: Reason }
 fn Action.is_for_supervisors(self) -> Bool {
   match self {
     :set_area(_) | :remove_area(_) | :set_door(_) | :remove_door(_) => true
+    :add_animal(_) | :remove_animal(_) | :mark_animal(_) | :check_out_other(_) => true
+    :move_animal(_) | :check_in(_) | :check_out(_) => false
   }
 }
 
 // Decides a request, and changes the zoo to match.
-pub fn decide(edit zoo: Zoo, role: Role, action: Action) -> Decision {
+pub fn decide(edit zoo: Zoo, person: Str, role: Role, action: Action) -> Decision {
   if action.is_for_supervisors() and role is not :supervisor {
     return :refused(Refused { reason: :supervisors_only })
   }
 
-  carry_out(edit zoo, action) catch reason { :refused(Refused { reason }) }
+  carry_out(edit zoo, person, action) catch reason { :refused(Refused { reason }) }
 }
 
-fn carry_out(edit zoo: Zoo, action: Action) -> Decision {
+fn carry_out(edit zoo: Zoo, person: Str, action: Action) -> Decision {
   match action {
     :set_area(SetArea { area, kind }) => zoo.set_area(area, kind)
     :remove_area(OfArea { area }) => zoo.remove_area(area)
     :set_door(SetDoor { door, from, to }) => zoo.set_door(door, from, to)
     :remove_door(OfDoor { door }) => zoo.remove_door(door)
+    :add_animal(AddAnimal { animal, area, dangerous }) => zoo.add_animal(animal, area, dangerous)
+    :remove_animal(OfAnimal { animal }) => zoo.remove_animal(animal)
+    :mark_animal(MarkAnimal { animal, dangerous }) => zoo.mark_animal(animal, dangerous)
+    :move_animal(MoveAnimal { animal, to }) => zoo.move_animal(animal, to)
+    :check_in(OfArea { area }) => zoo.check_in(person, area)
+    :check_out(OfArea { area }) => zoo.check_out(person, area)
+    :check_out_other(other) => zoo.check_out(other.person, other.area)
   }
 
   :recorded

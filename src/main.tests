@@ -22,7 +22,7 @@ fn door_between(from: Str, to: Str) -> Text {
   json.object().put("from", from).put("to", to).finish()
 }
 
-// den -slide- yard -gate- hall
+// den -slide- yard -gate- hall, with Leo the lion in the den.
 fn build_zoo() {
   sue = signed_in("sue")
   expect sue.put("/areas/den", `{"kind":"den"}`).status() == 200
@@ -30,6 +30,7 @@ fn build_zoo() {
   expect sue.put("/areas/hall", `{"kind":"corridor"}`).status() == 200
   expect sue.put("/doors/slide", door_between("den", "yard")).status() == 200
   expect sue.put("/doors/gate", door_between("yard", "hall")).status() == 200
+  expect sue.post("/animals", `{"name":"leo","area":"den","dangerous":true}`).status() == 200
 }
 
 // The status, and then the reason for a refusal, or else the outcome.
@@ -101,5 +102,42 @@ test "a supervisor edits the layout, and a keeper can only see it" {
     expect zoo.int_at("areas.size") == 2 and zoo.text_at("areas.1.kind") == "yard"
     expect zoo.json_at("doors") == `[{"name":"slide","from":"den","to":"yard","open":false}]`
     expect anonymous().get("/zoo").status() == 401
+  })
+}
+
+test "keepers move animals, and supervisors add, mark and remove them" {
+  with_server(() => {
+    build_zoo()
+    (ann, sue) = (signed_in("ann"), signed_in("sue"))
+    (goat, harmless) = (`{"name":"goat","area":"yard","dangerous":false}`, `{"dangerous":false}`)
+    expect outcome(ann.post("/animals", goat)) == "403 supervisors_only"
+    expect outcome(ann.post("/animals/leo/mark", harmless)) == "403 supervisors_only"
+    expect outcome(ann.delete("/animals/leo")) == "403 supervisors_only"
+    expect sue.post("/animals", `{"name":"goat","area":"yard"}`).status() == 400
+
+    expect ann.post("/animals/leo/move", `{"to":"yard"}`).status() == 200
+    expect ann.get("/zoo").json_at("animals") == `[{"name":"leo","area":"yard","dangerous":true}]`
+    expect sue.post("/animals/leo/mark", harmless).status() == 200
+    expect ann.get("/zoo").json_at("animals.0.dangerous") == "false"
+    expect sue.delete("/animals/leo").status() == 200
+    expect outcome(ann.post("/animals/leo/move", `{"to":"den"}`)) == "404 no_such_animal"
+  })
+}
+
+test "people check themselves in and out, and a supervisor can check anyone out" {
+  with_server(() => {
+    build_zoo()
+    (ann, bo, sue) = (signed_in("ann"), signed_in("bo"), signed_in("sue"))
+    for person in [ann, bo, sue] {
+      expect person.post("/areas/hall/check-in", "").status() == 200
+    }
+
+    expect ann.get("/zoo").json_at("areas.1.people") == `["ann","bo","sue"]`
+
+    expect ann.post("/areas/hall/check-out", "").status() == 200
+    expect outcome(ann.post("/areas/hall/check-out", "")) == "409 not_checked_in"
+    expect outcome(ann.delete("/areas/hall/people/bo")) == "403 supervisors_only"
+    expect sue.delete("/areas/hall/people/bo").status() == 200
+    expect ann.get("/zoo").json_at("areas.1.people") == `["sue"]`
   })
 }

@@ -4,7 +4,10 @@ import json { Json }
 import server/http { Request, Response, SignedIn, Staff }
 import server/verbs { Verbs }
 import ./access { Role }
-import ./actions { Action, Decision, OfArea, OfDoor, SetArea, SetDoor }
+import ./actions {
+  Action, Decision, AddAnimal, MarkAnimal, MoveAnimal, OfAnimal, OfArea, OfDoor, OfPerson, SetArea,
+  SetDoor,
+}
 import ./state { database, Entry }
 import ./views
 import ./zoo { Kind, Name }
@@ -14,6 +17,13 @@ pub fn add_routes(edit router: http.Router<Text>) {
   router.write("DELETE /areas/:area", remove_area)
   router.write("PUT /doors/:door", set_door)
   router.write("DELETE /doors/:door", remove_door)
+  router.write("POST /animals", add_animal)
+  router.write("DELETE /animals/:animal", remove_animal)
+  router.write("POST /animals/:animal/mark", mark_animal)
+  router.write("POST /animals/:animal/move", move_animal)
+  router.write("POST /areas/:area/check-in", check_in)
+  router.write("POST /areas/:area/check-out", check_out)
+  router.write("DELETE /areas/:area/people/:person", check_out_other)
   router.read("GET /zoo", read_zoo)
   router.read("GET /log", read_log)
 }
@@ -29,7 +39,7 @@ fn status_of(decision: Decision) -> u16 {
 // after another, so each decision sees all that was decided before it.
 fn submit(caller: SignedIn<Text>, request: Request, action: Action) -> Response {
   saved = database.write(request, caller, (state, tx) => {
-    decision = actions.decide(edit state.zoo, Role.of_rank(tx.role), action)
+    decision = actions.decide(edit state.zoo, tx.user_id, Role.of_rank(tx.role), action)
     entry = state.add_entry(tx, action, decision)
     http.json_of(200, NumberedEntry { number: state.last_entry, entry: format.Flat(entry) })
   })
@@ -57,6 +67,43 @@ fn set_door(caller: SignedIn<Text>, request: Request, door: Name, body: DoorBody
 
 fn remove_door(caller: SignedIn<Text>, request: Request, door: Name) -> Response {
   submit(caller, request, :remove_door(OfDoor { door }))
+}
+
+// `dangerous` has no default, so an animal is never taken to be harmless by omission.
+data AnimalBody is Json { name: Name, area: Name, dangerous: Bool }
+
+fn add_animal(caller: SignedIn<Text>, request: Request, body: AnimalBody) -> Response {
+  new = AddAnimal { animal: body.name, area: body.area, dangerous: body.dangerous }
+  submit(caller, request, :add_animal(new))
+}
+
+fn remove_animal(caller: SignedIn<Text>, request: Request, animal: Name) -> Response {
+  submit(caller, request, :remove_animal(OfAnimal { animal }))
+}
+
+data MarkBody is Json { dangerous: Bool }
+
+fn mark_animal(caller: SignedIn<Text>, request: Request, animal: Name, body: MarkBody) -> Response {
+  submit(caller, request, :mark_animal(MarkAnimal { animal, dangerous: body.dangerous }))
+}
+
+data MoveBody is Json { to: Name }
+
+fn move_animal(caller: SignedIn<Text>, request: Request, animal: Name, body: MoveBody) -> Response {
+  submit(caller, request, :move_animal(MoveAnimal { animal, to: body.to }))
+}
+
+fn check_in(caller: SignedIn<Text>, request: Request, area: Name) -> Response {
+  submit(caller, request, :check_in(OfArea { area }))
+}
+
+fn check_out(caller: SignedIn<Text>, request: Request, area: Name) -> Response {
+  submit(caller, request, :check_out(OfArea { area }))
+}
+
+// Without this, someone who went home checked in would keep doors shut for good.
+fn check_out_other(caller: SignedIn<Text>, request: Request, area: Name, person: Str) -> Response {
+  submit(caller, request, :check_out_other(OfPerson { area, person }))
 }
 
 fn read_zoo(_: SignedIn<Text>, request: Request) -> views.ZooView {

@@ -49,17 +49,31 @@ fn guard_log(before: State, after: State, edit tx: Tx) {
     and after.log.get(after.last_entry) is some(entry)
     and entry.decision is not :refused(_)
 
-  zoo_has_changed =
-    has_changed(before.zoo.areas, after.zoo.areas) or has_changed(before.zoo.doors, after.zoo.doors)
+  zoo_has_changed = has_changed(before.zoo.areas, after.zoo.areas)
+    or has_changed(before.zoo.doors, after.zoo.doors)
+    or has_changed(before.zoo.animals, after.zoo.animals)
 
   tx.guard_rule("the zoo only changes by a logged request", is_accepted or not zoo_has_changed)
 }
 
 fn guard_roles(before: Zoo, after: Zoo, edit tx: Tx) {
   if tx.role == Role.supervisor.rank { return }
-  same_layout =
-    not has_changed(before.areas, after.areas) and not has_changed(before.doors, after.doors)
-  tx.guard_rule("only supervisors edit the layout", same_layout)
+  same_areas = after.areas.all_changes(before.areas, (_, was, now) => was?.kind == now?.kind)
+  same_doors = not has_changed(before.doors, after.doors)
+  tx.guard_rule("only supervisors edit the layout", same_areas and same_doors)
+
+  same_marks = after.animals.all_changes(before.animals, (_, was, now) => {
+    was?.is_dangerous == now?.is_dangerous
+  })
+
+  tx.guard_rule("only supervisors say which animals are dangerous", same_marks)
+
+  others_stay = after.areas.all_changes(before.areas, (_, was, now) => {
+    old_area = was else return true
+    old_area.people.all(person => person == tx.user_id or now?.people.has(person) == true)
+  })
+
+  tx.guard_rule("only supervisors check someone else out", others_stay)
 }
 
 pub State is saved_state.Stored {

@@ -13,6 +13,8 @@ fn small_zoo() -> State {
   state.zoo.set_area("den", :den)
   state.zoo.set_area("hall", :corridor)
   state.zoo.set_door("gate", "den", "hall")
+  state.zoo.add_animal("leo", "den", is_dangerous: true)
+  state.zoo.check_in("ann", "hall")
   note(edit state, :recorded)
   state
 }
@@ -49,4 +51,17 @@ test "only supervisors edit the layout" {
   expect broken_rule(:keeper, :recorded, state => state.zoo.set_area("yard", :yard)) == rule
   expect broken_rule(:keeper, :recorded, state => state.zoo.set_area("den", :yard)) == rule
   expect broken_rule(:keeper, :recorded, state => state.zoo.remove_door("gate")) == rule
+}
+
+test "only supervisors say which animals are dangerous" {
+  rule = "only supervisors say which animals are dangerous"
+  expect broken_rule(:keeper, :recorded, state => state.zoo.move_animal("leo", "hall")) is none
+  expect broken_rule(:keeper, :recorded, state => state.zoo.mark_animal("leo", false)) == rule
+  expect broken_rule(:keeper, :recorded, state => state.zoo.remove_animal("leo")) == rule
+}
+
+test "only supervisors check someone else out" {
+  expect broken_rule(:supervisor, :recorded, state => state.zoo.check_out("ann", "hall")) is none
+  expect broken_rule(:keeper, :recorded, state => state.zoo.check_out("ann", "hall"))
+    == "only supervisors check someone else out"
 }

@@ -2,15 +2,21 @@
 import json { Json }
 import ./zoo { Kind, Zoo }
 
-pub data ZooView is Json { areas: List<AreaView>, doors: List<DoorView> }
-pub data AreaView { name: Text, kind: Kind }
+pub data ZooView is Json { areas: List<AreaView>, doors: List<DoorView>, animals: List<AnimalView> }
+pub data AreaView { name: Text, kind: Kind, people: List<Text> }
 pub data DoorView { name: Text, from: Text, to: Text, open: Bool }
+pub data AnimalView { name: Text, area: Text, dangerous: Bool }
 
 pub fn of_zoo(zoo: Zoo) -> ZooView {
   ZooView {
-    areas: zoo.areas.all().to_list().map(((name, area)) => AreaView { name, kind: area.kind }),
+    areas: zoo.areas.all()
+      .to_list()
+      .map(((name, area)) => { AreaView { name, kind: area.kind, people: area.people } }),
     doors: zoo.doors.all().to_list().map(((name, door)) => {
       DoorView { name, from: door.from, to: door.to, open: door.is_open }
+    }),
+    animals: zoo.animals.all().to_list().map(((name, animal)) => {
+      AnimalView { name, area: animal.area, dangerous: animal.is_dangerous }
     }),
   }
 }

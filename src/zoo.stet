@@ -12,7 +12,10 @@ fn is_name(text: Str) -> Bool {
 pub type Kind = den | yard | corridor
 pub Kind is Json
 
-pub data Area { kind: Kind }
+// `people` is who is checked in.
+pub data Area { kind: Kind, people: List<Text> = [] }
+
+pub data Animal { area: Text, is_dangerous: Bool }
 
 // A door can be passed in both directions.
 pub data Door { from: Text, to: Text, is_open: Bool = false }
@@ -30,6 +33,7 @@ pub DoorIndexes is store.Indexes<Text, Door> {
 pub type Zoo {
   pub readonly areas: store.Table<Text, Area> = store.Table(),
   pub readonly doors: store.Table<Text, Door, store.InMemory, DoorIndexes> = store.Table(),
+  pub readonly animals: store.Table<Text, Animal> = store.Table(),
 }
 
 pub Zoo is store.Tables
@@ -44,6 +48,9 @@ pub table Reason   | status: u16 {
   supervisors_only | 403
   no_such_area     | 404
   no_such_door     | 404
+  no_such_animal   | 404
+  name_taken       | 409
+  not_checked_in   | 409
   same_area        | 400
   area_in_use      | 409
   door_is_open     | 409
@@ -60,8 +67,12 @@ pub fn Zoo.set_area(edit self, name: Name, kind: Kind) {
 }
 
 pub fn Zoo.remove_area(edit self, name: Str) {
-  if not @areas.has(name) { fail Reason.no_such_area }
-  if @doors.count_by(it => it.area, name) > 0 { fail Reason.area_in_use }
+  area = @areas.get(name) else fail Reason.no_such_area
+  is_in_use = not area.people.is_empty()
+    or @doors.count_by(it => it.area, name) > 0
+    or @animals.all().any(row => row.value().area == name)
+
+  if is_in_use { fail Reason.area_in_use }
   @areas.remove(name)
 }
 
@@ -81,4 +92,42 @@ pub fn Zoo.remove_door(edit self, name: Str) {
   door = @doors.get(name) else fail Reason.no_such_door
   if door.is_open { fail Reason.door_is_open }
   @doors.remove(name)
+}
+
+pub fn Zoo.add_animal(edit self, name: Name, area: Str, is_dangerous: Bool) {
+  if @animals.has(name) { fail Reason.name_taken }
+  if not @areas.has(area) { fail Reason.no_such_area }
+  if @animals.size() >= max_rows { fail Reason.too_many }
+  @animals.insert(name, Animal { area, is_dangerous })
+}
+
+pub fn Zoo.remove_animal(edit self, name: Str) {
+  if not @animals.has(name) { fail Reason.no_such_animal }
+  @animals.remove(name)
+}
+
+pub fn Zoo.mark_animal(edit self, name: Str, is_dangerous: Bool) {
+  animal = @animals.get(name) else fail Reason.no_such_animal
+  @animals.put(name, Animal { ..animal, is_dangerous })
+}
+
+// It needs no open door, since an animal may be crated, or may have got there by itself.
+pub fn Zoo.move_animal(edit self, name: Str, to: Str) {
+  animal = @animals.get(name) else fail Reason.no_such_animal
+  if not @areas.has(to) { fail Reason.no_such_area }
+  @animals.put(name, Animal { ..animal, area: to })
+}
+
+// This doesn't check them out of anywhere else. They may be on the threshold, or may turn back.
+pub fn Zoo.check_in(edit self, person: Str, name: Str) {
+  var area = @areas.get(name) else fail Reason.no_such_area
+  if not area.people.has(person) { area.people.push(person) }
+  @areas.put(name, area)
+}
+
+pub fn Zoo.check_out(edit self, person: Str, name: Str) {
+  var area = @areas.get(name) else fail Reason.no_such_area
+  if not area.people.has(person) { fail Reason.not_checked_in }
+  area.people.retain(other => other != person)
+  @areas.put(name, area)
 }

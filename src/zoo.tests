@@ -38,3 +38,41 @@ test "a full layout can be edited, but can't grow" {
   zoo.set_area("a0", :yard)
   zoo.set_door("d0", "a1", "a2")
 }
+
+test "an area can't be removed with a person or an animal in it" {
+  var zoo = den_and_yard()
+  zoo.remove_door("slide")
+  zoo.add_animal("leo", "den", is_dangerous: false)
+  zoo.check_in("ann", "yard")
+  expect zoo.remove_area(each("den", "yard")) fails :area_in_use
+}
+
+test "a person stays in each area until they check out of it" {
+  var zoo = den_and_yard()
+  for area in ["den", "den", "yard"] { zoo.check_in("ann", area) }
+  zoo.check_in("bo", "den")
+  zoo.set_area("den", :corridor)
+  expect zoo.areas.get("den")?.people == ["ann", "bo"]
+
+  zoo.check_out("ann", "den")
+  expect zoo.check_out("ann", "den") fails :not_checked_in
+  expect zoo.areas.get("den")?.people == ["bo"] and zoo.areas.get("yard")?.people == ["ann"]
+  expect zoo.check_in("ann", "moon") fails :no_such_area
+}
+
+test "an animal is always in an area that exists, and a move keeps its mark" {
+  var zoo = den_and_yard()
+  expect zoo.add_animal("leo", "moon", is_dangerous: true) fails :no_such_area
+  zoo.add_animal("leo", "den", is_dangerous: true)
+  expect zoo.add_animal("leo", "yard", is_dangerous: false) fails :name_taken
+  expect zoo.move_animal("leo", "moon") fails :no_such_area
+  expect zoo.move_animal("yeti", "den") fails :no_such_animal
+  zoo.move_animal("leo", "yard")
+  expect zoo.animals.get("leo") == Animal { area: "yard", is_dangerous: true }
+}
+
+test "the number of animals is limited" {
+  var zoo = den_and_yard()
+  for i in 0..10_000 { zoo.add_animal("a{i}", "den", is_dangerous: false) }
+  expect zoo.add_animal("more", "den", is_dangerous: false) fails :too_many
+}
