@@ -1,6 +1,7 @@
 // What people can ask for, and how each request is decided.
 import json { Json }
 import ./access { Role }
+import ./interlock { Hazard }
 import ./zoo { Kind, Name, Reason, Zoo }
 
 pub type Action =
@@ -8,6 +9,8 @@ pub type Action =
   | remove_area(OfArea)
   | set_door(SetDoor)
   | remove_door(OfDoor)
+  | open_door(OfDoor)
+  | close_door(OfDoor)
   | add_animal(AddAnimal)
   | remove_animal(OfAnimal)
   | mark_animal(MarkAnimal)
@@ -28,16 +31,16 @@ pub data MarkAnimal { animal: Name, dangerous: Bool }
 pub data MoveAnimal { animal: Name, to: Name }
 pub data OfPerson { area: Name, person: Text }
 
-pub type Decision = recorded | refused(Refused)
+pub type Decision = granted | recorded | refused(Refused)
 pub Decision is Json { tag = :member("outcome") }
 
-pub data Refused { reason: Reason }
+pub data Refused { reason: Reason, hazard: Hazard? = none }
 
 fn Action.is_for_supervisors(self) -> Bool {
   match self {
     :set_area(_) | :remove_area(_) | :set_door(_) | :remove_door(_) => true
     :add_animal(_) | :remove_animal(_) | :mark_animal(_) | :check_out_other(_) => true
-    :move_animal(_) | :check_in(_) | :check_out(_) => false
+    :open_door(_) | :close_door(_) | :move_animal(_) | :check_in(_) | :check_out(_) => false
   }
 }
 
@@ -47,7 +50,12 @@ pub fn decide(edit zoo: Zoo, person: Str, role: Role, action: Action) -> Decisio
     return :refused(Refused { reason: :supervisors_only })
   }
 
-  carry_out(edit zoo, person, action) catch reason { :refused(Refused { reason }) }
+  carry_out(edit zoo, person, action) catch failure {
+    :refused(match failure {
+      Reason(reason) => Refused { reason }
+      Hazard(hazard) => Refused { reason: :unsafe, hazard }
+    })
+  }
 }
 
 fn carry_out(edit zoo: Zoo, person: Str, action: Action) -> Decision {
@@ -56,6 +64,11 @@ fn carry_out(edit zoo: Zoo, person: Str, action: Action) -> Decision {
     :remove_area(OfArea { area }) => zoo.remove_area(area)
     :set_door(SetDoor { door, from, to }) => zoo.set_door(door, from, to)
     :remove_door(OfDoor { door }) => zoo.remove_door(door)
+    :open_door(OfDoor { door }) => {
+      zoo.open_door(door)
+      return :granted
+    }
+    :close_door(OfDoor { door }) => zoo.close_door(door)
     :add_animal(AddAnimal { animal, area, dangerous }) => zoo.add_animal(animal, area, dangerous)
     :remove_animal(OfAnimal { animal }) => zoo.remove_animal(animal)
     :mark_animal(MarkAnimal { animal, dangerous }) => zoo.mark_animal(animal, dangerous)

@@ -1,7 +1,8 @@
 // These tests run the real server on a simulated network, disk and clock.
 import json
+import tasks
 import server/scenarios {
-  Reply, TestClient, anonymous, as_user, kill, power_loss, run_command, start,
+  Reply, TestClient, anonymous, as_user, day, kill, move_clock, power_loss, run_command, start,
 }
 
 with scenarios
@@ -139,5 +140,52 @@ test "people check themselves in and out, and a supervisor can check anyone out"
     expect outcome(ann.delete("/areas/hall/people/bo")) == "403 supervisors_only"
     expect sue.delete("/areas/hall/people/bo").status() == 200
     expect ann.get("/zoo").json_at("areas.1.people") == `["sue"]`
+  })
+}
+
+test "a granted door counts as open until it's reported closed, even after a power loss" {
+  with_server(() => {
+    build_zoo()
+    (ann, bo) = (signed_in("ann"), signed_in("bo"))
+    expect outcome(bo.post("/areas/hall/check-in", "")) == "200 recorded"
+    expect outcome(ann.post("/doors/slide/open", "")) == "200 granted"
+    power_loss()
+    start([])
+    move_clock(day * 400)
+
+    refused = bo.post("/doors/gate/open", "")
+    expect outcome(refused) == "409 unsafe"
+    expect refused.json_at("decision.hazard")
+      == `{"animal":"leo","animal_area":"den","people":["bo"],"area":"hall"}`
+
+    expect signed_in("sue").get("/log").contains(refused.body)
+    expect outcome(ann.post("/doors/slide/close", "")) == "200 recorded"
+    expect outcome(bo.post("/doors/gate/open", "")) == "200 granted"
+    expect outcome(bo.post("/doors/nowhere/open", "")) == "404 no_such_door"
+  })
+}
+
+test "an idempotency key never replays a grant" {
+  with_server(() => {
+    build_zoo()
+    (ann, bo) = (signed_in("ann").with_header("idempotency-key", "k"), signed_in("bo"))
+    expect outcome(ann.post("/doors/slide/open", "")) == "200 granted"
+    _ = bo.post("/doors/slide/close", "")
+    _ = bo.post("/areas/yard/check-in", "")
+    expect outcome(ann.post("/doors/slide/open", "")) == "409 unsafe"
+  })
+}
+
+// `simulate` runs this many times, with the server's tasks in different orders.
+test "of two openings that are unsafe together, exactly one is granted" {
+  with_server(() => {
+    build_zoo()
+    _ = signed_in("bo").post("/areas/hall/check-in", "")
+    requests = [("ann", "/doors/slide/open"), ("bo", "/doors/gate/open")]
+    outcomes = simulate(only: [], () => {
+      tasks.map(requests, ((name, path)) => outcome(signed_in(name).post(path, "")))
+    })
+
+    expect outcomes.sorted() == ["200 granted", "409 unsafe"]
   })
 }

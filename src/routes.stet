@@ -2,6 +2,7 @@
 import format
 import json { Json }
 import server/http { Request, Response, SignedIn, Staff }
+import server/rules
 import server/verbs { Verbs }
 import ./access { Role }
 import ./actions {
@@ -17,6 +18,8 @@ pub fn add_routes(edit router: http.Router<Text>) {
   router.write("DELETE /areas/:area", remove_area)
   router.write("PUT /doors/:door", set_door)
   router.write("DELETE /doors/:door", remove_door)
+  router.write("POST /doors/:door/open", open_door)
+  router.write("POST /doors/:door/close", close_door)
   router.write("POST /animals", add_animal)
   router.write("DELETE /animals/:animal", remove_animal)
   router.write("POST /animals/:animal/mark", mark_animal)
@@ -38,7 +41,10 @@ fn status_of(decision: Decision) -> u16 {
 // Decides a request and logs it in one change, and replies with the log's entry. Changes run one
 // after another, so each decision sees all that was decided before it.
 fn submit(caller: SignedIn<Text>, request: Request, action: Action) -> Response {
-  saved = database.write(request, caller, (state, tx) => {
+  // A stored grant must never be replayed, since the door may have been closed in the meantime.
+  signed_in = rules.caller(caller)
+  author = if action is :open_door(_) { signed_in.ignore_idempotency_key() } else { signed_in }
+  saved = database.write(request, author, (state, tx) => {
     decision = actions.decide(edit state.zoo, tx.user_id, Role.of_rank(tx.role), action)
     entry = state.add_entry(tx, action, decision)
     http.json_of(200, NumberedEntry { number: state.last_entry, entry: format.Flat(entry) })
@@ -67,6 +73,14 @@ fn set_door(caller: SignedIn<Text>, request: Request, door: Name, body: DoorBody
 
 fn remove_door(caller: SignedIn<Text>, request: Request, door: Name) -> Response {
   submit(caller, request, :remove_door(OfDoor { door }))
+}
+
+fn open_door(caller: SignedIn<Text>, request: Request, door: Name) -> Response {
+  submit(caller, request, :open_door(OfDoor { door }))
+}
+
+fn close_door(caller: SignedIn<Text>, request: Request, door: Name) -> Response {
+  submit(caller, request, :close_door(OfDoor { door }))
 }
 
 // `dangerous` has no default, so an animal is never taken to be harmless by omission.

@@ -59,7 +59,10 @@ fn guard_log(before: State, after: State, edit tx: Tx) {
 fn guard_roles(before: Zoo, after: Zoo, edit tx: Tx) {
   if tx.role == Role.supervisor.rank { return }
   same_areas = after.areas.all_changes(before.areas, (_, was, now) => was?.kind == now?.kind)
-  same_doors = not has_changed(before.doors, after.doors)
+  same_doors = after.doors.all_changes(before.doors, (_, was, now) => {
+    was?.from == now?.from and was?.to == now?.to
+  })
+
   tx.guard_rule("only supervisors edit the layout", same_areas and same_doors)
 
   same_marks = after.animals.all_changes(before.animals, (_, was, now) => {

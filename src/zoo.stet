@@ -1,6 +1,7 @@
 // The zoo as it was last reported.
 import json { Json }
 import server/store
+import ./interlock
 
 // There's one spelling of each name, so "Den" can't be mistaken for a second "den".
 pub type Name = Text where is_name(it), "must be 1 to 64 lower-case letters, digits, - or _"
@@ -45,6 +46,7 @@ pub const max_rows = 10_000
 
 // Why a request was refused. The methods below fail with one before they change anything.
 pub table Reason   | status: u16 {
+  unsafe           | 409
   supervisors_only | 403
   no_such_area     | 404
   no_such_door     | 404
@@ -92,6 +94,18 @@ pub fn Zoo.remove_door(edit self, name: Str) {
   door = @doors.get(name) else fail Reason.no_such_door
   if door.is_open { fail Reason.door_is_open }
   @doors.remove(name)
+}
+
+// This is the only way that a door opens. It fails with the Hazard if that isn't safe.
+pub fn Zoo.open_door(edit self, name: Str) {
+  door = @doors.get(name) else fail Reason.no_such_door
+  if interlock.hazard_of_opening(self, door) is some(hazard) { fail hazard }
+  @doors.put(name, Door { ..door, is_open: true })
+}
+
+pub fn Zoo.close_door(edit self, name: Str) {
+  door = @doors.get(name) else fail Reason.no_such_door
+  @doors.put(name, Door { ..door, is_open: false })
 }
 
 pub fn Zoo.add_animal(edit self, name: Name, area: Str, is_dangerous: Bool) {

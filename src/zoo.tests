@@ -76,3 +76,12 @@ test "the number of animals is limited" {
   for i in 0..10_000 { zoo.add_animal("a{i}", "den", is_dangerous: false) }
   expect zoo.add_animal("more", "den", is_dangerous: false) fails :too_many
 }
+
+test "an open door can't be moved or removed" {
+  var zoo = den_and_yard()
+  zoo.open_door("slide")
+  expect zoo.set_door("slide", "den", "yard") fails Reason.door_is_open
+  expect zoo.remove_door("slide") fails Reason.door_is_open
+  zoo.close_door("slide")
+  zoo.remove_door("slide")
+}

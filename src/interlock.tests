@@ -1,0 +1,64 @@
+import ./zoo { Reason }
+
+// Areas a0 to a{length} in a row, where door d{i} leads from a{i} to the next. Leo is in a0.
+fn row_of_areas(length: Int) -> Zoo {
+  var zoo = Zoo.new()
+  for i in 0..=length { zoo.set_area("a{i}", :corridor) }
+  for i in 0..length { zoo.set_door("d{i}", "a{i}", "a{i + 1}") }
+  zoo.add_animal("leo", "a0", is_dangerous: true)
+  zoo
+}
+
+test "the door that would complete a chain is refused, wherever it is in the chain" {
+  var zoo = row_of_areas(5)
+  zoo.check_in("ann", "a5")
+  last = each(0..5)
+  for i in 0..5 {
+    if i != last { zoo.open_door("d{i}") }
+  }
+
+  expect zoo.open_door("d{last}") fails Hazard(hazard)
+    and hazard == Hazard { animal: "leo", animal_area: "a0", people: ["ann"], area: "a5" }
+
+  expect zoo.doors.get("d{last}")?.is_open == false
+}
+
+test "a door is as dangerous in one direction as in the other" {
+  var zoo = row_of_areas(1)
+  zoo.set_door("back", "a1", "a0")
+  zoo.check_in("ann", "a1")
+  expect zoo.open_door(each("d0", "back")) fails Hazard { .. }
+}
+
+test "a harmless animal may be let in to a person" {
+  var zoo = row_of_areas(1)
+  zoo.check_in("ann", "a1")
+  zoo.mark_animal("leo", false)
+  zoo.open_door("d0")
+}
+
+test "a closed door is no help if there's an open one beside it" {
+  var zoo = row_of_areas(2)
+  zoo.set_door("hatch", "a0", "a1")
+  zoo.check_in("ann", "a2")
+  for door in ["d0", "hatch"] { zoo.open_door(door) }
+  zoo.close_door("d0")
+  expect zoo.open_door("d1") fails Hazard { .. }
+}
+
+test "someone in danger may open a way out, but not towards another person" {
+  var zoo = row_of_areas(3)
+  zoo.check_in("ann", "a0")
+  zoo.check_in("bo", "a3")
+  zoo.open_door("d0")
+  zoo.open_door("d1")
+  expect zoo.open_door("d2") fails Hazard(hazard) and hazard.people == ["bo"]
+}
+
+test "asking again for an open door is decided afresh, and leaves it open" {
+  var zoo = row_of_areas(1)
+  for _ in 0..2 { zoo.open_door("d0") }
+  zoo.check_in("ann", "a1")
+  expect zoo.open_door("d0") fails Hazard { .. }
+  expect zoo.doors.get("d0")?.is_open == true
+}
