@@ -31,9 +31,11 @@ pub data MarkAnimal { animal: Name, dangerous: Bool }
 pub data MoveAnimal { animal: Name, to: Name }
 pub data OfPerson { area: Name, person: Text }
 
-pub type Decision = granted | recorded | refused(Refused)
+// An `alarm` is a report that was recorded, and that reveals danger.
+pub type Decision = granted | recorded | alarm(Alarm) | refused(Refused)
 pub Decision is Json { tag = :member("outcome") }
 
+pub data Alarm { hazard: Hazard }
 pub data Refused { reason: Reason, hazard: Hazard? = none }
 
 fn Action.is_for_supervisors(self) -> Bool {
@@ -78,5 +80,21 @@ fn carry_out(edit zoo: Zoo, person: Str, action: Action) -> Decision {
     :check_out_other(other) => zoo.check_out(other.person, other.area)
   }
 
-  :recorded
+  if hazard_revealed(zoo, action) is some(hazard) { :alarm(Alarm { hazard }) } else { :recorded }
+}
+
+// The hazard that the person or the animal in a report is part of, once it has been recorded.
+fn hazard_revealed(zoo: Zoo, action: Action) -> Hazard? {
+  match action {
+    :check_in(place) => interlock.hazard_at(zoo, place.area)
+    :add_animal(added) => hazard_from(zoo, added.animal)
+    :mark_animal(marked) => hazard_from(zoo, marked.animal)
+    :move_animal(moved) => hazard_from(zoo, moved.animal)
+    else => none
+  }
+}
+
+fn hazard_from(zoo: Zoo, name: Str) -> Hazard? {
+  animal = zoo.animals.get(name) else panic("the animal was just recorded")
+  if animal.is_dangerous { interlock.hazard_at(zoo, animal.area) } else { none }
 }

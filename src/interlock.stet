@@ -12,6 +12,15 @@ pub fn hazard_of_opening(zoo: Zoo, door: Door) -> Hazard? {
   survey.hazard(door.from, door.to) else survey.hazard(door.to, door.from)
 }
 
+// Returns a hazard if this area is open to both a dangerous animal and a person.
+pub fn hazard_at(zoo: Zoo, area: Str) -> Hazard? { Survey.of(zoo).hazard(area, area) }
+
+// One for each occupied area that a dangerous animal can get to.
+pub fn hazards(zoo: Zoo) -> List<Hazard> {
+  survey = Survey.of(zoo)
+  survey.people.keys().filter_map(area => survey.hazard(area, area))
+}
+
 // Where the animals and the people are, and where open doors lead from there.
 type Survey {
   animals: Map<Text, Text>,       // a dangerous animal in each area that has any

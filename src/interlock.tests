@@ -62,3 +62,17 @@ test "asking again for an open door is decided afresh, and leaves it open" {
   expect zoo.open_door("d0") fails Hazard { .. }
   expect zoo.doors.get("d0")?.is_open == true
 }
+
+test "each area in danger is listed once, with the nearest animal" {
+  var zoo = row_of_areas(4)
+  for i in 0..3 { zoo.open_door("d{i}") }
+  zoo.add_animal("zara", "a3", is_dangerous: true)
+  for (person, area) in [("ann", "a1"), ("bo", "a1"), ("cy", "a2"), ("di", "a4")] {
+    zoo.check_in(person, area)
+  }
+
+  expect hazards(zoo) == [
+    Hazard { animal: "leo", animal_area: "a0", people: ["ann", "bo"], area: "a1" },
+    Hazard { animal: "zara", animal_area: "a3", people: ["cy"], area: "a2" },
+  ]
+}

@@ -189,3 +189,50 @@ test "of two openings that are unsafe together, exactly one is granted" {
     expect outcomes.sorted() == ["200 granted", "409 unsafe"]
   })
 }
+
+test "a check-in that reveals danger is recorded, and its alarm lasts as long as the danger" {
+  with_server(() => {
+    build_zoo()
+    (ann, bo) = (signed_in("ann"), signed_in("bo"))
+    _ = ann.post("/doors/slide/open", "")
+    alarm = bo.post("/areas/yard/check-in", "")
+    hazard = `{"animal":"leo","animal_area":"den","people":["bo"],"area":"yard"}`
+    expect outcome(alarm) == "200 alarm" and alarm.json_at("decision.hazard") == hazard
+    expect ann.get("/alarms").json_at("alarms") == "[{hazard}]"
+    expect anonymous().get("/alarms").status() == 401
+
+    _ = ann.post("/doors/slide/close", "")
+    expect ann.get("/alarms").json_at("alarms") == "[]"
+    expect outcome(ann.post("/doors/slide/open", "")) == "409 unsafe"
+  })
+}
+
+test "moving, adding or marking a dangerous animal raises an alarm if it can get to someone" {
+  with_server(() => {
+    build_zoo()
+    (ann, sue) = (signed_in("ann"), signed_in("sue"))
+    _ = ann.post("/areas/hall/check-in", "")
+    _ = ann.post("/doors/gate/open", "")
+    expect outcome(ann.post("/animals/leo/move", `{"to":"yard"}`)) == "200 alarm"
+    expect ann.get("/zoo").text_at("animals.0.area") == "yard"
+
+    ox = `{"name":"ox","area":"hall","dangerous":false}`
+    expect outcome(sue.post("/animals", ox)) == "200 recorded"
+    expect outcome(ann.post("/animals/leo/move", `{"to":"den"}`)) == "200 recorded"
+    expect outcome(sue.post("/animals/ox/mark", `{"dangerous":true}`)) == "200 alarm"
+    zara = `{"name":"zara","area":"yard","dangerous":true}`
+    expect outcome(sue.post("/animals", zara)) == "200 alarm"
+  })
+}
+
+test "if a check-in races an opening, either the door is refused or the alarm is raised" {
+  with_server(() => {
+    build_zoo()
+    requests = [("ann", "/doors/slide/open"), ("bo", "/areas/yard/check-in")]
+    outcomes = simulate(only: [], () => {
+      tasks.map(requests, ((name, path)) => outcome(signed_in(name).post(path, "")))
+    })
+
+    expect outcomes == ["409 unsafe", "200 recorded"] or outcomes == ["200 granted", "200 alarm"]
+  })
+}

@@ -9,6 +9,7 @@ import ./actions {
   Action, Decision, AddAnimal, MarkAnimal, MoveAnimal, OfAnimal, OfArea, OfDoor, OfPerson, SetArea,
   SetDoor,
 }
+import ./interlock { Hazard }
 import ./state { database, Entry }
 import ./views
 import ./zoo { Kind, Name }
@@ -28,6 +29,7 @@ pub fn add_routes(edit router: http.Router<Text>) {
   router.write("POST /areas/:area/check-out", check_out)
   router.write("DELETE /areas/:area/people/:person", check_out_other)
   router.read("GET /zoo", read_zoo)
+  router.read("GET /alarms", read_alarms)
   router.read("GET /log", read_log)
 }
 
@@ -122,6 +124,12 @@ fn check_out_other(caller: SignedIn<Text>, request: Request, area: Name, person:
 
 fn read_zoo(_: SignedIn<Text>, request: Request) -> views.ZooView {
   database.read(request, state => views.of_zoo(state.zoo))
+}
+
+data Alarms is Json { alarms: List<Hazard> }
+
+fn read_alarms(_: SignedIn<Text>, request: Request) -> Alarms {
+  database.read(request, state => Alarms { alarms: interlock.hazards(state.zoo) })
 }
 
 type PageSize = Int where 1 <= it <= 200
