@@ -18,6 +18,7 @@ pub type Action =
   | check_in(OfArea)
   | check_out(OfArea)
   | check_out_other(OfPerson)
+  | unreadable(Unreadable)
 
 pub Action is Json { tag = :member("action") }
 
@@ -30,9 +31,11 @@ pub data OfAnimal { animal: Name }
 pub data MarkAnimal { animal: Name, dangerous: Bool }
 pub data MoveAnimal { animal: Name, to: Name }
 pub data OfPerson { area: Name, person: Text }
+pub data Unreadable { method: Text, path: Text }
 
-// An `alarm` is a report that was recorded, and that reveals danger.
-pub type Decision = granted | recorded | alarm(Alarm) | refused(Refused)
+// An `alarm` is a report that was recorded, and that reveals danger. A request is `repeated`
+// if it was sent again under the same idempotency key, and so just got its first answer.
+pub type Decision = granted | recorded | alarm(Alarm) | refused(Refused) | repeated
 pub Decision is Json { tag = :member("outcome") }
 
 pub data Alarm { hazard: Hazard }
@@ -43,6 +46,7 @@ fn Action.is_for_supervisors(self) -> Bool {
     :set_area(_) | :remove_area(_) | :set_door(_) | :remove_door(_) => true
     :add_animal(_) | :remove_animal(_) | :mark_animal(_) | :check_out_other(_) => true
     :open_door(_) | :close_door(_) | :move_animal(_) | :check_in(_) | :check_out(_) => false
+    :unreadable(_) => false
   }
 }
 
@@ -78,6 +82,7 @@ fn carry_out(edit zoo: Zoo, person: Str, action: Action) -> Decision {
     :check_in(OfArea { area }) => zoo.check_in(person, area)
     :check_out(OfArea { area }) => zoo.check_out(person, area)
     :check_out_other(other) => zoo.check_out(other.person, other.area)
+    :unreadable(_) => fail Reason.malformed
   }
 
   if hazard_revealed(zoo, action) is some(hazard) { :alarm(Alarm { hazard }) } else { :recorded }

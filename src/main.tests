@@ -236,3 +236,37 @@ test "if a check-in races an opening, either the door is refused or the alarm is
     expect outcomes == ["409 unsafe", "200 recorded"] or outcomes == ["200 granted", "200 alarm"]
   })
 }
+
+test "a malformed request is logged too" {
+  with_server(() => {
+    build_zoo()
+    ann = signed_in("ann")
+    (path, body, status) = each(
+      ("/animals/leo/move", "\{", 400),
+      ("/animals/leo/move", `{"to":"The Yard"}`, 400),
+      ("/doors/Slide/open", "", 404),
+    )
+
+    expect ann.post(path, body).status() == status
+    log = signed_in("sue").get("/log?after=6")
+    expect log.int_at("entries.size") == 1 and log.text_at("entries.0.by") == "ann"
+    expect log.text_at("entries.0.request.path") == path
+    expect log.json_at("entries.0.decision") == `{"outcome":"refused","reason":"malformed"}`
+  })
+}
+
+test "a late retry of a closing is logged, and doesn't close a door that was granted since" {
+  with_server(() => {
+    build_zoo()
+    (ann, bo) = (signed_in("ann").with_header("idempotency-key", "k"), signed_in("bo"))
+    first = ann.post("/doors/gate/close", "")
+    _ = bo.post("/doors/gate/open", "")
+    expect ann.post("/doors/gate/close", "").body == first.body
+    expect bo.get("/zoo").json_at("doors.0.open") == "true"
+    expect ann.post("/doors/slide/close", "").status() == 409
+
+    log = signed_in("sue").get("/log?after=8")
+    expect log.text_at("entries.0.decision.outcome") == "repeated"
+    expect log.text_at("entries.1.decision.reason") == "bad_key"
+  })
+}

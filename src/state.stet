@@ -47,7 +47,7 @@ fn guard_log(before: State, after: State, edit tx: Tx) {
 
   is_accepted = after.last_entry > before.last_entry
     and after.log.get(after.last_entry) is some(entry)
-    and entry.decision is not :refused(_)
+    and entry.decision is :granted | :recorded | :alarm(_)
 
   zoo_has_changed = has_changed(before.zoo.areas, after.zoo.areas)
     or has_changed(before.zoo.doors, after.zoo.doors)

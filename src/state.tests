@@ -40,7 +40,11 @@ test "the log only grows, at its end" {
 }
 
 test "the zoo only changes by a logged request" {
-  decision = each(none, some(Decision.refused(Refused { reason: :supervisors_only })))
+  decision = each(
+    none,
+    some(Decision.repeated),
+    some(Decision.refused(Refused { reason: :supervisors_only })),
+  )
   expect broken_rule(:supervisor, decision, state => state.zoo.set_area("yard", :yard))
     == "the zoo only changes by a logged request"
 }

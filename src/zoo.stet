@@ -53,6 +53,8 @@ pub table Reason   | status: u16 {
   no_such_animal   | 404
   name_taken       | 409
   not_checked_in   | 409
+  malformed        | 400
+  bad_key          | 409
   same_area        | 400
   area_in_use      | 409
   door_is_open     | 409

@@ -1,0 +1,59 @@
+// The one way in for requests that change something, so that each of them is logged.
+import error
+import format
+import json { Json }
+import server/http { Request, Response, SignedIn }
+import server/rules
+import ./access { Role }
+import ./actions { Action, Decision, Refused, Unreadable }
+import ./state { database, Entry }
+
+pub data NumberedEntry is Json { number: Int, entry: format.Flat<Entry> }
+data Decided is Json { decision: Decision }
+
+// Logs a request with its decision, and replies with the log's entry. `read_action` reads the
+// request's inputs, and fails if they're malformed.
+pub fn submit(
+  caller: SignedIn<Text>,
+  request: Request,
+  read_action: fn() -> Action fails error.Error,
+) -> Response {
+  action = read_action() catch e {
+    unreadable = Unreadable { method: request.method, path: request.path }
+    log_only(caller, :unreadable(unreadable), :refused(Refused { reason: :malformed }))
+    fail e
+  }
+
+  saved = decide_and_log(caller, request, action) catch e {
+    // It's the store that refuses a key that's malformed, or was used for another request.
+    if e.status is 400 | 409 {
+      log_only(caller, action, :refused(Refused { reason: :bad_key }))
+    }
+
+    fail e
+  }
+
+  if saved.is_repeat { log_only(caller, action, :repeated) }
+
+  // The store discards a change that returns a 4xx, so a refusal only gets its status here.
+  body = saved.bytes()?.utf8() else panic("the reply is the entry's JSON")
+  decision = json.decode<Decided>(body).decision
+  http.json(if decision is :refused(refused) { refused.reason.status } else { 200 }, body)
+}
+
+// This is one change. Changes run one after another, so each decision sees all that was decided
+// before it, and none is sent until it's on the disk.
+fn decide_and_log(caller: SignedIn<Text>, request: Request, action: Action) -> Response {
+  // A stored grant must never be replayed, since the door may have been closed in the meantime.
+  signed_in = rules.caller(caller)
+  author = if action is :open_door(_) { signed_in.ignore_idempotency_key() } else { signed_in }
+  database.write(request, author, (state, tx) => {
+    decision = actions.decide(edit state.zoo, tx.user_id, Role.of_rank(tx.role), action)
+    entry = state.add_entry(tx, action, decision)
+    http.json_of(200, NumberedEntry { number: state.last_entry, entry: format.Flat(entry) })
+  })
+}
+
+fn log_only(caller: SignedIn<Text>, action: Action, decision: Decision) {
+  _ = database.change(caller, (state, tx) => state.add_entry(tx, action, decision))
+}
