@@ -1,6 +1,8 @@
 // These tests run the real server on a simulated network, disk and clock.
 import json
 import tasks
+import server/access_test { Customer }
+import server/request_search
 import server/scenarios {
   Reply, TestClient, anonymous, as_user, day, kill, move_clock, power_loss, run_command, start,
 }
@@ -269,4 +271,54 @@ test "a late retry of a closing is logged, and doesn't close a door that was gra
     expect log.text_at("entries.0.decision.outcome") == "repeated"
     expect log.text_at("entries.1.decision.reason") == "bad_key"
   })
+}
+
+// This runs many times, each with a different fault inside `simulate`: a crash, a power loss, a
+// full disk or a failed sync, at each write and sync in turn.
+test "whatever fails, an answer that was sent is in the log, and the doors agree with the log" {
+  set_time_limit(5m)
+  with_server(() => {
+    build_zoo()
+    (ann, sue) = (signed_in("ann"), signed_in("sue"))
+    _ = ann.post("/areas/hall/check-in", "")
+    doors = ["gate", "slide"]
+    replies = simulate(() => tasks.map(doors, door => ann.post("/doors/{door}/open", "")))
+
+    (log, zoo) = (sue.get("/log"), sue.get("/zoo"))
+    for reply in replies {
+      if reply.end is :status(200 | 409) { expect log.contains(reply.body) }
+    }
+
+    for i, door in doors {
+      grant = "\"door\":\"{door}\"},\"decision\":\{\"outcome\":\"granted\""
+      expect zoo.json_at("doors.{i}.open") == "{log.contains(grant)}"
+    }
+
+    expect zoo.body.count(`"open":true`) <= 1
+  })
+}
+
+// Sends each write once, to show the search below a request that works. The zoo has no customers
+// to keep apart, so `name` only makes each call's names different.
+fn use_every_route(name: Str) -> Customer {
+  (ann, sue) = (signed_in("ann"), signed_in("sue"))
+  (den, yard, slide, leo) = ("{name}-den", "{name}-yard", "{name}-slide", "{name}-leo")
+  for area in [den, yard, "spare"] { _ = sue.put("/areas/{area}", `{"kind":"den"}`) }
+  for door in [slide, "spare"] { _ = sue.put("/doors/{door}", door_between(den, yard)) }
+  for animal in [leo, "spare"] {
+    body = json.object().put("name", animal).put("area", yard).put("dangerous", false).finish()
+    _ = sue.post("/animals", body)
+  }
+
+  for table in ["areas", "doors", "animals"] { _ = sue.delete("/{table}/spare") }
+  _ = sue.post("/animals/{leo}/mark", `{"dangerous":true}`)
+  _ = ann.post("/animals/{leo}/move", json.object().put("to", den).finish())
+  for verb in ["open", "close"] { _ = ann.post("/doors/{slide}/{verb}", "") }
+  for verb in ["in", "out", "in"] { _ = ann.post("/areas/{yard}/check-{verb}", "") }
+  _ = sue.delete("/areas/{yard}/people/ann")
+  Customer { people: [sue, ann] }
+}
+
+test "no sequence of requests breaks a rule, panics or gets a 500" (seed: request_search.Seed) {
+  request_search.run(with_server, seed, use_every_route)
 }

@@ -79,10 +79,26 @@ fn guard_roles(before: Zoo, after: Zoo, edit tx: Tx) {
   tx.guard_rule("only supervisors check someone else out", others_stay)
 }
 
+// `Zoo.open_door` decides what may open. This ties each door's state to the change's log entry.
+fn guard_doors(before: State, after: State, edit tx: Tx) {
+  as_logged = after.zoo.doors.all_changes(before.zoo.doors, (name, was, now) => {
+    (was_open, is_open) = (was?.is_open == true, now?.is_open == true)
+    if was_open == is_open { return true }
+    match after.log.get(after.last_entry)?.request {
+      some(:open_door(opened)) => is_open and opened.door == name
+      some(:close_door(closed)) => was_open and closed.door == name
+      else => false
+    }
+  })
+
+  tx.guard_rule("a door only opens or closes by a request to do so", as_logged)
+}
+
 pub State is saved_state.Stored {
   // No route should ever break one of these. A change that does gets 500, and saves nothing.
   fn rules(before: State, after: State, edit tx: Tx) {
     guard_log(before, after, edit tx)
+    guard_doors(before, after, edit tx)
     guard_roles(before.zoo, after.zoo, edit tx)
   }
 }

@@ -1,11 +1,10 @@
 // These tests break each rule in `State.rules` on purpose. The routes never do, so nothing else
 // would notice if a rule were weakened or removed.
-import ./actions { Refused, SetArea }
+import ./actions { OfArea, OfDoor, Refused }
 
-// Logs a request. The rules don't look at which one it was.
-fn note(edit state: State, decision: Decision) {
+fn note(edit state: State, decision: Decision, action: Action = :check_in(OfArea { area: "den" })) {
   tx = saved_state.fake_tx("sue", Moment.epoch(), Role.supervisor.rank)
-  _ = state.add_entry(tx, :set_area(SetArea { area: "den", kind: :den }), decision)
+  _ = state.add_entry(tx, action, decision)
 }
 
 fn small_zoo() -> State {
@@ -14,6 +13,8 @@ fn small_zoo() -> State {
   state.zoo.set_area("hall", :corridor)
   state.zoo.set_door("gate", "den", "hall")
   state.zoo.add_animal("leo", "den", is_dangerous: true)
+  state.zoo.set_door("hatch", "den", "hall")
+  state.zoo.open_door("hatch")
   state.zoo.check_in("ann", "hall")
   note(edit state, :recorded)
   state
@@ -68,4 +69,20 @@ test "only supervisors check someone else out" {
   expect broken_rule(:supervisor, :recorded, state => state.zoo.check_out("ann", "hall")) is none
   expect broken_rule(:keeper, :recorded, state => state.zoo.check_out("ann", "hall"))
     == "only supervisors check someone else out"
+}
+
+test "a door only opens or closes by a request to do so" {
+  rule = "a door only opens or closes by a request to do so"
+  close_hatch_as = each("hatch", "gate")
+  broken = broken_rule(:keeper, none, state => {
+    state.zoo.close_door("hatch")
+    note(edit state, :recorded, :close_door(OfDoor { door: close_hatch_as }))
+  })
+
+  expect if close_hatch_as == "hatch" { broken is none } else { broken == rule }
+  expect broken_rule(:keeper, :recorded, state => state.zoo.close_door("hatch")) == rule
+  expect broken_rule(:supervisor, :recorded, state => {
+    state.zoo.mark_animal("leo", false)
+    state.zoo.open_door("gate")
+  }) == rule
 }
