@@ -1,5 +1,6 @@
 // Finds where a dangerous animal can get to a person.
 import json { Json }
+import ./paths { is_between, is_dangerous_in, is_occupied, is_threatened, is_unsafe, joins, leads_to_person, reaches }
 import ./zoo { Door, Zoo }
 
 // `animal` is dangerous, and has a path from `animal_area` to the `people` in `area`.
@@ -8,15 +9,25 @@ pub data Hazard is Json { animal: Text, animal_area: Text, people: List<Text>, a
 // Returns what opening this door would allow, if a dangerous animal can get to one side of it and
 // the other side leads to a person.
 pub fn hazard_of_opening(zoo: Zoo, door: Door) -> Hazard? {
+  claim (result is not none) == is_unsafe(zoo, door)
+
   survey = Survey.of(zoo)
   survey.hazard(door.from, door.to) else survey.hazard(door.to, door.from)
 }
 
 // Returns a hazard if this area is open to both a dangerous animal and a person.
-pub fn hazard_at(zoo: Zoo, area: Str) -> Hazard? { Survey.of(zoo).hazard(area, area) }
+pub fn hazard_at(zoo: Zoo, area: Str) -> Hazard? {
+  claim (result is not none) == (is_threatened(zoo, area) and leads_to_person(zoo, area))
+
+  Survey.of(zoo).hazard(area, area)
+}
 
 // One for each occupied area that a dangerous animal can get to.
 pub fn hazards(zoo: Zoo) -> List<Hazard> {
+  claim every area: Text {
+    result.any(hazard => hazard.area == area) == (is_occupied(zoo, area) and is_threatened(zoo, area))
+  }
+
   survey = Survey.of(zoo)
   survey.people.keys().filter_map(area => survey.hazard(area, area))
 }
@@ -30,6 +41,11 @@ type Survey {
 }
 
 fn Survey.of(zoo: Zoo) -> Survey {
+  claim every area: Text { result.animal_origins.has(area) == is_threatened(zoo, area) }
+  claim every area: Text { result.people_origins.has(area) == leads_to_person(zoo, area) }
+  claim every area: Text { result.people.has(area) == is_occupied(zoo, area) }
+  claim every area, _ in result.people { result.people_origins.get(area) == area }
+
   (animals, people) = (dangerous_animals(zoo), people_by_area(zoo))
   animal_origins = origins(zoo, animals.keys())
   people_origins = origins(zoo, people.keys())
@@ -44,6 +60,11 @@ fn Survey.hazard(self, animal_side: Str, people_side: Str) -> Hazard? {
 }
 
 fn dangerous_animals(zoo: Zoo) -> Map<Text, Text> {
+  claim every area, name in result { is_dangerous_in(zoo, name, area) }
+  claim every name: Text {
+    if zoo.animals.row(name) is some(animal) and animal.is_dangerous { result.has(animal.area) }
+  }
+
   var found = Map<Text, Text>()
   for (name, animal) in zoo.animals.all().to_list() {
     if animal.is_dangerous { found[animal.area] = name }
@@ -53,6 +74,9 @@ fn dangerous_animals(zoo: Zoo) -> Map<Text, Text> {
 }
 
 fn people_by_area(zoo: Zoo) -> Map<Text, List<Text>> {
+  claim every name: Text { result.has(name) == is_occupied(zoo, name) }
+  claim every name, people in result { zoo.areas.row(name)?.people == people }
+
   var found = Map<Text, List<Text>>()
   for (name, area) in zoo.areas.all().to_list() {
     if not area.people.is_empty() { found[name] = area.people }
@@ -63,18 +87,41 @@ fn people_by_area(zoo: Zoo) -> Map<Text, List<Text>> {
 
 // Maps each area that open doors join to any of `starts` to the nearest of those.
 fn origins(zoo: Zoo, starts: [Text]) -> Map<Text, Text> {
+  claim every area, origin in result { starts.has(origin) and reaches(zoo, origin, area) }
+  claim every start in starts { result.get(start) == start }
+  claim every start in starts {
+    every area: Text { if reaches(zoo, start, area) { result.has(area) } }
+  }
+
   var found = Map<Text, Text>(), queue = List<Text>()
-  for start in starts {
+  for at, start in starts {
+    invariant queue == starts[..at]
+    invariant every area: Text { found.has(area) == queue.has(area) }
+    invariant every area, origin in found { origin == area and reaches(zoo, origin, area) }
+    proof paths.reaches_itself(zoo, start)
     found[start] = start
     queue.push(start)
   }
 
   var done = 0
   while done < queue.size {
-    area = queue[done]
-    origin = found[area]
-    for next in neighbors(zoo, area) {
+    invariant 0 <= done <= queue.size
+    invariant every area: Text { found.has(area) == queue.has(area) }
+    invariant every area, origin in found { starts.has(origin) and reaches(zoo, origin, area) }
+    invariant every start in starts { found.get(start) == start }
+    invariant every i in 0..done { every b: Text { if joins(zoo, queue[i], b) { found.has(b) } } }
+    area = copy queue[done]
+    origin = copy found[area]
+    beside = neighbors(zoo, area)
+    for at, next in beside {
+      invariant done < queue.size and queue[done] == area
+      invariant every a: Text { found.has(a) == queue.has(a) }
+      invariant every a, o in found { starts.has(o) and reaches(zoo, o, a) }
+      invariant every start in starts { found.get(start) == start }
+      invariant every i in 0..done { every b: Text { if joins(zoo, queue[i], b) { found.has(b) } } }
+      invariant every i in 0..at { found.has(beside[i]) }
       if found.has(next) { continue }
+      proof paths.reaches_next(zoo, origin, area, next)
       found[next] = origin
       queue.push(next)
     }
@@ -82,13 +129,22 @@ fn origins(zoo: Zoo, starts: [Text]) -> Map<Text, Text> {
     done += 1
   }
 
+  proof paths.stays_in(zoo, found)
   found
 }
 
 // The areas that are one open door away.
 fn neighbors(zoo: Zoo, area: Str) -> List<Text> {
+  claim every other in result { joins(zoo, area, other) }
+  claim every other: Text { if joins(zoo, area, other) { result.has(other) } }
+
+  doors = zoo.doors.all_with_key(it => it.area, area).to_list()
+  prove every (name, door) in doors { zoo.doors.row(name) == door and (door.from == area or door.to == area) }
+  prove every name: Text { if zoo.doors.row(name) is some(door) and (door.from == area or door.to == area) { doors.has((name, door)) } }
   var found = List<Text>()
-  for (_, door) in zoo.doors.all_with_key(it => it.area, area).to_list() {
+  for at, (_, door) in doors {
+    invariant every other in found { joins(zoo, area, other) }
+    invariant every i in 0..at { if doors[i].1.is_open { found.has(if doors[i].1.from == area { doors[i].1.to } else { doors[i].1.from }) } }
     if door.is_open {
       found.push(if door.from == area { door.to } else { door.from })
     }

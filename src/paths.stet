@@ -1,0 +1,88 @@
+// What it means to have a path through the zoo. Only claims use this module.
+import ./zoo { Door, Zoo }
+
+pub spec fn is_between(door: Door, a: Str, b: Str) -> Bool {
+  (door.from == a and door.to == b) or (door.from == b and door.to == a)
+}
+
+// There's an open door between the two areas.
+pub spec fn joins(zoo: Zoo, a: Str, b: Str) -> Bool {
+  any name: Text { zoo.doors.row(name) is some(door) and door.is_open and is_between(door, a, b) }
+}
+
+// The areas that a walk leaves, in order.
+pub spec data Walk { via: List<Text> }
+
+pub spec fn leads(zoo: Zoo, from: Str, via: [Text], to: Str) -> Bool {
+  last = via.last() else return from == to
+  leads(zoo, from, via[..via.size - 1], last) and joins(zoo, last, to)
+}
+
+// A chain of open doors, of any length, leads from one area to the other.
+pub spec fn reaches(zoo: Zoo, from: Str, to: Str) -> Bool {
+  any walk: Walk { leads(zoo, from, walk.via, to) }
+}
+
+pub spec fn is_dangerous_in(zoo: Zoo, name: Str, area: Str) -> Bool {
+  zoo.animals.row(name) is some(animal) and animal.is_dangerous and animal.area == area
+}
+
+pub spec fn is_occupied(zoo: Zoo, name: Str) -> Bool {
+  zoo.areas.row(name) is some(area) and not area.people.is_empty()
+}
+
+// A dangerous animal can get to this area.
+pub spec fn is_threatened(zoo: Zoo, area: Str) -> Bool {
+  any name: Text {
+    zoo.animals.row(name) is some(animal) and animal.is_dangerous and reaches(zoo, animal.area, area)
+  }
+}
+
+// Open doors join this area to an occupied one.
+pub spec fn leads_to_person(zoo: Zoo, area: Str) -> Bool {
+  any other: Text { is_occupied(zoo, other) and reaches(zoo, other, area) }
+}
+
+// If it were open, this door would be on a path from a dangerous animal to a person.
+pub spec fn is_unsafe(zoo: Zoo, door: Door) -> Bool {
+  (is_threatened(zoo, door.from) and leads_to_person(zoo, door.to))
+    or (is_threatened(zoo, door.to) and leads_to_person(zoo, door.from))
+}
+
+proof fn walk_reaches(zoo: Zoo, from: Str, walk: Walk, to: Str) {
+  require leads(zoo, from, walk.via, to)
+  claim reaches(zoo, from, to)
+}
+
+pub proof fn reaches_itself(zoo: Zoo, area: Str) {
+  claim reaches(zoo, area, area)
+  walk_reaches(zoo, area, Walk { via: [] }, area)
+}
+
+pub proof fn reaches_next(zoo: Zoo, from: Str, area: Text, next: Str) {
+  require reaches(zoo, from, area), joins(zoo, area, next)
+  claim reaches(zoo, from, next)
+  prove every walk: Walk { if leads(zoo, from, walk.via, area) { reaches(zoo, from, next) } } by {
+    prove (walk.via + [area])[..walk.via.size] == walk.via
+    walk_reaches(zoo, from, Walk { via: walk.via + [area] }, next)
+  }
+}
+
+// No open door leads out of these areas.
+pub spec fn is_sealed(zoo: Zoo, areas: Map<Text, Text>) -> Bool {
+  every a: Text { every b: Text { if areas.has(a) and joins(zoo, a, b) { areas.has(b) } } }
+}
+
+proof fn walk_stays_in(zoo: Zoo, areas: Map<Text, Text>, from: Text, via: [Text], to: Text) {
+  require is_sealed(zoo, areas), areas.has(from), leads(zoo, from, via, to)
+  claim areas.has(to)
+  if via.last() is some(last) { walk_stays_in(zoo, areas, from, via[..via.size - 1], last) }
+}
+
+pub proof fn stays_in(zoo: Zoo, areas: Map<Text, Text>) {
+  require is_sealed(zoo, areas)
+  claim every from: Text, to: Text { if areas.has(from) and reaches(zoo, from, to) { areas.has(to) } }
+  prove every from: Text, to: Text, walk: Walk {
+    if areas.has(from) and leads(zoo, from, walk.via, to) { areas.has(to) }
+  } by { walk_stays_in(zoo, areas, from, walk.via, to) }
+}
