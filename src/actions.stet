@@ -2,6 +2,7 @@
 import json { Json }
 import ./access { Role }
 import ./interlock { Hazard }
+import ./paths { adds_no_danger, is_unsafe }
 import ./zoo { Kind, Name, Reason, Zoo }
 
 pub type Action =
@@ -52,6 +53,36 @@ fn Action.is_for_supervisors(self) -> Bool {
 
 // Decides a request, and changes the zoo to match.
 pub fn decide(edit zoo: Zoo, person: Str, role: Role, action: Action) -> Decision {
+  // An opening is granted exactly when it's safe, and the door then counts as open.
+  claim (result is :granted)
+    == (action is :open_door(asked)
+      and (old zoo).doors.row(asked.door) is some(door)
+      and not is_unsafe(old zoo, door))
+
+  claim if action is :open_door(asked) {
+    if result is :granted {
+      zoo.doors.row(asked.door)?.is_open == true
+    } else {
+      result is :refused(_)
+    }
+  }
+
+  claim if result is :granted { adds_no_danger(old zoo, zoo) }
+  claim if result is :refused(_) { identical(zoo, old zoo) }
+
+  // A door only opens by a grant, and then stays as it is until it's reported closed.
+  claim every name: Text {
+    if zoo.doors.row(name)?.is_open == true and (old zoo).doors.row(name)?.is_open != true {
+      result is :granted and action is :open_door(asked) and asked.door == name
+    }
+  }
+
+  claim every name: Text {
+    if (old zoo).doors.row(name) is some(door) and door.is_open {
+      zoo.doors.row(name) == door or (action is :close_door(closed) and closed.door == name)
+    }
+  }
+
   if action.is_for_supervisors() and role is not :supervisor {
     return :refused(Refused { reason: :supervisors_only })
   }

@@ -1,6 +1,9 @@
 // Finds where a dangerous animal can get to a person.
 import json { Json }
-import ./paths { is_between, is_dangerous_in, is_occupied, is_threatened, is_unsafe, joins, leads_to_person, reaches }
+import ./paths {
+  is_between, is_dangerous_in, is_occupied, is_threatened, is_unsafe, joins, leads_to_person,
+  reaches,
+}
 import ./zoo { Door, Zoo }
 
 // `animal` is dangerous, and has a path from `animal_area` to the `people` in `area`.
@@ -25,7 +28,8 @@ pub fn hazard_at(zoo: Zoo, area: Str) -> Hazard? {
 // One for each occupied area that a dangerous animal can get to.
 pub fn hazards(zoo: Zoo) -> List<Hazard> {
   claim every area: Text {
-    result.any(hazard => hazard.area == area) == (is_occupied(zoo, area) and is_threatened(zoo, area))
+    result.any(hazard => hazard.area == area)
+      == (is_occupied(zoo, area) and is_threatened(zoo, area))
   }
 
   survey = Survey.of(zoo)
@@ -42,7 +46,10 @@ type Survey {
 
 fn Survey.of(zoo: Zoo) -> Survey {
   claim every area: Text { result.animal_origins.has(area) == is_threatened(zoo, area) }
-  claim every area: Text { result.people_origins.has(area) == leads_to_person(zoo, area) }
+  claim every area: Text {
+    result.people_origins.has(area) == leads_to_person(zoo, area)
+  }
+
   claim every area: Text { result.people.has(area) == is_occupied(zoo, area) }
   claim every area, _ in result.people { result.people_origins.get(area) == area }
 
@@ -90,7 +97,9 @@ fn origins(zoo: Zoo, starts: [Text]) -> Map<Text, Text> {
   claim every area, origin in result { starts.has(origin) and reaches(zoo, origin, area) }
   claim every start in starts { result.get(start) == start }
   claim every start in starts {
-    every area: Text { if reaches(zoo, start, area) { result.has(area) } }
+    every area: Text {
+      if reaches(zoo, start, area) { result.has(area) }
+    }
   }
 
   var found = Map<Text, Text>(), queue = List<Text>()
@@ -98,6 +107,7 @@ fn origins(zoo: Zoo, starts: [Text]) -> Map<Text, Text> {
     invariant queue == starts[..at]
     invariant every area: Text { found.has(area) == queue.has(area) }
     invariant every area, origin in found { origin == area and reaches(zoo, origin, area) }
+
     proof paths.reaches_itself(zoo, start)
     found[start] = start
     queue.push(start)
@@ -109,7 +119,12 @@ fn origins(zoo: Zoo, starts: [Text]) -> Map<Text, Text> {
     invariant every area: Text { found.has(area) == queue.has(area) }
     invariant every area, origin in found { starts.has(origin) and reaches(zoo, origin, area) }
     invariant every start in starts { found.get(start) == start }
-    invariant every i in 0..done { every b: Text { if joins(zoo, queue[i], b) { found.has(b) } } }
+    invariant every i in 0..done {
+      every b: Text {
+        if joins(zoo, queue[i], b) { found.has(b) }
+      }
+    }
+
     area = copy queue[done]
     origin = copy found[area]
     beside = neighbors(zoo, area)
@@ -118,8 +133,14 @@ fn origins(zoo: Zoo, starts: [Text]) -> Map<Text, Text> {
       invariant every a: Text { found.has(a) == queue.has(a) }
       invariant every a, o in found { starts.has(o) and reaches(zoo, o, a) }
       invariant every start in starts { found.get(start) == start }
-      invariant every i in 0..done { every b: Text { if joins(zoo, queue[i], b) { found.has(b) } } }
+      invariant every i in 0..done {
+        every b: Text {
+          if joins(zoo, queue[i], b) { found.has(b) }
+        }
+      }
+
       invariant every i in 0..at { found.has(beside[i]) }
+
       if found.has(next) { continue }
       proof paths.reaches_next(zoo, origin, area, next)
       found[next] = origin
@@ -136,15 +157,30 @@ fn origins(zoo: Zoo, starts: [Text]) -> Map<Text, Text> {
 // The areas that are one open door away.
 fn neighbors(zoo: Zoo, area: Str) -> List<Text> {
   claim every other in result { joins(zoo, area, other) }
-  claim every other: Text { if joins(zoo, area, other) { result.has(other) } }
+  claim every other: Text {
+    if joins(zoo, area, other) { result.has(other) }
+  }
 
   doors = zoo.doors.all_with_key(it => it.area, area).to_list()
-  prove every (name, door) in doors { zoo.doors.row(name) == door and (door.from == area or door.to == area) }
-  prove every name: Text { if zoo.doors.row(name) is some(door) and (door.from == area or door.to == area) { doors.has((name, door)) } }
+  prove every (name, door) in doors {
+    zoo.doors.row(name) == door and (door.from == area or door.to == area)
+  }
+
+  prove every name: Text {
+    if zoo.doors.row(name) is some(door) and (door.from == area or door.to == area) {
+      doors.has((name, door))
+    }
+  }
+
   var found = List<Text>()
   for at, (_, door) in doors {
     invariant every other in found { joins(zoo, area, other) }
-    invariant every i in 0..at { if doors[i].1.is_open { found.has(if doors[i].1.from == area { doors[i].1.to } else { doors[i].1.from }) } }
+    invariant every i in 0..at {
+      if doors[i].1.is_open {
+        found.has(if doors[i].1.from == area { doors[i].1.to } else { doors[i].1.from })
+      }
+    }
+
     if door.is_open {
       found.push(if door.from == area { door.to } else { door.from })
     }

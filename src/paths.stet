@@ -7,7 +7,9 @@ pub spec fn is_between(door: Door, a: Str, b: Str) -> Bool {
 
 // There's an open door between the two areas.
 pub spec fn joins(zoo: Zoo, a: Str, b: Str) -> Bool {
-  any name: Text { zoo.doors.row(name) is some(door) and door.is_open and is_between(door, a, b) }
+  any name: Text {
+    zoo.doors.row(name) is some(door) and door.is_open and is_between(door, a, b)
+  }
 }
 
 // The areas that a walk leaves, in order.
@@ -34,7 +36,9 @@ pub spec fn is_occupied(zoo: Zoo, name: Str) -> Bool {
 // A dangerous animal can get to this area.
 pub spec fn is_threatened(zoo: Zoo, area: Str) -> Bool {
   any name: Text {
-    zoo.animals.row(name) is some(animal) and animal.is_dangerous and reaches(zoo, animal.area, area)
+    zoo.animals.row(name) is some(animal)
+      and animal.is_dangerous
+      and reaches(zoo, animal.area, area)
   }
 }
 
@@ -49,6 +53,20 @@ pub spec fn is_unsafe(zoo: Zoo, door: Door) -> Bool {
     or (is_threatened(zoo, door.to) and leads_to_person(zoo, door.from))
 }
 
+// The harm itself: this animal is dangerous, and has a path to this occupied area.
+pub spec fn endangers(zoo: Zoo, name: Str, area: Str) -> Bool {
+  zoo.animals.row(name) is some(animal)
+    and animal.is_dangerous
+    and is_occupied(zoo, area)
+    and reaches(zoo, animal.area, area)
+}
+
+pub spec fn adds_no_danger(before: Zoo, after: Zoo) -> Bool {
+  every name: Text, area: Text {
+    if endangers(after, name, area) { endangers(before, name, area) }
+  }
+}
+
 proof fn walk_reaches(zoo: Zoo, from: Str, walk: Walk, to: Str) {
   require leads(zoo, from, walk.via, to)
   claim reaches(zoo, from, to)
@@ -56,13 +74,16 @@ proof fn walk_reaches(zoo: Zoo, from: Str, walk: Walk, to: Str) {
 
 pub proof fn reaches_itself(zoo: Zoo, area: Str) {
   claim reaches(zoo, area, area)
+
   walk_reaches(zoo, area, Walk { via: [] }, area)
 }
 
 pub proof fn reaches_next(zoo: Zoo, from: Str, area: Text, next: Str) {
   require reaches(zoo, from, area), joins(zoo, area, next)
   claim reaches(zoo, from, next)
-  prove every walk: Walk { if leads(zoo, from, walk.via, area) { reaches(zoo, from, next) } } by {
+  prove every walk: Walk {
+    if leads(zoo, from, walk.via, area) { reaches(zoo, from, next) }
+  } by {
     prove (walk.via + [area])[..walk.via.size] == walk.via
     walk_reaches(zoo, from, Walk { via: walk.via + [area] }, next)
   }
@@ -70,19 +91,111 @@ pub proof fn reaches_next(zoo: Zoo, from: Str, area: Text, next: Str) {
 
 // No open door leads out of these areas.
 pub spec fn is_sealed(zoo: Zoo, areas: Map<Text, Text>) -> Bool {
-  every a: Text { every b: Text { if areas.has(a) and joins(zoo, a, b) { areas.has(b) } } }
+  every a: Text {
+    every b: Text {
+      if areas.has(a) and joins(zoo, a, b) { areas.has(b) }
+    }
+  }
 }
 
 proof fn walk_stays_in(zoo: Zoo, areas: Map<Text, Text>, from: Text, via: [Text], to: Text) {
   require is_sealed(zoo, areas), areas.has(from), leads(zoo, from, via, to)
   claim areas.has(to)
+
   if via.last() is some(last) { walk_stays_in(zoo, areas, from, via[..via.size - 1], last) }
 }
 
 pub proof fn stays_in(zoo: Zoo, areas: Map<Text, Text>) {
   require is_sealed(zoo, areas)
-  claim every from: Text, to: Text { if areas.has(from) and reaches(zoo, from, to) { areas.has(to) } }
+  claim every from: Text, to: Text {
+    if areas.has(from) and reaches(zoo, from, to) { areas.has(to) }
+  }
+
   prove every from: Text, to: Text, walk: Walk {
     if areas.has(from) and leads(zoo, from, walk.via, to) { areas.has(to) }
-  } by { walk_stays_in(zoo, areas, from, walk.via, to) }
+  } by {
+    walk_stays_in(zoo, areas, from, walk.via, to)
+  }
+}
+
+proof fn walk_from_next(zoo: Zoo, previous: Text, from: Text, via: [Text], to: Text) {
+  require joins(zoo, previous, from), leads(zoo, from, via, to)
+  claim reaches(zoo, previous, to)
+
+  if via.last() is some(last) {
+    walk_from_next(zoo, previous, from, via[..via.size - 1], last)
+    reaches_next(zoo, previous, last, to)
+  } else {
+    reaches_itself(zoo, previous)
+    reaches_next(zoo, previous, previous, to)
+  }
+}
+
+proof fn walk_back(zoo: Zoo, from: Text, via: [Text], to: Text) {
+  require leads(zoo, from, via, to)
+  claim reaches(zoo, to, from)
+
+  if via.last() is some(last) {
+    walk_back(zoo, from, via[..via.size - 1], last)
+    prove joins(zoo, to, last)
+    prove every walk: Walk {
+      if leads(zoo, last, walk.via, from) { reaches(zoo, to, from) }
+    } by {
+      walk_from_next(zoo, to, last, walk.via, from)
+    }
+  } else {
+    reaches_itself(zoo, from)
+  }
+}
+
+proof fn reaches_back(zoo: Zoo, from: Text, to: Text) {
+  claim if reaches(zoo, from, to) { reaches(zoo, to, from) }
+  prove every walk: Walk {
+    if leads(zoo, from, walk.via, to) { reaches(zoo, to, from) }
+  } by {
+    walk_back(zoo, from, walk.via, to)
+  }
+}
+
+// `door` is the only one that's open in `after` and wasn't in `before`.
+pub spec fn opens_only(before: Zoo, after: Zoo, door: Door) -> Bool {
+  every a: Text, b: Text {
+    if joins(after, a, b) { joins(before, a, b) or is_between(door, a, b) }
+  }
+}
+
+// A walk that needs the new door comes to one side of it, and goes on from the other.
+proof fn walk_splits(before: Zoo, after: Zoo, door: Door, from: Text, via: [Text], to: Text) {
+  require opens_only(before, after, door), leads(after, from, via, to)
+  claim reaches(before, from, to)
+    or (reaches(before, from, door.from) and reaches(before, door.to, to))
+    or (reaches(before, from, door.to) and reaches(before, door.from, to))
+
+  reaches_itself(before, to)
+  if via.last() is some(last) {
+    walk_splits(before, after, door, from, via[..via.size - 1], last)
+    if joins(before, last, to) {
+      if reaches(before, from, last) { reaches_next(before, from, last, to) }
+      if reaches(before, door.from, last) { reaches_next(before, door.from, last, to) }
+      if reaches(before, door.to, last) { reaches_next(before, door.to, last, to) }
+    }
+  }
+}
+
+// The interlock's rule is enough to prevent the harm.
+pub proof fn safe_door_adds_no_danger(before: Zoo, after: Zoo, door: Door) {
+  require opens_only(before, after, door), not is_unsafe(before, door)
+  require identical(before.animals, after.animals), identical(before.areas, after.areas)
+  claim adds_no_danger(before, after)
+  prove every from: Text, to: Text, walk: Walk {
+    if leads(after, from, walk.via, to) {
+      reaches(before, from, to)
+        or (reaches(before, from, door.from) and reaches(before, to, door.to))
+        or (reaches(before, from, door.to) and reaches(before, to, door.from))
+    }
+  } by {
+    walk_splits(before, after, door, from, walk.via, to)
+    reaches_back(before, door.from, to)
+    reaches_back(before, door.to, to)
+  }
 }

@@ -2,6 +2,7 @@
 import json { Json }
 import server/store
 import ./interlock
+import ./paths
 
 // There's one spelling of each name, so "Den" can't be mistaken for a second "den".
 pub type Name = Text where is_name(it), "must be 1 to 64 lower-case letters, digits, - or _"
@@ -100,9 +101,14 @@ pub fn Zoo.remove_door(edit self, name: Str) {
 
 // This is the only way that a door opens. It fails with the Hazard if that isn't safe.
 pub fn Zoo.open_door(edit self, name: Str) {
+  claim succeeds == ((old @doors).row(name) is some(was) and not paths.is_unsafe(old self, was))
+  claim if succeeds { paths.adds_no_danger(old self, self) } else { identical(self, old self) }
+
   door = @doors.get(name) else fail Reason.no_such_door
   if interlock.hazard_of_opening(self, door) is some(hazard) { fail hazard }
+  spec opened = door
   @doors.put(name, Door { ..door, is_open: true })
+  proof paths.safe_door_adds_no_danger(old self, self, opened)
 }
 
 pub fn Zoo.close_door(edit self, name: Str) {
