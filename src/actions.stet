@@ -2,8 +2,8 @@
 import json { Json }
 import ./access { Role }
 import ./interlock { Hazard }
-import ./paths { adds_no_danger, is_unsafe }
-import ./zoo { Kind, Name, Reason, Zoo }
+import ./paths { adds_no_danger, is_a_threat, is_checked_in, is_threatened, is_unsafe }
+import ./zoo { Animal, Kind, Name, Reason, Zoo }
 
 pub type Action =
   | set_area(SetArea)
@@ -83,6 +83,30 @@ pub fn decide(edit zoo: Zoo, person: Str, role: Role, action: Action) -> Decisio
     }
   }
 
+  // Danger never keeps a check-in or a move from being recorded, and always raises an alarm.
+  claim if action is :check_in(place) and (old zoo).areas.has(place.area) {
+    is_checked_in(zoo, person, place.area)
+      and (result is :alarm(_)) == is_threatened(zoo, place.area)
+  }
+
+  claim if action is :move_animal(moved)
+      and (old zoo).animals.row(moved.animal) is some(animal)
+      and (old zoo).areas.has(moved.to) {
+    zoo.animals.row(moved.animal) == Animal { area: moved.to, is_dangerous: animal.is_dangerous }
+      and (result is :alarm(_)) == is_a_threat(zoo, moved.animal)
+  }
+
+  // People stay checked in until they, or a supervisor, check them out.
+  claim every who: Text, area: Text {
+    if is_checked_in(old zoo, who, area) and not is_checked_in(zoo, who, area) {
+      (action is :check_out(place) and place.area == area and who == person)
+        or (action is :check_out_other(other)
+          and other.area == area
+          and other.person == who
+          and role is :supervisor)
+    }
+  }
+
   if action.is_for_supervisors() and role is not :supervisor {
     return :refused(Refused { reason: :supervisors_only })
   }
@@ -122,7 +146,10 @@ fn carry_out(edit zoo: Zoo, person: Str, action: Action) -> Decision {
 // The hazard that the person or the animal in a report is part of, once it has been recorded.
 fn hazard_revealed(zoo: Zoo, action: Action) -> Hazard? {
   match action {
-    :check_in(place) => interlock.hazard_at(zoo, place.area)
+    :check_in(place) => {
+      proof paths.reaches_itself(zoo, place.area)
+      interlock.hazard_at(zoo, place.area)
+    }
     :add_animal(added) => hazard_from(zoo, added.animal)
     :mark_animal(marked) => hazard_from(zoo, marked.animal)
     :move_animal(moved) => hazard_from(zoo, moved.animal)
@@ -131,6 +158,9 @@ fn hazard_revealed(zoo: Zoo, action: Action) -> Hazard? {
 }
 
 fn hazard_from(zoo: Zoo, name: Str) -> Hazard? {
+  claim (result is not none) == is_a_threat(zoo, name)
+
   animal = zoo.animals.get(name) else panic("the animal was just recorded")
+  proof paths.reaches_itself(zoo, animal.area)
   if animal.is_dangerous { interlock.hazard_at(zoo, animal.area) } else { none }
 }

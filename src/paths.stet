@@ -33,6 +33,10 @@ pub spec fn is_occupied(zoo: Zoo, name: Str) -> Bool {
   zoo.areas.row(name) is some(area) and not area.people.is_empty()
 }
 
+pub spec fn is_checked_in(zoo: Zoo, person: Str, name: Str) -> Bool {
+  zoo.areas.row(name) is some(area) and area.people.has(person)
+}
+
 // A dangerous animal can get to this area.
 pub spec fn is_threatened(zoo: Zoo, area: Str) -> Bool {
   any name: Text {
@@ -59,6 +63,13 @@ pub spec fn endangers(zoo: Zoo, name: Str, area: Str) -> Bool {
     and animal.is_dangerous
     and is_occupied(zoo, area)
     and reaches(zoo, animal.area, area)
+}
+
+// This animal is dangerous, and open doors join its area to an occupied one.
+pub spec fn is_a_threat(zoo: Zoo, name: Str) -> Bool {
+  zoo.animals.row(name) is some(animal)
+    and animal.is_dangerous
+    and leads_to_person(zoo, animal.area)
 }
 
 pub spec fn adds_no_danger(before: Zoo, after: Zoo) -> Bool {
