@@ -161,6 +161,5 @@ fn hazard_from(zoo: Zoo, name: Str) -> Hazard? {
   claim (result is not none) == is_a_threat(zoo, name)
 
   animal = zoo.animals.get(name) else panic("the animal was just recorded")
-  proof paths.reaches_itself(zoo, animal.area)
   if animal.is_dangerous { interlock.hazard_at(zoo, animal.area) } else { none }
 }

@@ -162,9 +162,6 @@ fn neighbors(zoo: Zoo, area: Str) -> List<Text> {
   }
 
   doors = zoo.doors.all_with_key(it => it.area, area).to_list()
-  prove every (name, door) in doors {
-    zoo.doors.row(name) == door and (door.from == area or door.to == area)
-  }
 
   prove every name: Text {
     if zoo.doors.row(name) is some(door) and (door.from == area or door.to == area) {
@@ -174,7 +171,6 @@ fn neighbors(zoo: Zoo, area: Str) -> List<Text> {
 
   var found = List<Text>()
   for at, (_, door) in doors {
-    invariant every other in found { joins(zoo, area, other) }
     invariant every i in 0..at {
       if doors[i].1.is_open {
         found.has(if doors[i].1.from == area { doors[i].1.to } else { doors[i].1.from })

@@ -78,16 +78,14 @@ pub spec fn adds_no_danger(before: Zoo, after: Zoo) -> Bool {
   }
 }
 
+// The rest of this file is lemmas.
+
 proof fn walk_reaches(zoo: Zoo, from: Str, walk: Walk, to: Str) {
   require leads(zoo, from, walk.via, to)
   claim reaches(zoo, from, to)
 }
 
-pub proof fn reaches_itself(zoo: Zoo, area: Str) {
-  claim reaches(zoo, area, area)
-
-  walk_reaches(zoo, area, Walk { via: [] }, area)
-}
+pub proof fn reaches_itself(zoo: Zoo, area: Str) { claim reaches(zoo, area, area) }
 
 pub proof fn reaches_next(zoo: Zoo, from: Str, area: Text, next: Str) {
   require reaches(zoo, from, area), joins(zoo, area, next)
@@ -138,7 +136,6 @@ proof fn walk_from_next(zoo: Zoo, previous: Text, from: Text, via: [Text], to: T
     reaches_next(zoo, previous, last, to)
   } else {
     reaches_itself(zoo, previous)
-    reaches_next(zoo, previous, previous, to)
   }
 }
 
@@ -148,14 +145,11 @@ proof fn walk_back(zoo: Zoo, from: Text, via: [Text], to: Text) {
 
   if via.last() is some(last) {
     walk_back(zoo, from, via[..via.size - 1], last)
-    prove joins(zoo, to, last)
     prove every walk: Walk {
       if leads(zoo, last, walk.via, from) { reaches(zoo, to, from) }
     } by {
       walk_from_next(zoo, to, last, walk.via, from)
     }
-  } else {
-    reaches_itself(zoo, from)
   }
 }
 
@@ -185,6 +179,8 @@ proof fn walk_splits(before: Zoo, after: Zoo, door: Door, from: Text, via: [Text
   reaches_itself(before, to)
   if via.last() is some(last) {
     walk_splits(before, after, door, from, via[..via.size - 1], last)
+
+    // A last step through an old door extends whichever of the three cases held before it.
     if joins(before, last, to) {
       if reaches(before, from, last) { reaches_next(before, from, last, to) }
       if reaches(before, door.from, last) { reaches_next(before, door.from, last, to) }
@@ -206,6 +202,8 @@ pub proof fn safe_door_adds_no_danger(before: Zoo, after: Zoo, door: Door) {
     }
   } by {
     walk_splits(before, after, door, from, walk.via, to)
+
+    // The walk goes from the door to the person, and `leads_to_person` goes the other way.
     reaches_back(before, door.from, to)
     reaches_back(before, door.to, to)
   }
