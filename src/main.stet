@@ -16,7 +16,9 @@ fn main() {
   host = settings.host("HOST") else "127.0.0.1"
   port = settings.port("PORT") else 8080
   tokens = Tokens.from_settings()
-  http_config = http.Config { max_body: 65_536, staff_role: Role.supervisor.rank }
+
+  // A decision may search the whole zoo, and a check-in must not be cut off on a slow machine.
+  http_config = http.Config { max_body: 65_536, cpu: 1s, staff_role: Role.supervisor.rank }
 
   // Check the settings first, since opening the data may upgrade it, and that can't be undone.
   http_config.validate(host)

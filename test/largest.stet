@@ -1,0 +1,94 @@
+// Fills the built server to its limits, with the longest names, and tries it before and after a
+// kill. The areas are in one row, so a dangerous animal's path is as long as it can be.
+import exec
+import json
+import settings
+import tasks
+import web
+
+const most = 10_000
+const token: Literal = "0123456789abcdef0123"
+
+fn start() -> exec.Child {
+  program = settings.program("PROGRAM") else panic("PROGRAM isn't set")
+  options = exec.Start {
+    output: :pipe,
+    overrides: exec.any_environment(),
+    settings: [
+      exec.EnvVar { name: "KEEPER_TOKENS", value: "ann:keeper-{token}" },
+      exec.EnvVar { name: "SUPERVISOR_TOKENS", value: "sue:{token}" },
+    ],
+  }
+
+  :started(server) = exec.start(program, options) else panic("the server didn't start")
+  if Exec.stream(server, :output)?.next() is none { panic("the server didn't start") }
+  server
+}
+
+fn name(i: Int) -> Text { i.zero_pad(64) }
+
+// Sends a request, checks its status and returns its body.
+fn call(api: web.Client, method: Str, path: Url, body: Str = "", status: Int = 200) -> json.Doc {
+  request = web.Request { method, body: :bytes("application/json", body) }
+  :response(response) = api.send(path, request) else panic("{method} {path} got no answer")
+  if response.status != status { panic("{method} {path} got {response.status}") }
+  response.json()
+}
+
+fn check(is_right: Bool, what: Literal) {
+  if not is_right { panic("wrong: {what}") }
+}
+
+// Sends the requests for one batch of rows, from several callers at once.
+fn each_of(from: Int, to: Int, send: concurrent fn(Int) -> json.Doc fails json.Error) {
+  _ = tasks.map_index(to - from, 16, i => send(from + i))
+}
+
+fn add_door(api: web.Client, i: Int) -> json.Doc {
+  ends = json.object().put("from", name((i + most - 1) % most)).put("to", name(i))
+  call(api, "PUT", "/doors/{name(i)}", ends.finish())
+}
+
+// Door i leads to area i from the one before. All are open except the last, and door 0, which
+// makes the row a ring. Doors are opened as the zoo grows, since that's quicker than at the end.
+fn fill(api: web.Client) {
+  for from in 0..most by 500 {
+    (first_door, to) = (max(from, 1), from + 500)
+    each_of(from, to, i => call(api, "PUT", "/areas/{name(i)}", `{"kind":"den"}`))
+    each_of(first_door, to, i => add_door(api, i))
+    each_of(first_door, min(to, most - 1), i => call(api, "POST", "/doors/{name(i)}/open"))
+  }
+
+  _ = add_door(api, 0)
+  each_of(0, most, i => {
+    animal = json.object().put("name", name(i)).put("area", name(0)).put("dangerous", false)
+    call(api, "POST", "/animals", animal.finish())
+  })
+
+  _ = call(api, "PUT", "/areas/more", `{"kind":"den"}`, 409)
+}
+
+fn main() {
+  url = settings.url("URL") else panic("URL isn't set")
+  api = web.Client { site: web.site(url), auth: web.bearer_from_secret(copy token, url) }
+  var server = start()
+  fill(api)
+  _ = call(api, "POST", "/animals/{name(0)}/mark", `{"dangerous":true}`)
+  _ = call(api, "POST", "/areas/{name(most - 1)}/check-in")
+
+  _ = exec.stop(server, :kill, 0s)
+  server = start()
+  refused = call(api, "POST", "/doors/{name(most - 1)}/open", status: 409)
+  check(refused.at("decision").at("hazard").at("animal").text() == name(0), "the hazard")
+  alarm = call(api, "POST", "/areas/{name(most - 2)}/check-in")
+  check(alarm.at("decision").at("outcome").text() == "alarm", "the check-in's outcome")
+  check(call(api, "GET", "/alarms").at("alarms").items().count() == 1, "the alarms")
+  check(call(api, "GET", "/zoo").at("animals").items().count() == most, "the animals")
+
+  log = call(api, "GET", "/log?after=20000&limit=200")
+  check(
+    log.at("entries").items().count() == 200 and log.at("last").int() == 4 * most + 3,
+    "the log",
+  )
+  check(exec.stop(server, :term, 10s) is :exited(0), "how the server stopped")
+}
