@@ -22,3 +22,20 @@
 5. Every request and its decision stay in the log, unchanged, even after a restart.
 6. Only supervisors edit the layout, say which animals are dangerous or read the log, and nobody does
    anything without a token.
+
+## Other rules
+- Checking in to one area doesn't check a person out of another. They count as being in both.
+- Asking to open a door doesn't place anyone anywhere. Only a check-in does.
+- Doors can be passed in both directions. A new door counts as closed.
+- Asking to open a door that's already open is decided afresh, and a refusal leaves it open.
+- Anyone may report any door closed, even one that's already closed.
+- A move needs no open door, since the animal may be crated or may have escaped.
+- Adding a dangerous animal, or marking one, is recorded and raises an alarm just as a move does.
+- An alarm is only in the reply, the log and `GET /alarms`. Nobody is paged, and it ends with the danger.
+- An open door can't be edited or removed, and nor can an area be removed while it has a door, an
+  animal or a person.
+- A name of an area, a door or an animal is 1 to 64 lower-case letters, digits, `-` or `_`. There may
+  be 10,000 of each.
+- A retry that got its first answer is logged with the outcome `repeated`.
+- If a request can't be saved, as on a full disk, it gets a 5xx and isn't permission. An opening that
+  got no clear answer may still count as open, so report the door closed or ask again.
