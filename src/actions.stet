@@ -67,7 +67,13 @@ pub fn decide(edit zoo: Zoo, person: Str, role: Role, action: Action) -> Decisio
     }
   }
 
-  claim if result is :granted { adds_no_danger(old zoo, zoo) }
+  // A grant moves nobody, and gives no animal a path to a person.
+  claim if result is :granted {
+    identical(zoo.animals, (old zoo).animals)
+      and identical(zoo.areas, (old zoo).areas)
+      and adds_no_danger(old zoo, zoo)
+  }
+
   claim if result is :refused(_) { identical(zoo, old zoo) }
 
   // A door only opens by a grant, and then stays as it is until it's reported closed.
