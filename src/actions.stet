@@ -102,6 +102,48 @@ pub fn decide(edit zoo: Zoo, person: Str, role: Role, action: Action) -> Decisio
       and (result is :alarm(_)) == is_a_threat(zoo, moved.animal)
   }
 
+  // Nor does it keep a supervisor from adding or marking an animal, which raises the same alarm.
+  claim if action is :add_animal(added) {
+    (result is not :refused(_))
+      == (role is :supervisor
+        and (old zoo).areas.has(added.area)
+        and not (old zoo).animals.has(added.animal)
+        and (old zoo).animals.size() < 10_000)
+  }
+
+  claim if action is :add_animal(added) and result is not :refused(_) {
+    zoo.animals.row(added.animal) == Animal { area: added.area, is_dangerous: added.dangerous }
+      and (result is :alarm(_)) == is_a_threat(zoo, added.animal)
+  }
+
+  claim if action is :mark_animal(marked)
+      and role is :supervisor
+      and (old zoo).animals.row(marked.animal) is some(animal) {
+    zoo.animals.row(marked.animal) == Animal { area: animal.area, is_dangerous: marked.dangerous }
+      and (result is :alarm(_)) == is_a_threat(zoo, marked.animal)
+  }
+
+  // No animal is forgotten. It keeps its area until it's moved, and its mark until a supervisor
+  // changes that, unless a supervisor removes it.
+  claim every name: Text {
+    if (old zoo).animals.row(name) is some(was) {
+      if zoo.animals.row(name) is some(now) {
+        (now.area == was.area
+            or (action is :move_animal(moved) and moved.animal == name and moved.to == now.area))
+          and (now.is_dangerous == was.is_dangerous
+            or (action is :mark_animal(marked) and marked.animal == name and role is :supervisor))
+      } else {
+        action is :remove_animal(removed) and removed.animal == name and role is :supervisor
+      }
+    }
+  }
+
+  claim every name: Text {
+    if zoo.animals.has(name) and not (old zoo).animals.has(name) {
+      action is :add_animal(added) and added.animal == name
+    }
+  }
+
   // People stay checked in until they, or a supervisor, check them out.
   claim every who: Text, area: Text {
     if is_checked_in(old zoo, who, area) and not is_checked_in(zoo, who, area) {
