@@ -2,7 +2,9 @@
 import json { Json }
 import ./access { Role }
 import ./interlock { Hazard }
-import ./paths { adds_no_danger, is_a_threat, is_checked_in, is_threatened, is_unsafe }
+import ./paths {
+  adds_no_danger, is_a_threat, is_checked_in, is_real, is_threatened, is_through, is_unsafe,
+}
 import ./zoo { Animal, Kind, Name, Reason, Zoo }
 
 pub type Action =
@@ -123,6 +125,24 @@ pub fn decide(edit zoo: Zoo, person: Str, role: Role, action: Action) -> Decisio
       and (result is :alarm(_)) == is_a_threat(zoo, marked.animal)
   }
 
+  // An alarm's hazard is true, and is about the person or the animal's area in the report.
+  claim if result is :alarm(Alarm { hazard }) {
+    is_real(zoo, hazard) and match action {
+      :check_in(place) => hazard.area == place.area and hazard.people.has(person)
+      :add_animal(added) => hazard.animal_area == added.area
+      :mark_animal(marked) => zoo.animals.row(marked.animal)?.area == hazard.animal_area
+      :move_animal(moved) => hazard.animal_area == moved.to
+      else => false
+    }
+  }
+
+  // A door that's refused always comes with a hazard, which opening it would make true.
+  claim if action is :open_door(asked)
+      and (old zoo).doors.row(asked.door) is some(door)
+      and result is :refused(refused) {
+    refused.reason is :unsafe and refused.hazard is some(hazard) and is_through(zoo, door, hazard)
+  }
+
   // No animal is forgotten. It keeps its area until it's moved, and its mark until a supervisor
   // changes that, unless a supervisor removes it.
   claim every name: Text {
@@ -207,6 +227,9 @@ fn hazard_revealed(zoo: Zoo, action: Action) -> Hazard? {
 
 fn hazard_from(zoo: Zoo, name: Str) -> Hazard? {
   claim (result is not none) == is_a_threat(zoo, name)
+  claim if result is some(hazard) {
+    is_real(zoo, hazard) and zoo.animals.row(name)?.area == hazard.animal_area
+  }
 
   animal = zoo.animals.get(name) else panic("the animal was just recorded")
   if animal.is_dangerous { interlock.hazard_at(zoo, animal.area) } else { none }

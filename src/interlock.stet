@@ -1,8 +1,8 @@
 // Finds where a dangerous animal can get to a person.
 import json { Json }
 import ./paths {
-  is_between, is_dangerous_in, is_occupied, is_threatened, is_unsafe, joins, leads_to_person,
-  reaches,
+  has_true_names, is_between, is_dangerous_in, is_occupied, is_real, is_threatened, is_through,
+  is_unsafe, joins, leads_to_person, reaches,
 }
 import ./zoo { Door, Zoo }
 
@@ -13,16 +13,30 @@ pub data Hazard is Json { animal: Text, animal_area: Text, people: List<Text>, a
 // the other side leads to a person.
 pub fn hazard_of_opening(zoo: Zoo, door: Door) -> Hazard? {
   claim (result is not none) == is_unsafe(zoo, door)
+  claim if result is some(hazard) { is_through(zoo, door, hazard) }
 
   survey = Survey.of(zoo)
-  survey.hazard(door.from, door.to) else survey.hazard(door.to, door.from)
+  hazard = try (survey.hazard(door.from, door.to) else survey.hazard(door.to, door.from))
+  proof paths.reaches_back(zoo, hazard.area, door.from)
+  proof paths.reaches_back(zoo, hazard.area, door.to)
+  hazard
 }
 
 // Returns a hazard if this area is open to both a dangerous animal and a person.
 pub fn hazard_at(zoo: Zoo, area: Str) -> Hazard? {
   claim (result is not none) == (is_threatened(zoo, area) and leads_to_person(zoo, area))
+  claim if result is some(hazard) { is_real(zoo, hazard) }
 
-  Survey.of(zoo).hazard(area, area)
+  // It names those who are in this very area, if there are any.
+  claim if result is some(hazard) and is_occupied(zoo, area) { hazard.area == area }
+  claim every name: Text {
+    if result is some(hazard) and is_dangerous_in(zoo, name, area) { hazard.animal_area == area }
+  }
+
+  hazard = try Survey.of(zoo).hazard(area, area)
+  proof paths.reaches_back(zoo, hazard.area, area)
+  proof paths.reaches_by_way_of(zoo, hazard.animal_area, area, hazard.area)
+  hazard
 }
 
 // One for each occupied area that a dangerous animal can get to.
@@ -31,6 +45,8 @@ pub fn hazards(zoo: Zoo) -> List<Hazard> {
     result.any(hazard => hazard.area == area)
       == (is_occupied(zoo, area) and is_threatened(zoo, area))
   }
+
+  claim every hazard in result { is_real(zoo, hazard) }
 
   survey = Survey.of(zoo)
   survey.people.keys().filter_map(area => survey.hazard(area, area))
@@ -52,6 +68,22 @@ fn Survey.of(zoo: Zoo) -> Survey {
 
   claim every area: Text { result.people.has(area) == is_occupied(zoo, area) }
   claim every area, _ in result.people { result.people_origins.get(area) == area }
+  claim every area, _ in result.animals { result.animal_origins.get(area) == area }
+  claim every area, name in result.animals { is_dangerous_in(zoo, name, area) }
+  claim every area, people in result.people { zoo.areas.row(area)?.people == people }
+  claim every name: Text {
+    if zoo.animals.row(name) is some(animal) and animal.is_dangerous {
+      result.animals.has(animal.area)
+    }
+  }
+
+  claim every area, origin in result.animal_origins {
+    result.animals.has(origin) and reaches(zoo, origin, area)
+  }
+
+  claim every area, origin in result.people_origins {
+    result.people.has(origin) and reaches(zoo, origin, area)
+  }
 
   (animals, people) = (dangerous_animals(zoo), people_by_area(zoo))
   animal_origins = origins(zoo, animals.keys())

@@ -1,4 +1,5 @@
 // What it means to have a path through the zoo. Only claims use this module.
+import ./interlock { Hazard }
 import ./zoo { Door, Zoo }
 
 pub spec fn is_between(door: Door, a: Str, b: Str) -> Bool {
@@ -78,6 +79,26 @@ pub spec fn adds_no_danger(before: Zoo, after: Zoo) -> Bool {
   }
 }
 
+// The hazard's animal is dangerous and is where it says, and its people are all who are in its
+// area.
+pub spec fn has_true_names(zoo: Zoo, hazard: Hazard) -> Bool {
+  is_dangerous_in(zoo, hazard.animal, hazard.animal_area)
+    and is_occupied(zoo, hazard.area)
+    and zoo.areas.row(hazard.area)?.people == hazard.people
+}
+
+// That animal can get to those people now.
+pub spec fn is_real(zoo: Zoo, hazard: Hazard) -> Bool {
+  has_true_names(zoo, hazard) and reaches(zoo, hazard.animal_area, hazard.area)
+}
+
+// That animal can get to one side of the door, and from the other side to those people.
+pub spec fn is_through(zoo: Zoo, door: Door, hazard: Hazard) -> Bool {
+  has_true_names(zoo, hazard)
+    and ((reaches(zoo, hazard.animal_area, door.from) and reaches(zoo, door.to, hazard.area))
+      or (reaches(zoo, hazard.animal_area, door.to) and reaches(zoo, door.from, hazard.area)))
+}
+
 // The rest of this file is lemmas.
 
 proof fn walk_reaches(zoo: Zoo, from: Str, walk: Walk, to: Str) {
@@ -153,12 +174,32 @@ proof fn walk_back(zoo: Zoo, from: Text, via: [Text], to: Text) {
   }
 }
 
-proof fn reaches_back(zoo: Zoo, from: Text, to: Text) {
+pub proof fn reaches_back(zoo: Zoo, from: Text, to: Text) {
   claim if reaches(zoo, from, to) { reaches(zoo, to, from) }
   prove every walk: Walk {
     if leads(zoo, from, walk.via, to) { reaches(zoo, to, from) }
   } by {
     walk_back(zoo, from, walk.via, to)
+  }
+}
+
+proof fn walk_on(zoo: Zoo, from: Text, middle: Text, via: [Text], to: Text) {
+  require reaches(zoo, from, middle), leads(zoo, middle, via, to)
+  claim reaches(zoo, from, to)
+
+  if via.last() is some(last) {
+    walk_on(zoo, from, middle, via[..via.size - 1], last)
+    reaches_next(zoo, from, last, to)
+  }
+}
+
+pub proof fn reaches_by_way_of(zoo: Zoo, from: Text, middle: Text, to: Text) {
+  require reaches(zoo, from, middle), reaches(zoo, middle, to)
+  claim reaches(zoo, from, to)
+  prove every walk: Walk {
+    if leads(zoo, middle, walk.via, to) { reaches(zoo, from, to) }
+  } by {
+    walk_on(zoo, from, middle, walk.via, to)
   }
 }
 

@@ -103,6 +103,9 @@ pub fn Zoo.remove_door(edit self, name: Str) {
 pub fn Zoo.open_door(edit self, name: Str) {
   claim succeeds == ((old @doors).row(name) is some(was) and not paths.is_unsafe(old self, was))
   claim if succeeds { paths.adds_no_danger(old self, self) } else { identical(self, old self) }
+  claim if fails interlock.Hazard(hazard) {
+    @doors.row(name) is some(door) and paths.is_through(self, door, hazard)
+  }
 
   door = @doors.get(name) else fail Reason.no_such_door
   if interlock.hazard_of_opening(self, door) is some(hazard) { fail hazard }
