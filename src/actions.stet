@@ -5,7 +5,7 @@ import ./interlock { Hazard }
 import ./paths {
   adds_no_danger, is_a_threat, is_checked_in, is_real, is_threatened, is_through, is_unsafe,
 }
-import ./zoo { Animal, Kind, Name, Reason, Zoo }
+import ./zoo { Animal, Door, Kind, Name, Reason, Zoo }
 
 pub type Action =
   | set_area(SetArea)
@@ -91,6 +91,24 @@ pub fn decide(edit zoo: Zoo, person: Str, role: Role, action: Action) -> Decisio
     }
   }
 
+  claim if action is :close_door(closed) and (old zoo).doors.has(closed.door) {
+    result is :recorded and zoo.doors.row(closed.door)?.is_open == false
+  }
+
+  // A door, open or closed, joins the areas that a supervisor last gave it.
+  claim every name: Text {
+    if zoo.doors.row(name)?.from != (old zoo).doors.row(name)?.from
+        or zoo.doors.row(name)?.to != (old zoo).doors.row(name)?.to {
+      role is :supervisor
+        and ((action is :set_door(given) and given.door == name)
+          or (action is :remove_door(removed) and removed.door == name))
+    }
+  }
+
+  claim if action is :set_door(given) and result is not :refused(_) {
+    zoo.doors.row(given.door) == Door { from: given.from, to: given.to, is_open: false }
+  }
+
   // Danger never keeps a check-in or a move from being recorded, and always raises an alarm.
   claim if action is :check_in(place) and (old zoo).areas.has(place.area) {
     is_checked_in(zoo, person, place.area)
@@ -173,6 +191,28 @@ pub fn decide(edit zoo: Zoo, person: Str, role: Role, action: Action) -> Decisio
           and other.person == who
           and role is :supervisor)
     }
+  }
+
+  claim if action is :check_out(place) and is_checked_in(old zoo, person, place.area) {
+    result is :recorded and not is_checked_in(zoo, person, place.area)
+  }
+
+  // Nobody is checked in by anyone else.
+  claim every who: Text, area: Text {
+    if is_checked_in(zoo, who, area) and not is_checked_in(old zoo, who, area) {
+      action is :check_in(place) and place.area == area and who == person
+    }
+  }
+
+  // A keeper may do just these five things, and a supervisor is never turned away for their role.
+  claim if action is not :unreadable(_) {
+    (result is :refused(Refused { reason: :supervisors_only, .. }))
+      == (role is :keeper
+        and action is not :open_door(_)
+          | :close_door(_)
+          | :move_animal(_)
+          | :check_in(_)
+          | :check_out(_))
   }
 
   if action.is_for_supervisors() and role is not :supervisor {
