@@ -55,6 +55,9 @@ fn Action.is_for_supervisors(self) -> Bool {
 
 // Decides a request, and changes the zoo to match.
 pub fn decide(edit zoo: Zoo, person: Str, role: Role, action: Action) -> Decision {
+  // The harm itself: whatever is asked, nobody is put in danger without an alarm.
+  claim result is :alarm(_) or paths.puts_nobody_in_danger(old zoo, zoo)
+
   // An opening is granted exactly when it's safe, and the door then counts as open.
   claim (result is :granted)
     == (action is :open_door(asked)
@@ -219,12 +222,20 @@ pub fn decide(edit zoo: Zoo, person: Str, role: Role, action: Action) -> Decisio
     return :refused(Refused { reason: :supervisors_only })
   }
 
-  carry_out(edit zoo, person, action) catch failure {
-    :refused(match failure {
+  decision = carry_out(edit zoo, person, action) catch failure {
+    return :refused(match failure {
       Reason(reason) => Refused { reason }
       Hazard(hazard) => Refused { reason: :unsafe, hazard }
     })
   }
+
+  proof paths.danger_is_a_threat(zoo)
+  prove if decision is not :granted { paths.opens_nothing(old zoo, zoo) }
+  if decision is not :granted {
+    proof paths.no_new_paths(old zoo, zoo)
+  }
+
+  decision
 }
 
 fn carry_out(edit zoo: Zoo, person: Str, action: Action) -> Decision {

@@ -79,6 +79,15 @@ pub spec fn adds_no_danger(before: Zoo, after: Zoo) -> Bool {
   }
 }
 
+// Wherever an animal can get to a person, that animal could already get to them there.
+pub spec fn puts_nobody_in_danger(before: Zoo, after: Zoo) -> Bool {
+  every name: Text, who: Text, area: Text {
+    if endangers(after, name, area) and is_checked_in(after, who, area) {
+      endangers(before, name, area) and is_checked_in(before, who, area)
+    }
+  }
+}
+
 // The hazard's animal is dangerous and is where it says, and its people are all who are in its
 // area.
 pub spec fn has_true_names(zoo: Zoo, hazard: Hazard) -> Bool {
@@ -247,5 +256,43 @@ pub proof fn safe_door_adds_no_danger(before: Zoo, after: Zoo, door: Door) {
     // The walk goes from the door to the person, and `leads_to_person` goes the other way.
     reaches_back(before, door.from, to)
     reaches_back(before, door.to, to)
+  }
+}
+
+pub spec fn opens_nothing(before: Zoo, after: Zoo) -> Bool {
+  every a: Text, b: Text {
+    if joins(after, a, b) { joins(before, a, b) }
+  }
+}
+
+proof fn walk_was_open(before: Zoo, after: Zoo, from: Text, via: [Text], to: Text) {
+  require opens_nothing(before, after), leads(after, from, via, to)
+  claim leads(before, from, via, to)
+
+  if via.last() is some(last) {
+    walk_was_open(before, after, from, via[..via.size - 1], last)
+  }
+}
+
+// Unless a door opens, there's no new path.
+pub proof fn no_new_paths(before: Zoo, after: Zoo) {
+  require opens_nothing(before, after)
+  claim every from: Text, to: Text {
+    if reaches(after, from, to) { reaches(before, from, to) }
+  }
+
+  prove every from: Text, to: Text, walk: Walk {
+    if leads(after, from, walk.via, to) { reaches(before, from, to) }
+  } by {
+    walk_was_open(before, after, from, walk.via, to)
+  }
+}
+
+// An animal that can get to someone is a threat, though that's defined by the way back.
+pub proof fn danger_is_a_threat(zoo: Zoo) {
+  claim every name: Text, area: Text {
+    if endangers(zoo, name, area) { is_a_threat(zoo, name) }
+  } by {
+    if zoo.animals.row(name) is some(animal) { reaches_back(zoo, animal.area, area) }
   }
 }
