@@ -37,14 +37,14 @@ fn has_changed<V: Copy + Owned + Equal, By: store.Indexes<Text, V>>(
   not after.all_changes(before, (_, old_row, new_row) => old_row == new_row)
 }
 
-fn guard_log(before: State, after: State, edit tx: Tx) {
-  only_grows = before.last_entry <= after.last_entry
+fn log_only_grows(before: State, after: State) -> Bool {
+  before.last_entry <= after.last_entry
     and after.log.all_changes(before.log, (number, old_entry, _) => {
       old_entry is none and before.last_entry < number <= after.last_entry
     })
+}
 
-  tx.guard_rule("the log only grows, at its end", only_grows)
-
+fn changes_are_logged(before: State, after: State) -> Bool {
   is_accepted = after.last_entry > before.last_entry
     and after.log.get(after.last_entry) is some(entry)
     and entry.decision is :granted | :recorded | :alarm(_)
@@ -53,35 +53,30 @@ fn guard_log(before: State, after: State, edit tx: Tx) {
     or has_changed(before.zoo.doors, after.zoo.doors)
     or has_changed(before.zoo.animals, after.zoo.animals)
 
-  tx.guard_rule("the zoo only changes by a logged request", is_accepted or not zoo_has_changed)
+  is_accepted or not zoo_has_changed
 }
 
-fn guard_roles(before: Zoo, after: Zoo, edit tx: Tx) {
-  if tx.role == Role.supervisor.rank { return }
-  same_areas = after.areas.all_changes(before.areas, (_, was, now) => was?.kind == now?.kind)
-  same_doors = after.doors.all_changes(before.doors, (_, was, now) => {
-    was?.from == now?.from and was?.to == now?.to
-  })
+fn has_same_layout(before: Zoo, after: Zoo) -> Bool {
+  after.areas.all_changes(before.areas, (_, was, now) => was?.kind == now?.kind)
+    and after.doors.all_changes(before.doors, (_, was, now) => {
+      was?.from == now?.from and was?.to == now?.to
+    })
+}
 
-  tx.guard_rule("only supervisors edit the layout", same_areas and same_doors)
+fn has_same_marks(before: Zoo, after: Zoo) -> Bool {
+  after.animals.all_changes(before.animals, (_, was, now) => was?.is_dangerous == now?.is_dangerous)
+}
 
-  same_marks = after.animals.all_changes(before.animals, (_, was, now) => {
-    was?.is_dangerous == now?.is_dangerous
-  })
-
-  tx.guard_rule("only supervisors say which animals are dangerous", same_marks)
-
-  others_stay = after.areas.all_changes(before.areas, (_, was, now) => {
+fn others_stay(before: Zoo, after: Zoo, caller: Str) -> Bool {
+  after.areas.all_changes(before.areas, (_, was, now) => {
     old_area = was else return true
-    old_area.people.all(person => person == tx.user_id or now?.people.has(person) == true)
+    old_area.people.all(person => person == caller or now?.people.has(person) == true)
   })
-
-  tx.guard_rule("only supervisors check someone else out", others_stay)
 }
 
 // `Zoo.open_door` decides what may open. This ties each door's state to the change's log entry.
-fn guard_doors(before: State, after: State, edit tx: Tx) {
-  as_logged = after.zoo.doors.all_changes(before.zoo.doors, (name, was, now) => {
+fn doors_are_as_logged(before: State, after: State) -> Bool {
+  after.zoo.doors.all_changes(before.zoo.doors, (name, was, now) => {
     (was_open, is_open) = (was?.is_open == true, now?.is_open == true)
     if was_open == is_open { return true }
     match after.log.get(after.last_entry)?.request {
@@ -90,15 +85,34 @@ fn guard_doors(before: State, after: State, edit tx: Tx) {
       else => false
     }
   })
-
-  tx.guard_rule("a door only opens or closes by a request to do so", as_logged)
 }
 
 pub State is saved_state.Stored {
-  // No route should ever break one of these. A change that does gets 500, and saves nothing.
+  // It's proved that no route breaks one of these, and each is checked on every change too. A
+  // change that broke one would get 500, and save nothing.
   fn rules(before: State, after: State, edit tx: Tx) {
-    guard_log(before, after, edit tx)
-    guard_doors(before, after, edit tx)
-    guard_roles(before.zoo, after.zoo, edit tx)
+    kept_log = tx.keeps_rule("the log only grows, at its end", log_only_grows(before, after))
+    proved require kept_log
+
+    is_logged = changes_are_logged(before, after)
+    kept_zoo = tx.keeps_rule("the zoo only changes by a logged request", is_logged)
+    proved require kept_zoo
+
+    as_logged = doors_are_as_logged(before, after)
+    kept_doors = tx.keeps_rule("a door only opens or closes by a request to do so", as_logged)
+    proved require kept_doors
+
+    is_supervisor = tx.role == Role.supervisor.rank
+    layout_is_fair = is_supervisor or has_same_layout(before.zoo, after.zoo)
+    kept_layout = tx.keeps_rule("only supervisors edit the layout", layout_is_fair)
+    proved require kept_layout
+
+    marks_are_fair = is_supervisor or has_same_marks(before.zoo, after.zoo)
+    kept_marks = tx.keeps_rule("only supervisors say which animals are dangerous", marks_are_fair)
+    proved require kept_marks
+
+    people_are_fair = is_supervisor or others_stay(before.zoo, after.zoo, tx.user_id)
+    kept_people = tx.keeps_rule("only supervisors check someone else out", people_are_fair)
+    proved require kept_people
   }
 }
