@@ -8,8 +8,14 @@ import server/http
 import server/saved_state
 import server/saved_state_disk
 import ./access { Role, Tokens }
+import ./actions
 import ./routes
-import ./state { database }
+import ./state { database, State }
+
+// Whatever is decided is logged, and no other decision is. package.stet lets only src/actions.stet
+// edit the zoo.
+claim never uses actions.decide except [State.decide_and_log]
+claim never uses State.add_entry except [State.decide_and_log, State.log_only]
 
 fn main() {
   system.private_file_modes()  // so that this machine's other users can't read what it saves

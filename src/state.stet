@@ -3,26 +3,75 @@ import json { Json }
 import server/saved_state { Tx }
 import server/store
 import ./access { Role }
-import ./actions { Action, Decision }
+import ./actions { Action, Decision, Refused }
 import ./zoo { Zoo }
 
 // One request, and what was decided.
 pub data Entry is Json { at: Moment, by: Text, role: Role, request: Action, decision: Decision }
 
 pub type State {
-  pub zoo: Zoo = Zoo.new(),
+  pub readonly zoo: Zoo = Zoo.new(),
   // Entries are numbered from 1, in the order that they were decided. The log never stops growing,
   // so it's on disk.
-  pub log: store.Table<Int, Entry, store.OnDisk> = store.Table(),
-  pub last_entry: Int = 0,
+  pub readonly log: store.Table<Int, Entry, store.OnDisk> = store.Table(),
+  pub readonly last_entry: Int = 0,
 }
 
 pub State is store.Tables
 
 pub const database = saved_state.Database<State>.new()
 
+// Decides a request for the change's caller, and returns its entry in the log.
+pub fn State.decide_and_log(edit self, tx: Tx, request: Action) -> Entry {
+  // `decide` is asked once, about this request by this caller, in the zoo as it stands.
+  claim actions.decide.calls.size == 1
+  claim before actions.decide(zoo, person, role, action) {
+    identical(zoo, old @zoo) and person == tx.user_id and role.rank == tx.role and action == request
+  }
+
+  // The zoo is as `decide` left it, and the log has what it decided.
+  claim every actions.decide(zoo, _, _, _) returned decision {
+    identical(@zoo, zoo) and adds_entry(old self, self, tx, request, decision)
+  }
+
+  claim @log.row(@last_entry) == result
+
+  decision = actions.decide(edit @zoo, tx.user_id, Role.of_rank(tx.role), request)
+  @add_entry(tx, request, decision)
+}
+
+// Logs a request that never got as far as being decided.
+pub fn State.log_only(edit self, tx: Tx, request: Action, decision: Decision) {
+  proved require is_undecided(decision)
+  claim identical(@zoo, old @zoo) and adds_entry(old self, self, tx, request, decision)
+
+  _ = @add_entry(tx, request, decision)
+}
+
+pub spec fn is_undecided(decision: Decision) -> Bool {
+  decision is :repeated | :refused(Refused { reason: :malformed | :bad_key, hazard: none })
+}
+
+// The log has one more entry, with this request and decision, and the change's caller and time.
+spec fn adds_entry(
+  before: State,
+  after: State,
+  tx: Tx,
+  request: Action,
+  decision: Decision,
+) -> Bool {
+  after.last_entry == before.last_entry + 1
+    and after.log.differs_only_at(before.log, after.last_entry)
+    and after.log.row(after.last_entry) is some(entry)
+    and entry.request == request
+    and entry.decision == decision
+    and entry.by == tx.user_id
+    and entry.role.rank == tx.role
+    and entry.at == tx.now
+}
+
 // Adds an entry to the log, under the number that `last_entry` then has.
-pub fn State.add_entry(edit self, tx: Tx, request: Action, decision: Decision) -> Entry {
+fn State.add_entry(edit self, tx: Tx, request: Action, decision: Decision) -> Entry {
   entry = Entry { at: tx.now, by: tx.user_id, role: Role.of_rank(tx.role), request, decision }
   @last_entry += 1
   @log.insert(@last_entry, entry)

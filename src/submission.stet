@@ -4,9 +4,8 @@ import format
 import json { Json }
 import server/http { Request, Response, SignedIn }
 import server/rules
-import ./access { Role }
 import ./actions { Action, Decision, Refused, Unreadable }
-import ./state { database, Entry }
+import ./state { database, Entry, is_undecided }
 
 pub data NumberedEntry is Json { number: Int, entry: format.Flat<Entry> }
 data Decided is Json { decision: Decision }
@@ -48,12 +47,13 @@ fn decide_and_log(caller: SignedIn<Text>, request: Request, action: Action) -> R
   signed_in = rules.caller(caller)
   author = if action is :open_door(_) { signed_in.ignore_idempotency_key() } else { signed_in }
   database.write(request, author, (state, tx) => {
-    decision = actions.decide(edit state.zoo, tx.user_id, Role.of_rank(tx.role), action)
-    entry = state.add_entry(tx, action, decision)
+    entry = state.decide_and_log(tx, action)
     http.json_of(200, NumberedEntry { number: state.last_entry, entry: format.Flat(entry) })
   })
 }
 
 fn log_only(caller: SignedIn<Text>, action: Action, decision: Decision) {
-  _ = database.change(caller, (state, tx) => state.add_entry(tx, action, decision))
+  proved require is_undecided(decision)
+
+  database.change(caller, (state, tx) => state.log_only(tx, action, decision))
 }
