@@ -36,6 +36,8 @@
   animal or a person.
 - A name of an area, a door or an animal is 1 to 64 lower-case letters, digits, `-` or `_`. There may
   be 10,000 of each.
+- A person's name has to fit in a path, so that a supervisor can check them out. A slash is sent as
+  `%2F`. The server doesn't start if a name has a dot at its start, or after `/`, `\` or `;`.
 - A retry that got its first answer is logged with the outcome `repeated`.
 - If a request can't be saved, as on a full disk, it gets a 5xx and isn't permission. An opening that
   got no clear answer may still count as open, so report the door closed or ask again.

@@ -21,13 +21,29 @@ pub type Tokens { keepers: config.Tokens, supervisors: config.Tokens }
 
 // Each of the two settings is a list of name:token pairs.
 pub fn Tokens.from_settings() -> Tokens {
-  keepers = config.tokens_from_env("KEEPER_TOKENS")
-  supervisors = config.tokens_from_env("SUPERVISOR_TOKENS")
+  keepers = read_tokens("KEEPER_TOKENS")
+  supervisors = read_tokens("SUPERVISOR_TOKENS")
   if keepers.overlaps(supervisors) {
     fail settings.invalid("KEEPER_TOKENS", "has a token that's also in SUPERVISOR_TOKENS")
   }
 
   Tokens { keepers, supervisors }
+}
+
+// A supervisor checks someone out by putting their name in a path, where a part such as .. or ..;x
+// would be refused.
+fn read_tokens(setting: Literal) -> config.Tokens {
+  tokens = config.tokens_from_env(setting)
+  for name in tokens.names() {
+    if name.starts_with(".") or ["/.", `\.`, ";."].any(start => name.contains(start)) {
+      fail settings.invalid(
+        setting,
+        "has a name with a dot at its start, or after a slash or a semicolon",
+      )
+    }
+  }
+
+  tokens
 }
 
 pub fn Tokens.sign_in(self, request: http.SignInRequest) -> auth.SignIn<Text> {

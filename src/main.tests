@@ -145,6 +145,37 @@ test "people check themselves in and out, and a supervisor can check anyone out"
   })
 }
 
+test "a supervisor can check someone out, whatever their name is" {
+  (name, in_path) = each(
+    ("vet/ann", "vet%2Fann"),
+    ("Ann Lee?", "Ann%20Lee%3F"),
+    ("zoë%", "zo%C3%AB%25"),
+    ("vet\\ann", "vet%5Cann"),
+    ("a//b.", "a%2F%2Fb."),
+    ("a.;b", "a.%3Bb"),
+    ("%2E", "%252E"),
+    ("/", "%2F"),
+  )
+
+  settings = ["KEEPER_TOKENS={name}:{token_of("ann")}", "SUPERVISOR_TOKENS=sue:{token_of("sue")}"]
+  scenarios.run(main, settings: settings, () => {
+    build_zoo()
+    expect signed_in("ann").post("/areas/hall/check-in", "").text_at("by") == name
+    expect signed_in("sue").delete("/areas/hall/people/{in_path}").status() == 200
+    expect signed_in("sue").get("/zoo").json_at("areas.1.people") == "[]"
+  })
+}
+
+test "the server doesn't start with a name that no path can hold" {
+  name = each(".", "..", "..;a", "a;.", "a/../b", `a\.`)
+  (keeper, supervisor) = each((name, "sue"), ("ann", name))
+  scenarios.run(main, autostart: false, () => {
+    keepers = "KEEPER_TOKENS='{keeper}:{token_of("ann")}'"
+    supervisors = "SUPERVISOR_TOKENS='{supervisor}:{token_of("sue")}'"
+    expect run_command("{keepers} {supervisors}").exit_code == 2
+  })
+}
+
 test "a granted door counts as open until it's reported closed, even after a power loss" {
   with_server(() => {
     build_zoo()

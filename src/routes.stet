@@ -1,7 +1,7 @@
 // The HTTP API.
 import format
 import json { Json }
-import server/http { Later, Request, Response, SignedIn, Staff }
+import server/http { Later, Request, Response, SignedIn, Staff, WithSlashes }
 import server/verbs { Verbs }
 import ./actions {
   AddAnimal, MarkAnimal, MoveAnimal, OfAnimal, OfArea, OfDoor, OfPerson, SetArea, SetDoor,
@@ -25,7 +25,7 @@ pub fn add_routes(edit router: http.Router<Text>) {
   router.write("POST /animals/:animal/move", move)
   router.write("POST /areas/:area/check-in", check_in)
   router.write("POST /areas/:area/check-out", check_out)
-  router.write("DELETE /areas/:area/people/:person", check_out_other)
+  router.write("DELETE /areas/:area/people/:person*", check_out_other)
   router.read("GET /zoo", read_zoo)
   router.read("GET /alarms", read_alarms)
   router.read("GET /log", read_log)
@@ -102,8 +102,16 @@ fn check_out(by: Caller, request: Request, area: Later<Name>) -> Response {
 }
 
 // Without this, someone who went home checked in would keep doors shut for good.
-fn check_out_other(by: Caller, request: Request, area: Later<Name>, person: Str) -> Response {
-  submit(by, request, () => :check_out_other(OfPerson { area: area.read(), person }))
+fn check_out_other(
+  by: Caller,
+  request: Request,
+  area: Later<Name>,
+  person: Later<WithSlashes>,
+) -> Response {
+  submit(by, request, () => :check_out_other(OfPerson {
+    area: area.read(),
+    person: person.read().text,
+  }))
 }
 
 fn read_zoo(_: Caller, request: Request) -> views.ZooView {
