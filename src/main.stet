@@ -11,11 +11,18 @@ import ./access { Role, Tokens }
 import ./actions
 import ./routes
 import ./state { database, State }
+import ./submission
 
 // Whatever is decided is logged, and no other decision is. package.stet lets only src/actions.stet
 // edit the zoo.
 claim never uses actions.decide except [State.decide_and_log]
 claim never uses State.add_entry except [State.decide_and_log, State.log_only]
+
+// Only `submit` changes what's stored, so every route that does has to keep its claims.
+claim never uses submission.decide_and_log except [submission.submit]
+claim never uses submission.log_only except [submission.submit]
+claim never uses saved_state.Database.write except [submission.decide_and_log]
+claim never uses saved_state.Database.change except [submission.log_only]
 
 fn main() {
   system.private_file_modes()  // so that this machine's other users can't read what it saves

@@ -40,16 +40,17 @@ pub fn State.decide_and_log(edit self, tx: Tx, request: Action) -> Entry {
   @add_entry(tx, request, decision)
 }
 
-// Logs a request that never got as far as being decided.
-pub fn State.log_only(edit self, tx: Tx, request: Action, decision: Decision) {
-  proved require is_undecided(decision)
-  claim identical(@zoo, old @zoo) and adds_entry(old self, self, tx, request, decision)
-
-  _ = @add_entry(tx, request, decision)
+// Why a request never got as far as being decided. None of these can pass for a permission.
+pub table Undecided | decision: Decision {
+  malformed         | :refused(Refused { reason: :malformed })
+  bad_key           | :refused(Refused { reason: :bad_key })
+  repeated          | :repeated
 }
 
-pub spec fn is_undecided(decision: Decision) -> Bool {
-  decision is :repeated | :refused(Refused { reason: :malformed | :bad_key, hazard: none })
+pub fn State.log_only(edit self, tx: Tx, request: Action, why: Undecided) {
+  claim identical(@zoo, old @zoo) and adds_entry(old self, self, tx, request, why.decision)
+
+  _ = @add_entry(tx, request, why.decision)
 }
 
 // The log has one more entry, with this request and decision, and the change's caller and time.

@@ -4,8 +4,9 @@ import format
 import json { Json }
 import server/http { Request, Response, SignedIn }
 import server/rules
-import ./actions { Action, Decision, Refused, Unreadable }
-import ./state { database, Entry, is_undecided }
+import server/saved_state
+import ./actions { Action, Decision, Unreadable }
+import ./state { database, Entry, State, Undecided }
 
 pub data NumberedEntry is Json { number: Int, entry: format.Flat<Entry> }
 data Decided is Json { decision: Decision }
@@ -17,18 +18,25 @@ pub fn submit(
   request: Request,
   read_action: fn() -> Action fails error.Error,
 ) -> Response {
+  // A request is decided at most once, and only gets an entry in reply once that has been saved.
+  claim decide_and_log.calls.size <= 1
+  claim if succeeds { decide_and_log returned _ }
+
+  // A request that's malformed or repeated goes to the log too.
+  claim decide_and_log called or log_only called
+  claim after decide_and_log(_, _, action) returned saved {
+    if saved.is_repeat { log_only(action: action, why: :repeated) called }
+  }
+
   action = read_action() catch e {
     unreadable = Unreadable { method: request.method, path: request.path }
-    log_only(caller, :unreadable(unreadable), :refused(Refused { reason: :malformed }))
+    log_only(caller, :unreadable(unreadable), :malformed)
     fail e
   }
 
   saved = decide_and_log(caller, request, action) catch e {
     // It's the store that refuses a key that's malformed, or was used for another request.
-    if e.status is 400 | 409 {
-      log_only(caller, action, :refused(Refused { reason: :bad_key }))
-    }
-
+    if e.status is 400 | 409 { log_only(caller, action, :bad_key) }
     fail e
   }
 
@@ -43,6 +51,9 @@ pub fn submit(
 // This is one change. Changes run one after another, so each decision sees all that was decided
 // before it, and none is sent until it's on the disk.
 fn decide_and_log(caller: SignedIn<Text>, request: Request, action: Action) -> Response {
+  claim if succeeds { saved_state.Database.write returned _ }
+  claim before State.decide_and_log(_, _, asked) { asked == action }
+
   // A stored grant must never be replayed, since the door may have been closed in the meantime.
   signed_in = rules.caller(caller)
   author = if action is :open_door(_) { signed_in.ignore_idempotency_key() } else { signed_in }
@@ -52,8 +63,9 @@ fn decide_and_log(caller: SignedIn<Text>, request: Request, action: Action) -> R
   })
 }
 
-fn log_only(caller: SignedIn<Text>, action: Action, decision: Decision) {
-  proved require is_undecided(decision)
+fn log_only(caller: SignedIn<Text>, action: Action, why: Undecided) {
+  claim if succeeds { State.log_only called }
+  claim before State.log_only(_, _, asked, given) { asked == action and given == why }
 
-  database.change(caller, (state, tx) => state.log_only(tx, action, decision))
+  database.change(caller, (state, tx) => state.log_only(tx, action, why))
 }
