@@ -4,6 +4,7 @@ import server/saved_state { Tx }
 import server/store
 import ./access { Role }
 import ./actions { Action, Decision, Refused }
+import ./paths
 import ./zoo { Zoo }
 
 // One request, and what was decided.
@@ -137,6 +138,32 @@ fn doors_are_as_logged(before: State, after: State) -> Bool {
   })
 }
 
+// A lion that's forgotten would make every later opening look safe.
+fn animals_are_as_logged(before: State, after: State) -> Bool {
+  after.zoo.animals.all_changes(before.zoo.animals, (name, was, now) => {
+    match after.log.get(after.last_entry)?.request {
+      some(:add_animal(added)) => added.animal == name and was is none
+      some(:remove_animal(removed)) => removed.animal == name and now is none
+      some(:mark_animal(marked)) => marked.animal == name and was?.area == now?.area
+      some(:move_animal(moved)) => moved.animal == name and was?.is_dangerous == now?.is_dangerous
+      else => false
+    }
+  })
+}
+
+// The change adds just one entry, which has the caller's name, and so can't hide a second request.
+fn adds_own_entry(before: State, after: State, tx: Tx) -> Bool {
+  after.last_entry == before.last_entry + 1
+    and after.log.get(after.last_entry) is some(entry)
+    and entry.by == tx.user_id
+    and entry.role.rank == tx.role
+}
+
+spec fn logs_alarm(after: State) -> Bool {
+  after.log.row(after.last_entry)?.decision is some(:alarm(alarm))
+    and paths.is_real(after.zoo, alarm.hazard)
+}
+
 pub State is saved_state.Stored {
   // It's proved that no route breaks one of these, and each is checked on every change too. A
   // change that broke one would get 500, and save nothing.
@@ -144,13 +171,21 @@ pub State is saved_state.Stored {
     kept_log = tx.keeps_rule("the log only grows, at its end", log_only_grows(before, after))
     proved require kept_log
 
+    is_own = after.last_entry == before.last_entry or adds_own_entry(before, after, tx)
+    kept_entry = tx.keeps_rule("a change logs one request, as its caller's", is_own)
+    proved require kept_entry
+
     is_logged = changes_are_logged(before, after)
     kept_zoo = tx.keeps_rule("the zoo only changes by a logged request", is_logged)
     proved require kept_zoo
 
-    as_logged = doors_are_as_logged(before, after)
-    kept_doors = tx.keeps_rule("a door only opens or closes by a request to do so", as_logged)
+    doors_match = doors_are_as_logged(before, after)
+    kept_doors = tx.keeps_rule("a door only opens or closes by a request to do so", doors_match)
     proved require kept_doors
+
+    animals_match = animals_are_as_logged(before, after)
+    kept_animals = tx.keeps_rule("an animal only changes by a request about it", animals_match)
+    proved require kept_animals
 
     is_supervisor = tx.role == Role.supervisor.rank
     layout_is_fair = is_supervisor or has_same_layout(before.zoo, after.zoo)
@@ -164,5 +199,10 @@ pub State is saved_state.Stored {
     people_are_fair = is_supervisor or others_stay(before.zoo, after.zoo, tx.user_id)
     kept_people = tx.keeps_rule("only supervisors check someone else out", people_are_fair)
     proved require kept_people
+
+    // This would take a search of the whole zoo, so it's proved but never run.
+    if not tx.skips_proof {
+      proved require paths.puts_nobody_in_danger(before.zoo, after.zoo) or logs_alarm(after)
+    }
   }
 }

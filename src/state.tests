@@ -1,11 +1,13 @@
 // These tests break each rule in `State.rules` on purpose. The routes never do, so nothing else
 // would notice if a rule were weakened or removed.
-import ./actions { OfArea, OfDoor, Refused }
+import ./actions { AddAnimal, MarkAnimal, MoveAnimal, OfAnimal, OfArea, OfDoor, Refused }
+import ./zoo { Name }
 
-fn note(edit state: State, decision: Decision, action: Action = :check_in(OfArea { area: "den" })) {
-  tx = saved_state.fake_tx("sue", Moment.epoch(), Role.supervisor.rank)
-  _ = state.add_entry(tx, action, decision)
+fn tx_of(role: Role, name: Str = "someone") -> Tx {
+  saved_state.fake_tx(name, Moment.epoch(), role.rank)
 }
+
+fn some_request() -> Action { :check_in(OfArea { area: "den" }) }
 
 fn small_zoo() -> State {
   var state = State {}
@@ -16,16 +18,21 @@ fn small_zoo() -> State {
   state.zoo.set_door("hatch", "den", "hall")
   state.zoo.open_door("hatch")
   state.zoo.check_in("ann", "hall")
-  note(edit state, :recorded)
+  state.log_only(tx_of(:keeper), some_request(), :repeated)
   state
 }
 
 // Returns the rule that this edit of `small_zoo` breaks, if it's logged with `decision`.
 fn broken_rule(role: Role, decision: Decision?, make_edit: fn(edit State)) -> Text? {
+  broken_as(role, some_request(), decision, make_edit)
+}
+
+// The same, with `request` in the log's entry.
+fn broken_as(role: Role, request: Action, decision: Decision?, make_edit: fn(edit State)) -> Text? {
   before = small_zoo()
-  var after = copy before, tx = saved_state.fake_tx("someone", Moment.epoch(), role.rank)
+  var after = copy before, tx = tx_of(role)
   make_edit(edit after)
-  if decision is some(logged) { note(edit after, logged) }
+  if decision is some(logged) { _ = after.add_entry(tx, request, logged) }
   saved_state.run_rules(before, after, edit tx)
   (tx.broken_rule?.text()).map(line => copy Str(line))
 }
@@ -38,6 +45,14 @@ test "the log only grows, at its end" {
   expect broken_rule(:supervisor, none, state => {
     _ = state.log.update(1, entry => entry.by = "bo")
   }) == rule
+}
+
+test "a change logs one request, as its caller's" {
+  (role, name, count) =
+    each((Role.supervisor, "someone", 1), (Role.keeper, "bo", 1), (Role.keeper, "someone", 2))
+  expect broken_rule(:keeper, none, state => {
+    for _ in 0..count { state.log_only(tx_of(role, name), some_request(), :repeated) }
+  }) == "a change logs one request, as its caller's"
 }
 
 test "the zoo only changes by a logged request" {
@@ -60,9 +75,43 @@ test "only supervisors edit the layout" {
 
 test "only supervisors say which animals are dangerous" {
   rule = "only supervisors say which animals are dangerous"
-  expect broken_rule(:keeper, :recorded, state => state.zoo.move_animal("leo", "hall")) is none
-  expect broken_rule(:keeper, :recorded, state => state.zoo.mark_animal("leo", false)) == rule
-  expect broken_rule(:keeper, :recorded, state => state.zoo.remove_animal("leo")) == rule
+  (move, mark, remove) = requests_about("leo")
+  expect broken_as(:keeper, move, :recorded, state => state.zoo.move_animal("leo", "hall")) is none
+  expect broken_as(:keeper, mark, :recorded, state => state.zoo.mark_animal("leo", false)) == rule
+  expect broken_as(:keeper, remove, :recorded, state => state.zoo.remove_animal("leo")) == rule
+}
+
+fn requests_about(animal: Name) -> (Action, Action, Action) {
+  (
+    :move_animal(MoveAnimal { animal, to: "hall" }),
+    :mark_animal(MarkAnimal { animal, dangerous: false }),
+    :remove_animal(OfAnimal { animal }),
+  )
+}
+
+test "an animal only changes by a request about it" {
+  animal: Name = each("leo", "zara")
+  (move, mark, remove) = requests_about(animal)
+  add = Action.add_animal(AddAnimal { animal, area: "den", dangerous: true })
+  request = each(move, mark, remove, add, some_request())
+  done = each("move", "mark", "remove", "add")
+  broken = broken_as(:supervisor, request, :recorded, state => match done {
+    "move" => state.zoo.move_animal("leo", "hall")
+    "mark" => state.zoo.mark_animal("leo", false)
+    "remove" => state.zoo.remove_animal("leo")
+    else => state.zoo.add_animal("zara", "den", is_dangerous: true)
+  })
+
+  is_as_logged = (done, animal, request) is ("move", "leo", :move_animal(_))
+    | ("mark", "leo", :mark_animal(_))
+    | ("remove", "leo", :remove_animal(_))
+    | ("add", "zara", :add_animal(_))
+
+  expect if is_as_logged {
+    broken is none
+  } else {
+    broken == "an animal only changes by a request about it"
+  }
 }
 
 test "only supervisors check someone else out" {
@@ -74,10 +123,8 @@ test "only supervisors check someone else out" {
 test "a door only opens or closes by a request to do so" {
   rule = "a door only opens or closes by a request to do so"
   close_hatch_as = each("hatch", "gate")
-  broken = broken_rule(:keeper, none, state => {
-    state.zoo.close_door("hatch")
-    note(edit state, :recorded, :close_door(OfDoor { door: close_hatch_as }))
-  })
+  request = Action.close_door(OfDoor { door: close_hatch_as })
+  broken = broken_as(:keeper, request, :recorded, state => state.zoo.close_door("hatch"))
 
   expect if close_hatch_as == "hatch" { broken is none } else { broken == rule }
   expect broken_rule(:keeper, :recorded, state => state.zoo.close_door("hatch")) == rule
