@@ -47,6 +47,15 @@ fn read_tokens(setting: Literal) -> config.Tokens {
 }
 
 pub fn Tokens.sign_in(self, request: http.SignInRequest) -> auth.SignIn<Text> {
+  // A caller gets the name that their token has, and the role of the list that it's in.
+  claim if result is :known(known) {
+    any auth.verify_token(_, list) returned some(proof) {
+      known.caller_id == proof.id
+        and ((known.role == Role.supervisor.rank and identical(list, @supervisors))
+          or (known.role == Role.keeper.rank and identical(list, @keepers)))
+    }
+  }
+
   if auth.verify_token(request.bearer(), @supervisors) is some(proof) {
     return auth.by_proof(proof, Role.supervisor.rank)
   }

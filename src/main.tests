@@ -6,6 +6,7 @@ import server/request_search
 import server/scenarios {
   Reply, TestClient, anonymous, as_user, day, kill, move_clock, power_loss, run_command, start,
 }
+import server/two_worlds
 
 with scenarios
 
@@ -352,4 +353,38 @@ fn use_every_route(name: Str) -> Customer {
 
 test "no sequence of requests breaks a rule, panics or gets a 500" (seed: request_search.Seed) {
   request_search.run(with_server, seed, use_every_route)
+}
+
+test "each route needs a real token, and only keepers' routes take a keeper's" {
+  set_time_limit(5m)
+  access_test.run(with_server, with_roles, [:shared("/*")])
+}
+
+// A route that's added later is for supervisors, until it's listed here.
+fn with_roles(name: Str) -> Customer {
+  for_keepers = [
+    "/doors/:door/open", "/doors/:door/close", "/areas/:area/check-in", "/areas/:area/check-out",
+    "/animals/:animal/move", "/zoo", "/alarms",
+  ]
+
+  refused = (signed_in("ann"), "/* except {for_keepers.join(" ")}")
+  Customer { ..use_every_route(name), refused: [refused] }
+}
+
+// A refusal changes nothing in the zoo, so only the log knows what was asked.
+test "a keeper can't tell what's in someone else's entry in the log" {
+  set_time_limit(5m)
+  two_worlds.run(with_server, worlds => {
+    build_zoo()
+    (ann, bo) = (signed_in("ann"), signed_in("bo"))
+    _ = worlds.secretly_either(
+      owner: signed_in("sue"),
+      outsiders: [bo, anonymous()],
+      () => ann.post("/animals/leo/mark", `{"dangerous":false}`),
+      () => ann.delete("/doors/slide"),
+    )
+
+    expect outcome(bo.post("/doors/nowhere/open", "")) == "404 no_such_door"
+    expect outcome(bo.delete("/areas/den")) == "403 supervisors_only"
+  })
 }

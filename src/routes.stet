@@ -13,6 +13,9 @@ import ./views
 import ./zoo { Kind, Name }
 
 pub fn add_routes(edit router: http.Router<Text>) {
+  // Nobody does anything without a token.
+  claim before http.Router.adds(_, route, _) { route.entry is :credential | :staff }
+
   router.write("PUT /areas/:area", set_area)
   router.write("DELETE /areas/:area", remove_area)
   router.write("PUT /doors/:door", set_door)
@@ -128,10 +131,10 @@ type PageSize = Int where 1 <= it <= 200
 data LogQuery is http.Query { after: Size = 0, limit: PageSize = 50 }
 data LogPage is Json { entries: List<NumberedEntry>, last: Int }
 
-fn read_log(_: Staff<Text>, request: Request, query: LogQuery) -> LogPage {
+fn read_log(by: Staff<Text>, request: Request, query: LogQuery) -> LogPage {
   database.read(request, state => {
-    rows = state.log.all().after(query.after).limit(query.limit)
-    entries = rows.map(row => NumberedEntry { number: row.key(), entry: format.Flat(row.value()) })
+    rows = state.entries_after(by, query.after, query.limit)
+    entries = rows.map(((number, entry)) => NumberedEntry { number, entry: format.Flat(entry) })
     LogPage { entries, last: state.last_entry }
   })
 }

@@ -1,5 +1,6 @@
 // The stored data, and the rules that every change to it has to pass.
 import json { Json }
+import server/http { Staff }
 import server/saved_state { Tx }
 import server/store
 import ./access { Role }
@@ -13,14 +14,24 @@ pub data Entry is Json { at: Moment, by: Text, role: Role, request: Action, deci
 pub type State {
   pub readonly zoo: Zoo = Zoo.new(),
   // Entries are numbered from 1, in the order that they were decided. The log never stops growing,
-  // so it's on disk.
-  pub readonly log: store.Table<Int, Entry, store.OnDisk> = store.Table(),
+  // so it's on disk. Other modules can only read it by `entries_after`.
+  log: store.Table<Int, Entry, store.OnDisk> = store.Table(),
   pub readonly last_entry: Int = 0,
 }
 
 pub State is store.Tables
 
 pub const database = saved_state.Database<State>.new()
+
+// The log's entries after that number, with theirs. Only sign-in can make a Staff.
+pub fn State.entries_after(
+  self,
+  _supervisor: Staff<Text>,
+  number: Int,
+  limit: Size,
+) -> List<(Int, Entry)> {
+  @log.all().after(number).limit(limit).to_list()
+}
 
 // Decides a request for the change's caller, and returns its entry in the log.
 pub fn State.decide_and_log(edit self, tx: Tx, request: Action) -> Entry {
