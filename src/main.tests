@@ -388,3 +388,39 @@ test "a keeper can't tell what's in someone else's entry in the log" {
     expect outcome(bo.delete("/areas/den")) == "403 supervisors_only"
   })
 }
+
+// The proofs begin with an Action, so this is what ties it to the request that was sent.
+test "each route logs just what was sent, as its sender's, whether or not they may do it" {
+  (name, role) = each(("ann", "keeper"), ("sue", "supervisor"))
+  routes = [
+    ("PUT /areas/a", `{"kind":"corridor"}`, `"set_area","area":"a","kind":"corridor"`),
+    ("PUT /areas/b", `{"kind":"den"}`, `"set_area","area":"b","kind":"den"`),
+    ("PUT /doors/d", `{"from":"a","to":"b"}`, `"set_door","door":"d","from":"a","to":"b"`),
+    ("POST /doors/d/open", "", `"open_door","door":"d"`),
+    ("POST /doors/d/close", "", `"close_door","door":"d"`),
+    ("DELETE /doors/d", "", `"remove_door","door":"d"`),
+    (
+      "POST /animals",
+      `{"name":"x","area":"a","dangerous":true}`,
+      `"add_animal","animal":"x","area":"a","dangerous":true`,
+    ),
+    ("POST /animals/x/mark", `{"dangerous":false}`, `"mark_animal","animal":"x","dangerous":false`),
+    ("POST /animals/x/move", `{"to":"b"}`, `"move_animal","animal":"x","to":"b"`),
+    ("DELETE /animals/x", "", `"remove_animal","animal":"x"`),
+    ("POST /areas/a/check-in", "", `"check_in","area":"a"`),
+    ("POST /areas/a/check-out", "", `"check_out","area":"a"`),
+    ("DELETE /areas/a/people/bo", "", `"check_out_other","area":"a","person":"bo"`),
+    ("DELETE /areas/a", "", `"remove_area","area":"a"`),
+  ]
+
+  with_server(() => {
+    for i, (line, body, logged) in routes {
+      (method, path) = line.cut(' ')
+      reply = signed_in(name).call(method, path else "", body)
+      expect reply.json_at("request") == "\{\"action\":{logged}\}"
+      expect reply.text_at("by") == name and reply.text_at("role") == role
+      expect (reply.status() == 200) == (reply.text_at("decision.outcome") != "refused")
+      expect signed_in("sue").get("/log?after={i}").json_at("entries") == "[{reply.body}]"
+    }
+  })
+}
