@@ -2,42 +2,13 @@
 // kill. The areas are in one row, so a dangerous animal's path is as long as it can be.
 import exec
 import json
-import settings
 import tasks
 import web
+import ./server { call, check, signed_in, start }
 
 const most = 10_000
-const token: Literal = "0123456789abcdef0123"
-
-fn start() -> exec.Child {
-  program = settings.program("PROGRAM") else panic("PROGRAM isn't set")
-  options = exec.Start {
-    output: :pipe,
-    overrides: exec.any_environment(),
-    settings: [
-      exec.EnvVar { name: "KEEPER_TOKENS", value: "ann:keeper-{token}" },
-      exec.EnvVar { name: "SUPERVISOR_TOKENS", value: "sue:{token}" },
-    ],
-  }
-
-  :started(server) = exec.start(program, options) else panic("the server didn't start")
-  if Exec.stream(server, :output)?.next() is none { panic("the server didn't start") }
-  server
-}
 
 fn name(i: Int) -> Text { i.zero_pad(64) }
-
-// Sends a request, checks its status and returns its body.
-fn call(api: web.Client, method: Str, path: Url, body: Str = "", status: Int = 200) -> json.Doc {
-  request = web.Request { method, body: :bytes("application/json", body) }
-  :response(response) = api.send(path, request) else panic("{method} {path} got no answer")
-  if response.status != status { panic("{method} {path} got {response.status}") }
-  response.json()
-}
-
-fn check(is_right: Bool, what: Literal) {
-  if not is_right { panic("wrong: {what}") }
-}
 
 // Sends the requests for one batch of rows, from several callers at once.
 fn each_of(from: Int, to: Int, send: concurrent fn(Int) -> json.Doc fails json.Error) {
@@ -69,15 +40,14 @@ fn fill(api: web.Client) {
 }
 
 fn main() {
-  url = settings.url("URL") else panic("URL isn't set")
-  api = web.Client { site: web.site(url), auth: web.bearer_from_secret(copy token, url) }
-  var server = start()
+  api = signed_in("sue")
+  var process = start(["ann"])
   fill(api)
   _ = call(api, "POST", "/animals/{name(0)}/mark", `{"dangerous":true}`)
   _ = call(api, "POST", "/areas/{name(most - 1)}/check-in")
 
-  _ = exec.stop(server, :kill, 0s)
-  server = start()
+  _ = exec.stop(process, :kill, 0s)
+  process = start(["ann"])
   refused = call(api, "POST", "/doors/{name(most - 1)}/open", status: 409)
   check(refused.at("decision").at("hazard").at("animal").text() == name(0), "the hazard")
   alarm = call(api, "POST", "/areas/{name(most - 2)}/check-in")
@@ -90,5 +60,5 @@ fn main() {
     log.at("entries").items().count() == 200 and log.at("last").int() == 4 * most + 3,
     "the log",
   )
-  check(exec.stop(server, :term, 10s) is :exited(0), "how the server stopped")
+  check(exec.stop(process, :term, 10s) is :exited(0), "how the server stopped")
 }
