@@ -58,6 +58,8 @@ fn decide_and_log(caller: SignedIn<Text>, request: Request, action: Action) -> R
   signed_in = rules.caller(caller)
   author = if action is :open_door(_) { signed_in.ignore_idempotency_key() } else { signed_in }
   database.write(request, author, (state, tx) => {
+    claim State.decide_and_log.calls.size == 1
+
     entry = state.decide_and_log(tx, action)
     http.json_of(200, NumberedEntry { number: state.last_entry, entry: format.Flat(entry) })
   })
