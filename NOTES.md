@@ -10,7 +10,8 @@
   and the door is reported closed before the move is recorded, the service has it on the wrong side.
 - **Which requests are "every request"?** Every request by a signed-in person to change something,
   whatever the answer. Reads aren't in the log, and nor is what the server turns away before a route
-  sees it: a missing or wrong token, an unknown route, an oversized body, or overload.
+  sees it: a missing or wrong token, an unknown route, a path that it can't read, an oversized body,
+  or overload.
 
 ## Rules that must always hold
 1. No opening is granted that gives a dangerous animal a path to a person, through any chain of open
@@ -22,6 +23,9 @@
 5. Every request and its decision stay in the log, unchanged, even after a restart.
 6. Only supervisors edit the layout, say which animals are dangerous or read the log, and nobody does
    anything without a token.
+7. No animal is forgotten. It keeps its area and its mark until a request about it changes them.
+8. A hazard is true: the animal that it names is dangerous, is where it says, and can get to the
+   people that it names, or could through the door that was refused.
 
 ## Other rules
 - Checking in to one area doesn't check a person out of another. They count as being in both.
@@ -31,6 +35,9 @@
 - Anyone may report any door closed, even one that's already closed.
 - A move needs no open door, since the animal may be crated or may have escaped.
 - Adding a dangerous animal, or marking one, is recorded and raises an alarm just as a move does.
+- A hazard names one animal and one area, though there may be more. If dangerous animals share an
+  area, the alarm for moving one of them may name another.
+- A keeper sees the number of their own entry, and so can tell how many requests have been made.
 - An alarm is only in the reply, the log and `GET /alarms`. Nobody is paged, and it ends with the danger.
 - An open door can't be edited or removed, and nor can an area be removed while it has a door, an
   animal or a person.

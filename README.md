@@ -67,27 +67,65 @@ then gets the first answer, and can't, say, close a door that has been granted a
 opening ignores the header, and is always decided afresh.
 
 ## What's proved, and what's only tested
-These are **proved** of the function that decides each request (`decide` in src/actions.stet), for
-any layout and chains of any length. The proofs assume that the store's tables work as documented.
+The proofs hold for any layout and chains of any length. They assume that the store and the server
+library work as documented.
+
+### Proved of each decision
+These are claims of `decide`, in src/actions.stet.
+- No request puts anyone within a dangerous animal's reach without raising an alarm, and an opening
+  never does at all.
 - An opening is granted exactly when the door exists, and it isn't so that a dangerous animal can get
   to one side of it while the other side leads to a person.
-- After a grant, no dangerous animal can get to an occupied area that it couldn't get to before.
-- A door only opens by a grant. It then stays open, between the same areas, until it's reported closed.
-- A check-in or a move that names things which exist is always recorded, and raises an alarm exactly
-  when that person can be reached by a dangerous animal, or that animal is dangerous and can reach
-  someone.
-- People stay checked in until they or a supervisor check them out.
+- A door only opens by a grant. It then stays open, between the same areas, until it's reported
+  closed. A door joins the areas that a supervisor last gave it.
+- An animal keeps its area until it's moved, and its mark until a supervisor changes that. Only a
+  supervisor adds or removes one.
+- People are checked in only by themselves, and stay so until they or a supervisor check them out.
+- A check-in, a move, or a supervisor's mark or new animal is always recorded, if it names things
+  which exist. A new animal also needs a free name, and room under the limit. Each raises an alarm
+  exactly when that person can be reached by a dangerous animal, or that animal is dangerous and can
+  reach someone. A closing, and a person's own check-out, are always recorded too.
+- A hazard is true. Its `animal` is dangerous and is in `animal_area`, and its `people` are all who
+  are in `area`. In an alarm, the animal can get to them now. A door that's refused as unsafe comes
+  with a hazard whose animal would get to them through that door.
+- A keeper is refused everything but openings, closings, moves and their own check-ins and check-outs.
+  Nobody is refused those for their role, nor a supervisor anything.
 - A refused request changes nothing in the zoo.
 
-It's also proved that the list behind `GET /alarms` has exactly the occupied areas that a dangerous
-animal can get to.
+The list behind `GET /alarms` is proved to have exactly the occupied areas that a dangerous animal
+can get to, each with a true hazard.
 
-These are **checked at run time**, on every change (src/state.stet): the log only grows; the zoo only
-changes along with a log entry; a door's state only changes by a request about that door; and only
-supervisors edit the layout, mark animals or check others out.
+### Proved of every saved change
+These cover every route, including one that's added later (src/state.stet and src/main.stet).
+- A route can only save by `submit`. That either calls `decide` once, or logs the request as
+  malformed, repeated or sent with a bad key, and leaves the zoo alone. `decide` is given the zoo as
+  it stands in the change, with the change's caller and role, and the log gets that very request,
+  caller and decision. No module but src/actions.stet may call the methods that edit the zoo.
+- No change puts anyone in danger, unless its entry is an alarm with a true hazard.
+- The log only grows, at its end. A change adds at most one entry, under its caller's name and role.
+- The zoo only changes along with an entry that accepts a request. A door only opens or closes, and an
+  animal only changes, by a request about it.
+- Only supervisors edit the layout, say which animals are dangerous or check others out.
 
-The rest is **only tested**: that simultaneous requests are decided one at a time, which is what
-keeps two that are unsafe together from both being granted; that answers and the log survive crashes,
-power failures and disk faults; sign-in, and who may read the log; reading requests and writing
-replies; which animal and people a hazard names; and the alarms for adding or marking an animal.
-test/largest.stet runs the built server at its size limits.
+The last three are also checked at run time, on every change.
+
+### Proved of access
+- Every route that `add_routes` adds needs a token.
+- Whoever signs in gets their token's name, and the role of the list that it's in.
+- Outside src/state.stet, the compiler only lets the log's entries be read for a caller whom the
+  server library counts as staff. That this means supervisors is only tested.
+
+### Only tested
+- That simultaneous requests are decided one at a time. That's the store's job, and with the proofs
+  above it's what keeps two that are unsafe together from both being granted. It's tested in
+  simulation, and by test/races.stet, where up to nine keepers race on the built server.
+- That answers and the log survive crashes, power failures and disk faults. test/races.stet also
+  kills the built server in mid-race.
+- That each route reads its request rightly and submits it, that the change's caller is the person
+  who sent it, that a reply shows the entry with the right status, and what `GET /zoo` and `GET /log`
+  show.
+- Retries, and that an opening is never answered from an earlier one.
+- That valid edits of the layout, an animal's removal and checking someone else out are accepted and
+  take effect, and that an area in use can't be removed.
+- That no reply to a keeper gives away what's in someone else's entry.
+- The size limits, at which test/largest.stet runs the built server.
