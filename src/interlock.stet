@@ -17,7 +17,11 @@ pub fn hazard_of_opening(zoo: Zoo, door: Door) -> Hazard? {
 
   survey = Survey.of(zoo)
   hazard = try (survey.hazard(door.from, door.to) else survey.hazard(door.to, door.from))
+
+  // The survey walks from the people to the door, and the animal would go the other way.
   proof paths.reaches_back(zoo, hazard.area, door.from)
+
+  // The people may be on either side.
   proof paths.reaches_back(zoo, hazard.area, door.to)
   hazard
 }
