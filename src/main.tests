@@ -4,7 +4,8 @@ import tasks
 import server/access_test { Customer }
 import server/request_search
 import server/scenarios {
-  Reply, TestClient, anonymous, as_user, day, kill, move_clock, power_loss, run_command, start,
+  Reply, TestClient, anonymous, as_user, day, kill, main_host, move_clock, power_loss, run_command,
+  start,
 }
 import server/two_worlds
 
@@ -327,6 +328,19 @@ test "whatever fails, an answer that was sent is in the log, and the doors agree
     }
 
     expect zoo.body.count(`"open":true`) <= 1
+  })
+}
+
+// Unlike `set_disk_fault(:full)`, this leaves the store the room that it had set aside.
+fn set_free_bytes(count: Int) { main_host().edit_disk(disk => disk.free_bytes = count) }
+
+test "a full disk doesn't let a supervisor open a door on someone who has just checked in" {
+  with_server(() => {
+    build_zoo()
+    set_free_bytes(0)
+    check_in = signed_in("ann").post("/areas/yard/check-in", "")
+    expect outcome(signed_in("sue").post("/doors/slide/open", "")) == "409 unsafe"
+    expect outcome(check_in) == "200 recorded"
   })
 }
 
