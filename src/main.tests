@@ -1,11 +1,12 @@
 // These tests run the real server on a simulated network, disk and clock.
 import json
+import random
 import tasks
 import server/access_test { Customer }
 import server/request_search
 import server/scenarios {
   Reply, TestClient, anonymous, as_user, day, kill, main_host, move_clock, power_loss, run_command,
-  start,
+  start, wait,
 }
 import server/two_worlds
 
@@ -341,6 +342,43 @@ test "a full disk doesn't let a supervisor open a door on someone who has just c
     check_in = signed_in("ann").post("/areas/yard/check-in", "")
     expect outcome(signed_in("sue").post("/doors/slide/open", "")) == "409 unsafe"
     expect outcome(check_in) == "200 recorded"
+  })
+}
+
+// Sends each kind of report that can reveal danger, in each role that may, and then asks for a safe
+// door in each role. Returns the statuses of the reports, and of the openings.
+fn report_and_open() -> (List<Int>, List<Int>) {
+  (ann, sue) = (signed_in("ann"), signed_in("sue"))
+  reports = [ann, sue].flat_map(person => [
+    person.post("/areas/hall/check-in", "").status(),
+    person.post("/animals/leo/move", `{"to":"den"}`).status(),
+  ])
+
+  mark = sue.post("/animals/leo/mark", `{"dangerous":true}`).status()
+  (reports + [mark], [ann, sue].map(person => person.post("/doors/slide/open", "").status()))
+}
+
+test "however little room is left, no door is granted while reports are turned away" {
+  set_time_limit(5m)
+  with_server(() => {
+    build_zoo()
+    set_free_bytes(0)
+    var rng = random.new(1)
+    loop {
+      (reports, openings) = report_and_open()
+      expect reports.all(status => status == 200) or openings == [507, 507]
+      if reports.all(status => status == 507) { break }
+
+      // These use up the room sooner, since their paths are logged and can't be compressed.
+      for _ in 0..10 {
+        door = List.filled_by(100, _ => rng.below(1 << 32).hex(8)).join("")
+        _ = signed_in("bo").post("/doors/{door}/close", "")
+      }
+    }
+
+    set_free_bytes(1 << 30)
+    wait(1m)
+    expect report_and_open() == ([200, 200, 200, 200, 200], [200, 200])
   })
 }
 
