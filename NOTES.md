@@ -26,6 +26,7 @@
 7. No animal is forgotten. It keeps its area and its mark until a request about it changes them.
 8. A hazard is true: the animal that it names is dangerous, is where it says, and can get to the
    people that it names, or could through the door that was refused.
+9. No door is granted while reports are being turned away for lack of room.
 
 ## Other rules
 - Checking in to one area doesn't check a person out of another. They count as being in both.
@@ -46,5 +47,7 @@
 - A person's name has to fit in a path, so that a supervisor can check them out. A slash is sent as
   `%2F`. The server doesn't start if a name has a dot at its start, or after `/`, `\` or `;`.
 - A retry that got its first answer is logged with the outcome `repeated`.
-- If a request can't be saved, as on a full disk, it gets a 5xx and isn't permission. An opening that
-  got no clear answer may still count as open, so report the door closed or ask again.
+- If a request can't be saved, it gets a 5xx and isn't permission. An opening that got no clear answer
+  may still count as open, so report the door closed or ask again.
+- On a full disk nobody is granted a door, not even a supervisor: a safe opening gets 507. Reports,
+  edits and refusals of up to about 1 KB are still saved, until the store's small reserve runs out.

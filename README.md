@@ -112,8 +112,8 @@ The last three are also checked at run time, on every change.
 ### Proved of access
 - Every route that `add_routes` adds needs a token.
 - Whoever signs in gets their token's name, and the role of the list that it's in.
-- Outside src/state.stet, the compiler only lets the log's entries be read for a caller whom the
-  server library counts as staff. That this means supervisors is only tested.
+- Outside src/state.stet, the compiler only lets the log's entries be read for a caller whose rank
+  the server library has checked. That only supervisors have that rank is only tested.
 
 ### Only tested
 - That simultaneous requests are decided one at a time. That's the store's job, and with the proofs
@@ -121,6 +121,7 @@ The last three are also checked at run time, on every change.
   simulation, and by test/races.stet, where up to nine keepers race on the built server.
 - That answers and the log survive crashes, power failures and disk faults. test/races.stet also
   kills the built server in mid-race.
+- That on a full disk, grants stop before reports do.
 - That each route reads its request rightly and submits it, that the change's caller is the person
   who sent it, that a reply shows the entry with the right status, and what `GET /zoo` and `GET /log`
   show.

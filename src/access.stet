@@ -4,6 +4,7 @@ import settings
 import server/auth
 import server/config
 import server/http
+import server/verbs
 
 // `rank` is the server library's number for the role.
 pub table Role | rank: Int {
@@ -12,6 +13,10 @@ pub table Role | rank: Int {
 }
 
 pub Role is Json
+
+// A caller with a supervisor's rank. Don't make them the library's staff, whose changes are saved
+// even when the store is full: they'd be granted doors while check-ins were being turned away.
+pub type Supervisor = verbs.HasRole<Text, 2>
 
 pub fn Role.of_rank(rank: Int) -> Role {
   Role.all.first_where(role => role.rank == rank) else panic("sign-in only gives a Role's rank")

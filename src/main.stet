@@ -7,7 +7,7 @@ import server/config
 import server/http
 import server/saved_state
 import server/saved_state_disk
-import ./access { Role, Tokens }
+import ./access { Tokens }
 import ./actions
 import ./routes
 import ./state { database, State }
@@ -31,7 +31,7 @@ fn main() {
   tokens = Tokens.from_settings()
 
   // A decision may search the whole zoo, and a check-in must not be cut off on a slow machine.
-  http_config = http.Config { max_body: 65_536, cpu: 1s, staff_role: Role.supervisor.rank }
+  http_config = http.Config { max_body: 65_536, cpu: 1s }
 
   // Check the settings first, since opening the data may upgrade it, and that can't be undone.
   http_config.validate(host)

@@ -1,8 +1,9 @@
 // The HTTP API.
 import format
 import json { Json }
-import server/http { Later, Request, Response, SignedIn, Staff, WithSlashes }
+import server/http { Later, Request, Response, SignedIn, WithSlashes }
 import server/verbs { Verbs }
+import ./access { Supervisor }
 import ./actions {
   AddAnimal, MarkAnimal, MoveAnimal, OfAnimal, OfArea, OfDoor, OfPerson, SetArea, SetDoor,
 }
@@ -131,7 +132,7 @@ type PageSize = Int where 1 <= it <= 200
 data LogQuery is http.Query { after: Size = 0, limit: PageSize = 50 }
 data LogPage is Json { entries: List<NumberedEntry>, last: Int }
 
-fn read_log(by: Staff<Text>, request: Request, query: LogQuery) -> LogPage {
+fn read_log(by: Supervisor, request: Request, query: LogQuery) -> LogPage {
   database.read(request, state => {
     rows = state.entries_after(by, query.after, query.limit)
     entries = rows.map(((number, entry)) => NumberedEntry { number, entry: format.Flat(entry) })

@@ -1,9 +1,8 @@
 // The stored data, and the rules that every change to it has to pass.
 import json { Json }
-import server/http { Staff }
 import server/saved_state { Tx }
 import server/store
-import ./access { Role }
+import ./access { Role, Supervisor }
 import ./actions { Action, Decision, Refused }
 import ./paths
 import ./zoo { Zoo }
@@ -23,10 +22,10 @@ pub State is store.Tables
 
 pub const database = saved_state.Database<State>.new()
 
-// The log's entries after that number, with theirs. Only sign-in can make a Staff.
+// The log's entries after that number, with theirs. Only sign-in can make a Supervisor.
 pub fn State.entries_after(
   self,
-  _supervisor: Staff<Text>,
+  _supervisor: Supervisor,
   number: Int,
   limit: Size,
 ) -> List<(Int, Entry)> {
@@ -176,6 +175,12 @@ spec fn logs_alarm(after: State) -> Bool {
 }
 
 pub State is saved_state.Stored {
+  // Anything but a grant may use the room that the store keeps for when it's full. So grants stop
+  // long before the reports that they depend on do.
+  fn add_to_change(_before: State, edit after: State, edit tx: Tx) {
+    if after.log.get(after.last_entry)?.decision is not some(:granted) { tx.allow_when_full() }
+  }
+
   // It's proved that no route breaks one of these, and each is checked on every change too. A
   // change that broke one would get 500, and save nothing.
   fn rules(before: State, after: State, edit tx: Tx) {
