@@ -1,0 +1,28 @@
+// One person sends more reports in a day than the store would keep idempotency keys for by default,
+// as a handset that's stuck in a loop might. Their next check-in still has to protect them.
+import exec
+import tasks
+import web
+import ./server { call, check, signed_in, start }
+
+const reports = 100_000
+
+fn report(api: web.Client, path: Url, key: Str) {
+  request = web.Request { method: "POST", headers: [("idempotency-key", key)] }
+  :response(response) = api.send(path, request) else panic("POST {path} got no answer")
+  if response.status != 200 { panic("POST {path} got {response.status}") }
+}
+
+fn main() {
+  (ann, sue) = (signed_in("ann"), signed_in("sue"))
+  process = start(["ann"])
+  for area in ["den", "yard"] { _ = call(sue, "PUT", "/areas/{area}", `{"kind":"den"}`) }
+  _ = call(sue, "PUT", "/doors/slide", `{"from":"den","to":"yard"}`)
+  _ = call(sue, "POST", "/animals", `{"name":"leo","area":"den","dangerous":true}`)
+
+  _ = tasks.map_index(reports, 64, i => report(ann, "/doors/slide/close", "{i}"))
+  report(ann, "/areas/yard/check-in", "last")
+  _ = call(sue, "POST", "/doors/slide/open", status: 409)
+  check(call(sue, "GET", "/log").at("last").int() == reports + 6, "the log")
+  check(exec.stop(process, :term, 10s) is :exited(0), "how the server stopped")
+}
