@@ -22,8 +22,9 @@ pub fn submit(
   claim decide_and_log.calls.size <= 1
   claim if succeeds { decide_and_log returned _ }
 
-  // A request that's malformed or repeated goes to the log too.
+  // A request that's turned away or repeated goes to the log too, unless the server is at fault.
   claim decide_and_log called or log_only called
+  claim if fails error.Error(e) { e.status >= 500 or log_only called }
   claim after decide_and_log(_, _, action) returned saved {
     if saved.is_repeat { log_only(action: action, why: :repeated) called }
   }
