@@ -47,6 +47,7 @@
 - A person's name has to fit in a path, so that a supervisor can check them out. A slash is sent as
   `%2F`. The server doesn't start if a name has a dot at its start, or after `/`, `\` or `;`.
 - A retry that got its first answer is logged with the outcome `repeated`.
+- A request that's over one of the store's limits, such as CPU time, is logged as refused: `too_many`.
 - If a request can't be saved, it gets a 5xx and isn't permission. An opening that got no clear answer
   may still count as open, so report the door closed or ask again.
 - On a full disk nobody is granted a door, not even a supervisor: a safe opening gets 507. Reports,

@@ -55,6 +55,7 @@ pub fn State.decide_and_log(edit self, tx: Tx, request: Action) -> Entry {
 pub table Undecided | decision: Decision {
   malformed         | :refused(Refused { reason: :malformed })
   bad_key           | :refused(Refused { reason: :bad_key })
+  over_limit        | :refused(Refused { reason: :too_many })
   repeated          | :repeated
 }
 

@@ -36,8 +36,10 @@ pub fn submit(
   }
 
   saved = decide_and_log(caller, request, action) catch e {
-    // It's the store that refuses a key that's malformed, or was used for another request.
-    if e.status is 400 | 409 { log_only(caller, action, :bad_key) }
+    // The store refuses a key that's malformed or was used for another request, and a change that's
+    // over one of its limits, such as CPU time.
+    why: Undecided = if e.status is 400 | 409 { :bad_key } else { :over_limit }
+    if e.status < 500 { log_only(caller, action, why) }
     fail e
   }
 
