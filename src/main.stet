@@ -33,9 +33,13 @@ fn main() {
   // A decision may search the whole zoo, and a check-in must not be cut off on a slow machine.
   http_config = http.Config { max_body: 65_536, cpu: 1s }
 
+  // Nor must it be turned away because its sender has had a busy day. The keys are on disk, and
+  // there's at most one for each entry in the log.
+  store_options = saved_state.Options { max_idempotency_keys_per_caller: system.no_limit }
+
   // Check the settings first, since opening the data may upgrade it, and that can't be undone.
   http_config.validate(host)
-  with saved_state.Store = saved_state_disk.open(database) {
+  with saved_state.Store = saved_state_disk.open(database, store_options) {
     cores.each(config.core_count(port), _ => {
       http.serve(
         host,
