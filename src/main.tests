@@ -6,7 +6,7 @@ import server/access_test { Customer }
 import server/request_search
 import server/scenarios {
   Reply, TestClient, anonymous, as_user, day, kill, main_host, move_clock, power_loss, run_command,
-  start, wait,
+  set_disk_fault, start, wait,
 }
 import server/two_worlds
 
@@ -379,6 +379,19 @@ test "however little room is left, no door is granted while reports are turned a
     set_free_bytes(1 << 30)
     wait(1m)
     expect report_and_open() == ([200, 200, 200, 200, 200], [200, 200])
+  })
+}
+
+// There are more of them than the 512 that the server runs at once, so some have to queue.
+test "a busy server still records reports whose senders have hung up" {
+  with_server(() => {
+    build_zoo()
+    ann = signed_in("ann").with_timeout(1s)
+    set_disk_fault(:slow(2s))
+    _ = tasks.map_index(600, 600, _ => ann.post("/animals/leo/move", `{"to":"yard"}`))
+    set_disk_fault(:ok)
+    wait(1m)
+    expect signed_in("sue").get("/log").int_at("last") == 6 + 600
   })
 }
 
