@@ -17,19 +17,23 @@ pub fn add_routes(edit router: http.Router<Text>) {
   // Nobody does anything without a token.
   claim before http.Router.adds(_, route, _) { route.entry is :credential | :staff }
 
-  router.write("PUT /areas/:area", set_area)
-  router.write("DELETE /areas/:area", remove_area)
-  router.write("PUT /doors/:door", set_door)
-  router.write("DELETE /doors/:door", remove_door)
-  router.write("POST /doors/:door/open", open_door)
-  router.write("POST /doors/:door/close", close_door)
-  router.write("POST /animals", add_animal)
-  router.write("DELETE /animals/:animal", remove_animal)
-  router.write("POST /animals/:animal/mark", mark)
-  router.write("POST /animals/:animal/move", move)
-  router.write("POST /areas/:area/check-in", check_in)
-  router.write("POST /areas/:area/check-out", check_out)
-  router.write("DELETE /areas/:area/people/:person*", check_out_other)
+  // A busy server would otherwise skip a report whose sender has hung up.
+  router.with(http.Options { slow: :finish }, group => {
+    group.write("PUT /areas/:area", set_area)
+    group.write("DELETE /areas/:area", remove_area)
+    group.write("PUT /doors/:door", set_door)
+    group.write("DELETE /doors/:door", remove_door)
+    group.write("POST /doors/:door/open", open_door)
+    group.write("POST /doors/:door/close", close_door)
+    group.write("POST /animals", add_animal)
+    group.write("DELETE /animals/:animal", remove_animal)
+    group.write("POST /animals/:animal/mark", mark)
+    group.write("POST /animals/:animal/move", move)
+    group.write("POST /areas/:area/check-in", check_in)
+    group.write("POST /areas/:area/check-out", check_out)
+    group.write("DELETE /areas/:area/people/:person*", check_out_other)
+  })
+
   router.read("GET /zoo", read_zoo)
   router.read("GET /alarms", read_alarms)
   router.read("GET /log", read_log)
