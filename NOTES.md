@@ -3,15 +3,30 @@
 ## Open questions about the spec
 - **May a door open where danger already exists?** If a dangerous animal can already reach someone,
   a door from there to a part of the zoo with no people and no dangerous animals is granted. It gives
-  no animal a path to anyone, and it may be that person's only way out.
+  no animal a path to anyone, and it may be that person's only way out. But anyone may ask for it,
+  and it lets the animal roam further. A way out to an area where they're still checked in is refused.
 - **What is an "occupied keeper area"?** Any area that anyone is checked in to, be it a den, a yard
   or a corridor. An area's kind never affects a decision.
 - **Is an animal where it was last recorded?** It's taken to be. If it walks through an open door,
-  and the door is reported closed before the move is recorded, the service has it on the wrong side.
+  and the door is reported closed before the move is recorded, the service has it on the wrong side,
+  and may grant a door that lets it reach someone. It could instead count as being everywhere that it
+  could have got to, until its next move is recorded.
+- **Should a closing say which grant it ends?** It doesn't. If Ann's report of a closing arrives late,
+  after Bo has been granted that door again, the door counts as closed while it's open. A closing
+  could have to give the latest grant's number, but every client would have to change.
+- **Should a report that failed stop openings?** It doesn't. After a malformed move, or a check-in
+  that got a 5xx, only its sender knows, and doors are granted as if it had never been sent.
+- **Should a check-in or a check-out with a body be refused?** The body is ignored, so that no
+  check-in is lost to a stray one. But a supervisor who posts `{"person": "ann"}` to `check-out`
+  checks themselves out, and not Ann.
+- **Should an alarm name everyone in danger, and reach them?** It names one animal and the people in
+  one area, and is only in the sender's reply, the log and `GET /alarms`. Nobody is paged. A retried
+  check-in gets its first answer, `recorded`, even if a lion has been moved in since.
 - **Which requests are "every request"?** Every request by a signed-in person to change something,
   whatever the answer. Reads aren't in the log, and nor is what the server turns away before a route
   sees it: a missing or wrong token, an unknown route, a path that it can't read, an oversized body,
-  or overload.
+  or overload. So a keeper's attempt to read the log isn't in it. Nor is a request that couldn't be
+  saved, or the body of a malformed one.
 
 ## Rules that must always hold
 1. No opening is granted that gives a dangerous animal a path to a person, through any chain of open
@@ -36,10 +51,9 @@
 - Anyone may report any door closed, even one that's already closed.
 - A move needs no open door, since the animal may be crated or may have escaped.
 - Adding a dangerous animal, or marking one, is recorded and raises an alarm just as a move does.
-- A hazard names one animal and one area, though there may be more. If dangerous animals share an
-  area, the alarm for moving one of them may name another.
+- If dangerous animals share an area, the alarm for moving one of them may name another.
 - A keeper sees the number of their own entry, and so can tell how many requests have been made.
-- An alarm is only in the reply, the log and `GET /alarms`. Nobody is paged, and it ends with the danger.
+- An alarm leaves `GET /alarms` as soon as the danger ends.
 - An open door can't be edited or removed, and nor can an area be removed while it has a door, an
   animal or a person.
 - A name of an area, a door or an animal is 1 to 64 lower-case letters, digits, `-` or `_`. There may

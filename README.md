@@ -5,7 +5,8 @@ give a dangerous animal a path to a person.
 
 ## Running it
 Build it with `stet build`, and give it each person's token, as comma-separated name:token pairs. Use
-random tokens of at least 16 bytes. To add or revoke one, restart it.
+random tokens of at least 16 bytes. To add or revoke one, restart it. Give each person a different
+name: tokens with the same name count as one person, so either can check the other out.
 
     KEEPER_TOKENS=ann:[REDACTED] SUPERVISOR_TOKENS=sue:[REDACTED] tmp/main
 
@@ -55,20 +56,22 @@ A write is answered with its entry in the log:
 |-|-|-|
 | `granted` | 200 | The door may be opened. **No other answer permits that** |
 | `recorded` | 200 | The report or the edit was saved |
-| `alarm` | 200 | It was saved, and **someone is in danger now**. `hazard` says who |
+| `alarm` | 200 | It was saved, and **someone is in danger now**. `hazard` names those in one area, and `GET /alarms` has everyone |
 | `refused` | 4xx | Nothing changed. `reason` says why |
 
 A refusal has the header `x-partly-done`, which only means that its entry was saved.
 
 A malformed request, a wrong token or a fault of the server gets `{"error": …, "message": …}` instead.
 
-Send a new `Idempotency-Key` header with each report, and keep it for retries. A retry within a day
-then gets the first answer, and can't, say, close a door that has been granted again since. An
+Send a new `Idempotency-Key` header with each report, and keep it for retries. If the first try was
+saved, a retry within a day changes nothing and gets the first answer, which may be out of date by
+then. If it wasn't saved, the retry counts as a new report, so only retry one that's still true. An
 opening ignores the header, and is always decided afresh.
 
 ## What's proved, and what's only tested
 The proofs hold for any layout and chains of any length. They assume that the store and the server
-library work as documented.
+library work as documented. They're about the zoo as it's recorded, so a report that's turned away or
+can't be saved protects nobody.
 
 ### Proved of each decision
 These are claims of `decide`, in src/actions.stet.
@@ -87,7 +90,7 @@ These are claims of `decide`, in src/actions.stet.
   reach someone. A closing, and a person's own check-out, are always recorded too.
 - A hazard is true. Its `animal` is dangerous and is in `animal_area`, and its `people` are all who
   are in `area`. In an alarm, the animal can get to them now. A door that's refused as unsafe comes
-  with a hazard whose animal would get to them through that door.
+  with a hazard whose animal would get to them through that door. Others may be in danger too.
 - A keeper is refused everything but openings, closings, moves and their own check-ins and check-outs.
   Nobody is refused those for their role, nor a supervisor anything.
 - A refused request changes nothing in the zoo.
@@ -97,10 +100,12 @@ can get to, each with a true hazard.
 
 ### Proved of every saved change
 These cover every route, including one that's added later (src/state.stet and src/main.stet).
-- A route can only save by `submit`. That either calls `decide` once, or logs the request as
-  malformed, repeated or sent with a bad key, and leaves the zoo alone. `decide` is given the zoo as
-  it stands in the change, with the change's caller and role, and the log gets that very request,
-  caller and decision. No module but src/actions.stet may call the methods that edit the zoo.
+- A route can only save by `submit`. Each of its changes either calls `decide` once, or just logs
+  the request. `decide` is given the zoo as it stands in the change, with the change's caller and
+  role, and the log gets that very request, caller and decision. No module but src/actions.stet may
+  call the methods that edit the zoo.
+- `submit` also sends to the log each request that's repeated, or that it turns away for any reason
+  but a fault of the server.
 - No change puts anyone in danger, unless its entry is an alarm with a true hazard.
 - The log only grows, at its end. A change adds at most one entry, under its caller's name and role.
 - The zoo only changes along with an entry that accepts a request. A door only opens or closes, and an
@@ -122,6 +127,7 @@ The last three are also checked at run time, on every change.
 - That answers and the log survive crashes, power failures and disk faults. test/races.stet also
   kills the built server in mid-race.
 - That on a full disk, grants stop before reports do.
+- That a report is still recorded if its sender has hung up, or has sent 100,000 others that day.
 - That each route reads its request rightly and submits it, that the change's caller is the person
   who sent it, that a reply shows the entry with the right status, and what `GET /zoo` and `GET /log`
   show.
