@@ -12,9 +12,9 @@ import server/two_worlds
 
 with scenarios
 
-// Ann and Bo are keepers, and Sue is a supervisor.
+// Ann, Bo and Cat are keepers, and Sue is a supervisor.
 fn with_server(scene: fn()) {
-  keepers = "KEEPER_TOKENS=ann:{token_of("ann")},bo:{token_of("bo")}"
+  keepers = "KEEPER_TOKENS=ann:{token_of("ann")},bo:{token_of("bo")},cat:{token_of("cat")}"
   scenarios.run(main, settings: [keepers, "SUPERVISOR_TOKENS=sue:{token_of("sue")}"], scene)
 }
 
@@ -43,6 +43,17 @@ fn build_zoo() {
 fn outcome(reply: Reply) -> Text {
   field = if reply.status() == 200 { "decision.outcome" } else { "decision.reason" }
   "{reply.status()} {reply.text_at(field)}"
+}
+
+// Asks for a door that has to be granted, and returns the grant's number.
+fn be_granted(person: TestClient, door: Str) -> Int {
+  reply = person.post("/doors/{door}/open", "")
+  expect outcome(reply) == "200 granted"
+  reply.int_at("number")
+}
+
+fn report_closed(person: TestClient, door: Str, grant: Int) -> Reply {
+  person.post("/doors/{door}/close", json.object().put("grant", grant).finish())
 }
 
 test "only a supervisor adds an area" {
@@ -198,6 +209,32 @@ test "a granted door counts as open until it's reported closed, even after a pow
     expect outcome(ann.post("/doors/slide/close", "")) == "200 recorded"
     expect outcome(bo.post("/doors/gate/open", "")) == "200 granted"
     expect outcome(bo.post("/doors/nowhere/open", "")) == "404 no_such_door"
+  })
+}
+
+test "one keeper's closing doesn't end another's grant" {
+  with_server(() => {
+    build_zoo()
+    (ann, bo, cat) = (signed_in("ann"), signed_in("bo"), signed_in("cat"))
+    _ = cat.post("/areas/hall/check-in", "")
+    expect be_granted(ann, "gate") == 8 and be_granted(bo, "gate") == 9
+    closing = report_closed(ann, "gate", 8)
+    expect outcome(closing) == "200 recorded"
+
+    refused = ann.post("/doors/slide/open", "")
+    expect outcome(refused) == "409 unsafe"
+    expect refused.json_at("decision.hazard")
+      == `{"animal":"leo","animal_area":"den","people":["cat"],"area":"hall"}`
+
+    expect closing.json_at("request") == `{"action":"close_door","door":"gate","grant":8}`
+    expect ann.get("/zoo").json_at("doors.0")
+      == `{"name":"gate","from":"yard","to":"hall","open":true,"grants":[{"number":9,"by":"bo"}]}`
+
+    expect outcome(report_closed(cat, "gate", 9)) == "200 recorded"
+    expect ann.get("/zoo").json_at("doors.0")
+      == `{"name":"gate","from":"yard","to":"hall","open":false,"grants":[]}`
+
+    expect outcome(ann.post("/doors/slide/open", "")) == "200 granted"
   })
 }
 
