@@ -238,6 +238,49 @@ test "one keeper's closing doesn't end another's grant" {
   })
 }
 
+type Person = ann | bo | sue
+type DoorName = gate | slide
+
+// A closing names one of the numbers that were answered so far, counting back from the latest. So
+// it may be of a grant that has ended, of another door's, or of an entry that's no grant at all.
+type DoorStep = ask(Person, DoorName) | close(Person, DoorName, back: u8) | lose_power
+
+test "whatever arrives, a door is open just while someone's latest grant of it hasn't been closed" (
+  steps: [DoorStep; 16],
+) {
+  set_time_limit(120s)
+  with_server(() => {
+    build_zoo()
+    _ = signed_in("cat").post("/areas/hall/check-in", "")
+    var held = Map<(DoorName, Person), Int>(), answered: List<Int> = [0]
+    for step in steps {
+      match step {
+        :ask(person, door) => {
+          reply = signed_in(person.name).post("/doors/{door}/open", "")
+          answered.push(reply.int_at("number"))
+          if reply.status() == 200 { held[(door, person)] = reply.int_at("number") }
+        }
+        :close(person, door, back) => {
+          grant = answered.reversed()[Int(back) % answered.size]
+          _ = report_closed(signed_in(person.name), door.name, grant)
+          held.retain((key, number) => (key.0, number) != (door, grant))
+        }
+        :lose_power => {
+          power_loss()
+          start([])
+        }
+      }
+
+      zoo = signed_in("cat").get("/zoo")
+      may_be_open = DoorName.all.map(door => held.any((key, _) => key.0 == door))
+      for i, is_open in may_be_open { expect zoo.json_at("doors.{i}.open") == "{is_open}" }
+
+      // With both of them open, Leo could get to Cat.
+      expect may_be_open != [true, true]
+    }
+  })
+}
+
 test "an idempotency key never replays a grant" {
   with_server(() => {
     build_zoo()
