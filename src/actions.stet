@@ -53,8 +53,8 @@ fn Action.is_for_supervisors(self) -> Bool {
   }
 }
 
-// Decides a request, and changes the zoo to match.
-pub fn decide(edit zoo: Zoo, person: Str, role: Role, action: Action) -> Decision {
+// Decides a request, and changes the zoo to match. `number` is the one that its entry will have.
+pub fn decide(edit zoo: Zoo, number: Int, person: Str, role: Role, action: Action) -> Decision {
   // The harm itself: whatever is asked, nobody is put in danger without an alarm.
   claim result is :alarm(_) or paths.puts_nobody_in_danger(old zoo, zoo)
 
@@ -66,7 +66,7 @@ pub fn decide(edit zoo: Zoo, person: Str, role: Role, action: Action) -> Decisio
 
   claim if action is :open_door(asked) {
     if result is :granted {
-      zoo.doors.row(asked.door)?.is_open == true
+      zoo.doors.row(asked.door)?.is_open() == true
     } else {
       result is :refused(_)
     }
@@ -81,21 +81,24 @@ pub fn decide(edit zoo: Zoo, person: Str, role: Role, action: Action) -> Decisio
 
   claim if result is :refused(_) { identical(zoo, old zoo) }
 
-  // A door only opens by a grant, and then stays as it is until it's reported closed.
+  // A door only opens by a grant, and then stays open, between the same areas, until it's reported
+  // closed.
   claim every name: Text {
-    if zoo.doors.row(name)?.is_open == true and (old zoo).doors.row(name)?.is_open != true {
+    if zoo.doors.row(name)?.is_open() == true and (old zoo).doors.row(name)?.is_open() != true {
       result is :granted and action is :open_door(asked) and asked.door == name
     }
   }
 
   claim every name: Text {
-    if (old zoo).doors.row(name) is some(door) and door.is_open {
-      zoo.doors.row(name) == door or (action is :close_door(closed) and closed.door == name)
+    if (old zoo).doors.row(name) is some(door) and door.is_open() {
+      zoo.doors.row(name) is some(now)
+        and (now.from, now.to) == (door.from, door.to)
+        and (now.is_open() or (action is :close_door(closed) and closed.door == name))
     }
   }
 
   claim if action is :close_door(closed) and (old zoo).doors.has(closed.door) {
-    result is :recorded and zoo.doors.row(closed.door)?.is_open == false
+    result is :recorded and zoo.doors.row(closed.door)?.is_open() == false
   }
 
   // A door, open or closed, joins the areas that a supervisor last gave it.
@@ -109,7 +112,7 @@ pub fn decide(edit zoo: Zoo, person: Str, role: Role, action: Action) -> Decisio
   }
 
   claim if action is :set_door(given) and result is not :refused(_) {
-    zoo.doors.row(given.door) == Door { from: given.from, to: given.to, is_open: false }
+    zoo.doors.row(given.door) == Door { from: given.from, to: given.to, grants: [] }
   }
 
   // Danger never keeps a check-in or a move from being recorded, and always raises an alarm.
@@ -222,7 +225,7 @@ pub fn decide(edit zoo: Zoo, person: Str, role: Role, action: Action) -> Decisio
     return :refused(Refused { reason: :supervisors_only })
   }
 
-  decision = carry_out(edit zoo, person, action) catch failure {
+  decision = carry_out(edit zoo, number, person, action) catch failure {
     return :refused(match failure {
       Reason(reason) => Refused { reason }
       Hazard(hazard) => Refused { reason: :unsafe, hazard }
@@ -238,14 +241,14 @@ pub fn decide(edit zoo: Zoo, person: Str, role: Role, action: Action) -> Decisio
   decision
 }
 
-fn carry_out(edit zoo: Zoo, person: Str, action: Action) -> Decision {
+fn carry_out(edit zoo: Zoo, number: Int, person: Str, action: Action) -> Decision {
   match action {
     :set_area(SetArea { area, kind }) => zoo.set_area(area, kind)
     :remove_area(OfArea { area }) => zoo.remove_area(area)
     :set_door(SetDoor { door, from, to }) => zoo.set_door(door, from, to)
     :remove_door(OfDoor { door }) => zoo.remove_door(door)
     :open_door(OfDoor { door }) => {
-      zoo.open_door(door)
+      zoo.open_door(door, number, person)
       return :granted
     }
     :close_door(OfDoor { door }) => zoo.close_door(door)

@@ -101,7 +101,7 @@ fn ring_zoo() -> Zoo {
   zoo
 }
 
-fn take_step(edit zoo: Zoo, step: Step) -> Str {
+fn take_step(edit zoo: Zoo, number: Int, step: Step) -> Str {
   action: Action = match step {
     :open(gate) => :open_door(OfDoor { door: "d{gate}" })
     :close(gate) => :close_door(OfDoor { door: "d{gate}" })
@@ -112,7 +112,7 @@ fn take_step(edit zoo: Zoo, step: Step) -> Str {
   }
 
   person = if step is :enter(keeper, _) | :leave(keeper, _) { "k{keeper}" } else { "sue" }
-  match decide(edit zoo, person, :supervisor, action) {
+  match decide(edit zoo, number, person, :supervisor, action) {
     :granted => "granted"
     :recorded => "recorded"
     :alarm(_) => "alarm"
@@ -123,9 +123,9 @@ fn take_step(edit zoo: Zoo, step: Step) -> Str {
 
 fn expect_agreement(steps: [Step]) {
   var zoo = ring_zoo(), model = Model {}
-  for step in steps {
+  for i, step in steps {
     dangers = model.dangers()
-    expect take_step(edit zoo, step) == model.apply(step)
+    expect take_step(edit zoo, i + 1, step) == model.apply(step)
     if step is :open(_) { expect dangers.has_all(model.dangers()) }
 
     in_danger = Set.of(model.dangers().keys().map(((_, place)) => "a{place}")).keys()

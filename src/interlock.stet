@@ -208,12 +208,12 @@ fn neighbors(zoo: Zoo, area: Str) -> List<Text> {
   var found = List<Text>()
   for at, (_, door) in doors {
     invariant every i in 0..at {
-      if doors[i].1.is_open {
+      if doors[i].1.is_open() {
         found.has(if doors[i].1.from == area { doors[i].1.to } else { doors[i].1.from })
       }
     }
 
-    if door.is_open {
+    if door.is_open() {
       found.push(if door.from == area { door.to } else { door.from })
     }
   }

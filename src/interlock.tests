@@ -14,58 +14,58 @@ test "the door that would complete a chain is refused, wherever it is in the cha
   zoo.check_in("ann", "a5")
   last = each(0..5)
   for i in 0..5 {
-    if i != last { zoo.open_door("d{i}") }
+    if i != last { zoo.open_door("d{i}", 1, "ann") }
   }
 
-  expect zoo.open_door("d{last}") fails Hazard(hazard)
+  expect zoo.open_door("d{last}", 1, "ann") fails Hazard(hazard)
     and hazard == Hazard { animal: "leo", animal_area: "a0", people: ["ann"], area: "a5" }
 
-  expect zoo.doors.get("d{last}")?.is_open == false
+  expect zoo.doors.get("d{last}")?.is_open() == false
 }
 
 test "a door is as dangerous in one direction as in the other" {
   var zoo = row_of_areas(1)
   zoo.set_door("back", "a1", "a0")
   zoo.check_in("ann", "a1")
-  expect zoo.open_door(each("d0", "back")) fails Hazard { .. }
+  expect zoo.open_door(each("d0", "back"), 1, "ann") fails Hazard { .. }
 }
 
 test "a harmless animal may be let in to a person" {
   var zoo = row_of_areas(1)
   zoo.check_in("ann", "a1")
   zoo.mark_animal("leo", false)
-  zoo.open_door("d0")
+  zoo.open_door("d0", 1, "ann")
 }
 
 test "a closed door is no help if there's an open one beside it" {
   var zoo = row_of_areas(2)
   zoo.set_door("hatch", "a0", "a1")
   zoo.check_in("ann", "a2")
-  for door in ["d0", "hatch"] { zoo.open_door(door) }
+  for door in ["d0", "hatch"] { zoo.open_door(door, 1, "ann") }
   zoo.close_door("d0")
-  expect zoo.open_door("d1") fails Hazard { .. }
+  expect zoo.open_door("d1", 1, "ann") fails Hazard { .. }
 }
 
 test "someone in danger may open a way out, but not towards another person" {
   var zoo = row_of_areas(3)
   zoo.check_in("ann", "a0")
   zoo.check_in("bo", "a3")
-  zoo.open_door("d0")
-  zoo.open_door("d1")
-  expect zoo.open_door("d2") fails Hazard(hazard) and hazard.people == ["bo"]
+  zoo.open_door("d0", 1, "ann")
+  zoo.open_door("d1", 1, "ann")
+  expect zoo.open_door("d2", 1, "ann") fails Hazard(hazard) and hazard.people == ["bo"]
 }
 
 test "asking again for an open door is decided afresh, and leaves it open" {
   var zoo = row_of_areas(1)
-  for _ in 0..2 { zoo.open_door("d0") }
+  for _ in 0..2 { zoo.open_door("d0", 1, "ann") }
   zoo.check_in("ann", "a1")
-  expect zoo.open_door("d0") fails Hazard { .. }
-  expect zoo.doors.get("d0")?.is_open == true
+  expect zoo.open_door("d0", 1, "ann") fails Hazard { .. }
+  expect zoo.doors.get("d0")?.is_open() == true
 }
 
 test "each area in danger is listed once, with the nearest animal" {
   var zoo = row_of_areas(4)
-  for i in 0..3 { zoo.open_door("d{i}") }
+  for i in 0..3 { zoo.open_door("d{i}", 1, "ann") }
   zoo.add_animal("zara", "a3", is_dangerous: true)
   for (person, area) in [("ann", "a1"), ("bo", "a1"), ("cy", "a2"), ("di", "a4")] {
     zoo.check_in(person, area)

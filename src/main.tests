@@ -6,17 +6,19 @@ import server/access_test { Customer }
 import server/request_search
 import server/scenarios {
   Reply, TestClient, anonymous, as_user, day, kill, main_host, move_clock, power_loss, run_command,
-  set_disk_fault, start, wait,
+  set_disk_fault, start, wait, write_file,
 }
 import server/two_worlds
 
 with scenarios
 
 // Ann, Bo and Cat are keepers, and Sue is a supervisor.
-fn with_server(scene: fn()) {
+fn token_settings() -> List<Text> {
   keepers = "KEEPER_TOKENS=ann:{token_of("ann")},bo:{token_of("bo")},cat:{token_of("cat")}"
-  scenarios.run(main, settings: [keepers, "SUPERVISOR_TOKENS=sue:{token_of("sue")}"], scene)
+  [keepers, "SUPERVISOR_TOKENS=sue:{token_of("sue")}"]
 }
+
+fn with_server(scene: fn()) { scenarios.run(main, settings: token_settings(), scene) }
 
 fn token_of(name: Str) -> Text { "{name}-0123456789abcdef" }
 
@@ -117,7 +119,8 @@ test "a supervisor edits the layout, and a keeper can only see it" {
 
     zoo = ann.get("/zoo")
     expect zoo.int_at("areas.size") == 2 and zoo.text_at("areas.1.kind") == "yard"
-    expect zoo.json_at("doors") == `[{"name":"slide","from":"den","to":"yard","open":false}]`
+    expect zoo.json_at("doors")
+      == `[{"name":"slide","from":"den","to":"yard","open":false,"grants":[]}]`
     expect anonymous().get("/zoo").status() == 401
   })
 }
@@ -235,6 +238,40 @@ test "one keeper's closing doesn't end another's grant" {
       == `{"name":"gate","from":"yard","to":"hall","open":false,"grants":[]}`
 
     expect outcome(ann.post("/doors/slide/open", "")) == "200 granted"
+  })
+}
+
+test "a new grant replaces its holder's earlier one, and nobody else's" {
+  with_server(() => {
+    build_zoo()
+    (ann, bo) = (signed_in("ann"), signed_in("bo"))
+    expect [ann, bo, ann].map(person => be_granted(person, "gate")) == [7, 8, 9]
+    expect ann.get("/zoo").json_at("doors.0.grants")
+      == `[{"number":8,"by":"bo"},{"number":9,"by":"ann"}]`
+  })
+}
+
+// The server wrote this folder before it kept grants. After `build_zoo`, Ann was granted the gate,
+// closed it and was granted it again. `log_before_grants` is what GET /log then gave.
+const data_before_grants = embed "../test/before-grants/data/"
+const log_before_grants: Str = embed "../test/before-grants/log.json"
+
+test "a door that was saved as open has a grant that's nobody's, and old entries read as before" {
+  scenarios.run(main, autostart: false, settings: token_settings(), () => {
+    for (name, bytes) in data_before_grants { write_file("data/{name}", bytes) }
+    start([])
+    (ann, sue) = (signed_in("ann"), signed_in("sue"))
+    expect sue.get("/log").body == log_before_grants
+    expect ann.get("/zoo").json_at("doors.0.grants") == `[{"number":0,"by":null}]`
+    expect ann.get("/zoo").json_at("doors.1.grants") == "[]"
+
+    expect be_granted(ann, "gate") == 10
+    start([])
+    expect ann.get("/zoo").json_at("doors.0.grants")
+      == `[{"number":0,"by":null},{"number":10,"by":"ann"}]`
+
+    expect sue.get("/log?limit=9").json_at("entries")
+      == json.parse(log_before_grants).at("entries").json()
   })
 }
 

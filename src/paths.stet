@@ -9,7 +9,7 @@ pub spec fn is_between(door: Door, a: Str, b: Str) -> Bool {
 // There's an open door between the two areas.
 pub spec fn joins(zoo: Zoo, a: Str, b: Str) -> Bool {
   any name: Text {
-    zoo.doors.row(name) is some(door) and door.is_open and is_between(door, a, b)
+    zoo.doors.row(name) is some(door) and door.is_open() and is_between(door, a, b)
   }
 }
 

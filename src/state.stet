@@ -36,18 +36,22 @@ pub fn State.entries_after(
 pub fn State.decide_and_log(edit self, tx: Tx, request: Action) -> Entry {
   // `decide` is asked once, about this request by this caller, in the zoo as it stands.
   claim actions.decide.calls.size == 1
-  claim before actions.decide(zoo, person, role, action) {
-    identical(zoo, old @zoo) and person == tx.user_id and role.rank == tx.role and action == request
+  claim before actions.decide(zoo, number, person, role, action) {
+    identical(zoo, old @zoo)
+      and number == old @last_entry + 1
+      and person == tx.user_id
+      and role.rank == tx.role
+      and action == request
   }
 
   // The zoo is as `decide` left it, and the log has what it decided.
-  claim every actions.decide(zoo, _, _, _) returned decision {
+  claim every actions.decide(zoo, _, _, _, _) returned decision {
     identical(@zoo, zoo) and adds_entry(old self, self, tx, request, decision)
   }
 
   claim @log.row(@last_entry) == result
 
-  decision = actions.decide(edit @zoo, tx.user_id, Role.of_rank(tx.role), request)
+  decision = actions.decide(edit @zoo, @last_entry + 1, tx.user_id, Role.of_rank(tx.role), request)
   @add_entry(tx, request, decision)
 }
 
@@ -139,7 +143,7 @@ fn others_stay(before: Zoo, after: Zoo, caller: Str) -> Bool {
 // `Zoo.open_door` decides what may open. This ties each door's state to the change's log entry.
 fn doors_are_as_logged(before: State, after: State) -> Bool {
   after.zoo.doors.all_changes(before.zoo.doors, (name, was, now) => {
-    (was_open, is_open) = (was?.is_open == true, now?.is_open == true)
+    (was_open, is_open) = (was?.is_open() == true, now?.is_open() == true)
     if was_open == is_open { return true }
     match after.log.get(after.last_entry)?.request {
       some(:open_door(opened)) => is_open and opened.door == name

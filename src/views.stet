@@ -1,10 +1,10 @@
 // The zoo as clients see it.
 import json { Json }
-import ./zoo { Kind, Zoo }
+import ./zoo { Grant, Kind, Zoo }
 
 pub data ZooView is Json { areas: List<AreaView>, doors: List<DoorView>, animals: List<AnimalView> }
 pub data AreaView { name: Text, kind: Kind, people: List<Text> }
-pub data DoorView { name: Text, from: Text, to: Text, open: Bool }
+pub data DoorView { name: Text, from: Text, to: Text, open: Bool, grants: List<Grant> }
 pub data AnimalView { name: Text, area: Text, dangerous: Bool }
 
 pub fn of_zoo(zoo: Zoo) -> ZooView {
@@ -13,7 +13,7 @@ pub fn of_zoo(zoo: Zoo) -> ZooView {
       .to_list()
       .map(((name, area)) => { AreaView { name, kind: area.kind, people: area.people } }),
     doors: zoo.doors.all().to_list().map(((name, door)) => {
-      DoorView { name, from: door.from, to: door.to, open: door.is_open }
+      DoorView { name, from: door.from, to: door.to, open: door.is_open(), grants: door.grants }
     }),
     animals: zoo.animals.all().to_list().map(((name, animal)) => {
       AnimalView { name, area: animal.area, dangerous: animal.is_dangerous }

@@ -19,8 +19,28 @@ pub data Area { kind: Kind, people: List<Text> = [] }
 
 pub data Animal { area: Text, is_dangerous: Bool }
 
-// A door can be passed in both directions.
-pub data Door { from: Text, to: Text, is_open: Bool = false }
+// Permission to have a door open. `number` is its entry's, in the log.
+pub data Grant { number: Int, by: Text? }
+pub Grant is Json { writes_null = true }
+
+// A door can be passed in both directions. `grants` are those that stand, oldest first.
+pub data Door { from: Text, to: Text, grants: List<Grant> = [] }
+
+pub fn Door.is_open(self) -> Bool { not @grants.is_empty() }
+
+pub Door is store.Row {
+  version = 2
+
+  // An open door's grant is nobody's, so that no new one replaces it. No entry has the number 0.
+  fn upgrade(take old: DoorV1) -> Door {
+    grants: List<Grant> = if old.is_open { [Grant { number: 0, by: none }] } else { [] }
+    Door { from: old.from, to: old.to, grants }
+  }
+}
+
+// A door as it was saved before its grants were kept.
+data DoorV1 { from: Text, to: Text, is_open: Bool = false }
+pub DoorV1 is store.Row
 
 pub data DoorIndexes { area: store.Index<Text> }
 
@@ -86,7 +106,7 @@ pub fn Zoo.set_door(edit self, name: Name, from: Str, to: Str) {
   if from == to { fail Reason.same_area }
   if not (@areas.has(from) and @areas.has(to)) { fail Reason.no_such_area }
   match @doors.get(name) {
-    some(door) => if door.is_open { fail Reason.door_is_open }
+    some(door) => if door.is_open() { fail Reason.door_is_open }
     none => if @doors.size() >= max_rows { fail Reason.too_many }
   }
 
@@ -95,12 +115,13 @@ pub fn Zoo.set_door(edit self, name: Name, from: Str, to: Str) {
 
 pub fn Zoo.remove_door(edit self, name: Str) {
   door = @doors.get(name) else fail Reason.no_such_door
-  if door.is_open { fail Reason.door_is_open }
+  if door.is_open() { fail Reason.door_is_open }
   @doors.remove(name)
 }
 
-// This is the only way that a door opens. It fails with the Hazard if that isn't safe.
-pub fn Zoo.open_door(edit self, name: Str) {
+// This is the only way that a door opens. It fails with the Hazard if that isn't safe. The new
+// grant takes the place of any that this person had.
+pub fn Zoo.open_door(edit self, name: Str, number: Int, person: Str) {
   claim succeeds == ((old @doors).row(name) is some(was) and not paths.is_unsafe(old self, was))
   claim if succeeds { paths.adds_no_danger(old self, self) } else { identical(self, old self) }
   claim if fails interlock.Hazard(hazard) {
@@ -110,13 +131,14 @@ pub fn Zoo.open_door(edit self, name: Str) {
   door = @doors.get(name) else fail Reason.no_such_door
   if interlock.hazard_of_opening(self, door) is some(hazard) { fail hazard }
   spec opened = door
-  @doors.put(name, Door { ..door, is_open: true })
+  others = door.grants.filter(grant => grant.by != person)
+  @doors.put(name, Door { ..door, grants: others + [Grant { number, by: person }] })
   proof paths.safe_door_adds_no_danger(old self, self, opened)
 }
 
 pub fn Zoo.close_door(edit self, name: Str) {
   door = @doors.get(name) else fail Reason.no_such_door
-  @doors.put(name, Door { ..door, is_open: false })
+  @doors.put(name, Door { ..door, grants: [] })
 }
 
 pub fn Zoo.add_animal(edit self, name: Name, area: Str, is_dangerous: Bool) {

@@ -16,7 +16,7 @@ test "a door joins two different areas that exist" {
   expect zoo.set_door("hatch", "den", "den") fails :same_area
   expect zoo.set_door("hatch", "den", "moon") fails :no_such_area
   expect zoo.set_door("hatch", "moon", "den") fails :no_such_area
-  expect zoo.doors.all().to_list() == [("slide", Door { from: "den", to: "yard", is_open: false })]
+  expect zoo.doors.all().to_list() == [("slide", Door { from: "den", to: "yard", grants: [] })]
 }
 
 test "an area can't be removed while a door leads to it" {
@@ -79,7 +79,7 @@ test "the number of animals is limited" {
 
 test "an open door can't be moved or removed" {
   var zoo = den_and_yard()
-  zoo.open_door("slide")
+  zoo.open_door("slide", 1, "ann")
   expect zoo.set_door("slide", "den", "yard") fails Reason.door_is_open
   expect zoo.remove_door("slide") fails Reason.door_is_open
   zoo.close_door("slide")
