@@ -13,7 +13,7 @@ pub type Action =
   | set_door(SetDoor)
   | remove_door(OfDoor)
   | open_door(OfDoor)
-  | close_door(OfDoor)
+  | close_door(CloseDoor)
   | add_animal(AddAnimal)
   | remove_animal(OfAnimal)
   | mark_animal(MarkAnimal)
@@ -35,6 +35,9 @@ pub data MarkAnimal { animal: Name, dangerous: Bool }
 pub data MoveAnimal { animal: Name, to: Name }
 pub data OfPerson { area: Name, person: Text }
 pub data Unreadable { method: Text, path: Text }
+
+// `grant` is only none in old entries, from before a closing had to name one.
+pub data CloseDoor { door: Name, grant: Int? = none }
 
 // An `alarm` is a report that was recorded, and that reveals danger. A request is `repeated`
 // if it was sent again under the same idempotency key, and so just got its first answer.
@@ -97,8 +100,19 @@ pub fn decide(edit zoo: Zoo, number: Int, person: Str, role: Role, action: Actio
     }
   }
 
-  claim if action is :close_door(closed) and (old zoo).doors.has(closed.door) {
-    result is :recorded and zoo.doors.row(closed.door)?.is_open() == false
+  // A closing is recorded exactly when it names a standing grant of that door, which then ends.
+  claim if action is :close_door(closed) and closed.grant is some(named) {
+    if (old zoo).doors.row(closed.door) is some(was) {
+      if was.grants.any(grant => grant.number == named) {
+        result is :recorded
+          and zoo.doors.row(closed.door) is some(now)
+          and now.grants.all(grant => grant.number != named)
+      } else {
+        result is :refused(Refused { reason: :no_such_grant, .. })
+      }
+    } else {
+      result is :refused(Refused { reason: :no_such_door, .. })
+    }
   }
 
   // A door, open or closed, joins the areas that a supervisor last gave it.
@@ -251,7 +265,7 @@ fn carry_out(edit zoo: Zoo, number: Int, person: Str, action: Action) -> Decisio
       zoo.open_door(door, number, person)
       return :granted
     }
-    :close_door(OfDoor { door }) => zoo.close_door(door)
+    :close_door(CloseDoor { door, grant }) => zoo.close_door(door, grant else fail Reason.malformed)
     :add_animal(AddAnimal { animal, area, dangerous }) => zoo.add_animal(animal, area, dangerous)
     :remove_animal(OfAnimal { animal }) => zoo.remove_animal(animal)
     :mark_animal(MarkAnimal { animal, dangerous }) => zoo.mark_animal(animal, dangerous)

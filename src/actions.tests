@@ -8,16 +8,17 @@ type Keeper = Int where 0 <= it < 2
 // A ring of five areas, with a shortcut, and two doors side by side.
 const ends: List<(Int, Int)> = [(0, 1), (1, 2), (3, 2), (3, 4), (4, 0), (1, 3), (1, 0)]
 
+// A closing names the number of a keeper's latest grant of that gate, which may have ended already.
 type Step =
-  | open(Gate)
-  | close(Gate)
+  | open(Keeper, Gate)
+  | close(Keeper, Gate)
   | enter(Keeper, Place)
   | leave(Keeper, Place)
   | move(Beast, Place)
   | mark(Beast, Bool)
 
 data Model {
-  open: List<Bool> = List.filled(7, false),
+  granted: List<(Int, Int)> = [],  // each is a keeper and a gate
   beast_at: List<Int> = [0, 2],
   dangerous: List<Bool> = [true, false],
   present: List<(Int, Int)> = [],  // each is a keeper and a place
@@ -27,7 +28,9 @@ fn Model.connects(self, from: Int, to: Int) -> Bool {
   var seen = Set.of([from])
   for _ in 0..5 {
     for gate, (a, b) in ends {
-      if @open[gate] and (seen.has(a) or seen.has(b)) { seen.extend([a, b]) }
+      if @granted.any(((_, held)) => held == gate) and (seen.has(a) or seen.has(b)) {
+        seen.extend([a, b])
+      }
     }
   }
 
@@ -61,15 +64,16 @@ fn Model.report_on(self, beast: Int) -> Str {
 // Takes the step, and returns its outcome.
 fn Model.apply(edit self, step: Step) -> Text {
   match step {
-    :open(gate) => {
+    :open(keeper, gate) => {
       (a, b) = ends[gate]
       if @is_threatened(a) and @leads_to_keeper(b) { return "refused" }
       if @is_threatened(b) and @leads_to_keeper(a) { return "refused" }
-      @open[gate] = true
+      @granted.push((keeper, gate))
       "granted"
     }
-    :close(gate) => {
-      @open[gate] = false
+    :close(keeper, gate) => {
+      if not @granted.has((keeper, gate)) { return "refused" }
+      @granted.retain(pair => pair != (keeper, gate))
       "recorded"
     }
     :enter(keeper, place) => {
@@ -101,19 +105,30 @@ fn ring_zoo() -> Zoo {
   zoo
 }
 
-fn take_step(edit zoo: Zoo, number: Int, step: Step) -> Str {
+// `latest` has the number of each keeper's latest grant of each gate.
+fn take_step(edit zoo: Zoo, edit latest: Map<(Int, Int), Int>, number: Int, step: Step) -> Str {
   action: Action = match step {
-    :open(gate) => :open_door(OfDoor { door: "d{gate}" })
-    :close(gate) => :close_door(OfDoor { door: "d{gate}" })
+    :open(_, gate) => :open_door(OfDoor { door: "d{gate}" })
+    :close(keeper, gate) => {
+      :close_door(CloseDoor { door: "d{gate}", grant: (latest.get((keeper, gate)) else 0) })
+    }
     :enter(_, place) => :check_in(OfArea { area: "a{place}" })
     :leave(_, place) => :check_out(OfArea { area: "a{place}" })
     :move(beast, place) => :move_animal(MoveAnimal { animal: "b{beast}", to: "a{place}" })
     :mark(beast, dangerous) => :mark_animal(MarkAnimal { animal: "b{beast}", dangerous })
   }
 
-  person = if step is :enter(keeper, _) | :leave(keeper, _) { "k{keeper}" } else { "sue" }
+  person = if step is :open(keeper, _) | :enter(keeper, _) | :leave(keeper, _) {
+    "k{keeper}"
+  } else {
+    "sue"
+  }
+
   match decide(edit zoo, number, person, :supervisor, action) {
-    :granted => "granted"
+    :granted => {
+      if step is :open(keeper, gate) { latest[(keeper, gate)] = number }
+      "granted"
+    }
     :recorded => "recorded"
     :alarm(_) => "alarm"
     :refused(_) => "refused"
@@ -122,11 +137,11 @@ fn take_step(edit zoo: Zoo, number: Int, step: Step) -> Str {
 }
 
 fn expect_agreement(steps: [Step]) {
-  var zoo = ring_zoo(), model = Model {}
+  var zoo = ring_zoo(), model = Model {}, latest = Map<(Int, Int), Int>()
   for i, step in steps {
     dangers = model.dangers()
-    expect take_step(edit zoo, i + 1, step) == model.apply(step)
-    if step is :open(_) { expect dangers.has_all(model.dangers()) }
+    expect take_step(edit zoo, edit latest, i + 1, step) == model.apply(step)
+    if step is :open(_, _) { expect dangers.has_all(model.dangers()) }
 
     in_danger = Set.of(model.dangers().keys().map(((_, place)) => "a{place}")).keys()
     expect interlock.hazards(zoo).map(hazard => copy hazard.area) == in_danger.sorted()
@@ -141,7 +156,9 @@ test "they agree for every set of open doors, wherever a keeper is and whichever
     opened = [0, 1, 2, 3, 4, 5, 6].filter(gate => ((mask >> gate) & 1) == 1)
     for place in 0..5 {
       for gate in 0..7 {
-        expect_agreement(opened.map(other => Step.open(other)) + [:enter(0, place), :open(gate)])
+        expect_agreement(
+          opened.map(other => Step.open(0, other)) + [:enter(0, place), :open(1, gate)]
+        )
       }
     }
   }

@@ -42,7 +42,7 @@ test "a closed door is no help if there's an open one beside it" {
   zoo.set_door("hatch", "a0", "a1")
   zoo.check_in("ann", "a2")
   for door in ["d0", "hatch"] { zoo.open_door(door, 1, "ann") }
-  zoo.close_door("d0")
+  zoo.close_door("d0", 1)
   expect zoo.open_door("d1", 1, "ann") fails Hazard { .. }
 }
 

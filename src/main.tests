@@ -198,7 +198,7 @@ test "a granted door counts as open until it's reported closed, even after a pow
     build_zoo()
     (ann, bo) = (signed_in("ann"), signed_in("bo"))
     expect outcome(bo.post("/areas/hall/check-in", "")) == "200 recorded"
-    expect outcome(ann.post("/doors/slide/open", "")) == "200 granted"
+    grant = be_granted(ann, "slide")
     power_loss()
     start([])
     move_clock(day * 400)
@@ -209,7 +209,7 @@ test "a granted door counts as open until it's reported closed, even after a pow
       == `{"animal":"leo","animal_area":"den","people":["bo"],"area":"hall"}`
 
     expect signed_in("sue").get("/log").contains(refused.body)
-    expect outcome(ann.post("/doors/slide/close", "")) == "200 recorded"
+    expect outcome(report_closed(ann, "slide", grant)) == "200 recorded"
     expect outcome(bo.post("/doors/gate/open", "")) == "200 granted"
     expect outcome(bo.post("/doors/nowhere/open", "")) == "404 no_such_door"
   })
@@ -241,13 +241,71 @@ test "one keeper's closing doesn't end another's grant" {
   })
 }
 
-test "a new grant replaces its holder's earlier one, and nobody else's" {
+test "an earlier grant outlasts a later one's closing, and a restart" {
+  with_server(() => {
+    build_zoo()
+    (ann, bo) = (signed_in("ann"), signed_in("bo"))
+    _ = signed_in("cat").post("/areas/hall/check-in", "")
+    expect be_granted(ann, "gate") == 8 and be_granted(bo, "gate") == 9
+    expect outcome(report_closed(bo, "gate", 9)) == "200 recorded"
+    start([])
+
+    expect ann.get("/zoo").json_at("doors.0.open") == "true"
+    expect ann.get("/zoo").json_at("doors.0.grants") == `[{"number":8,"by":"ann"}]`
+    expect outcome(bo.post("/doors/slide/open", "")) == "409 unsafe"
+    expect outcome(signed_in("sue").delete("/doors/gate")) == "409 door_is_open"
+  })
+}
+
+test "if a closing races other openings of its door, their grants stand" {
+  with_server(() => {
+    build_zoo()
+    first = be_granted(signed_in("ann"), "gate")
+    (_, grants) = simulate(
+      only: [],
+      () => tasks.all(
+        () => report_closed(signed_in("cat"), "gate", first),
+        () => tasks.map(["ann", "bo"], name => be_granted(signed_in(name), "gate")),
+      ),
+    )
+
+    zoo = signed_in("cat").get("/zoo")
+    expect zoo.int_at("doors.0.grants.size") == 2
+    for i, number in grants.sorted() { expect zoo.int_at("doors.0.grants.{i}.number") == number }
+  })
+}
+
+test "a new grant replaces only its holder's, and a closing has to name one that stands" {
   with_server(() => {
     build_zoo()
     (ann, bo) = (signed_in("ann"), signed_in("bo"))
     expect [ann, bo, ann].map(person => be_granted(person, "gate")) == [7, 8, 9]
-    expect ann.get("/zoo").json_at("doors.0.grants")
-      == `[{"number":8,"by":"bo"},{"number":9,"by":"ann"}]`
+    grants = `[{"number":8,"by":"bo"},{"number":9,"by":"ann"}]`
+    expect ann.get("/zoo").json_at("doors.0.grants") == grants
+
+    expect outcome(report_closed(ann, "gate", 7)) == "409 no_such_grant"
+    expect outcome(report_closed(ann, "slide", 9)) == "409 no_such_grant"
+    expect outcome(report_closed(ann, "hatch", 9)) == "404 no_such_door"
+    expect outcome(report_closed(ann, "gate", Int.max_value())) == "409 no_such_grant"
+    malformed = [
+      "",
+      `{}`,
+      `{"grant":-1}`,
+      `{"grant":"x"}`,
+      `{"grant":"9"}`,
+      `{"grant":null}`,
+      `{"grant":8.5}`,
+      `{"grant":8,"grant":9}`,
+      `{"grant":9,"door":"slide"}`,
+      "9",
+    ]
+
+    for body in malformed { expect ann.post("/doors/gate/close", body).status() == 400 }
+
+    log = signed_in("sue").get("/log?after=9")
+    expect log.int_at("entries.size") == 4 + malformed.size
+    expect log.body.count(`"reason":"malformed"`) == malformed.size
+    expect ann.get("/zoo").json_at("doors.0.grants") == grants
   })
 }
 
@@ -270,6 +328,11 @@ test "a door that was saved as open has a grant that's nobody's, and old entries
     expect ann.get("/zoo").json_at("doors.0.grants")
       == `[{"number":0,"by":null},{"number":10,"by":"ann"}]`
 
+    expect outcome(report_closed(ann, "gate", 10)) == "200 recorded"
+    expect ann.get("/zoo").json_at("doors.0.open") == "true"
+    expect outcome(report_closed(ann, "gate", 0)) == "200 recorded"
+    start([])
+    expect ann.get("/zoo").json_at("doors.0.open") == "false"
     expect sue.get("/log?limit=9").json_at("entries")
       == json.parse(log_before_grants).at("entries").json()
   })
@@ -322,8 +385,7 @@ test "an idempotency key never replays a grant" {
   with_server(() => {
     build_zoo()
     (ann, bo) = (signed_in("ann").with_header("idempotency-key", "k"), signed_in("bo"))
-    expect outcome(ann.post("/doors/slide/open", "")) == "200 granted"
-    _ = bo.post("/doors/slide/close", "")
+    _ = report_closed(bo, "slide", be_granted(ann, "slide"))
     _ = bo.post("/areas/yard/check-in", "")
     expect outcome(ann.post("/doors/slide/open", "")) == "409 unsafe"
   })
@@ -347,14 +409,18 @@ test "a check-in that reveals danger is recorded, and its alarm lasts as long as
   with_server(() => {
     build_zoo()
     (ann, bo) = (signed_in("ann"), signed_in("bo"))
-    _ = ann.post("/doors/slide/open", "")
+    grant = be_granted(ann, "slide")
     alarm = bo.post("/areas/yard/check-in", "")
     hazard = `{"animal":"leo","animal_area":"den","people":["bo"],"area":"yard"}`
     expect outcome(alarm) == "200 alarm" and alarm.json_at("decision.hazard") == hazard
     expect ann.get("/alarms").json_at("alarms") == "[{hazard}]"
     expect anonymous().get("/alarms").status() == 401
 
-    _ = ann.post("/doors/slide/close", "")
+    // A refusal leaves her grant standing.
+    expect outcome(ann.post("/doors/slide/open", "")) == "409 unsafe"
+    expect ann.get("/zoo").json_at("doors.1.grants") == `[{"number":7,"by":"ann"}]`
+
+    expect outcome(report_closed(ann, "slide", grant)) == "200 recorded"
     expect ann.get("/alarms").json_at("alarms") == "[]"
     expect outcome(ann.post("/doors/slide/open", "")) == "409 unsafe"
   })
@@ -411,14 +477,18 @@ test "a malformed request is logged too" {
 test "a late retry of a closing is logged, and doesn't close a door that was granted since" {
   with_server(() => {
     build_zoo()
-    (ann, bo) = (signed_in("ann").with_header("idempotency-key", "k"), signed_in("bo"))
-    first = ann.post("/doors/gate/close", "")
-    _ = bo.post("/doors/gate/open", "")
-    expect ann.post("/doors/gate/close", "").body == first.body
-    expect bo.get("/zoo").json_at("doors.0.open") == "true"
-    expect ann.post("/doors/slide/close", "").status() == 409
+    ann = signed_in("ann")
+    (k1, k2) = (ann.with_header("idempotency-key", "k1"), ann.with_header("idempotency-key", "k2"))
+    first = report_closed(k1, "gate", be_granted(ann, "gate"))
+    expect outcome(first) == "200 recorded" and first.int_at("number") == 8
+    expect be_granted(ann, "gate") == 9
+    expect report_closed(k1, "gate", 7).body == first.body
+    expect report_closed(k1, "slide", 7).status() == 409
+    expect outcome(report_closed(k2, "gate", 7)) == "409 no_such_grant"
+    expect ann.get("/zoo").json_at("doors.0.open") == "true"
+    expect ann.get("/zoo").json_at("doors.0.grants") == `[{"number":9,"by":"ann"}]`
 
-    log = signed_in("sue").get("/log?after=8")
+    log = signed_in("sue").get("/log?after=9")
     expect log.text_at("entries.0.decision.outcome") == "repeated"
     expect log.text_at("entries.1.decision.reason") == "bad_key"
   })
@@ -527,7 +597,7 @@ fn use_every_route(name: Str) -> Customer {
   for table in ["areas", "doors", "animals"] { _ = sue.delete("/{table}/spare") }
   _ = sue.post("/animals/{leo}/mark", `{"dangerous":true}`)
   _ = ann.post("/animals/{leo}/move", json.object().put("to", den).finish())
-  for verb in ["open", "close"] { _ = ann.post("/doors/{slide}/{verb}", "") }
+  _ = report_closed(ann, slide, be_granted(ann, slide))
   for verb in ["in", "out", "in"] { _ = ann.post("/areas/{yard}/check-{verb}", "") }
   _ = sue.delete("/areas/{yard}/people/ann")
   Customer { people: [sue, ann] }
@@ -579,7 +649,7 @@ test "each route logs just what was sent, as its sender's, whether or not they m
     ("PUT /areas/b", `{"kind":"den"}`, `"set_area","area":"b","kind":"den"`),
     ("PUT /doors/d", `{"from":"a","to":"b"}`, `"set_door","door":"d","from":"a","to":"b"`),
     ("POST /doors/d/open", "", `"open_door","door":"d"`),
-    ("POST /doors/d/close", "", `"close_door","door":"d"`),
+    ("POST /doors/d/close", `{"grant":4}`, `"close_door","door":"d","grant":4`),
     ("DELETE /doors/d", "", `"remove_door","door":"d"`),
     (
       "POST /animals",

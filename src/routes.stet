@@ -5,7 +5,8 @@ import server/http { Later, Request, Response, SignedIn, WithSlashes }
 import server/verbs { Verbs }
 import ./access { Supervisor }
 import ./actions {
-  AddAnimal, MarkAnimal, MoveAnimal, OfAnimal, OfArea, OfDoor, OfPerson, SetArea, SetDoor,
+  AddAnimal, CloseDoor, MarkAnimal, MoveAnimal, OfAnimal, OfArea, OfDoor, OfPerson, SetArea,
+  SetDoor,
 }
 import ./interlock { Hazard }
 import ./state { database }
@@ -69,8 +70,11 @@ fn open_door(by: Caller, request: Request, door: Later<Name>) -> Response {
   submit(by, request, () => :open_door(OfDoor { door: door.read() }))
 }
 
-fn close_door(by: Caller, request: Request, door: Later<Name>) -> Response {
-  submit(by, request, () => :close_door(OfDoor { door: door.read() }))
+type GrantNumber = Int where it >= 0
+data CloseBody is Json { grant: GrantNumber }
+
+fn close_door(by: Caller, request: Request, door: Later<Name>, body: Later<CloseBody>) -> Response {
+  submit(by, request, () => :close_door(CloseDoor { door: door.read(), grant: body.read().grant }))
 }
 
 // `dangerous` has no default, so an animal is never taken to be harmless by omission.

@@ -1,6 +1,6 @@
 // These tests break each rule in `State.rules` on purpose. The routes never do, so nothing else
 // would notice if a rule were weakened or removed.
-import ./actions { AddAnimal, MarkAnimal, MoveAnimal, OfAnimal, OfArea, OfDoor, Refused }
+import ./actions { AddAnimal, CloseDoor, MarkAnimal, MoveAnimal, OfAnimal, OfArea, Refused }
 import ./zoo { Name }
 
 fn tx_of(role: Role, name: Str = "someone") -> Tx {
@@ -123,11 +123,11 @@ test "only supervisors check someone else out" {
 test "a door only opens or closes by a request to do so" {
   rule = "a door only opens or closes by a request to do so"
   close_hatch_as = each("hatch", "gate")
-  request = Action.close_door(OfDoor { door: close_hatch_as })
-  broken = broken_as(:keeper, request, :recorded, state => state.zoo.close_door("hatch"))
+  request = Action.close_door(CloseDoor { door: close_hatch_as, grant: 1 })
+  broken = broken_as(:keeper, request, :recorded, state => state.zoo.close_door("hatch", 1))
 
   expect if close_hatch_as == "hatch" { broken is none } else { broken == rule }
-  expect broken_rule(:keeper, :recorded, state => state.zoo.close_door("hatch")) == rule
+  expect broken_rule(:keeper, :recorded, state => state.zoo.close_door("hatch", 1)) == rule
   expect broken_rule(:supervisor, :recorded, state => {
     state.zoo.mark_animal("leo", false)
     state.zoo.open_door("gate", 1, "ann")

@@ -72,6 +72,7 @@ pub table Reason   | status: u16 {
   no_such_area     | 404
   no_such_door     | 404
   no_such_animal   | 404
+  no_such_grant    | 409
   name_taken       | 409
   not_checked_in   | 409
   malformed        | 400
@@ -136,9 +137,11 @@ pub fn Zoo.open_door(edit self, name: Str, number: Int, person: Str) {
   proof paths.safe_door_adds_no_danger(old self, self, opened)
 }
 
-pub fn Zoo.close_door(edit self, name: Str) {
+// Ends one grant. The door stays open if it has another.
+pub fn Zoo.close_door(edit self, name: Str, number: Int) {
   door = @doors.get(name) else fail Reason.no_such_door
-  @doors.put(name, Door { ..door, grants: [] })
+  if not door.grants.any(grant => grant.number == number) { fail Reason.no_such_grant }
+  @doors.put(name, Door { ..door, grants: door.grants.filter(grant => grant.number != number) })
 }
 
 pub fn Zoo.add_animal(edit self, name: Name, area: Str, is_dangerous: Bool) {

@@ -82,6 +82,6 @@ test "an open door can't be moved or removed" {
   zoo.open_door("slide", 1, "ann")
   expect zoo.set_door("slide", "den", "yard") fails Reason.door_is_open
   expect zoo.remove_door("slide") fails Reason.door_is_open
-  zoo.close_door("slide")
+  zoo.close_door("slide", 1)
   zoo.remove_door("slide")
 }

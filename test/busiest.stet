@@ -7,8 +7,9 @@ import ./server { call, check, signed_in, start }
 
 const reports = 100_000
 
-fn report(api: web.Client, path: Url, key: Str) {
-  request = web.Request { method: "POST", headers: [("idempotency-key", key)] }
+fn report(api: web.Client, path: Url, body: Str, key: Str) {
+  headers = [("idempotency-key", key)]
+  request = web.Request { method: "POST", headers, body: :bytes("application/json", body) }
   :response(response) = api.send(path, request) else panic("POST {path} got no answer")
   if response.status != 200 { panic("POST {path} got {response.status}") }
 }
@@ -20,8 +21,8 @@ fn main() {
   _ = call(sue, "PUT", "/doors/slide", `{"from":"den","to":"yard"}`)
   _ = call(sue, "POST", "/animals", `{"name":"leo","area":"den","dangerous":true}`)
 
-  _ = tasks.map_index(reports, 64, i => report(ann, "/doors/slide/close", "{i}"))
-  report(ann, "/areas/yard/check-in", "last")
+  _ = tasks.map_index(reports, 64, i => report(ann, "/animals/leo/move", `{"to":"den"}`, "{i}"))
+  report(ann, "/areas/yard/check-in", "", "last")
   _ = call(sue, "POST", "/doors/slide/open", status: 409)
   check(call(sue, "GET", "/log").at("last").int() == reports + 6, "the log")
   check(exec.stop(process, :term, 10s) is :exited(0), "how the server stopped")

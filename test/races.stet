@@ -48,7 +48,13 @@ fn open_doors(sue: web.Client) -> List<Text> {
 }
 
 fn clear_up(sue: web.Client, length: Int) {
-  for door in open_doors(sue) { _ = call(sue, "POST", "/doors/{door}/close") }
+  for door in call(sue, "GET", "/zoo").at("doors").items() {
+    for grant in door.at("grants").items() {
+      body = json.object().put("grant", grant.at("number").int()).finish()
+      _ = call(sue, "POST", "/doors/{door.at("name").text()}/close", body)
+    }
+  }
+
   _ = call(sue, "DELETE", "/areas/a{length}/people/k{length}")
 }
 
