@@ -3,9 +3,9 @@ import json { Json }
 import ./access { Role }
 import ./interlock { Hazard }
 import ./paths {
-  adds_no_danger, is_a_threat, is_checked_in, is_real, is_threatened, is_through, is_unsafe,
+  adds_no_danger, is_a_threat, is_checked_in, is_real, is_threatened, is_through, is_unsafe, stands,
 }
-import ./zoo { Animal, Door, Kind, Name, Reason, Zoo }
+import ./zoo { Animal, Door, Grant, Kind, Name, Reason, Zoo }
 
 pub type Action =
   | set_area(SetArea)
@@ -97,6 +97,35 @@ pub fn decide(edit zoo: Zoo, number: Int, person: Str, role: Role, action: Actio
       zoo.doors.row(name) is some(now)
         and (now.from, now.to) == (door.from, door.to)
         and (now.is_open() or (action is :close_door(closed) and closed.door == name))
+    }
+  }
+
+  // The harm to whoever has a door open: their grant stands until a closing of that door names it,
+  // or they're granted that door again.
+  claim every name: Text, grant: Grant {
+    if stands(old zoo, name, grant) and not stands(zoo, name, grant) {
+      match action {
+        :close_door(closed) => closed.door == name and closed.grant == grant.number
+        :open_door(asked) => asked.door == name and result is :granted and grant.by == person
+        else => false
+      }
+    }
+  }
+
+  // A new grant has its entry's number, and is the only one that its holder has of that door. No
+  // other grant appears.
+  claim if action is :open_door(asked) and result is :granted {
+    every grant: Grant {
+      if grant.by == person { stands(zoo, asked.door, grant) == (grant.number == number) }
+    }
+  }
+
+  claim every name: Text, grant: Grant {
+    if stands(zoo, name, grant) and not stands(old zoo, name, grant) {
+      result is :granted
+        and action is :open_door(asked)
+        and asked.door == name
+        and grant.by == person
     }
   }
 

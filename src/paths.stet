@@ -1,9 +1,14 @@
 // What it means to have a path through the zoo. Only claims use this module.
 import ./interlock { Hazard }
-import ./zoo { Door, Zoo }
+import ./zoo { Door, Grant, Zoo }
 
 pub spec fn is_between(door: Door, a: Str, b: Str) -> Bool {
   (door.from == a and door.to == b) or (door.from == b and door.to == a)
+}
+
+// The door with this name has this grant.
+pub spec fn stands(zoo: Zoo, name: Str, grant: Grant) -> Bool {
+  zoo.doors.row(name) is some(door) and door.grants.has(grant)
 }
 
 // There's an open door between the two areas.

@@ -174,6 +174,21 @@ fn adds_own_entry(before: State, after: State, tx: Tx) -> Bool {
     and entry.role.rank == tx.role
 }
 
+// Each door's grants are in the order of their numbers, which are all from the past. So a number
+// means one grant of a door, and a late closing can never name a newer one.
+spec fn has_grants_in_order(state: State) -> Bool {
+  every name: Text {
+    if state.zoo.doors.row(name) is some(door) {
+      door.grants.all(grant => grant.number <= state.last_entry)
+        and every i in 0..door.grants.size {
+          every j in 0..i { door.grants[j].number < door.grants[i].number }
+        }
+    }
+  }
+}
+
+pub proof fn new_state_has_grants_in_order() { claim has_grants_in_order(State {}) }
+
 spec fn logs_alarm(after: State) -> Bool {
   after.log.row(after.last_entry)?.decision is some(:alarm(alarm))
     and paths.is_real(after.zoo, alarm.hazard)
@@ -221,9 +236,10 @@ pub State is saved_state.Stored {
     kept_people = tx.keeps_rule("only supervisors check someone else out", people_are_fair)
     proved require kept_people
 
-    // This would take a search of the whole zoo, so it's proved but never run.
+    // These would take a search of the whole zoo, so they're proved but never run.
     if not tx.skips_proof {
       proved require paths.puts_nobody_in_danger(before.zoo, after.zoo) or logs_alarm(after)
+      proved require if has_grants_in_order(before) { has_grants_in_order(after) }
     }
   }
 }
