@@ -162,6 +162,50 @@ test "people check themselves in and out, and a supervisor can check anyone out"
   })
 }
 
+// Expects a request to be turned away for naming someone, and to be the last entry in the log.
+fn expect_only_for_sender(reply: Reply) {
+  expect reply.status() == 400
+  expect reply.text_at("message").contains("act only on their sender")
+  sue = signed_in("sue")
+  log = sue.get("/log?after={sue.get("/log").int_at("last") - 1}")
+  expect log.json_at("entries.0.decision") == `{"outcome":"refused","reason":"malformed"}`
+}
+
+test "a check-out that names someone else doesn't check out its sender" {
+  with_server(() => {
+    build_zoo()
+    (ann, sue) = (signed_in("ann"), signed_in("sue"))
+    for person in [sue, ann] { _ = person.post("/areas/yard/check-in", "") }
+    for body in [`{"person":"ann"}`, `{"name":"ann"}`] {
+      expect_only_for_sender(sue.post("/areas/yard/check-out", body))
+    }
+
+    expect sue.get("/log").int_at("last") == 10
+    expect ann.get("/zoo").json_at("areas.2.people") == `["sue","ann"]`
+
+    expect outcome(ann.post("/areas/yard/check-out", `{}`)) == "200 recorded"
+    refused = ann.post("/doors/slide/open", "")
+    expect outcome(refused) == "409 unsafe"
+    expect refused.json_at("decision.hazard")
+      == `{"animal":"leo","animal_area":"den","people":["sue"],"area":"yard"}`
+  })
+}
+
+test "a check-in that names someone else doesn't check in its sender" {
+  with_server(() => {
+    build_zoo()
+    (ann, bo, path) = (signed_in("ann"), signed_in("bo"), "/areas/yard/check-in")
+    expect_only_for_sender(ann.post(path, `{"person":"bo"}`))
+    expect_only_for_sender(ann.post(path, `{"person":"bo"}`, :text))
+    expect signed_in("sue").get("/log").int_at("last") == 8
+    expect ann.get("/zoo").json_at("areas.2.people") == "[]"
+
+    expect outcome(ann.post(path, `{"person":"ann"}`)) == "200 recorded"
+    expect outcome(bo.post(path, "hello")) == "200 recorded"
+    expect ann.get("/zoo").json_at("areas.2.people") == `["ann","bo"]`
+  })
+}
+
 test "a supervisor can check someone out, whatever their name is" {
   (name, in_path) = each(
     ("vet/ann", "vet%2Fann"),
