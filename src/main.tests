@@ -206,6 +206,87 @@ test "a check-in that names someone else doesn't check in its sender" {
   })
 }
 
+table MemberName | written: Str {
+  person         | `"person"`
+  escaped_person | `"p\u0065rson"`
+  note           | `"note"`
+}
+
+type MemberValue = sender | other | capitals | null | sender_in_list | nested | deep | latin_1
+
+fn MemberValue.written(self, sender: Str) -> List<u8> {
+  match self {
+    :sender => copy json.quote(sender).bytes
+    :other => copy `"bo"`.bytes
+    :capitals => copy json.quote(sender.upper_ascii()).bytes
+    :null => copy "null".bytes
+    :sender_in_list => concat(["[", json.quote(sender), "]"])
+    :nested => copy `{"person":"bo"}`.bytes
+    :deep => concat(["[".repeat(12_000), "]".repeat(12_000)])
+    :latin_1 => ['"', 'z', 'o', 0xEB, '"']
+  }
+}
+
+// What's written around an object's members, and whether the body is then a JSON object.
+table Wrapping         | before: Str  | after: Str | is_object: Bool {
+  plain                | `{`          | `}`        | true
+  spaced               | " \{\n"      | "\}\r\n"   | true
+  with_byte_order_mark | "\u{FEFF}\{" | `}`        | true
+  cut_off              | `{`          | ""         | false
+  in_list              | `[{`         | `}]`       | false
+  bare                 | ""           | ""         | false
+}
+
+table ContentType | header: Str {
+  json            | "application/json"
+  text            | "text/plain"
+  form            | "application/x-www-form-urlencoded"
+  multipart       | "multipart/form-data"
+  nonsense        | `;;"`
+}
+
+data PresenceReport {
+  is_supervisor: Bool,
+  is_check_in: Bool,
+  members: [(MemberName, MemberValue)?; 2],
+  wrapping: Wrapping,
+  content_type: ContentType,
+}
+
+test "whatever the body, a check-in or a check-out acts on its sender only if it's meant for them" (
+  reports: [PresenceReport; 8],
+) {
+  set_time_limit(120s)
+  with_server(() => {
+    build_zoo()
+    for report in reports {
+      name = if report.is_supervisor { "sue" } else { "ann" }
+      (members, wrapping) = (report.members.filter_map(member => member), report.wrapping)
+      written = members.map(((key, value)) => concat([key.written, ":", value.written(name)]))
+      body = concat([wrapping.before, written.join([',']), wrapping.after])
+      is_for_sender = if report.is_check_in {
+        not wrapping.is_object or members.all(((key, value)) => key is :note or value is :sender)
+      } else {
+        body.is_empty() or (wrapping.is_object and members.is_empty())
+      }
+
+      (verb, opposite) = if report.is_check_in { ("in", "out") } else { ("out", "in") }
+      _ = signed_in(name).post("/areas/yard/check-{opposite}", "")
+      before = signed_in(name).get("/zoo")
+      sender = signed_in(name).with_header("content-type", report.content_type.header)
+      reply = sender.call_with_bytes("POST", "/areas/yard/check-{verb}", body)
+      after = signed_in(name).get("/zoo")
+      if is_for_sender {
+        expect outcome(reply) == "200 recorded"
+        expect after.json_at("areas.2.people").contains(name) == report.is_check_in
+      } else {
+        expect after.body == before.body
+        expect_only_for_sender(reply)
+      }
+    }
+  })
+}
+
 test "a supervisor can check someone out, whatever their name is" {
   (name, in_path) = each(
     ("vet/ann", "vet%2Fann"),
