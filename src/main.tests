@@ -763,6 +763,7 @@ test "a keeper can't tell what's in someone else's entry in the log" {
 
     expect outcome(bo.post("/doors/nowhere/open", "")) == "404 no_such_door"
     expect outcome(bo.delete("/areas/den")) == "403 supervisors_only"
+    expect outcome(bo.post("/areas/den/check-out", "")) == "409 not_checked_in"
   })
 }
 

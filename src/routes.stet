@@ -1,7 +1,8 @@
 // The HTTP API.
+import error
 import format
 import json { Json }
-import server/http { Later, Request, Response, SignedIn, WithSlashes }
+import server/http { Body, Later, Request, Response, SignedIn, WithSlashes }
 import server/verbs { Verbs }
 import ./access { Supervisor }
 import ./actions {
@@ -105,12 +106,40 @@ fn move(by: Caller, request: Request, animal: Later<Name>, body: Later<MoveBody>
   submit(by, request, () => :move_animal(MoveAnimal { animal: animal.read(), to: body.read().to }))
 }
 
-fn check_in(by: Caller, request: Request, area: Later<Name>) -> Response {
-  submit(by, request, () => :check_in(OfArea { area: area.read() }))
+// Any body that doesn't name someone else is ignored, so that a stray one loses no check-in.
+fn check_in(by: Caller, request: Request, area: Later<Name>, body: Later<Body>) -> Response {
+  submit(by, request, () => {
+    place = OfArea { area: area.read() }
+    if names_someone_else(body.read().bytes, by.id) { fail only_for_sender() }
+    :check_in(place)
+  })
 }
 
-fn check_out(by: Caller, request: Request, area: Later<Name>) -> Response {
-  submit(by, request, () => :check_out(OfArea { area: area.read() }))
+fn check_out(by: Caller, request: Request, area: Later<Name>, body: Later<Body>) -> Response {
+  submit(by, request, () => {
+    place = OfArea { area: area.read() }
+    if not says_nothing(body.read().bytes) { fail only_for_sender() }
+    :check_out(place)
+  })
+}
+
+fn only_for_sender() -> error.Error {
+  error.bad_request("check-ins and check-outs act only on their sender")
+}
+
+// Whether the body is a JSON object with a `person` other than the sender. It's read leniently, so
+// that a repeated name, deep nesting or a byte that isn't UTF-8 can't hide one.
+fn names_someone_else(body: [u8], sender: Str) -> Bool {
+  options = json.Options { allow_duplicates: true, keep_deeper_raw: true }
+  document = json.parse_with(body.utf8_lossy(), options) catch _ { return false }
+  members = document.root().as_object() else return false
+  members.any(member => member.name == "person" and member.value.as_text() != sender)
+}
+
+// Whether the body is empty, or is `{}` with any spacing.
+fn says_nothing(body: [u8]) -> Bool {
+  document = json.parse(body) catch _ { return body.is_empty() }
+  document.json() == `{}`
 }
 
 // Without this, someone who went home checked in would keep doors shut for good.
