@@ -155,7 +155,7 @@ pub fn decide(edit zoo: Zoo, number: Int, person: Str, role: Role, action: Actio
   }
 
   claim if action is :set_door(given) and result is not :refused(_) {
-    zoo.doors.row(given.door) == Door { from: given.from, to: given.to, grants: [] }
+    zoo.doors.row(given.door) == Door { from: given.from, to: given.to, grants: Frozen.of([]) }
   }
 
   // Danger never keeps a check-in or a move from being recorded, and always raises an alarm.

@@ -23,8 +23,9 @@ pub data Animal { area: Text, is_dangerous: Bool }
 pub data Grant { number: Int, by: Text? }
 pub Grant is Json { writes_null = true }
 
-// A door can be passed in both directions. `grants` are those that stand, oldest first.
-pub data Door { from: Text, to: Text, grants: List<Grant> = [] }
+// A door can be passed in both directions. `grants` are those that stand, oldest first. They're
+// Frozen so that a search of the zoo, which copies each door that it passes, doesn't copy them.
+pub data Door { from: Text, to: Text, grants: Frozen<List<Grant>> = Frozen.of([]) }
 
 pub fn Door.is_open(self) -> Bool { not @grants.is_empty() }
 
@@ -34,7 +35,7 @@ pub Door is store.Row {
   // An open door's grant is nobody's, so that no new one replaces it. No entry has the number 0.
   fn upgrade(take old: DoorV1) -> Door {
     grants: List<Grant> = if old.is_open { [Grant { number: 0, by: none }] } else { [] }
-    Door { from: old.from, to: old.to, grants }
+    Door { from: old.from, to: old.to, grants: Frozen.of(grants) }
   }
 }
 
@@ -133,7 +134,7 @@ pub fn Zoo.open_door(edit self, name: Str, number: Int, person: Str) {
   if interlock.hazard_of_opening(self, door) is some(hazard) { fail hazard }
   spec opened = door
   others = door.grants.filter(grant => grant.by != person)
-  @doors.put(name, Door { ..door, grants: others + [Grant { number, by: person }] })
+  @doors.put(name, Door { ..door, grants: Frozen.of(others + [Grant { number, by: person }]) })
   proof paths.safe_door_adds_no_danger(old self, self, opened)
 }
 
@@ -141,7 +142,8 @@ pub fn Zoo.open_door(edit self, name: Str, number: Int, person: Str) {
 pub fn Zoo.close_door(edit self, name: Str, number: Int) {
   door = @doors.get(name) else fail Reason.no_such_door
   if not door.grants.any(grant => grant.number == number) { fail Reason.no_such_grant }
-  @doors.put(name, Door { ..door, grants: door.grants.filter(grant => grant.number != number) })
+  others = door.grants.filter(grant => grant.number != number)
+  @doors.put(name, Door { ..door, grants: Frozen.of(others) })
 }
 
 pub fn Zoo.add_animal(edit self, name: Name, area: Str, is_dangerous: Bool) {

@@ -16,7 +16,8 @@ test "a door joins two different areas that exist" {
   expect zoo.set_door("hatch", "den", "den") fails :same_area
   expect zoo.set_door("hatch", "den", "moon") fails :no_such_area
   expect zoo.set_door("hatch", "moon", "den") fails :no_such_area
-  expect zoo.doors.all().to_list() == [("slide", Door { from: "den", to: "yard", grants: [] })]
+  expect zoo.doors.all().to_list()
+    == [("slide", Door { from: "den", to: "yard", grants: Frozen.of([]) })]
 }
 
 test "an area can't be removed while a door leads to it" {
