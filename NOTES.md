@@ -11,14 +11,11 @@
   and the door is reported closed before the move is recorded, the service has it on the wrong side,
   and may grant a door that lets it reach someone. It could instead count as being everywhere that it
   could have got to, until its next move is recorded.
-- **Should a closing say which grant it ends?** It doesn't. If Ann's report of a closing arrives late,
-  after Bo has been granted that door again, the door counts as closed while it's open. A closing
-  could have to give the latest grant's number, but every client would have to change.
 - **Should a report that failed stop openings?** It doesn't. After a malformed move, or a check-in
   that got a 5xx, only its sender knows, and doors are granted as if it had never been sent.
-- **Should a check-in or a check-out with a body be refused?** The body is ignored, so that no
-  check-in is lost to a stray one. But a supervisor who posts `{"person": "ann"}` to `check-out`
-  checks themselves out, and not Ann.
+- **Should a person who's named in any other way be refused too?** They aren't. `?person=ann` on a
+  check-in or a check-out is ignored, and so is a check-in's body of `person=bob` or `{"name": "bob"}`.
+  Each still acts on its sender. An opening ignores its body too, and its grant is the sender's.
 - **Should an alarm name everyone in danger, and reach them?** It names one animal and the people in
   one area, and is only in the sender's reply, the log and `GET /alarms`. Nobody is paged. A retried
   check-in gets its first answer, `recorded`, even if a lion has been moved in since.
@@ -32,7 +29,8 @@
 1. No opening is granted that gives a dangerous animal a path to a person, through any chain of open
    doors.
 2. Two requests that are unsafe together are never both granted.
-3. A door that was granted counts as open until someone reports it closed.
+3. A door that someone was granted counts as open until a closing names their latest grant of it,
+   whatever else arrives, in any order, and across restarts.
 4. Nobody is overlooked. A check-in or an animal's move is recorded even if it reveals danger, and it
    raises an alarm.
 5. Every request and its decision stay in the log, unchanged, even after a restart.
@@ -42,13 +40,19 @@
 8. A hazard is true: the animal that it names is dangerous, is where it says, and can get to the
    people that it names, or could through the door that was refused.
 9. No door is granted while reports are being turned away for lack of room.
+10. A check-in or a check-out whose body names another `person` changes nothing.
 
 ## Other rules
 - Checking in to one area doesn't check a person out of another. They count as being in both.
 - Asking to open a door doesn't place anyone anywhere. Only a check-in does.
 - Doors can be passed in both directions. A new door counts as closed.
 - Asking to open a door that's already open is decided afresh, and a refusal leaves it open.
-- Anyone may report any door closed, even one that's already closed.
+- A closing's body may have nothing but `grant`. A number of 2^63 or more, or one that's written with
+  an exponent, is malformed.
+- A closing that was first sent with no body, before grants were kept, is malformed if it's retried.
+- A check-out's `{}` may have any spacing, but a body of only spaces is malformed.
+- A check-in is malformed if any `person` of its object isn't exactly the caller's name, even a null
+  or a repeated one. Bytes that aren't UTF-8 don't stop the body from counting as an object.
 - A move needs no open door, since the animal may be crated or may have escaped.
 - Adding a dangerous animal, or marking one, is recorded and raises an alarm just as a move does.
 - If dangerous animals share an area, the alarm for moving one of them may name another.
@@ -63,6 +67,7 @@
 - A retry that got its first answer is logged with the outcome `repeated`.
 - A request that's over one of the store's limits, such as CPU time, is logged as refused: `too_many`.
 - If a request can't be saved, it gets a 5xx and isn't permission. An opening that got no clear answer
-  may still count as open, so report the door closed or ask again.
+  may still count as open, and may have replaced its sender's grant. So ask again, or find the grant
+  in `GET /zoo` and close with that.
 - On a full disk nobody is granted a door, not even a supervisor: a safe opening gets 507. Reports,
   edits and refusals of up to about 1 KB are still saved, until the store's small reserve runs out.

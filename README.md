@@ -22,7 +22,8 @@ It listens on `HOST` and `PORT` (127.0.0.1:8080), and keeps its data in the fold
     ann /areas/yard/check-in -X POST
     ann /doors/slide/open -X POST       # refused, since Leo could get to Ann
     ann /areas/yard/check-out -X POST
-    ann /doors/slide/open -X POST       # granted
+    ann /doors/slide/open -X POST       # granted, as entry 8
+    ann /doors/slide/close --json '{"grant": 8}'
     sue /log
 
 ## The API
@@ -31,11 +32,11 @@ A supervisor may also do all that a keeper may.
 | Who | Request | Body | What it does |
 |-|-|-|-|
 | keeper | `POST /doors/:door/open` | | Asks to open a door |
-| keeper | `POST /doors/:door/close` | | Reports it closed |
-| keeper | `POST /areas/:area/check-in` | | Checks the caller in |
-| keeper | `POST /areas/:area/check-out` | | Checks the caller out |
+| keeper | `POST /doors/:door/close` | `grant` | Ends that grant of it |
+| keeper | `POST /areas/:area/check-in` | | Checks the caller in, and nobody else |
+| keeper | `POST /areas/:area/check-out` | none, or `{}` | Checks the caller out, and nobody else |
 | keeper | `POST /animals/:animal/move` | `to` | Records a move |
-| keeper | `GET /zoo` | | Lists the areas and who's in them, the doors and the animals |
+| keeper | `GET /zoo` | | Lists the areas and who's in them, the doors and their grants, and the animals |
 | keeper | `GET /alarms` | | Lists each occupied area that a dangerous animal can get to now |
 | supervisor | `PUT /areas/:area` | `kind`: den, yard or corridor | Adds or edits an area |
 | supervisor | `PUT /doors/:door` | `from`, `to` | Adds or edits a door |
@@ -68,6 +69,22 @@ saved, a retry within a day changes nothing and gets the first answer, which may
 then. If it wasn't saved, the retry counts as a new report, so only retry one that's still true. An
 opening ignores the header, and is always decided afresh.
 
+### Grants
+A grant is known by its entry's `number`, and a door counts as open exactly while some grant of it
+stands. `GET /zoo` lists each door's `grants`, lowest number first, as `[{"number": 9, "by": "bob"}]`.
+- A closing needs the body `{"grant": 9}`, and ends that grant alone. Anyone may send it. If that
+  grant of that door doesn't stand, it's refused with 409, `no_such_grant`.
+- A person holds at most one grant of a door. A new one replaces their earlier one, so close with the
+  latest number. A refused opening leaves every grant standing.
+- In data that was saved before grants were kept, each open door has the grant
+  `{"number": 0, "by": null}`, which only a closing with grant 0 ends. Take a backup before
+  upgrading, since the earlier build can't start on the data afterwards.
+
+### Checking in and out
+Both act only on their sender. A check-out with any body but an empty one or `{}` gets 400. So does a
+check-in whose body is a JSON object with a `person` that isn't the caller's name. A check-in ignores
+any other body. The content type makes no difference to either.
+
 ## What's proved, and what's only tested
 The proofs hold for any layout and chains of any length. They assume that the store and the server
 library work as documented. They're about the zoo as it's recorded, so a report that's turned away or
@@ -79,15 +96,19 @@ These are claims of `decide`, in src/actions.stet.
   never does at all.
 - An opening is granted exactly when the door exists, and it isn't so that a dangerous animal can get
   to one side of it while the other side leads to a person.
-- A door only opens by a grant. It then stays open, between the same areas, until it's reported
-  closed. A door joins the areas that a supervisor last gave it.
+- A grant stands until a closing of that door names it, or its holder is granted that door again.
+  While any stands, the door counts as open, between the same areas.
+- A door only opens by a grant. A new grant has the number that it's decided under, and is its
+  holder's only one of that door.
+- A closing is recorded exactly when it names a standing grant of that door, which then ends.
+- A door joins the areas that a supervisor last gave it.
 - An animal keeps its area until it's moved, and its mark until a supervisor changes that. Only a
   supervisor adds or removes one.
 - People are checked in only by themselves, and stay so until they or a supervisor check them out.
 - A check-in, a move, or a supervisor's mark or new animal is always recorded, if it names things
   which exist. A new animal also needs a free name, and room under the limit. Each raises an alarm
   exactly when that person can be reached by a dangerous animal, or that animal is dangerous and can
-  reach someone. A closing, and a person's own check-out, are always recorded too.
+  reach someone. A person's own check-out is always recorded too.
 - A hazard is true. Its `animal` is dangerous and is in `animal_area`, and its `people` are all who
   are in `area`. In an alarm, the animal can get to them now. A door that's refused as unsafe comes
   with a hazard whose animal would get to them through that door. Others may be in danger too.
@@ -102,11 +123,13 @@ can get to, each with a true hazard.
 These cover every route, including one that's added later (src/state.stet and src/main.stet).
 - A route can only save by `submit`. Each of its changes either calls `decide` once, or just logs
   the request. `decide` is given the zoo as it stands in the change, with the change's caller and
-  role, and the log gets that very request, caller and decision. No module but src/actions.stet may
-  call the methods that edit the zoo.
+  role and the next entry's number. The log gets that very request, caller and decision, under that
+  number. No module but src/actions.stet may call the methods that edit the zoo.
 - `submit` also sends to the log each request that's repeated, or that it turns away for any reason
   but a fault of the server.
 - No change puts anyone in danger, unless its entry is an alarm with a true hazard.
+- Starting from a new zoo, each door's grants stay in the order of their numbers, and none has the
+  number of an entry that's still to come. So a late closing can't end a newer grant.
 - The log only grows, at its end. A change adds at most one entry, under its caller's name and role.
 - The zoo only changes along with an entry that accepts a request. A door only opens or closes, and an
   animal only changes, by a request about it.
@@ -131,8 +154,12 @@ The last three are also checked at run time, on every change.
 - That each route reads its request rightly and submits it, that the change's caller is the person
   who sent it, that a reply shows the entry with the right status, and what `GET /zoo` and `GET /log`
   show.
+- Which bodies a check-in, a check-out or a closing is refused for. The proofs begin once a request
+  has been read.
+- That data from before grants were kept still opens, with its log unchanged and grant 0 on each open
+  door. test/before-grants has some, which the earlier build wrote.
 - Retries, and that an opening is never answered from an earlier one.
 - That valid edits of the layout, an animal's removal and checking someone else out are accepted and
   take effect, and that an area in use can't be removed.
-- That no reply to a keeper gives away what's in someone else's entry.
+- That no reply to a keeper gives away what someone else was refused.
 - The size limits, at which test/largest.stet runs the built server.

@@ -39,6 +39,12 @@ fn fill(api: web.Client) {
   _ = call(api, "PUT", "/areas/more", `{"kind":"den"}`, 409)
 }
 
+// It's 64 KiB, the most that a request may have, and names the person after a deeply nested list.
+fn largest_body(person: Str) -> Text {
+  nested = "[".repeat(32_750) + "]".repeat(32_750)
+  "\{\"note\":{nested},\"person\":{json.quote(person)}\}".pad_end(65_536)
+}
+
 fn main() {
   api = signed_in("sue")
   var process = start(["ann"])
@@ -60,5 +66,14 @@ fn main() {
     log.at("entries").items().count() == 200 and log.at("last").int() == 4 * most + 3,
     "the log",
   )
+
+  _ = call(api, "POST", "/areas/{name(most - 2)}/check-in", largest_body("sue"))
+  _ = call(api, "POST", "/areas/{name(most - 2)}/check-in", largest_body("ann"), 400)
+  _ = call(api, "POST", "/areas/{name(most - 2)}/check-out", largest_body("ann"), 400)
+
+  // Door 1 is the lion's only way out.
+  grant = call(api, "GET", "/zoo").at("doors").item(1).at("grants").item(0).at("number").int()
+  _ = call(api, "POST", "/doors/{name(1)}/close", json.object().put("grant", grant).finish())
+  check(call(api, "GET", "/alarms").at("alarms").items().count() == 0, "the alarms after a closing")
   check(exec.stop(process, :term, 10s) is :exited(0), "how the server stopped")
 }
