@@ -1,29 +1,9 @@
 # Notes
 
 ## Open questions about the spec
-- **May a door open where danger already exists?** If a dangerous animal can already reach someone,
-  a door from there to a part of the zoo with no people and no dangerous animals is granted. It gives
-  no animal a path to anyone, and it may be that person's only way out. But anyone may ask for it,
-  and it lets the animal roam further. A way out to an area where they're still checked in is refused.
-- **What is an "occupied keeper area"?** Any area that anyone is checked in to, be it a den, a yard
-  or a corridor. An area's kind never affects a decision.
-- **Is an animal where it was last recorded?** It's taken to be. If it walks through an open door,
-  and the door is reported closed before the move is recorded, the service has it on the wrong side,
-  and may grant a door that lets it reach someone. It could instead count as being everywhere that it
-  could have got to, until its next move is recorded.
-- **Should a report that failed stop openings?** It doesn't. After a malformed move, or a check-in
-  that got a 5xx, only its sender knows, and doors are granted as if it had never been sent.
 - **Should a person who's named in any other way be refused too?** They aren't. `?person=ann` on a
   check-in or a check-out is ignored, and so is a check-in's body of `person=bob` or `{"name": "bob"}`.
   Each still acts on its sender. An opening ignores its body too, and its grant is the sender's.
-- **Should an alarm name everyone in danger, and reach them?** It names one animal and the people in
-  one area, and is only in the sender's reply, the log and `GET /alarms`. Nobody is paged. A retried
-  check-in gets its first answer, `recorded`, even if a lion has been moved in since.
-- **Which requests are "every request"?** Every request by a signed-in person to change something,
-  whatever the answer. Reads aren't in the log, and nor is what the server turns away before a route
-  sees it: a missing or wrong token, an unknown route, a path that it can't read, an oversized body,
-  or overload. So a keeper's attempt to read the log isn't in it. Nor is a request that couldn't be
-  saved, or the body of a malformed one.
 
 ## Rules that must always hold
 1. No opening is granted that gives a dangerous animal a path to a person, through any chain of open
@@ -33,7 +13,8 @@
    whatever else arrives, in any order, and across restarts.
 4. Nobody is overlooked. A check-in or an animal's move is recorded even if it reveals danger, and it
    raises an alarm.
-5. Every request and its decision stay in the log, unchanged, even after a restart.
+5. Every signed-in request to change something stays in the log with its decision, unchanged, even
+   after a restart.
 6. Only supervisors edit the layout, say which animals are dangerous or read the log, and nobody does
    anything without a token.
 7. No animal is forgotten. It keeps its area and its mark until a request about it changes them.
@@ -69,5 +50,3 @@
 - If a request can't be saved, it gets a 5xx and isn't permission. An opening that got no clear answer
   may still count as open, and may have replaced its sender's grant. So ask again, or find the grant
   in `GET /zoo` and close with that.
-- On a full disk nobody is granted a door, not even a supervisor: a safe opening gets 507. Reports,
-  edits and refusals of up to about 1 KB are still saved, until the store's small reserve runs out.

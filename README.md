@@ -85,6 +85,26 @@ Both act only on their sender. A check-out with any body but an empty one or `{}
 check-in whose body is a JSON object with a `person` that isn't the caller's name. A check-in ignores
 any other body. The content type makes no difference to either.
 
+## Limits that a keeper needs to know
+- **Check in wherever you are.** Any area that anyone is checked in to is protected, be it a den, a
+  yard or a corridor, and no other is.
+- **Record an animal's move before you report the door closed.** An animal is taken to be where it was
+  last recorded. If it's really on the other side, a door that lets it reach someone may be granted.
+- **If a report fails, send it again.** After a 4xx, a 5xx or no answer, only you know, and doors may
+  be granted as if you had never sent it.
+- **An alarm pages nobody.** It names one animal and one area, and is only in its sender's reply and
+  the log. A retry gets its first answer, even if a lion has been moved in since. `GET /alarms` has
+  the current, full list.
+- **A grant doesn't mean that nobody is in danger.** Where an animal can already reach someone, a door
+  that gives no animal a path to anyone is still granted, to whoever asks. It may be a way out, but it
+  lets the animal roam further. A way out to an area where you're still checked in is refused.
+- **On a full disk nobody gets a door,** not even a supervisor: a safe opening gets 507. Reports, edits
+  and refusals of up to about 1 KB are still saved, until the store's small reserve runs out.
+- **The log holds signed-in requests to change something,** whatever the answer. It doesn't hold reads,
+  the body of a malformed request, or a request that couldn't be saved. Nor does it hold what's turned
+  away before a route sees it: a missing or wrong token, an unknown route, a path that can't be read,
+  an oversized body, or overload.
+
 ## What's proved, and what's only tested
 The proofs hold for any layout and chains of any length. They assume that the store and the server
 library work as documented. They're about the zoo as it's recorded, so a report that's turned away or
