@@ -27,7 +27,14 @@ pub Grant is Json { writes_null = true }
 // Frozen so that a search of the zoo, which copies each door that it passes, doesn't copy them.
 pub data Door { from: Text, to: Text, grants: Frozen<List<Grant>> = Frozen.of([]) }
 
-pub fn Door.is_open(self) -> Bool { not @grants.is_empty() }
+pub fn Door.is_open(self) -> Bool {
+  // No grant's holder is overlooked. The claims about open doors all rest on this.
+  claim every grant: Grant {
+    if @grants.has(grant) { result }
+  }
+
+  not @grants.is_empty()
+}
 
 pub Door is store.Row {
   version = 2
