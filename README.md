@@ -83,7 +83,8 @@ stands. `GET /zoo` lists each door's `grants`, lowest number first, as `[{"numbe
 ### Checking in and out
 Both act only on their sender. A check-out with any body but an empty one or `{}` gets 400. So does a
 check-in whose body is a JSON object with a `person` that isn't the caller's name. A check-in ignores
-any other body. The content type makes no difference to either.
+any other body. The content type makes no difference to either. Both also get 400 if the query has a
+`person` that isn't the caller's name. Any other way of naming someone is ignored.
 
 ## Limits that a keeper needs to know
 - **Check in wherever you are.** Any area that anyone is checked in to is protected, be it a den, a

@@ -206,6 +206,33 @@ test "a check-in that names someone else doesn't check in its sender" {
   })
 }
 
+test "a check-in or a check-out whose query names someone else changes nothing" {
+  with_server(() => {
+    build_zoo()
+    (ann, sue) = (signed_in("ann"), signed_in("sue"))
+    for person in [sue, ann] { _ = person.post("/areas/yard/check-in", "") }
+    expect_only_for_sender(sue.post("/areas/yard/check-out?person=ann", ""))
+    queries = [
+      "person=bo", "person=Ann", "person=", "person", "p%65rson=bo", "person=ann&person=bo",
+      "person=bo&person=ann", "note=%FF&person=bo", "person=%FF", "person=ann+",
+    ]
+
+    for query in queries {
+      expect_only_for_sender(ann.post("/areas/hall/check-in?{query}", ""))
+    }
+
+    expect sue.get("/log").int_at("last") == 9 + queries.size
+    expect ann.get("/zoo").json_at("areas.2.people") == `["sue","ann"]`
+    expect ann.get("/zoo").json_at("areas.1.people") == "[]"
+
+    for query in ["person=ann", "person=%61nn&person=ann", "", "name=bo", "note=%FF&%FF=%"] {
+      for verb in ["out", "in"] {
+        expect outcome(ann.post("/areas/yard/check-{verb}?{query}", "")) == "200 recorded"
+      }
+    }
+  })
+}
+
 table MemberName | written: Str {
   person         | `"person"`
   escaped_person | `"p\u0065rson"`
@@ -303,6 +330,8 @@ test "a supervisor can check someone out, whatever their name is" {
   scenarios.run(main, settings: settings, () => {
     build_zoo()
     expect signed_in("ann").post("/areas/hall/check-in", "").text_at("by") == name
+    in_query = in_path.replace("%20", "+")
+    expect signed_in("ann").post("/areas/hall/check-in?person={in_query}", "").status() == 200
     expect signed_in("sue").delete("/areas/hall/people/{in_path}").status() == 200
     expect signed_in("sue").get("/zoo").json_at("areas.1.people") == "[]"
   })

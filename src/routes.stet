@@ -111,6 +111,7 @@ fn check_in(by: Caller, request: Request, area: Later<Name>, body: Later<Body>) 
   submit(by, request, () => {
     place = OfArea { area: area.read() }
     if names_someone_else(body.read().bytes, by.id) { fail only_for_sender() }
+    if query_names_someone_else(request.target(), by.id) { fail only_for_sender() }
     :check_in(place)
   })
 }
@@ -119,6 +120,7 @@ fn check_out(by: Caller, request: Request, area: Later<Name>, body: Later<Body>)
   submit(by, request, () => {
     place = OfArea { area: area.read() }
     if not says_nothing(body.read().bytes) { fail only_for_sender() }
+    if query_names_someone_else(request.target(), by.id) { fail only_for_sender() }
     :check_out(place)
   })
 }
@@ -134,6 +136,16 @@ fn names_someone_else(body: [u8], sender: Str) -> Bool {
   document = json.parse_with(body.utf8_lossy(), options) catch _ { return false }
   members = document.root().as_object() else return false
   members.any(member => member.name == "person" and member.value.as_text() != sender)
+}
+
+// Whether the query has a `person` other than the sender. Each field is decoded by itself, so that
+// a stray one that can't be decoded neither hides a person nor loses a check-in.
+fn query_names_someone_else(target: Str, sender: Str) -> Bool {
+  query = target.cut('?').1 else return false
+  query.split('&').any(field => {
+    (name, value) = field.cut('=')
+    name.percent_decode() == "person" and value?.percent_decode(plus_is_space: true) != sender
+  })
 }
 
 // Whether the body is empty, or is `{}` with any spacing.
