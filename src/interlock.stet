@@ -129,7 +129,7 @@ fn people_by_area(zoo: Zoo) -> Map<Text, List<Text>> {
 }
 
 // Maps each area that open doors join to any of `starts` to the nearest of those.
-fn origins(zoo: Zoo, starts: [Text]) -> Map<Text, Text> {
+pub fn origins(zoo: Zoo, starts: [Text]) -> Map<Text, Text> {
   claim every area, origin in result { starts.has(origin) and reaches(zoo, origin, area) }
   claim every start in starts { result.get(start) == start }
   claim every start in starts {

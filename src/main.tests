@@ -136,7 +136,8 @@ test "keepers move animals, and supervisors add, mark and remove them" {
     expect sue.post("/animals", `{"name":"goat","area":"yard"}`).status() == 400
 
     expect ann.post("/animals/leo/move", `{"to":"yard"}`).status() == 200
-    expect ann.get("/zoo").json_at("animals") == `[{"name":"leo","area":"yard","dangerous":true}]`
+    expect ann.get("/zoo").json_at("animals")
+      == `[{"name":"leo","area":"yard","dangerous":true,"may_be_in":["yard"]}]`
     expect sue.post("/animals/leo/mark", harmless).status() == 200
     expect ann.get("/zoo").json_at("animals.0.dangerous") == "false"
     expect sue.delete("/animals/leo").status() == 200
@@ -607,6 +608,62 @@ test "if a check-in races an opening, either the door is refused or the alarm is
     })
 
     expect outcomes == ["409 unsafe", "200 recorded"] or outcomes == ["200 granted", "200 alarm"]
+  })
+}
+
+fn cycle(person: TestClient, door: Str) {
+  expect outcome(report_closed(person, door, be_granted(person, door))) == "200 recorded"
+}
+
+// The `area` and the list of the animal at this position in GET /zoo.
+fn whereabouts_of(position: Int = 0) -> Text {
+  zoo = signed_in("ann").get("/zoo")
+  "{zoo.text_at("animals.{position}.area")} {zoo.json_at("animals.{position}.may_be_in")}"
+}
+
+test "an animal may be beyond doors that were never open together, until it's moved" {
+  with_server(() => {
+    build_zoo()
+    (ann, sue) = (signed_in("ann"), signed_in("sue"))
+    cycle(ann, "gate")
+    expect whereabouts_of() == `den ["den"]`
+    cycle(ann, "slide")
+    expect whereabouts_of() == `den ["den","yard"]`
+    cycle(ann, "gate")
+    expect whereabouts_of() == `den ["den","hall","yard"]`
+
+    expect outcome(sue.put("/doors/gate", door_between("den", "yard"))) == "200 recorded"
+    expect outcome(sue.post("/animals/leo/mark", `{"dangerous":false}`)) == "200 recorded"
+    expect outcome(sue.delete("/areas/hall")) == "409 area_in_use"
+    power_loss()
+    start([])
+    expect whereabouts_of() == `den ["den","hall","yard"]`
+
+    expect outcome(ann.post("/animals/leo/move", `{"to":"den"}`)) == "200 recorded"
+    expect whereabouts_of() == `den ["den"]`
+    expect outcome(sue.delete("/areas/hall")) == "200 recorded"
+  })
+}
+
+// The server wrote this folder before it knew where an animal may be. After `build_zoo`, Ann was
+// granted the slide, and Bo checked in to the hall and was refused the gate.
+const data_before_lists = embed "../test/before-lists/data/"
+const log_before_lists: Str = embed "../test/before-lists/log.json"
+
+test "in old data, an animal may be wherever open doors lead, even once they've closed" {
+  scenarios.run(main, autostart: false, settings: token_settings(), () => {
+    for (name, bytes) in data_before_lists { write_file("data/{name}", bytes) }
+    start([])
+    (ann, sue) = (signed_in("ann"), signed_in("sue"))
+    expect sue.get("/log").body == log_before_lists
+    expect whereabouts_of() == `den ["den","yard"]`
+    closing = report_closed(ann, "slide", 7)
+    expect outcome(closing) == "200 recorded" and closing.int_at("number") == 10
+    expect whereabouts_of() == `den ["den","yard"]`
+    start([])
+    expect whereabouts_of() == `den ["den","yard"]`
+    expect sue.get("/log?limit=9").json_at("entries")
+      == json.parse(log_before_lists).at("entries").json()
   })
 }
 

@@ -118,6 +118,7 @@ fn changes_are_logged(before: State, after: State) -> Bool {
   zoo_has_changed = has_changed(before.zoo.areas, after.zoo.areas)
     or has_changed(before.zoo.doors, after.zoo.doors)
     or has_changed(before.zoo.animals, after.zoo.animals)
+    or has_changed(before.zoo.left_in, after.zoo.left_in)
 
   is_accepted or not zoo_has_changed
 }
@@ -163,6 +164,18 @@ fn animals_are_as_logged(before: State, after: State) -> Bool {
       some(:move_animal(moved)) => moved.animal == name and was?.is_dangerous == now?.is_dangerous
       else => false
     }
+  })
+}
+
+// So would forgetting somewhere that it may have been left.
+fn doubts_are_as_logged(before: State, after: State) -> Bool {
+  request = after.log.get(after.last_entry)?.request
+  after.zoo.left_in.all_changes(before.zoo.left_in, (name, was, now) => match request {
+    some(:close_door(_)) => (now?.size else 0) > (was?.size else 0)
+    some(:add_animal(added)) => added.animal == name
+    some(:remove_animal(removed)) => removed.animal == name
+    some(:move_animal(moved)) => moved.animal == name
+    else => false
   })
 }
 
@@ -222,6 +235,10 @@ pub State is saved_state.Stored {
     animals_match = animals_are_as_logged(before, after)
     kept_animals = tx.keeps_rule("an animal only changes by a request about it", animals_match)
     proved require kept_animals
+
+    doubts_match = doubts_are_as_logged(before, after)
+    kept_doubts = tx.keeps_rule("only a request about an animal settles where it is", doubts_match)
+    proved require kept_doubts
 
     is_supervisor = tx.role == Role.supervisor.rank
     layout_is_fair = is_supervisor or has_same_layout(before.zoo, after.zoo)

@@ -15,6 +15,8 @@ fn small_zoo() -> State {
   state.zoo.set_area("hall", :corridor)
   state.zoo.set_door("gate", "den", "hall")
   state.zoo.add_animal("leo", "den", is_dangerous: true)
+  state.zoo.open_door("gate", 1, "ann")
+  state.zoo.close_door("gate", 1)
   state.zoo.set_door("hatch", "den", "hall")
   state.zoo.open_door("hatch", 1, "ann")
   state.zoo.check_in("ann", "hall")
@@ -112,6 +114,14 @@ test "an animal only changes by a request about it" {
   } else {
     broken == "an animal only changes by a request about it"
   }
+}
+
+test "only a request about an animal settles where it is" {
+  animal: Name = each("leo", "ox")
+  (move, _, _) = requests_about(animal)
+  broken = broken_as(:keeper, move, :recorded, state => state.zoo.move_animal("leo", "den"))
+  rule = "only a request about an animal settles where it is"
+  expect if animal == "leo" { broken is none } else { broken == rule }
 }
 
 test "only supervisors check someone else out" {

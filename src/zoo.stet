@@ -3,6 +3,7 @@ import json { Json }
 import server/store
 import ./interlock
 import ./paths
+import ./whereabouts
 
 // There's one spelling of each name, so "Den" can't be mistaken for a second "den".
 pub type Name = Text where is_name(it), "must be 1 to 64 lower-case letters, digits, - or _"
@@ -17,6 +18,7 @@ pub Kind is Json
 // `people` is who is checked in.
 pub data Area { kind: Kind, people: List<Text> = [] }
 
+// `area` is where it was last recorded.
 pub data Animal { area: Text, is_dangerous: Bool }
 
 // Permission to have a door open. `number` is its entry's, in the log.
@@ -64,6 +66,8 @@ pub type Zoo {
   pub readonly areas: store.Table<Text, Area> = store.Table(),
   pub readonly doors: store.Table<Text, Door, store.InMemory, DoorIndexes> = store.Table(),
   pub readonly animals: store.Table<Text, Animal> = store.Table(),
+  // The areas where a closing may have left each animal, since it was last recorded.
+  pub readonly left_in: store.Table<Text, List<Text>> = store.Table(),
 }
 
 pub Zoo is store.Tables
@@ -104,7 +108,7 @@ pub fn Zoo.remove_area(edit self, name: Str) {
   area = @areas.get(name) else fail Reason.no_such_area
   is_in_use = not area.people.is_empty()
     or @doors.count_by(it => it.area, name) > 0
-    or @animals.all().any(row => row.value().area == name)
+    or @animals.all().keys().any(animal => whereabouts.starts(self, animal).has(name))
 
   if is_in_use { fail Reason.area_in_use }
   @areas.remove(name)
@@ -151,18 +155,41 @@ pub fn Zoo.close_door(edit self, name: Str, number: Int) {
   if not door.grants.any(grant => grant.number == number) { fail Reason.no_such_grant }
   others = door.grants.filter(grant => grant.number != number)
   @doors.put(name, Door { ..door, grants: Frozen.of(others) })
+  if others.is_empty() { @leave_animals_on_both_sides(door) }
+}
+
+// Any animal that could get to this door before it closed may now be on either side of it.
+fn Zoo.leave_animals_on_both_sides(edit self, door: Door) {
+  from_side = interlock.origins(self, [door.from])
+  to_side = interlock.origins(self, [door.to])
+  for name in @animals.all().keys() {
+    starts = whereabouts.starts(self, name)
+    has_from = starts.any(start => from_side.has(start))
+    has_to = starts.any(start => to_side.has(start))
+    if has_from != has_to {
+      cut_off = if has_from { door.to } else { door.from }
+      @left_in.put(name, (@left_in.get(name) else []) + [cut_off])
+    }
+  }
 }
 
 pub fn Zoo.add_animal(edit self, name: Name, area: Str, is_dangerous: Bool) {
   if @animals.has(name) { fail Reason.name_taken }
   if not @areas.has(area) { fail Reason.no_such_area }
   if @animals.size() >= max_rows { fail Reason.too_many }
-  @animals.insert(name, Animal { area, is_dangerous })
+  @place_animal(name, Animal { area, is_dangerous })
+}
+
+// Records where an animal is now, and forgets where else it might have been left.
+fn Zoo.place_animal(edit self, name: Str, take animal: Animal) {
+  @animals.put(name, animal)
+  @left_in.remove(name)
 }
 
 pub fn Zoo.remove_animal(edit self, name: Str) {
   if not @animals.has(name) { fail Reason.no_such_animal }
   @animals.remove(name)
+  @left_in.remove(name)
 }
 
 pub fn Zoo.mark_animal(edit self, name: Str, is_dangerous: Bool) {
@@ -174,7 +201,7 @@ pub fn Zoo.mark_animal(edit self, name: Str, is_dangerous: Bool) {
 pub fn Zoo.move_animal(edit self, name: Str, to: Str) {
   animal = @animals.get(name) else fail Reason.no_such_animal
   if not @areas.has(to) { fail Reason.no_such_area }
-  @animals.put(name, Animal { ..animal, area: to })
+  @place_animal(name, Animal { ..animal, area: to })
 }
 
 // This doesn't check them out of anywhere else. They may be on the threshold, or may turn back.

@@ -32,7 +32,8 @@ fn fill(api: web.Client) {
 
   _ = add_door(api, 0)
   each_of(0, most, i => {
-    animal = json.object().put("name", name(i)).put("area", name(0)).put("dangerous", false)
+    area = if i == 0 { 0 } else { most - 1 }  // Only the first animal has the run of the row.
+    animal = json.object().put("name", name(i)).put("area", name(area)).put("dangerous", false)
     call(api, "POST", "/animals", animal.finish())
   })
 
