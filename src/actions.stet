@@ -18,6 +18,7 @@ pub type Action =
   | remove_animal(OfAnimal)
   | mark_animal(MarkAnimal)
   | move_animal(MoveAnimal)
+  | sight_animals(SightAnimals)
   | check_in(OfArea)
   | check_out(OfArea)
   | check_out_other(OfPerson)
@@ -33,6 +34,7 @@ pub data AddAnimal { animal: Name, area: Name, dangerous: Bool }
 pub data OfAnimal { animal: Name }
 pub data MarkAnimal { animal: Name, dangerous: Bool }
 pub data MoveAnimal { animal: Name, to: Name }
+pub data SightAnimals { area: Name, animals: List<Name> }
 pub data OfPerson { area: Name, person: Text }
 pub data Unreadable { method: Text, path: Text }
 
@@ -51,8 +53,8 @@ fn Action.is_for_supervisors(self) -> Bool {
   match self {
     :set_area(_) | :remove_area(_) | :set_door(_) | :remove_door(_) => true
     :add_animal(_) | :remove_animal(_) | :mark_animal(_) | :check_out_other(_) => true
-    :open_door(_) | :close_door(_) | :move_animal(_) | :check_in(_) | :check_out(_) => false
-    :unreadable(_) => false
+    :open_door(_) | :close_door(_) | :move_animal(_) | :sight_animals(_) => false
+    :check_in(_) | :check_out(_) | :unreadable(_) => false
   }
 }
 
@@ -299,6 +301,7 @@ fn carry_out(edit zoo: Zoo, number: Int, person: Str, action: Action) -> Decisio
     :remove_animal(OfAnimal { animal }) => zoo.remove_animal(animal)
     :mark_animal(MarkAnimal { animal, dangerous }) => zoo.mark_animal(animal, dangerous)
     :move_animal(MoveAnimal { animal, to }) => zoo.move_animal(animal, to)
+    :sight_animals(SightAnimals { area, animals }) => zoo.sight_animals(area, animals)
     :check_in(OfArea { area }) => zoo.check_in(person, area)
     :check_out(OfArea { area }) => zoo.check_out(person, area)
     :check_out_other(other) => zoo.check_out(other.person, other.area)
@@ -318,6 +321,11 @@ fn hazard_revealed(zoo: Zoo, action: Action) -> Hazard? {
     :add_animal(added) => hazard_from(zoo, added.animal)
     :mark_animal(marked) => hazard_from(zoo, marked.animal)
     :move_animal(moved) => hazard_from(zoo, moved.animal)
+    // They're all in one area now, so any dangerous one can get to the same people.
+    :sight_animals(seen) => {
+      name = try seen.animals.first_where(it => zoo.animals.get(it)?.is_dangerous == true)
+      hazard_from(zoo, name)
+    }
     else => none
   }
 }

@@ -645,6 +645,60 @@ test "an animal may be beyond doors that were never open together, until it's mo
   })
 }
 
+fn sight(person: TestClient, area: Str, animals: List<Text>) -> Reply {
+  person.post("/areas/{area}/sighting", json.object().put("animals", animals).finish())
+}
+
+test "a late retry of a sighting doesn't settle where an animal is" {
+  with_server(() => {
+    build_zoo()
+    (ann, sue) = (signed_in("ann"), signed_in("sue"))
+    (k1, k2) = (ann.with_header("idempotency-key", "k1"), ann.with_header("idempotency-key", "k2"))
+    first = sight(k1, "den", ["leo"])
+    expect outcome(first) == "200 recorded" and first.int_at("number") == 7
+    cycle(ann, "slide")
+    expect sight(k1, "den", ["leo"]).body == first.body
+    for door in ["slide", "gate"] {
+      expect outcome(sue.delete("/doors/{door}")) == "200 recorded"
+    }
+
+    expect whereabouts_of() == `den ["den","yard"]`
+    expect outcome(sue.delete("/areas/yard")) == "409 area_in_use"
+
+    expect outcome(sight(k2, "den", ["leo"])) == "200 recorded"
+    expect outcome(sue.delete("/areas/yard")) == "200 recorded"
+  })
+}
+
+test "a sighting is saved wherever it is, and is an alarm only for the animals that it names" {
+  with_server(() => {
+    build_zoo()
+    (ann, sue) = (signed_in("ann"), signed_in("sue"))
+    _ = sue.post("/animals", `{"name":"ox","area":"den","dangerous":false}`)
+    _ = sue.post("/areas/hall/check-in", "")
+    expect outcome(sight(ann, "hall", ["ox", "leo"])) == "200 alarm"
+    expect whereabouts_of(0) == `hall ["hall"]` and whereabouts_of(1) == `hall ["hall"]`
+    expect outcome(sight(ann, "hall", List.filled_by(100, _ => "ox"))) == "200 recorded"
+    expect ann.get("/zoo").json_at("areas.1.people") == `["sue"]`
+  })
+}
+
+test "if a sighting races a closing, it only settles where the animal is by coming last" {
+  with_server(() => {
+    build_zoo()
+    grant = be_granted(signed_in("ann"), "slide")
+    (closed, seen) = simulate(
+      only: [],
+      () => tasks.all(
+        () => report_closed(signed_in("ann"), "slide", grant).int_at("number"),
+        () => sight(signed_in("bo"), "den", ["leo"]).int_at("number"),
+      ),
+    )
+
+    expect whereabouts_of() == if closed < seen { `den ["den"]` } else { `den ["den","yard"]` }
+  })
+}
+
 // The server wrote this folder before it knew where an animal may be. After `build_zoo`, Ann was
 // granted the slide, and Bo checked in to the hall and was refused the gate.
 const data_before_lists = embed "../test/before-lists/data/"
@@ -750,6 +804,7 @@ fn report_and_open() -> (List<Int>, List<Int>) {
   reports = [ann, sue].flat_map(person => [
     person.post("/areas/hall/check-in", "").status(),
     person.post("/animals/leo/move", `{"to":"den"}`).status(),
+    sight(person, "den", ["leo"]).status(),
   ])
 
   mark = sue.post("/animals/leo/mark", `{"dangerous":true}`).status()
@@ -776,7 +831,7 @@ test "however little room is left, no door is granted while reports are turned a
 
     set_free_bytes(1 << 30)
     wait(1m)
-    expect report_and_open() == ([200, 200, 200, 200, 200], [200, 200])
+    expect report_and_open() == ([200, 200, 200, 200, 200, 200, 200], [200, 200])
   })
 }
 
@@ -809,6 +864,7 @@ fn use_every_route(name: Str) -> Customer {
   _ = sue.post("/animals/{leo}/mark", `{"dangerous":true}`)
   _ = ann.post("/animals/{leo}/move", json.object().put("to", den).finish())
   _ = report_closed(ann, slide, be_granted(ann, slide))
+  _ = sight(ann, den, [leo])
   for verb in ["in", "out", "in"] { _ = ann.post("/areas/{yard}/check-{verb}", "") }
   _ = sue.delete("/areas/{yard}/people/ann")
   Customer { people: [sue, ann] }
@@ -827,7 +883,7 @@ test "each route needs a real token, and only keepers' routes take a keeper's" {
 fn with_roles(name: Str) -> Customer {
   for_keepers = [
     "/doors/:door/open", "/doors/:door/close", "/areas/:area/check-in", "/areas/:area/check-out",
-    "/animals/:animal/move", "/zoo", "/alarms",
+    "/animals/:animal/move", "/areas/:area/sighting", "/zoo", "/alarms",
   ]
 
   refused = (signed_in("ann"), "/* except {for_keepers.join(" ")}")
@@ -870,6 +926,11 @@ test "each route logs just what was sent, as its sender's, whether or not they m
     ),
     ("POST /animals/x/mark", `{"dangerous":false}`, `"mark_animal","animal":"x","dangerous":false`),
     ("POST /animals/x/move", `{"to":"b"}`, `"move_animal","animal":"x","to":"b"`),
+    (
+      "POST /areas/b/sighting",
+      `{"animals":["x","x"]}`,
+      `"sight_animals","area":"b","animals":["x","x"]`,
+    ),
     ("DELETE /animals/x", "", `"remove_animal","animal":"x"`),
     ("POST /areas/a/check-in", "", `"check_in","area":"a"`),
     ("POST /areas/a/check-out", "", `"check_out","area":"a"`),

@@ -7,7 +7,7 @@ import server/verbs { Verbs }
 import ./access { Supervisor }
 import ./actions {
   AddAnimal, CloseDoor, MarkAnimal, MoveAnimal, OfAnimal, OfArea, OfDoor, OfPerson, SetArea,
-  SetDoor,
+  SetDoor, SightAnimals,
 }
 import ./interlock { Hazard }
 import ./state { database }
@@ -31,6 +31,7 @@ pub fn add_routes(edit router: http.Router<Text>) {
     group.write("DELETE /animals/:animal", remove_animal)
     group.write("POST /animals/:animal/mark", mark)
     group.write("POST /animals/:animal/move", move)
+    group.write("POST /areas/:area/sighting", sight)
     group.write("POST /areas/:area/check-in", check_in)
     group.write("POST /areas/:area/check-out", check_out)
     group.write("DELETE /areas/:area/people/:person*", check_out_other)
@@ -104,6 +105,15 @@ data MoveBody is Json { to: Name }
 
 fn move(by: Caller, request: Request, animal: Later<Name>, body: Later<MoveBody>) -> Response {
   submit(by, request, () => :move_animal(MoveAnimal { animal: animal.read(), to: body.read().to }))
+}
+
+type Sighted = List<Name> where 1 <= it.size <= 100, "must have 1 to 100 names"
+data SightingBody is Json { animals: Sighted }
+
+fn sight(by: Caller, request: Request, area: Later<Name>, body: Later<SightingBody>) -> Response {
+  submit(by, request, () => {
+    :sight_animals(SightAnimals { area: area.read(), animals: body.read().animals })
+  })
 }
 
 // Any body that doesn't name someone else is ignored, so that a stray one loses no check-in.

@@ -162,6 +162,9 @@ fn animals_are_as_logged(before: State, after: State) -> Bool {
       some(:remove_animal(removed)) => removed.animal == name and now is none
       some(:mark_animal(marked)) => marked.animal == name and was?.area == now?.area
       some(:move_animal(moved)) => moved.animal == name and was?.is_dangerous == now?.is_dangerous
+      some(:sight_animals(seen)) => {
+        seen.animals.any(it => it == name) and was?.is_dangerous == now?.is_dangerous
+      }
       else => false
     }
   })
@@ -175,6 +178,7 @@ fn doubts_are_as_logged(before: State, after: State) -> Bool {
     some(:add_animal(added)) => added.animal == name
     some(:remove_animal(removed)) => removed.animal == name
     some(:move_animal(moved)) => moved.animal == name
+    some(:sight_animals(seen)) => seen.animals.any(it => it == name)
     else => false
   })
 }

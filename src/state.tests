@@ -1,6 +1,8 @@
 // These tests break each rule in `State.rules` on purpose. The routes never do, so nothing else
 // would notice if a rule were weakened or removed.
-import ./actions { AddAnimal, CloseDoor, MarkAnimal, MoveAnimal, OfAnimal, OfArea, Refused }
+import ./actions {
+  AddAnimal, CloseDoor, MarkAnimal, MoveAnimal, OfAnimal, OfArea, Refused, SightAnimals,
+}
 import ./zoo { Name }
 
 fn tx_of(role: Role, name: Str = "someone") -> Tx {
@@ -91,11 +93,15 @@ fn requests_about(animal: Name) -> (Action, Action, Action) {
   )
 }
 
+fn sighting_of(animal: Name) -> Action {
+  :sight_animals(SightAnimals { area: "hall", animals: [animal] })
+}
+
 test "an animal only changes by a request about it" {
   animal: Name = each("leo", "zara")
   (move, mark, remove) = requests_about(animal)
   add = Action.add_animal(AddAnimal { animal, area: "den", dangerous: true })
-  request = each(move, mark, remove, add, some_request())
+  request = each(move, sighting_of(animal), mark, remove, add, some_request())
   done = each("move", "mark", "remove", "add")
   broken = broken_as(:supervisor, request, :recorded, state => match done {
     "move" => state.zoo.move_animal("leo", "hall")
@@ -104,7 +110,7 @@ test "an animal only changes by a request about it" {
     else => state.zoo.add_animal("zara", "den", is_dangerous: true)
   })
 
-  is_as_logged = (done, animal, request) is ("move", "leo", :move_animal(_))
+  is_as_logged = (done, animal, request) is ("move", "leo", :move_animal(_) | :sight_animals(_))
     | ("mark", "leo", :mark_animal(_))
     | ("remove", "leo", :remove_animal(_))
     | ("add", "zara", :add_animal(_))
@@ -119,7 +125,8 @@ test "an animal only changes by a request about it" {
 test "only a request about an animal settles where it is" {
   animal: Name = each("leo", "ox")
   (move, _, _) = requests_about(animal)
-  broken = broken_as(:keeper, move, :recorded, state => state.zoo.move_animal("leo", "den"))
+  request = each(move, sighting_of(animal))
+  broken = broken_as(:keeper, request, :recorded, state => state.zoo.move_animal("leo", "den"))
   rule = "only a request about an animal settles where it is"
   expect if animal == "leo" { broken is none } else { broken == rule }
 }

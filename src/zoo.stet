@@ -204,6 +204,16 @@ pub fn Zoo.move_animal(edit self, name: Str, to: Str) {
   @place_animal(name, Animal { ..animal, area: to })
 }
 
+// Seeing animals in an area is as good as moving each of them there.
+pub fn Zoo.sight_animals(edit self, area: Str, names: [Name]) {
+  if not @areas.has(area) { fail Reason.no_such_area }
+  if not names.all(name => @animals.has(name)) { fail Reason.no_such_animal }
+  for name in names {
+    animal = @animals.get(name) else panic("every name was just found")
+    @place_animal(name, Animal { ..animal, area })
+  }
+}
+
 // This doesn't check them out of anywhere else. They may be on the threshold, or may turn back.
 pub fn Zoo.check_in(edit self, person: Str, name: Str) {
   var area = @areas.get(name) else fail Reason.no_such_area
