@@ -318,24 +318,14 @@ fn hazard_revealed(zoo: Zoo, action: Action) -> Hazard? {
       proof paths.reaches_itself(zoo, place.area)
       interlock.hazard_at(zoo, place.area)
     }
-    :add_animal(added) => hazard_from(zoo, added.animal)
-    :mark_animal(marked) => hazard_from(zoo, marked.animal)
-    :move_animal(moved) => hazard_from(zoo, moved.animal)
+    :add_animal(added) => interlock.hazard_from(zoo, added.animal)
+    :mark_animal(marked) => interlock.hazard_from(zoo, marked.animal)
+    :move_animal(moved) => interlock.hazard_from(zoo, moved.animal)
     // They're all in one area now, so any dangerous one can get to the same people.
     :sight_animals(seen) => {
       name = try seen.animals.first_where(it => zoo.animals.get(it)?.is_dangerous == true)
-      hazard_from(zoo, name)
+      interlock.hazard_from(zoo, name)
     }
     else => none
   }
-}
-
-fn hazard_from(zoo: Zoo, name: Str) -> Hazard? {
-  claim (result is not none) == is_a_threat(zoo, name)
-  claim if result is some(hazard) {
-    is_real(zoo, hazard) and zoo.animals.row(name)?.area == hazard.animal_area
-  }
-
-  animal = zoo.animals.get(name) else panic("the animal was just recorded")
-  if animal.is_dangerous { interlock.hazard_at(zoo, animal.area) } else { none }
 }

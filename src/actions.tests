@@ -1,4 +1,5 @@
 // Compares decisions with a slow model, written from the spec, that uses none of the real code.
+import ./views
 
 type Place = Int where 0 <= it < 5
 type Gate = Int where 0 <= it < 7
@@ -15,11 +16,13 @@ type Step =
   | enter(Keeper, Place)
   | leave(Keeper, Place)
   | move(Beast, Place)
+  | sight(Beast, Beast, Place)
   | mark(Beast, Bool)
 
 data Model {
   granted: List<(Int, Int)> = [],  // each is a keeper and a gate
   beast_at: List<Int> = [0, 2],
+  may_be_in: List<Set<Int>> = [Set.of([0]), Set.of([2])],
   dangerous: List<Bool> = [true, false],
   present: List<(Int, Int)> = [],  // each is a keeper and a place
 }
@@ -37,8 +40,16 @@ fn Model.connects(self, from: Int, to: Int) -> Bool {
   seen.has(to)
 }
 
+fn Model.joined_to(self, place: Int) -> Set<Int> {
+  Set.of([0, 1, 2, 3, 4].filter(other => @connects(place, other)))
+}
+
+fn Model.can_reach(self, beast: Int, place: Int) -> Bool {
+  @may_be_in[beast].any(at => @connects(at, place))
+}
+
 fn Model.is_threatened(self, place: Int) -> Bool {
-  [0, 1].any(beast => @dangerous[beast] and @connects(@beast_at[beast], place))
+  [0, 1].any(beast => @dangerous[beast] and @can_reach(beast, place))
 }
 
 fn Model.leads_to_keeper(self, place: Int) -> Bool {
@@ -50,15 +61,38 @@ fn Model.dangers(self) -> Set<(Int, Int)> {
   var found = Set<(Int, Int)>()
   for beast in 0..2 {
     for (_, place) in @present {
-      if @dangerous[beast] and @connects(@beast_at[beast], place) { found.add((beast, place)) }
+      if @dangerous[beast] and @can_reach(beast, place) { found.add((beast, place)) }
     }
   }
 
   found
 }
 
-fn Model.report_on(self, beast: Int) -> Str {
-  if @dangerous[beast] and @leads_to_keeper(@beast_at[beast]) { "alarm" } else { "recorded" }
+fn Model.is_unsafe(self, a: Int, b: Int) -> Bool {
+  (@is_threatened(a) and @leads_to_keeper(b)) or (@is_threatened(b) and @leads_to_keeper(a))
+}
+
+// Says whether a danger would still be there if each animal were just where it was last recorded.
+fn Model.certainty(self, has_danger: fn(Model) -> Bool) -> Text {
+  as_recorded = Model { ..self, may_be_in: @beast_at.map(place => Set.of([place])) }
+  if has_danger(as_recorded) { "confirmed" } else { "unconfirmed" }
+}
+
+fn Model.alarm_if(self, has_danger: fn(Model) -> Bool) -> Text {
+  if has_danger(self) { "alarm {@certainty(has_danger)}" } else { "recorded" }
+}
+
+fn Model.report_on(self, beasts: [Int]) -> Text {
+  @alarm_if(model => model.dangers().any(((beast, _)) => beasts.has(beast)))
+}
+
+fn Model.place(edit self, beasts: [Int], place: Int) -> Text {
+  for beast in beasts {
+    @beast_at[beast] = place
+    @may_be_in[beast] = @joined_to(place)
+  }
+
+  @report_on(beasts)
 }
 
 // Takes the step, and returns its outcome.
@@ -66,9 +100,16 @@ fn Model.apply(edit self, step: Step) -> Text {
   match step {
     :open(keeper, gate) => {
       (a, b) = ends[gate]
-      if @is_threatened(a) and @leads_to_keeper(b) { return "refused" }
-      if @is_threatened(b) and @leads_to_keeper(a) { return "refused" }
+      if @is_unsafe(a, b) {
+        return "refused {@certainty(model => model.is_unsafe(a, b))}"
+      }
+
       @granted.push((keeper, gate))
+      joined = @joined_to(a)
+      for edit places in @may_be_in {
+        if places.has(a) or places.has(b) { places.add_all(joined) }
+      }
+
       "granted"
     }
     :close(keeper, gate) => {
@@ -78,20 +119,18 @@ fn Model.apply(edit self, step: Step) -> Text {
     }
     :enter(keeper, place) => {
       @present.push((keeper, place))
-      if @is_threatened(place) { "alarm" } else { "recorded" }
+      @alarm_if(model => model.is_threatened(place))
     }
     :leave(keeper, place) => {
       if not @present.has((keeper, place)) { return "refused" }
       @present.retain(pair => pair != (keeper, place))
       "recorded"
     }
-    :move(beast, place) => {
-      @beast_at[beast] = place
-      @report_on(beast)
-    }
+    :move(beast, place) => @place([beast], place)
+    :sight(beast, other, place) => @place([beast, other], place)
     :mark(beast, is_dangerous) => {
       @dangerous[beast] = is_dangerous
-      @report_on(beast)
+      @report_on([beast])
     }
   }
 }
@@ -105,8 +144,12 @@ fn ring_zoo() -> Zoo {
   zoo
 }
 
+fn certainty_of(hazard: Hazard) -> Text {
+  if hazard.unconfirmed { "unconfirmed" } else { "confirmed" }
+}
+
 // `latest` has the number of each keeper's latest grant of each gate.
-fn take_step(edit zoo: Zoo, edit latest: Map<(Int, Int), Int>, number: Int, step: Step) -> Str {
+fn take_step(edit zoo: Zoo, edit latest: Map<(Int, Int), Int>, number: Int, step: Step) -> Text {
   action: Action = match step {
     :open(_, gate) => :open_door(OfDoor { door: "d{gate}" })
     :close(keeper, gate) => {
@@ -115,6 +158,9 @@ fn take_step(edit zoo: Zoo, edit latest: Map<(Int, Int), Int>, number: Int, step
     :enter(_, place) => :check_in(OfArea { area: "a{place}" })
     :leave(_, place) => :check_out(OfArea { area: "a{place}" })
     :move(beast, place) => :move_animal(MoveAnimal { animal: "b{beast}", to: "a{place}" })
+    :sight(beast, other, place) => {
+      :sight_animals(SightAnimals { area: "a{place}", animals: ["b{beast}", "b{other}"] })
+    }
     :mark(beast, dangerous) => :mark_animal(MarkAnimal { animal: "b{beast}", dangerous })
   }
 
@@ -130,7 +176,8 @@ fn take_step(edit zoo: Zoo, edit latest: Map<(Int, Int), Int>, number: Int, step
       "granted"
     }
     :recorded => "recorded"
-    :alarm(_) => "alarm"
+    :alarm(Alarm { hazard }) => "alarm {certainty_of(hazard)}"
+    :refused(Refused { hazard: some(hazard), .. }) => "refused {certainty_of(hazard)}"
     :refused(_) => "refused"
     :repeated => "repeated"
   }
@@ -143,12 +190,21 @@ fn expect_agreement(steps: [Step]) {
     expect take_step(edit zoo, edit latest, i + 1, step) == model.apply(step)
     if step is :open(_, _) { expect dangers.has_all(model.dangers()) }
 
-    in_danger = Set.of(model.dangers().keys().map(((_, place)) => "a{place}")).keys()
-    expect interlock.hazards(zoo).map(hazard => copy hazard.area) == in_danger.sorted()
+    in_danger = Set.of(model.dangers().keys().map(((_, place)) => place)).keys().sorted()
+    expect interlock.hazards(zoo).map(hazard => "{hazard.area} {certainty_of(hazard)}")
+      == in_danger.map(place => "a{place} {model.certainty(it => it.is_threatened(place))}")
+
+    expect views.of_zoo(zoo).animals.map(animal => copy animal.may_be_in)
+      == model.may_be_in.map(places => places.keys().sorted().map(place => "a{place}"))
   }
 }
 
 test "decisions and alarms agree with the model" (steps: List<Step>) { expect_agreement(steps) }
+
+// A drawn closing seldom names a grant that stands, so here each one does.
+test "they agree when a door is opened and closed between steps" (rounds: List<(Gate, Step)>) {
+  expect_agreement(rounds.flat_map(((gate, step)) => [Step.open(0, gate), :close(0, gate), step]))
+}
 
 test "they agree for every set of open doors, wherever a keeper is and whichever door is next" {
   set_time_limit(120s)

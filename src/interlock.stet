@@ -4,10 +4,20 @@ import ./paths {
   has_true_names, is_between, is_dangerous_in, is_occupied, is_real, is_threatened, is_through,
   is_unsafe, joins, leads_to_person, reaches,
 }
+import ./whereabouts
 import ./zoo { Door, Zoo }
 
-// `animal` is dangerous, and has a path from `animal_area` to the `people` in `area`.
-pub data Hazard is Json { animal: Text, animal_area: Text, people: List<Text>, area: Text }
+// `animal` is dangerous, and has a path to the `people` in `area`. The path is from `animal_area`,
+// where it was last recorded, or if it's `unconfirmed`, from somewhere else that it may be.
+pub data Hazard {
+  animal: Text,
+  animal_area: Text,
+  people: List<Text>,
+  area: Text,
+  unconfirmed: Bool = false,
+}
+
+pub Hazard is Json { omits_defaults = true }
 
 // Returns what opening this door would allow, if a dangerous animal can get to one side of it and
 // the other side leads to a person.
@@ -16,7 +26,10 @@ pub fn hazard_of_opening(zoo: Zoo, door: Door) -> Hazard? {
   claim if result is some(hazard) { is_through(zoo, door, hazard) }
 
   survey = Survey.of(zoo)
-  hazard = try (survey.hazard(door.from, door.to) else survey.hazard(door.to, door.from))
+  hazard = try (survey.confirmed(door.from, door.to)
+    else survey.confirmed(door.to, door.from)
+    else survey.unconfirmed(zoo, door.from, door.to)
+    else survey.unconfirmed(zoo, door.to, door.from))
 
   // The survey walks from the people to the door, and the animal would go the other way.
   proof paths.reaches_back(zoo, hazard.area, door.from)
@@ -37,10 +50,26 @@ pub fn hazard_at(zoo: Zoo, area: Str) -> Hazard? {
     if result is some(hazard) and is_dangerous_in(zoo, name, area) { hazard.animal_area == area }
   }
 
-  hazard = try Survey.of(zoo).hazard(area, area)
+  hazard = try Survey.of(zoo).hazard_at(zoo, area)
   proof paths.reaches_back(zoo, hazard.area, area)
   proof paths.reaches_by_way_of(zoo, hazard.animal_area, area, hazard.area)
   hazard
+}
+
+// Returns a hazard if this animal is dangerous, and may be able to get to a person.
+pub fn hazard_from(zoo: Zoo, name: Str) -> Hazard? {
+  claim (result is not none) == paths.is_a_threat(zoo, name)
+  claim if result is some(hazard) {
+    is_real(zoo, hazard) and zoo.animals.row(name)?.area == hazard.animal_area
+  }
+
+  animal = zoo.animals.get(name) else panic("the animal was just recorded")
+  if not animal.is_dangerous { return none }
+  survey = Survey.of(zoo)
+  if survey.confirmed(animal.area, animal.area) is some(hazard) { return hazard }
+  starts = whereabouts.starts(zoo, name)
+  start = try starts.first_where(area => survey.people_origins.has(area))
+  survey.suspect(zoo, name, start)
 }
 
 // One for each occupied area that a dangerous animal can get to.
@@ -53,14 +82,16 @@ pub fn hazards(zoo: Zoo) -> List<Hazard> {
   claim every hazard in result { is_real(zoo, hazard) }
 
   survey = Survey.of(zoo)
-  survey.people.keys().filter_map(area => survey.hazard(area, area))
+  survey.people.keys().filter_map(area => survey.hazard_at(zoo, area))
 }
 
 // Where the animals and the people are, and where open doors lead from there.
 type Survey {
   animals: Map<Text, Text>,       // a dangerous animal in each area that has any
+  strays: Map<Text, Text>,        // the same, for where a closing may have left one
   people: Map<Text, List<Text>>,  // the people in each area that has any
   animal_origins: Map<Text, Text>,
+  stray_origins: Map<Text, Text>,
   people_origins: Map<Text, Text>,
 }
 
@@ -89,17 +120,36 @@ fn Survey.of(zoo: Zoo) -> Survey {
     result.people.has(origin) and reaches(zoo, origin, area)
   }
 
-  (animals, people) = (dangerous_animals(zoo), people_by_area(zoo))
+  (animals, strays, people) = (dangerous_animals(zoo), dangerous_strays(zoo), people_by_area(zoo))
   animal_origins = origins(zoo, animals.keys())
+  stray_origins = origins(zoo, strays.keys())
   people_origins = origins(zoo, people.keys())
-  Survey { animals, people, animal_origins, people_origins }
+  Survey { animals, strays, people, animal_origins, stray_origins, people_origins }
 }
 
-// Names a dangerous animal that can get to `animal_side`, and people that `people_side` leads to.
-fn Survey.hazard(self, animal_side: Str, people_side: Str) -> Hazard? {
+fn Survey.hazard_at(self, zoo: Zoo, area: Str) -> Hazard? {
+  @confirmed(area, area) else @unconfirmed(zoo, area, area)
+}
+
+// Names a dangerous animal that can get to `animal_side` from where it was last recorded, and
+// people that `people_side` leads to.
+fn Survey.confirmed(self, animal_side: Str, people_side: Str) -> Hazard? {
   animal_area = try @animal_origins.get(animal_side)
   area = try @people_origins.get(people_side)
   Hazard { animal: @animals[animal_area], animal_area, people: @people[area], area }
+}
+
+// The same, from where a closing may have left it.
+fn Survey.unconfirmed(self, zoo: Zoo, animal_side: Str, people_side: Str) -> Hazard? {
+  start = try @stray_origins.get(animal_side)
+  @suspect(zoo, @strays[start], people_side)
+}
+
+// An unconfirmed hazard that names this animal, and people that `people_side` leads to.
+fn Survey.suspect(self, zoo: Zoo, name: Str, people_side: Str) -> Hazard? {
+  area = try @people_origins.get(people_side)
+  animal = zoo.animals.get(name) else panic("the survey is of this zoo")
+  Hazard { animal: name, animal_area: animal.area, people: @people[area], area, unconfirmed: true }
 }
 
 fn dangerous_animals(zoo: Zoo) -> Map<Text, Text> {
@@ -111,6 +161,17 @@ fn dangerous_animals(zoo: Zoo) -> Map<Text, Text> {
   var found = Map<Text, Text>()
   for (name, animal) in zoo.animals.all().to_list() {
     if animal.is_dangerous { found[animal.area] = name }
+  }
+
+  found
+}
+
+fn dangerous_strays(zoo: Zoo) -> Map<Text, Text> {
+  var found = Map<Text, Text>()
+  for (name, areas) in zoo.left_in.all().to_list() {
+    if zoo.animals.get(name)?.is_dangerous == true {
+      for area in areas { found[area] = name }
+    }
   }
 
   found

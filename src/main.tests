@@ -365,6 +365,7 @@ test "a granted door counts as open until it's reported closed, even after a pow
 
     expect signed_in("sue").get("/log").contains(refused.body)
     expect outcome(report_closed(ann, "slide", grant)) == "200 recorded"
+    expect outcome(sight(ann, "den", ["leo"])) == "200 recorded"
     expect outcome(bo.post("/doors/gate/open", "")) == "200 granted"
     expect outcome(bo.post("/doors/nowhere/open", "")) == "404 no_such_door"
   })
@@ -576,6 +577,10 @@ test "a check-in that reveals danger is recorded, and its alarm lasts as long as
     expect ann.get("/zoo").json_at("doors.1.grants") == `[{"number":7,"by":"ann"}]`
 
     expect outcome(report_closed(ann, "slide", grant)) == "200 recorded"
+    expect ann.get("/alarms").json_at("alarms")
+      == `[{"animal":"leo","animal_area":"den","people":["bo"],"area":"yard","unconfirmed":true}]`
+
+    expect outcome(sight(ann, "den", ["leo"])) == "200 recorded"
     expect ann.get("/alarms").json_at("alarms") == "[]"
     expect outcome(ann.post("/doors/slide/open", "")) == "409 unsafe"
   })
