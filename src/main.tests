@@ -654,6 +654,139 @@ fn sight(person: TestClient, area: Str, animals: List<Text>) -> Reply {
   person.post("/areas/{area}/sighting", json.object().put("animals", animals).finish())
 }
 
+// The hazard of an animal that was last recorded in the den.
+fn unconfirmed_hazard(animal: Str, person: Str, area: Str) -> Text {
+  from_den = json.object().put("animal", animal).put("animal_area", "den")
+  people: List<Text> = [person]
+  from_den.put("people", people).put("area", area).put("unconfirmed", true).finish()
+}
+
+fn expect_hazard(reply: Reply, expected: Str, hazard: Str) {
+  expect outcome(reply) == expected and reply.json_at("decision.hazard") == hazard
+}
+
+test "once a door has been open, the next is refused until the animal has been seen" {
+  with_server(() => {
+    build_zoo()
+    ann = signed_in("ann")
+    expect whereabouts_of() == `den ["den"]`
+    _ = ann.post("/areas/hall/check-in", "")
+    cycle(ann, "slide")
+    expect whereabouts_of() == `den ["den","yard"]`
+    start([])
+    expect whereabouts_of() == `den ["den","yard"]`
+    expect_hazard(
+      ann.post("/doors/gate/open", ""),
+      "409 unsafe",
+      `{"animal":"leo","animal_area":"den","people":["ann"],"area":"hall","unconfirmed":true}`,
+    )
+
+    seen = sight(ann, "den", ["leo"])
+    expect outcome(seen) == "200 recorded"
+    expect seen.json_at("request") == `{"action":"sight_animals","area":"den","animals":["leo"]}`
+    expect whereabouts_of() == `den ["den"]`
+    _ = be_granted(ann, "gate")
+    expect outcome(ann.post("/areas/yard/check-in", "")) == "200 recorded"
+  })
+}
+
+test "a move or a sighting settles nothing while the door is still open" {
+  with_server(() => {
+    build_zoo()
+    ann = signed_in("ann")
+    _ = ann.post("/areas/hall/check-in", "")
+    grant = be_granted(ann, "slide")
+    confirmed = `{"animal":"leo","animal_area":"den","people":["ann"],"area":"hall"}`
+    expect_hazard(ann.post("/doors/gate/open", ""), "409 unsafe", confirmed)
+
+    expect outcome(ann.post("/animals/leo/move", `{"to":"yard"}`)) == "200 recorded"
+    expect outcome(sight(ann, "den", ["leo"])) == "200 recorded"
+    expect outcome(report_closed(ann, "slide", grant)) == "200 recorded"
+    expect whereabouts_of() == `den ["den","yard"]`
+    refused = ann.post("/doors/gate/open", "")
+    expect_hazard(refused, "409 unsafe", unconfirmed_hazard("leo", "ann", "hall"))
+
+    expect outcome(ann.post("/animals/leo/move", `{"to":"den"}`)) == "200 recorded"
+    expect whereabouts_of() == `den ["den"]`
+    _ = be_granted(ann, "gate")
+  })
+}
+
+test "a check-in where an animal may be is an alarm, until it's seen somewhere else" {
+  with_server(() => {
+    build_zoo()
+    (ann, bo) = (signed_in("ann"), signed_in("bo"))
+    for door in ["gate", "slide", "gate"] { cycle(ann, door) }
+    hazard = unconfirmed_hazard("leo", "bo", "hall")
+    expect_hazard(bo.post("/areas/hall/check-in", ""), "200 alarm", hazard)
+    expect ann.get("/alarms").json_at("alarms") == "[{hazard}]"
+
+    expect outcome(sight(ann, "yard", ["leo"])) == "200 recorded"
+    expect whereabouts_of() == `yard ["yard"]` and ann.get("/alarms").json_at("alarms") == "[]"
+
+    confirmed = `{"animal":"leo","animal_area":"hall","people":["bo"],"area":"hall"}`
+    expect_hazard(sight(ann, "hall", ["leo"]), "200 alarm", confirmed)
+    expect whereabouts_of() == `hall ["hall"]`
+  })
+}
+
+test "each animal has to be seen, and a sighting that's refused settles none of them" {
+  with_server(() => {
+    build_zoo()
+    (ann, sue) = (signed_in("ann"), signed_in("sue"))
+    _ = sue.post("/animals", `{"name":"nala","area":"den","dangerous":true}`)
+    _ = ann.post("/areas/hall/check-in", "")
+    cycle(ann, "slide")
+    seen = sight(ann, "den", ["leo"]).int_at("number")
+    refused = ann.post("/doors/gate/open", "")
+    expect_hazard(refused, "409 unsafe", unconfirmed_hazard("nala", "ann", "hall"))
+
+    expect outcome(sight(ann, "den", ["nala", "zed"])) == "404 no_such_animal"
+    expect outcome(sight(ann, "pond", ["nala", "zed"])) == "404 no_such_area"
+    expect sight(ann, "den", List.filled_by(101, _ => "nala")).status() == 400
+    malformed = [
+      "",
+      `{}`,
+      `{"animals":[]}`,
+      `{"animals":null}`,
+      `{"animals":"nala"}`,
+      `["nala"]`,
+      `{"animals":["nala",7]}`,
+      `{"animals":["nala","Leo"]}`,
+      `{"animals":["nala"],"area":"den"}`,
+    ]
+
+    for body in malformed { expect ann.post("/areas/den/sighting", body).status() == 400 }
+    log = sue.get("/log?after={seen + 1}")
+    expect log.int_at("entries.size") == 3 + malformed.size
+    expect log.body.count(`"reason":"malformed"`) == 1 + malformed.size
+    expect whereabouts_of(1) == `den ["den","yard"]`
+
+    both = sight(ann, "den", ["nala", "leo", "nala"])
+    expect outcome(both) == "200 recorded"
+    expect both.json_at("request.animals") == `["nala","leo","nala"]`
+    expect be_granted(ann, "gate") == log.int_at("last") + 2
+  })
+}
+
+test "marking an animal counts where it may be, and a confirmed hazard comes first" {
+  with_server(() => {
+    build_zoo()
+    (ann, bo, sue) = (signed_in("ann"), signed_in("bo"), signed_in("sue"))
+    _ = sue.post("/animals/leo/mark", `{"dangerous":false}`)
+    cycle(ann, "slide")
+    expect outcome(bo.post("/areas/yard/check-in", "")) == "200 recorded"
+    expect whereabouts_of() == `den ["den","yard"]`
+    marked = sue.post("/animals/leo/mark", `{"dangerous":true}`)
+    expect_hazard(marked, "200 alarm", unconfirmed_hazard("leo", "bo", "yard"))
+
+    kai = `{"name":"kai","area":"yard","dangerous":true}`
+    expect outcome(sue.post("/animals", kai)) == "200 alarm"
+    expect ann.get("/alarms").json_at("alarms")
+      == `[{"animal":"kai","animal_area":"yard","people":["bo"],"area":"yard"}]`
+  })
+}
+
 test "a late retry of a sighting doesn't settle where an animal is" {
   with_server(() => {
     build_zoo()
@@ -723,6 +856,9 @@ test "in old data, an animal may be wherever open doors lead, even once they've 
     expect whereabouts_of() == `den ["den","yard"]`
     expect sue.get("/log?limit=9").json_at("entries")
       == json.parse(log_before_lists).at("entries").json()
+
+    refused = ann.post("/doors/gate/open", "")
+    expect_hazard(refused, "409 unsafe", unconfirmed_hazard("leo", "bo", "hall"))
   })
 }
 
