@@ -1,7 +1,9 @@
 # Notes
 
 ## Open questions about the spec
-None.
+- **How long should grants stop after a report finds no room?** They stop for a minute after each
+  one, or until a restart. A nearly full disk can turn away a large sighting or closing and still fit
+  a grant. If its sender gives up, doors are then granted as if it had never been sent.
 
 ## Rules that must always hold
 1. No opening is granted that gives a dangerous animal a path to a person, through any chain of open

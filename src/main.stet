@@ -9,6 +9,7 @@ import server/saved_state
 import server/saved_state_disk
 import ./access { Tokens }
 import ./actions
+import ./room { Room, Shortage }
 import ./routes
 import ./state { database, State }
 import ./submission
@@ -39,7 +40,7 @@ fn main() {
 
   // Check the settings first, since opening the data may upgrade it, and that can't be undone.
   http_config.validate(host)
-  with saved_state.Store = saved_state_disk.open(database, store_options) {
+  with saved_state.Store = saved_state_disk.open(database, store_options), Room = Shortage() {
     cores.each(config.core_count(port), _ => {
       http.serve(
         host,

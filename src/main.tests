@@ -976,6 +976,38 @@ test "however little room is left, no door is granted while reports are turned a
   })
 }
 
+test "no door is granted while the largest sighting is turned away" {
+  set_time_limit(5m)
+  free_bytes = each(0, 4_000, 16_000, 70_000, 200_000, 1_000_000)
+  with_server(() => {
+    build_zoo()
+    (ann, sue) = (signed_in("ann"), signed_in("sue"))
+    var rng = random.new(1)
+    herd = List.filled_by(100, _ => List.filled_by(8, _ => rng.below(1 << 32).hex(8)).join(""))
+    for name in herd {
+      body = json.object().put("name", name).put("area", "den").put("dangerous", true).finish()
+      expect sue.post("/animals", body).status() == 200
+    }
+
+    set_free_bytes(free_bytes)
+    var turned_away = 0
+    while turned_away < 3 {
+      sighting = sight(ann, "den", herd).status()
+      opening = ann.post("/doors/gate/open", "").status()
+      if sighting == 200 { continue }
+      expect (sighting, opening) == (507, 507)
+      wait(50s)
+      expect ann.post("/doors/gate/open", "").status() == 507
+      turned_away += 1
+    }
+
+    set_free_bytes(1 << 30)
+    wait(1m)
+    expect outcome(sight(ann, "den", herd)) == "200 recorded"
+    _ = be_granted(ann, "gate")
+  })
+}
+
 // There are more of them than the 512 that the server runs at once, so some have to queue.
 test "a busy server still records reports whose senders have hung up" {
   with_server(() => {

@@ -6,6 +6,7 @@ import server/http { Request, Response, SignedIn }
 import server/rules
 import server/saved_state
 import ./actions { Action, Decision, Unreadable }
+import ./room { Room }
 import ./state { database, Entry, State, Undecided }
 
 pub data NumberedEntry is Json { number: Int, entry: format.Flat<Entry> }
@@ -40,6 +41,7 @@ pub fn submit(
     // over one of its limits, such as CPU time.
     why: Undecided = if e.status is 400 | 409 { :bad_key } else { :over_limit }
     if e.status < 500 { log_only(caller, action, why) }
+    if e.status == 507 and action is not :open_door(_) { Room.note_lost_report(Clock.monotonic()) }
     fail e
   }
 
@@ -60,10 +62,15 @@ fn decide_and_log(caller: SignedIn<Text>, request: Request, action: Action) -> R
   // A stored grant must never be replayed, since the door may have been closed in the meantime.
   signed_in = rules.caller(caller)
   author = if action is :open_door(_) { signed_in.ignore_idempotency_key() } else { signed_in }
+  is_short_of_room = Room.is_short(Clock.monotonic())
   database.write(request, author, (state, tx) => {
     claim State.decide_and_log.calls.size == 1
 
     entry = state.decide_and_log(tx, action)
+    if is_short_of_room and entry.decision is :granted {
+      fail error.new(507, "a report was just turned away for lack of room", code: "full")
+    }
+
     http.json_of(200, NumberedEntry { number: state.last_entry, entry: format.Flat(entry) })
   })
 }
