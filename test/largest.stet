@@ -75,6 +75,12 @@ fn main() {
   // Door 1 is the lion's only way out.
   grant = call(api, "GET", "/zoo").at("doors").item(1).at("grants").item(0).at("number").int()
   _ = call(api, "POST", "/doors/{name(1)}/close", json.object().put("grant", grant).finish())
-  check(call(api, "GET", "/alarms").at("alarms").items().count() == 0, "the alarms after a closing")
+  check(call(api, "GET", "/alarms").at("alarms").items().count() == 1, "the alarms after a closing")
+  zoo = call(api, "GET", "/zoo")
+  check(zoo.at("animals").item(0).at("may_be_in").items().count() == most - 1, "the lion's list")
+
+  seen = json.object().put("animals", List.filled_by(100, i => name(i))).finish()
+  _ = call(api, "POST", "/areas/{name(0)}/sighting", seen)
+  check(call(api, "GET", "/alarms").at("alarms").items().count() == 0, "the alarms once it's seen")
   check(exec.stop(process, :term, 10s) is :exited(0), "how the server stopped")
 }

@@ -55,6 +55,7 @@ fn clear_up(sue: web.Client, length: Int) {
     }
   }
 
+  _ = call(sue, "POST", "/areas/a0/sighting", `{"animals":["leo"]}`)
   _ = call(sue, "DELETE", "/areas/a{length}/people/k{length}")
 }
 

@@ -1,0 +1,59 @@
+// The most animals that there may be, with the longest names, each of which may be in 20 areas.
+// Every closing here lengthens what's saved of them all.
+import exec
+import json
+import tasks
+import web
+import ./server { call, check, signed_in, start }
+
+const animals = 10_000
+const areas = 20
+
+fn name(i: Int) -> Text { i.zero_pad(64) }
+
+// Door i leads to area i from the one before. There's one more area than the herd will get to.
+fn build_zoo(api: web.Client) {
+  for i in 0..=areas { _ = call(api, "PUT", "/areas/{name(i)}", `{"kind":"den"}`) }
+  for i in 1..=areas {
+    ends = json.object().put("from", name(i - 1)).put("to", name(i))
+    _ = call(api, "PUT", "/doors/{name(i)}", ends.finish())
+  }
+
+  _ = tasks.map_index(animals, 16, i => {
+    animal = json.object().put("name", name(i)).put("area", name(0)).put("dangerous", i < 100)
+    call(api, "POST", "/animals", animal.finish())
+  })
+}
+
+// How many animals may be in just this many areas.
+fn count_lists(api: web.Client, size: Int) -> Int {
+  var count = 0
+  for animal in call(api, "GET", "/zoo").at("animals").items() {
+    if animal.at("may_be_in").items().count() == size { count += 1 }
+  }
+
+  count
+}
+
+fn main() {
+  api = signed_in("sue")
+  var process = start(["ann"])
+  build_zoo(api)
+  _ = call(api, "POST", "/areas/{name(areas)}/check-in")
+  for i in 1..areas {
+    grant = call(api, "POST", "/doors/{name(i)}/open").at("number").int()
+    _ = call(api, "POST", "/doors/{name(i)}/close", json.object().put("grant", grant).finish())
+  }
+
+  _ = exec.stop(process, :kill, 0s)
+  process = start(["ann"])
+  check(count_lists(api, areas) == animals, "the lists")
+  refused = call(api, "POST", "/doors/{name(areas)}/open", status: 409)
+  check(refused.at("decision").at("hazard").at("unconfirmed").bool(), "the hazard")
+
+  dangerous = json.object().put("animals", List.filled_by(100, i => name(i))).finish()
+  _ = call(api, "POST", "/areas/{name(0)}/sighting", dangerous)
+  check(count_lists(api, 1) == 100, "the lists after a sighting")
+  _ = call(api, "POST", "/doors/{name(areas)}/open")
+  check(exec.stop(process, :term, 10s) is :exited(0), "how the server stopped")
+}
