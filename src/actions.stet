@@ -3,7 +3,8 @@ import json { Json }
 import ./access { Role }
 import ./interlock { Hazard }
 import ./paths {
-  adds_no_danger, is_a_threat, is_checked_in, is_real, is_threatened, is_through, is_unsafe, stands,
+  adds_no_danger, is_a_threat, is_checked_in, is_real, is_threatened, is_through, is_unsafe,
+  may_be_in, stands,
 }
 import ./zoo { Animal, Door, Grant, Kind, Name, Reason, Zoo }
 
@@ -58,6 +59,16 @@ fn Action.is_for_supervisors(self) -> Bool {
   }
 }
 
+// Where the request says that this animal is now, if it says.
+spec fn Action.area_of(self, name: Str) -> Text? {
+  match self {
+    :add_animal(added) if added.animal == name => added.area
+    :move_animal(moved) if moved.animal == name => moved.to
+    :sight_animals(seen) if seen.animals.any(it => it == name) => seen.area
+    else => none
+  }
+}
+
 // Decides a request, and changes the zoo to match. `number` is the one that its entry will have.
 pub fn decide(edit zoo: Zoo, number: Int, person: Str, role: Role, action: Action) -> Decision {
   // The harm itself: whatever is asked, nobody is put in danger without an alarm.
@@ -80,6 +91,7 @@ pub fn decide(edit zoo: Zoo, number: Int, person: Str, role: Role, action: Actio
   // A grant moves nobody, and gives no animal a path to a person.
   claim if result is :granted {
     identical(zoo.animals, (old zoo).animals)
+      and identical(zoo.left_in, (old zoo).left_in)
       and identical(zoo.areas, (old zoo).areas)
       and adds_no_danger(old zoo, zoo)
   }
@@ -173,6 +185,19 @@ pub fn decide(edit zoo: Zoo, number: Int, person: Str, role: Role, action: Actio
       and (result is :alarm(_)) == is_a_threat(zoo, moved.animal)
   }
 
+  // The same goes for a sighting, which is only refused for naming something that doesn't exist.
+  claim if action is :sight_animals(seen) {
+    if not (old zoo).areas.has(seen.area) {
+      result is :refused(Refused { reason: :no_such_area, .. })
+    } else if not seen.animals.all(name => (old zoo).animals.has(name)) {
+      result is :refused(Refused { reason: :no_such_animal, .. })
+    } else if any name in seen.animals { is_a_threat(zoo, name) } {
+      result is :alarm(_)
+    } else {
+      result is :recorded
+    }
+  }
+
   // Nor does it keep a supervisor from adding or marking an animal, which raises the same alarm.
   claim if action is :add_animal(added) {
     (result is not :refused(_))
@@ -201,6 +226,7 @@ pub fn decide(edit zoo: Zoo, number: Int, person: Str, role: Role, action: Actio
       :add_animal(added) => hazard.animal_area == added.area
       :mark_animal(marked) => zoo.animals.row(marked.animal)?.area == hazard.animal_area
       :move_animal(moved) => hazard.animal_area == moved.to
+      :sight_animals(seen) => hazard.animal_area == seen.area
       else => false
     }
   }
@@ -212,13 +238,64 @@ pub fn decide(edit zoo: Zoo, number: Int, person: Str, role: Role, action: Actio
     refused.reason is :unsafe and refused.hazard is some(hazard) and is_through(zoo, door, hazard)
   }
 
-  // No animal is forgotten. It keeps its area until it's moved, and its mark until a supervisor
-  // changes that, unless a supervisor removes it.
+  // A hazard is unconfirmed exactly when there would be none if each animal were where it was last
+  // recorded.
+  claim if action is :open_door(asked)
+      and (old zoo).doors.row(asked.door) is some(door)
+      and result is :refused(Refused { hazard: some(hazard), .. }) {
+    hazard.unconfirmed == not paths.is_surely_unsafe(zoo, door)
+  }
+
+  claim if result is :alarm(Alarm { hazard }) {
+    hazard.unconfirmed
+      == if action is :check_in(place) {
+        not paths.is_surely_threatened(zoo, place.area)
+      } else {
+        not paths.leads_to_person(zoo, hazard.animal_area)
+      }
+  }
+
+  // Adding, moving or sighting an animal sets its list, and a grant lengthens lists. Nothing else
+  // changes one, short of the animal's removal.
+  claim every name: Text {
+    if action.area_of(name) is some(area) and result is not :refused(_) {
+      paths.is_placed_in(zoo, name, area)
+    }
+  }
+
+  claim if action is :open_door(asked)
+      and (old zoo).doors.row(asked.door) is some(door)
+      and result is :granted {
+    paths.spreads_through(old zoo, zoo, door)
+  }
+
+  claim every name: Text {
+    if result is not :granted and action.area_of(name) is none and zoo.animals.has(name) {
+      paths.has_same_list(old zoo, zoo, name)
+    }
+  }
+
+  claim every name: Text {
+    if action is :remove_area(place) and may_be_in(old zoo, name, place.area) {
+      result is :refused(_)
+    }
+  }
+
+  // The harm of losing an animal: if it's really in an area on its list, and the request doesn't
+  // say that it's somewhere else, that area is still on its list. `paths.stays_on_list` covers its
+  // wandering between requests.
+  claim every name: Text, really: Text {
+    if may_be_in(old zoo, name, really) and (action.area_of(name) else really) == really {
+      may_be_in(zoo, name, really) or not zoo.animals.has(name)
+    }
+  }
+
+  // No animal is forgotten. It keeps its area until it's moved or seen, and its mark until a
+  // supervisor changes that, unless a supervisor removes it.
   claim every name: Text {
     if (old zoo).animals.row(name) is some(was) {
       if zoo.animals.row(name) is some(now) {
-        (now.area == was.area
-            or (action is :move_animal(moved) and moved.animal == name and moved.to == now.area))
+        (now.area == was.area or action.area_of(name) == now.area)
           and (now.is_dangerous == was.is_dangerous
             or (action is :mark_animal(marked) and marked.animal == name and role is :supervisor))
       } else {
@@ -255,13 +332,14 @@ pub fn decide(edit zoo: Zoo, number: Int, person: Str, role: Role, action: Actio
     }
   }
 
-  // A keeper may do just these five things, and a supervisor is never turned away for their role.
+  // A keeper may do just these six things, and a supervisor is never turned away for their role.
   claim if action is not :unreadable(_) {
     (result is :refused(Refused { reason: :supervisors_only, .. }))
       == (role is :keeper
         and action is not :open_door(_)
           | :close_door(_)
           | :move_animal(_)
+          | :sight_animals(_)
           | :check_in(_)
           | :check_out(_))
   }
@@ -277,12 +355,11 @@ pub fn decide(edit zoo: Zoo, number: Int, person: Str, role: Role, action: Actio
     })
   }
 
-  proof paths.danger_is_a_threat(zoo)
-  prove if decision is not :granted { paths.opens_nothing(old zoo, zoo) }
-  if decision is not :granted {
-    proof paths.no_new_paths(old zoo, zoo)
+  if action is not :open_door(_) | :close_door(_) {
+    proof paths.same_doors_keep_lists(old zoo, zoo)
   }
 
+  prove every area: Text { paths.reaches(zoo, area, area) } by { paths.reaches_itself(zoo, area) }
   decision
 }
 

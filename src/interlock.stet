@@ -1,8 +1,9 @@
 // Finds where a dangerous animal can get to a person.
 import json { Json }
 import ./paths {
-  has_true_names, is_between, is_dangerous_in, is_occupied, is_real, is_threatened, is_through,
-  is_unsafe, joins, leads_to_person, reaches,
+  is_a_threat, is_dangerous, is_dangerous_in, is_occupied, is_real, is_surely_threatened,
+  is_surely_unsafe, is_threatened, is_through, is_unsafe, joins, leads_to_person, reaches,
+  was_left_in,
 }
 import ./whereabouts
 import ./zoo { Door, Zoo }
@@ -24,6 +25,7 @@ pub Hazard is Json { omits_defaults = true }
 pub fn hazard_of_opening(zoo: Zoo, door: Door) -> Hazard? {
   claim (result is not none) == is_unsafe(zoo, door)
   claim if result is some(hazard) { is_through(zoo, door, hazard) }
+  claim if result is some(hazard) { hazard.unconfirmed == not is_surely_unsafe(zoo, door) }
 
   survey = Survey.of(zoo)
   hazard = try (survey.confirmed(door.from, door.to)
@@ -43,6 +45,7 @@ pub fn hazard_of_opening(zoo: Zoo, door: Door) -> Hazard? {
 pub fn hazard_at(zoo: Zoo, area: Str) -> Hazard? {
   claim (result is not none) == (is_threatened(zoo, area) and leads_to_person(zoo, area))
   claim if result is some(hazard) { is_real(zoo, hazard) }
+  claim if result is some(hazard) { hazard.unconfirmed == not is_surely_threatened(zoo, area) }
 
   // It names those who are in this very area, if there are any.
   claim if result is some(hazard) and is_occupied(zoo, area) { hazard.area == area }
@@ -52,19 +55,37 @@ pub fn hazard_at(zoo: Zoo, area: Str) -> Hazard? {
 
   hazard = try Survey.of(zoo).hazard_at(zoo, area)
   proof paths.reaches_back(zoo, hazard.area, area)
-  proof paths.reaches_by_way_of(zoo, hazard.animal_area, area, hazard.area)
+  proof paths.stays_on_list(zoo, hazard.animal, area, hazard.area)
+  if not hazard.unconfirmed {
+    proof paths.reaches_by_way_of(zoo, hazard.animal_area, area, hazard.area)
+  }
+
   hazard
 }
 
 // Returns a hazard if this animal is dangerous, and may be able to get to a person.
 pub fn hazard_from(zoo: Zoo, name: Str) -> Hazard? {
-  claim (result is not none) == paths.is_a_threat(zoo, name)
+  claim (result is not none) == is_a_threat(zoo, name)
   claim if result is some(hazard) {
     is_real(zoo, hazard) and zoo.animals.row(name)?.area == hazard.animal_area
   }
 
+  // It's confirmed if the animal's own area leads to someone, and otherwise names that animal.
+  claim if result is some(hazard) {
+    hazard.unconfirmed == not leads_to_person(zoo, hazard.animal_area)
+      and (hazard.animal == name or not hazard.unconfirmed)
+  }
+
   animal = zoo.animals.get(name) else panic("the animal was just recorded")
   if not animal.is_dangerous { return none }
+
+  // The survey walks from the people to the animal, which would go the other way.
+  prove every from: Text, to: Text {
+    if reaches(zoo, from, to) { reaches(zoo, to, from) }
+  } by {
+    paths.reaches_back(zoo, from, to)
+  }
+
   survey = Survey.of(zoo)
   if survey.confirmed(animal.area, animal.area) is some(hazard) { return hazard }
   starts = whereabouts.starts(zoo, name)
@@ -80,6 +101,9 @@ pub fn hazards(zoo: Zoo) -> List<Hazard> {
   }
 
   claim every hazard in result { is_real(zoo, hazard) }
+  claim every hazard in result {
+    hazard.unconfirmed == not is_surely_threatened(zoo, hazard.area)
+  }
 
   survey = Survey.of(zoo)
   survey.people.keys().filter_map(area => survey.hazard_at(zoo, area))
@@ -96,7 +120,14 @@ type Survey {
 }
 
 fn Survey.of(zoo: Zoo) -> Survey {
-  claim every area: Text { result.animal_origins.has(area) == is_threatened(zoo, area) }
+  claim every area: Text {
+    result.animal_origins.has(area) == is_surely_threatened(zoo, area)
+  }
+
+  claim every area: Text {
+    (result.animal_origins.has(area) or result.stray_origins.has(area)) == is_threatened(zoo, area)
+  }
+
   claim every area: Text {
     result.people_origins.has(area) == leads_to_person(zoo, area)
   }
@@ -114,6 +145,12 @@ fn Survey.of(zoo: Zoo) -> Survey {
 
   claim every area, origin in result.animal_origins {
     result.animals.has(origin) and reaches(zoo, origin, area)
+  }
+
+  claim every area, origin in result.stray_origins {
+    result.strays.get(origin) is some(name)
+      and is_dangerous(zoo, name)
+      and paths.may_be_in(zoo, name, area)
   }
 
   claim every area, origin in result.people_origins {
@@ -167,10 +204,27 @@ fn dangerous_animals(zoo: Zoo) -> Map<Text, Text> {
 }
 
 fn dangerous_strays(zoo: Zoo) -> Map<Text, Text> {
+  claim every area, name in result { is_dangerous(zoo, name) and was_left_in(zoo, name, area) }
+  claim every name: Text, area: Text {
+    if is_dangerous(zoo, name) and was_left_in(zoo, name, area) { result.has(area) }
+  }
+
   var found = Map<Text, Text>()
-  for (name, areas) in zoo.left_in.all().to_list() {
-    if zoo.animals.get(name)?.is_dangerous == true {
-      for area in areas { found[area] = name }
+  rows = zoo.left_in.all().to_list()
+  for done, (name, areas) in rows {
+    invariant every i in 0..done {
+      if is_dangerous(zoo, rows[i].0) {
+        every area in rows[i].1 { found.has(area) }
+      }
+    }
+
+    if zoo.animals.get(name)?.is_dangerous != true { continue }
+    spec earlier = found
+    for at, area in areas {
+      invariant every other, _ in earlier { found.has(other) }
+      invariant every i in 0..at { found.has(areas[i]) }
+
+      found[area] = name
     }
   }
 

@@ -31,6 +31,47 @@ pub spec fn reaches(zoo: Zoo, from: Str, to: Str) -> Bool {
   any walk: Walk { leads(zoo, from, walk.via, to) }
 }
 
+pub spec fn was_left_in(zoo: Zoo, name: Str, area: Str) -> Bool {
+  zoo.left_in.row(name) is some(areas) and areas.has(area)
+}
+
+// The animal was last recorded in this area, or a closing may have left it there.
+pub spec fn is_start(zoo: Zoo, name: Str, area: Str) -> Bool {
+  zoo.animals.row(name) is some(animal) and (animal.area == area or was_left_in(zoo, name, area))
+}
+
+// The area is on this animal's list.
+pub spec fn may_be_in(zoo: Zoo, name: Str, area: Str) -> Bool {
+  any start: Text { is_start(zoo, name, start) and reaches(zoo, start, area) }
+}
+
+pub spec fn has_same_list(before: Zoo, after: Zoo, name: Str) -> Bool {
+  every area: Text {
+    may_be_in(after, name, area) == may_be_in(before, name, area)
+  }
+}
+
+// The animal is recorded in this area, and its list is just what open doors join to that.
+pub spec fn is_placed_in(zoo: Zoo, name: Str, area: Str) -> Bool {
+  zoo.animals.row(name)?.area == area
+    and every other: Text { may_be_in(zoo, name, other) == reaches(zoo, area, other) }
+}
+
+// Each animal that may have been on either side of the door has gained all that open doors now join
+// to it, and no list has changed in any other way.
+pub spec fn spreads_through(before: Zoo, after: Zoo, door: Door) -> Bool {
+  every name: Text, area: Text {
+    may_be_in(after, name, area)
+      == (may_be_in(before, name, area)
+        or ((may_be_in(before, name, door.from) or may_be_in(before, name, door.to))
+          and reaches(after, door.from, area)))
+  }
+}
+
+pub spec fn is_dangerous(zoo: Zoo, name: Str) -> Bool {
+  zoo.animals.row(name) is some(animal) and animal.is_dangerous
+}
+
 pub spec fn is_dangerous_in(zoo: Zoo, name: Str, area: Str) -> Bool {
   zoo.animals.row(name) is some(animal) and animal.is_dangerous and animal.area == area
 }
@@ -43,8 +84,13 @@ pub spec fn is_checked_in(zoo: Zoo, person: Str, name: Str) -> Bool {
   zoo.areas.row(name) is some(area) and area.people.has(person)
 }
 
-// A dangerous animal can get to this area.
+// A dangerous animal may be in this area.
 pub spec fn is_threatened(zoo: Zoo, area: Str) -> Bool {
+  any name: Text { is_dangerous(zoo, name) and may_be_in(zoo, name, area) }
+}
+
+// One can get here from where it was last recorded.
+pub spec fn is_surely_threatened(zoo: Zoo, area: Str) -> Bool {
   any name: Text {
     zoo.animals.row(name) is some(animal)
       and animal.is_dangerous
@@ -63,19 +109,18 @@ pub spec fn is_unsafe(zoo: Zoo, door: Door) -> Bool {
     or (is_threatened(zoo, door.to) and leads_to_person(zoo, door.from))
 }
 
-// The harm itself: this animal is dangerous, and has a path to this occupied area.
-pub spec fn endangers(zoo: Zoo, name: Str, area: Str) -> Bool {
-  zoo.animals.row(name) is some(animal)
-    and animal.is_dangerous
-    and is_occupied(zoo, area)
-    and reaches(zoo, animal.area, area)
+pub spec fn is_surely_unsafe(zoo: Zoo, door: Door) -> Bool {
+  (is_surely_threatened(zoo, door.from) and leads_to_person(zoo, door.to))
+    or (is_surely_threatened(zoo, door.to) and leads_to_person(zoo, door.from))
 }
 
-// This animal is dangerous, and open doors join its area to an occupied one.
+// The harm itself: this animal is dangerous, and may be in this occupied area.
+pub spec fn endangers(zoo: Zoo, name: Str, area: Str) -> Bool {
+  is_dangerous(zoo, name) and is_occupied(zoo, area) and may_be_in(zoo, name, area)
+}
+
 pub spec fn is_a_threat(zoo: Zoo, name: Str) -> Bool {
-  zoo.animals.row(name) is some(animal)
-    and animal.is_dangerous
-    and leads_to_person(zoo, animal.area)
+  any area: Text { endangers(zoo, name, area) }
 }
 
 pub spec fn adds_no_danger(before: Zoo, after: Zoo) -> Bool {
@@ -93,24 +138,33 @@ pub spec fn puts_nobody_in_danger(before: Zoo, after: Zoo) -> Bool {
   }
 }
 
-// The hazard's animal is dangerous and is where it says, and its people are all who are in its
-// area.
+// The hazard's animal is dangerous and was last recorded where it says, and its people are all who
+// are in its area.
 pub spec fn has_true_names(zoo: Zoo, hazard: Hazard) -> Bool {
   is_dangerous_in(zoo, hazard.animal, hazard.animal_area)
     and is_occupied(zoo, hazard.area)
     and zoo.areas.row(hazard.area)?.people == hazard.people
 }
 
+// That animal has a path to this area, from where it was last recorded unless it's unconfirmed.
+pub spec fn gets_to(zoo: Zoo, hazard: Hazard, area: Str) -> Bool {
+  if hazard.unconfirmed {
+    may_be_in(zoo, hazard.animal, area)
+  } else {
+    reaches(zoo, hazard.animal_area, area)
+  }
+}
+
 // That animal can get to those people now.
 pub spec fn is_real(zoo: Zoo, hazard: Hazard) -> Bool {
-  has_true_names(zoo, hazard) and reaches(zoo, hazard.animal_area, hazard.area)
+  has_true_names(zoo, hazard) and gets_to(zoo, hazard, hazard.area)
 }
 
 // That animal can get to one side of the door, and from the other side to those people.
 pub spec fn is_through(zoo: Zoo, door: Door, hazard: Hazard) -> Bool {
   has_true_names(zoo, hazard)
-    and ((reaches(zoo, hazard.animal_area, door.from) and reaches(zoo, door.to, hazard.area))
-      or (reaches(zoo, hazard.animal_area, door.to) and reaches(zoo, door.from, hazard.area)))
+    and ((gets_to(zoo, hazard, door.from) and reaches(zoo, door.to, hazard.area))
+      or (gets_to(zoo, hazard, door.to) and reaches(zoo, door.from, hazard.area)))
 }
 
 // The rest of this file is lemmas.
@@ -248,6 +302,7 @@ proof fn walk_splits(before: Zoo, after: Zoo, door: Door, from: Text, via: [Text
 pub proof fn safe_door_adds_no_danger(before: Zoo, after: Zoo, door: Door) {
   require opens_only(before, after, door), not is_unsafe(before, door)
   require identical(before.animals, after.animals), identical(before.areas, after.areas)
+  require identical(before.left_in, after.left_in)
   claim adds_no_danger(before, after)
   prove every from: Text, to: Text, walk: Walk {
     if leads(after, from, walk.via, to) {
@@ -293,11 +348,133 @@ pub proof fn no_new_paths(before: Zoo, after: Zoo) {
   }
 }
 
-// An animal that can get to someone is a threat, though that's defined by the way back.
-pub proof fn danger_is_a_threat(zoo: Zoo) {
-  claim every name: Text, area: Text {
-    if endangers(zoo, name, area) { is_a_threat(zoo, name) }
-  } by {
-    if zoo.animals.row(name) is some(animal) { reaches_back(zoo, animal.area, area) }
+// An area with no open door can't be reached from any other.
+pub proof fn needs_a_door(zoo: Zoo, area: Str) {
+  require every other: Text { not joins(zoo, other, area) }
+  claim every from: Text {
+    if reaches(zoo, from, area) { from == area }
   }
+}
+
+// Areas that open doors join all lead to the same places.
+pub proof fn shares_region(zoo: Zoo) {
+  claim every a: Text, b: Text, area: Text {
+    if reaches(zoo, a, b) { reaches(zoo, a, area) == reaches(zoo, b, area) }
+  } by {
+    reaches_back(zoo, a, b)
+    if reaches(zoo, a, area) { reaches_by_way_of(zoo, b, a, area) }
+    if reaches(zoo, b, area) { reaches_by_way_of(zoo, a, b, area) }
+  }
+}
+
+// An animal can't walk off its list, by any chain of open doors.
+pub proof fn stays_on_list(zoo: Zoo, name: Text, from: Text, to: Text) {
+  claim if may_be_in(zoo, name, from) and reaches(zoo, from, to) { may_be_in(zoo, name, to) }
+  prove every start: Text {
+    if reaches(zoo, start, from) and reaches(zoo, from, to) { reaches(zoo, start, to) }
+  } by {
+    reaches_by_way_of(zoo, start, from, to)
+  }
+}
+
+// `wider` has the same open doors as `narrower`, and this one, which may be in both.
+pub spec fn adds_door(narrower: Zoo, wider: Zoo, door: Door) -> Bool {
+  opens_only(narrower, wider, door)
+    and opens_nothing(wider, narrower)
+    and joins(wider, door.from, door.to)
+}
+
+proof fn paths_with_door(narrower: Zoo, wider: Zoo, door: Door, from: Text, to: Text) {
+  require adds_door(narrower, wider, door)
+  claim reaches(wider, from, to)
+    == (reaches(narrower, from, to)
+      or ((reaches(narrower, from, door.from) or reaches(narrower, from, door.to))
+        and (reaches(narrower, door.from, to) or reaches(narrower, door.to, to))))
+
+  prove every walk: Walk {
+    if leads(wider, from, walk.via, to) {
+      reaches(narrower, from, to)
+        or (reaches(narrower, from, door.from) and reaches(narrower, door.to, to))
+        or (reaches(narrower, from, door.to) and reaches(narrower, door.from, to))
+    }
+  } by {
+    walk_splits(narrower, wider, door, from, walk.via, to)
+  }
+
+  no_new_paths(wider, narrower)
+  if reaches(wider, from, door.to) { reaches_next(wider, from, door.to, door.from) }
+  if reaches(wider, from, door.from) {
+    reaches_next(wider, from, door.from, door.to)
+    if reaches(wider, door.from, to) { reaches_by_way_of(wider, from, door.from, to) }
+    if reaches(wider, door.to, to) { reaches_by_way_of(wider, from, door.to, to) }
+  }
+}
+
+// A grant lengthens the lists as it should, though it changes no animal's starts.
+pub proof fn opening_spreads(before: Zoo, after: Zoo, door: Door) {
+  require adds_door(before, after, door)
+  require identical(before.animals, after.animals), identical(before.left_in, after.left_in)
+  claim spreads_through(before, after, door)
+
+  reaches_itself(before, door.from)
+  prove every start: Text, area: Text {
+    reaches(after, start, area)
+      == (reaches(before, start, area)
+        or ((reaches(before, start, door.from) or reaches(before, start, door.to))
+          and reaches(after, door.from, area)))
+  } by {
+    paths_with_door(before, after, door, start, area)
+    paths_with_door(before, after, door, door.from, area)
+  }
+}
+
+// This is the one side of the door that the animal can't get to, though it may be on the other.
+pub spec fn is_cut_off(zoo: Zoo, door: Door, name: Str, area: Str) -> Bool {
+  may_be_in(zoo, name, door.from) != may_be_in(zoo, name, door.to)
+    and area == if may_be_in(zoo, name, door.from) { door.to } else { door.from }
+}
+
+pub spec fn adds_cut_off_starts(shut: Zoo, after: Zoo, door: Door) -> Bool {
+  every name: Text, area: Text {
+    is_start(after, name, area)
+      == (is_start(shut, name, area) or is_cut_off(shut, door, name, area))
+  }
+}
+
+// Those starts make up for just the paths that shutting the door took away.
+pub proof fn closing_keeps_lists(before: Zoo, shut: Zoo, after: Zoo, door: Door) {
+  require adds_door(shut, before, door), adds_cut_off_starts(shut, after, door)
+  require identical(before.animals, shut.animals), identical(before.left_in, shut.left_in)
+  require identical(shut.doors, after.doors)
+  claim every name: Text { has_same_list(before, after, name) }
+
+  no_new_paths(shut, after)
+  no_new_paths(after, shut)
+  opening_spreads(shut, before, door)
+  reaches_itself(shut, door.from)
+  prove every name: Text, area: Text {
+    may_be_in(after, name, area) == may_be_in(before, name, area)
+  } by {
+    paths_with_door(shut, before, door, door.from, area)
+    stays_on_list(shut, name, door.from, area)
+    stays_on_list(shut, name, door.to, area)
+    prove may_be_in(after, name, area)
+      == (may_be_in(shut, name, area)
+        or (is_cut_off(shut, door, name, door.from) and reaches(shut, door.from, area))
+        or (is_cut_off(shut, door, name, door.to) and reaches(shut, door.to, area)))
+  }
+}
+
+// While the same doors are open, an animal's list only depends on its starts.
+pub proof fn same_doors_keep_lists(before: Zoo, after: Zoo) {
+  require opens_nothing(before, after), opens_nothing(after, before)
+  claim every name: Text {
+    if before.animals.row(name)?.area == after.animals.row(name)?.area
+        and before.left_in.row(name) == after.left_in.row(name) {
+      has_same_list(before, after, name)
+    }
+  }
+
+  no_new_paths(before, after)
+  no_new_paths(after, before)
 }

@@ -5,21 +5,86 @@
 // lengthens lists without writing to them, and a move or a mark is a small change however many
 // doors are open, which can still be saved when the disk is full.
 import ./interlock
-import ./zoo { Zoo }
+import ./paths { is_cut_off, is_start, may_be_in, reaches }
+import ./zoo { Door, Zoo }
 
 pub fn starts(zoo: Zoo, name: Str) -> List<Text> {
+  claim every area: Text { result.has(area) == is_start(zoo, name, area) }
+
   animal = zoo.animals.get(name) else return []
   (zoo.left_in.get(name) else []) + [animal.area]
+}
+
+// Each animal that may be on just one side of this closed door, with the area on its other side.
+pub fn cut_off_by(zoo: Zoo, door: Door) -> List<(Text, Text)> {
+  claim every name: Text, area: Text {
+    result.has((name, area)) == is_cut_off(zoo, door, name, area)
+  }
+
+  (at_from, at_to) = (animals_at(zoo, door.from), animals_at(zoo, door.to))
+  var found = List<(Text, Text)>()
+  names = zoo.animals.all().keys()
+  for done, name in names {
+    invariant every other: Text, area: Text {
+      found.has((other, area)) == (names[..done].has(other) and is_cut_off(zoo, door, other, area))
+    }
+
+    if at_from.has(name) != at_to.has(name) {
+      found.push((name, if at_from.has(name) { door.to } else { door.from }))
+    }
+  }
+
+  found
+}
+
+// The animals that may be in this area.
+fn animals_at(zoo: Zoo, area: Text) -> Set<Text> {
+  claim every name: Text { result.has(name) == may_be_in(zoo, name, area) }
+
+  joined = interlock.origins(zoo, [area])
+  prove every start: Text { joined.has(start) == reaches(zoo, start, area) } by {
+    paths.reaches_back(zoo, start, area)
+    paths.reaches_back(zoo, area, start)
+  }
+
+  var found = Set<Text>()
+  names = zoo.animals.all().keys()
+  for done, name in names {
+    invariant every other: Text {
+      found.has(other) == (names[..done].has(other) and may_be_in(zoo, other, area))
+    }
+
+    if starts(zoo, name).any(start => joined.has(start)) { found.add(name) }
+  }
+
+  found
 }
 
 // The areas that open doors join to each area, kept so that many animals can share one search. Use
 // it for just one zoo.
 pub type Regions = Map<Text, Frozen<List<Text>>>
 
+spec fn are_true(regions: Regions, zoo: Zoo) -> Bool {
+  every start, areas in regions {
+    every area: Text { areas.has(area) == reaches(zoo, start, area) }
+  }
+}
+
 // Every area that this animal may be in, sorted by name.
 pub fn list(zoo: Zoo, name: Str, edit regions: Regions) -> List<Text> {
+  proved require are_true(regions, zoo)
+  claim are_true(regions, zoo)
+  claim every area: Text { result.has(area) == may_be_in(zoo, name, area) }
+
   var found = Set<Text>()
-  for start in starts(zoo, name) {
+  own_starts = starts(zoo, name)
+  for at, start in own_starts {
+    invariant are_true(regions, zoo)
+    invariant every area: Text {
+      found.has(area) == any i in 0..at { reaches(zoo, own_starts[i], area) }
+    }
+
+    proof paths.shares_region(zoo)
     if not found.has(start) { found.extend(region(zoo, start, edit regions)) }
   }
 
@@ -27,8 +92,18 @@ pub fn list(zoo: Zoo, name: Str, edit regions: Regions) -> List<Text> {
 }
 
 fn region(zoo: Zoo, start: Text, edit regions: Regions) -> Frozen<List<Text>> {
+  proved require are_true(regions, zoo)
+  claim are_true(regions, zoo)
+  claim every area: Text { result.has(area) == reaches(zoo, start, area) }
+
   if regions.get(start) is some(known) { return known }
   areas = Frozen.of(interlock.origins(zoo, [start]).keys())
-  for area in areas { regions[area] = areas }
+  proof paths.shares_region(zoo)
+  for area in areas {
+    invariant are_true(regions, zoo)
+
+    regions[area] = areas
+  }
+
   areas
 }

@@ -105,12 +105,17 @@ pub fn Zoo.set_area(edit self, name: Name, kind: Kind) {
 }
 
 pub fn Zoo.remove_area(edit self, name: Str) {
+  claim every animal: Text {
+    if paths.may_be_in(old self, animal, name) { fails }
+  }
+
   area = @areas.get(name) else fail Reason.no_such_area
   is_in_use = not area.people.is_empty()
     or @doors.count_by(it => it.area, name) > 0
     or @animals.all().keys().any(animal => whereabouts.starts(self, animal).has(name))
 
   if is_in_use { fail Reason.area_in_use }
+  proof paths.needs_a_door(self, name)
   @areas.remove(name)
 }
 
@@ -137,8 +142,14 @@ pub fn Zoo.remove_door(edit self, name: Str) {
 pub fn Zoo.open_door(edit self, name: Str, number: Int, person: Str) {
   claim succeeds == ((old @doors).row(name) is some(was) and not paths.is_unsafe(old self, was))
   claim if succeeds { paths.adds_no_danger(old self, self) } else { identical(self, old self) }
+  claim if succeeds and (old @doors).row(name) is some(was) {
+    paths.spreads_through(old self, self, was)
+  }
+
   claim if fails interlock.Hazard(hazard) {
-    @doors.row(name) is some(door) and paths.is_through(self, door, hazard)
+    @doors.row(name) is some(door)
+      and paths.is_through(self, door, hazard)
+      and hazard.unconfirmed == not paths.is_surely_unsafe(self, door)
   }
 
   door = @doors.get(name) else fail Reason.no_such_door
@@ -147,29 +158,39 @@ pub fn Zoo.open_door(edit self, name: Str, number: Int, person: Str) {
   others = door.grants.filter(grant => grant.by != person)
   @doors.put(name, Door { ..door, grants: Frozen.of(others + [Grant { number, by: person }]) })
   proof paths.safe_door_adds_no_danger(old self, self, opened)
+  proof paths.opening_spreads(old self, self, opened)
 }
 
 // Ends one grant. The door stays open if it has another.
 pub fn Zoo.close_door(edit self, name: Str, number: Int) {
+  claim every animal: Text { paths.has_same_list(old self, self, animal) }
+
   door = @doors.get(name) else fail Reason.no_such_door
   if not door.grants.any(grant => grant.number == number) { fail Reason.no_such_grant }
   others = door.grants.filter(grant => grant.number != number)
   @doors.put(name, Door { ..door, grants: Frozen.of(others) })
-  if others.is_empty() { @leave_animals_on_both_sides(door) }
+  spec shut = self
+  if others.is_empty() {
+    @leave_animals_on_both_sides(door)
+    proof paths.closing_keeps_lists(old self, shut, self, door)
+  } else {
+    proof paths.same_doors_keep_lists(old self, self)
+  }
 }
 
 // Any animal that could get to this door before it closed may now be on either side of it.
 fn Zoo.leave_animals_on_both_sides(edit self, door: Door) {
-  from_side = interlock.origins(self, [door.from])
-  to_side = interlock.origins(self, [door.to])
-  for name in @animals.all().keys() {
-    starts = whereabouts.starts(self, name)
-    has_from = starts.any(start => from_side.has(start))
-    has_to = starts.any(start => to_side.has(start))
-    if has_from != has_to {
-      cut_off = if has_from { door.to } else { door.from }
-      @left_in.put(name, (@left_in.get(name) else []) + [cut_off])
+  claim paths.adds_cut_off_starts(old self, self, door)
+  claim identical(self, Zoo { ..old self, left_in: @left_in })
+
+  cut_off = whereabouts.cut_off_by(self, door)
+  for done, (name, side) in cut_off {
+    invariant every other: Text, area: Text {
+      paths.was_left_in(self, other, area)
+        == (paths.was_left_in(old self, other, area) or cut_off[..done].has((other, area)))
     }
+
+    @left_in.put(name, (@left_in.get(name) else []) + [side])
   }
 }
 
@@ -206,11 +227,30 @@ pub fn Zoo.move_animal(edit self, name: Str, to: Str) {
 
 // Seeing animals in an area is as good as moving each of them there.
 pub fn Zoo.sight_animals(edit self, area: Str, names: [Name]) {
+  claim if succeeds { has_placed(old self, self, area, names) } else { identical(self, old self) }
+
   if not @areas.has(area) { fail Reason.no_such_area }
   if not names.all(name => @animals.has(name)) { fail Reason.no_such_animal }
-  for name in names {
+  for done, name in names {
+    invariant has_placed(old self, self, area, names[..done])
+
     animal = @animals.get(name) else panic("every name was just found")
     @place_animal(name, Animal { ..animal, area })
+  }
+}
+
+// Each of these animals has this area as its only start, and no other has changed.
+spec fn has_placed(before: Zoo, after: Zoo, area: Str, names: [Name]) -> Bool {
+  every name: Text {
+    if names.any(it => it == name) {
+      after.animals.row(name) is some(now)
+        and now.area == area
+        and before.animals.row(name)?.is_dangerous == now.is_dangerous
+        and after.left_in.row(name) is none
+    } else {
+      after.animals.row(name) == before.animals.row(name)
+        and after.left_in.row(name) == before.left_in.row(name)
+    }
   }
 }
 
