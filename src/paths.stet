@@ -363,7 +363,6 @@ pub proof fn shares_region(zoo: Zoo) {
   } by {
     reaches_back(zoo, a, b)
     if reaches(zoo, a, area) { reaches_by_way_of(zoo, b, a, area) }
-    if reaches(zoo, b, area) { reaches_by_way_of(zoo, a, b, area) }
   }
 }
 
@@ -404,8 +403,12 @@ proof fn paths_with_door(narrower: Zoo, wider: Zoo, door: Door, from: Text, to: 
   no_new_paths(wider, narrower)
   if reaches(wider, from, door.to) { reaches_next(wider, from, door.to, door.from) }
   if reaches(wider, from, door.from) {
-    reaches_next(wider, from, door.from, door.to)
     if reaches(wider, door.from, to) { reaches_by_way_of(wider, from, door.from, to) }
+
+    // Or the path goes through the door,
+    reaches_next(wider, from, door.from, door.to)
+
+    // and on from its other side.
     if reaches(wider, door.to, to) { reaches_by_way_of(wider, from, door.to, to) }
   }
 }
@@ -458,10 +461,6 @@ pub proof fn closing_keeps_lists(before: Zoo, shut: Zoo, after: Zoo, door: Door)
     paths_with_door(shut, before, door, door.from, area)
     stays_on_list(shut, name, door.from, area)
     stays_on_list(shut, name, door.to, area)
-    prove may_be_in(after, name, area)
-      == (may_be_in(shut, name, area)
-        or (is_cut_off(shut, door, name, door.from) and reaches(shut, door.from, area))
-        or (is_cut_off(shut, door, name, door.to) and reaches(shut, door.to, area)))
   }
 }
 
@@ -476,5 +475,4 @@ pub proof fn same_doors_keep_lists(before: Zoo, after: Zoo) {
   }
 
   no_new_paths(before, after)
-  no_new_paths(after, before)
 }
