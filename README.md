@@ -24,6 +24,7 @@ It listens on `HOST` and `PORT` (127.0.0.1:8080), and keeps its data in the fold
     ann /areas/yard/check-out -X POST
     ann /doors/slide/open -X POST       # granted, as entry 8
     ann /doors/slide/close --json '{"grant": 8}'
+    ann /areas/yard/sighting --json '{"animals": ["leo"]}'    # until now, he may be on either side
     sue /log
 
 ## The API
@@ -36,8 +37,9 @@ A supervisor may also do all that a keeper may.
 | keeper | `POST /areas/:area/check-in` | | Checks the caller in, and nobody else |
 | keeper | `POST /areas/:area/check-out` | none, or `{}` | Checks the caller out, and nobody else |
 | keeper | `POST /animals/:animal/move` | `to` | Records a move |
-| keeper | `GET /zoo` | | Lists the areas and who's in them, the doors and their grants, and the animals |
-| keeper | `GET /alarms` | | Lists each occupied area that a dangerous animal can get to now |
+| keeper | `POST /areas/:area/sighting` | `animals`: 1 to 100 names | Says that those animals are there now |
+| keeper | `GET /zoo` | | Lists the areas and who's in them, the doors and their grants, and the animals and where they may be |
+| keeper | `GET /alarms` | | Lists each occupied area that a dangerous animal may be in, or can get to now |
 | supervisor | `PUT /areas/:area` | `kind`: den, yard or corridor | Adds or edits an area |
 | supervisor | `PUT /doors/:door` | `from`, `to` | Adds or edits a door |
 | supervisor | `POST /animals` | `name`, `area`, `dangerous` | Adds an animal |
@@ -80,6 +82,20 @@ stands. `GET /zoo` lists each door's `grants`, lowest number first, as `[{"numbe
   `{"number": 0, "by": null}`, which only a closing with grant 0 ends. Take a backup before
   upgrading, since the earlier build can't start on the data afterwards.
 
+### Where an animal may be
+`GET /zoo` gives each animal its `area`, where it was last recorded, and `may_be_in`, a sorted list of
+areas. Openings, check-ins, marks and `GET /alarms` treat a dangerous animal as being in all of them.
+- Adding, moving or sighting an animal sets its list to that area, and all that open doors join to it.
+- When a door is granted, each animal that may be on either side gains all that open doors now join
+  to that door. Nothing else changes a list, and an area that's on one can't be removed.
+- A hazard has `"unconfirmed": true` if there would be none with each animal where it was last
+  recorded. Go and look. Its `animal_area` is still where that animal was last recorded.
+- A sighting is like a move of each animal that it names, in one entry. If the area or any of the
+  animals is unknown, it's refused and none of them changes.
+- In data that was saved before lists were kept, each starts as the animal's area and all that open
+  doors join to it. Doors that closed before the upgrade don't count, so check on the animals then.
+  Take a backup first, since the earlier build may not start on the data afterwards.
+
 ### Checking in and out
 Both act only on their sender. A check-out with any body but an empty one or `{}` gets 400. So does a
 check-in whose body is a JSON object with a `person` that isn't the caller's name. A check-in ignores
@@ -89,8 +105,12 @@ any other body. The content type makes no difference to either. Both also get 40
 ## Limits that a keeper needs to know
 - **Check in wherever you are.** Any area that anyone is checked in to is protected, be it a den, a
   yard or a corridor, and no other is.
-- **Record an animal's move before you report the door closed.** An animal is taken to be where it was
-  last recorded. If it's really on the other side, a door that lets it reach someone may be granted.
+- **Report the door closed first, and then look and report what you see.** While a door counts as
+  open, an animal may be on either side, even one that you've just reported. After the closing it
+  still may, until someone sights or moves it. Name every animal that you see.
+- **A move or a sighting is taken as true when it arrives.** If it's wrong, or the animal has gone
+  through a door since you looked, a door that lets it reach someone may be granted. So look again
+  before you resend one.
 - **If a report fails, send it again.** After a 4xx, a 5xx or no answer, only you know, and doors may
   be granted as if you had never sent it.
 - **An alarm pages nobody.** It names one animal and one area, and is only in its sender's reply and
@@ -100,11 +120,26 @@ any other body. The content type makes no difference to either. Both also get 40
   that gives no animal a path to anyone is still granted, to whoever asks. It may be a way out, but it
   lets the animal roam further. A way out to an area where you're still checked in is refused.
 - **On a full disk nobody gets a door,** not even a supervisor: a safe opening gets 507. Reports, edits
-  and refusals of up to about 1 KB are still saved, until the store's small reserve runs out.
+  and refusals of up to about 1 KB are still saved, until the store's small reserve runs out. A
+  sighting or a closing that's about many animals or long lists is larger, and gets 507. For a minute
+  after any report or edit gets 507, so does every safe opening.
 - **The log holds signed-in requests to change something,** whatever the answer. It doesn't hold reads,
   the body of a malformed request, or a request that couldn't be saved. Nor does it hold what's turned
   away before a route sees it: a missing or wrong token, an unknown route, a path that can't be read,
   an oversized body, or overload.
+
+## Sizes
+These were measured on four cores, with names of 64 bytes. With one animal that may be in 10,000 areas,
+or 10,000 that may each be in 20, every request took under 0.3 s. No area is ever dropped from a list,
+so beyond those sizes:
+- **`GET /zoo` gets 507** when its reply needs over 256 MiB to build. It answered with a million
+  areas on all the lists together, and not with two million. Decisions and `GET /alarms` still work,
+  even with 10,000 animals that open doors let into 10,000 areas.
+- **A closing gets 413, and its door still counts as open,** if it would write over 64 MiB. For each
+  animal that it may have shut in somewhere new, it rewrites every area where closings may have left
+  that animal. That's 13 MB for 10,000 animals in 20 areas, and too much at just over 100 areas.
+
+Sightings shorten the lists, which ends both.
 
 ## What's proved, and what's only tested
 The proofs hold for any layout and chains of any length. They assume that the store and the server
@@ -112,7 +147,7 @@ library work as documented. They're about the zoo as it's recorded, so a report 
 can't be saved protects nobody.
 
 ### Proved of each decision
-These are claims of `decide`, in src/actions.stet.
+These are claims of `decide`, in src/actions.stet. An animal can get to wherever is on its list.
 - No request puts anyone within a dangerous animal's reach without raising an alarm, and an opening
   never does at all.
 - An opening is granted exactly when the door exists, and it isn't so that a dangerous animal can get
@@ -123,22 +158,30 @@ These are claims of `decide`, in src/actions.stet.
   holder's only one of that door.
 - A closing is recorded exactly when it names a standing grant of that door, which then ends.
 - A door joins the areas that a supervisor last gave it.
-- An animal keeps its area until it's moved, and its mark until a supervisor changes that. Only a
-  supervisor adds or removes one.
+- An animal keeps its area until it's moved or sighted, and its mark until a supervisor changes that.
+  Only a supervisor adds or removes one.
+- Adding, moving, sighting and grants change lists exactly as "Where an animal may be" says, and no
+  other request changes the list of an animal that stays in the zoo. An area on a list isn't removed.
+- An animal that's in an area on its list still is after any request that doesn't remove it or report
+  it somewhere else. No chain of open doors leads off a list (`stays_on_list`, in src/paths.stet).
 - People are checked in only by themselves, and stay so until they or a supervisor check them out.
-- A check-in, a move, or a supervisor's mark or new animal is always recorded, if it names things
-  which exist. A new animal also needs a free name, and room under the limit. Each raises an alarm
-  exactly when that person can be reached by a dangerous animal, or that animal is dangerous and can
-  reach someone. A person's own check-out is always recorded too.
-- A hazard is true. Its `animal` is dangerous and is in `animal_area`, and its `people` are all who
-  are in `area`. In an alarm, the animal can get to them now. A door that's refused as unsafe comes
-  with a hazard whose animal would get to them through that door. Others may be in danger too.
-- A keeper is refused everything but openings, closings, moves and their own check-ins and check-outs.
-  Nobody is refused those for their role, nor a supervisor anything.
+- A check-in, a move, a sighting, or a supervisor's mark or new animal is always recorded, if it names
+  things which exist. A new animal also needs a free name, and room under the limit. Each raises an
+  alarm exactly when that person can be reached by a dangerous animal, or an animal that it names is
+  dangerous and can reach someone. A person's own check-out is always recorded too.
+- A hazard is true. Its `animal` is dangerous and was last recorded in `animal_area`, and its `people`
+  are all who are in `area`. In an alarm, the animal can get to them now. A door that's refused as
+  unsafe comes with a hazard whose animal would get to them through that door. Others may be in danger
+  too.
+- A hazard is `unconfirmed` exactly when the request would have none if each animal were where it was
+  last recorded. Otherwise its path starts from `animal_area`.
+- A keeper is refused everything but openings, closings, moves, sightings and their own check-ins and
+  check-outs. Nobody is refused those for their role, nor a supervisor anything.
 - A refused request changes nothing in the zoo.
 
 The list behind `GET /alarms` is proved to have exactly the occupied areas that a dangerous animal
-can get to, each with a true hazard.
+can get to, each with a true hazard, which is unconfirmed just if none can from its recorded area. The
+function behind `may_be_in` is proved to give exactly the areas on the animal's list.
 
 ### Proved of every saved change
 These cover every route, including one that's added later (src/state.stet and src/main.stet).
@@ -153,7 +196,7 @@ These cover every route, including one that's added later (src/state.stet and sr
   number of an entry that's still to come. So a late closing can't end a newer grant.
 - The log only grows, at its end. A change adds at most one entry, under its caller's name and role.
 - The zoo only changes along with an entry that accepts a request. A door only opens or closes, and an
-  animal only changes, by a request about it.
+  animal's area or mark only changes, by a request about it.
 - Only supervisors edit the layout, say which animals are dangerous or check others out.
 
 The last three are also checked at run time, on every change.
@@ -170,17 +213,21 @@ The last three are also checked at run time, on every change.
   simulation, and by test/races.stet, where up to nine keepers race on the built server.
 - That answers and the log survive crashes, power failures and disk faults. test/races.stet also
   kills the built server in mid-race.
-- That on a full disk, grants stop before reports do.
+- That on a full disk, grants stop before small reports do, and as soon as a large one is turned away.
 - That a report is still recorded if its sender has hung up, or has sent 100,000 others that day.
 - That each route reads its request rightly and submits it, that the change's caller is the person
   who sent it, that a reply shows the entry with the right status, and what `GET /zoo` and `GET /log`
   show.
-- Which bodies a check-in, a check-out or a closing is refused for. The proofs begin once a request
-  has been read.
+- Which bodies and queries a check-in, a check-out, a closing or a sighting is refused for. The proofs
+  begin once a request has been read.
+- That `may_be_in` is sorted, and that lists survive a restart.
+- Which animal a hazard names, where several would do.
+- That data from before lists were kept still opens, with its log unchanged (test/before-lists).
 - That data from before grants were kept still opens, with its log unchanged and grant 0 on each open
   door. test/before-grants has some, which the earlier build wrote.
 - Retries, and that an opening is never answered from an earlier one.
 - That valid edits of the layout, an animal's removal and checking someone else out are accepted and
   take effect, and that an area in use can't be removed.
 - That no reply to a keeper gives away what someone else was refused.
-- The size limits, at which test/largest.stet runs the built server.
+- The size limits, at which test/largest.stet and test/herd.stet run the built server. The
+  times and limits under "Sizes" were measured by hand.
