@@ -1,9 +1,13 @@
 # Notes
 
 ## Open questions about the spec
-- **How long should grants stop after a report finds no room?** They stop for a minute after each
-  one, or until a restart. A nearly full disk can turn away a large sighting or closing and still fit
-  a grant. If its sender gives up, doors are then granted as if it had never been sent.
+- **What should happen when the only area on an animal's list is reported empty?** The ticket would
+  leave the list empty, and then no door would be refused for that animal, against rules 7 and 11.
+  So the report is `recorded`, but that animal keeps the area. It has been missed or has got out, and
+  nothing tells the keeper so but `GET /zoo`. Should that be a refusal, or an alarm of its own?
+- **What should happen when an area is reported empty while one of its doors counts as open?** The
+  ticket would take it off every list, though an animal could walk straight in, against rules 1, 4
+  and 11. So the report is `recorded`, but changes no list. Should it be refused instead?
 
 ## Rules that must always hold
 1. No opening is granted that gives a dangerous animal a path to a person, through any chain of open
@@ -18,14 +22,17 @@
 6. Only supervisors edit the layout, say which animals are dangerous or read the log, and nobody does
    anything without a token.
 7. No animal is forgotten. It keeps its area, its mark and every area on its list until a request
-   about it changes them. No area is dropped to save room.
+   about it changes them, or that area is reported empty. Its list is never empty, and no area is
+   dropped to save room.
 8. A hazard is true: the animal that it names is dangerous, was last recorded where it says, and can
    get to the people that it names, or could through the door that was refused. It's `unconfirmed`
-   if that path only starts from somewhere else on the animal's list.
+   if that path only starts from somewhere else on the animal's list, or if the animal's own area has
+   come off its list since it was last recorded.
 9. No door is granted while reports are being turned away for lack of room.
 10. A check-in or a check-out whose body or query names another `person` changes nothing.
-11. If animals only pass through doors that count as open, and their reported areas are true, every
-    animal is in an area on its list, across restarts too.
+11. If animals only pass through doors that count as open, and reports of where they are and aren't
+    are true, every animal is in an area on its list, across restarts too.
+12. Reporting one area empty takes no other area off any list, and what it changed survives a restart.
 
 ## Other rules
 - Checking in to one area doesn't check a person out of another. They count as being in both.
@@ -35,7 +42,8 @@
 - A closing's body may have nothing but `grant`. A number of 2^63 or more, or one that's written with
   an exponent, is malformed.
 - A closing that was first sent with no body, before grants were kept, is malformed if it's retried.
-- A check-out's `{}` may have any spacing, but a body of only spaces is malformed.
+- The `{}` of a check-out, or of a report that an area is empty, may have any spacing, but a body of
+  only spaces is malformed.
 - A check-in is malformed if any `person` of its object isn't exactly the caller's name, even a null
   or a repeated one. Bytes that aren't UTF-8 don't stop the body from counting as an object.
 - The same goes for a check-in's or a check-out's query, even if its `person` is empty. It's decoded
@@ -48,11 +56,12 @@
 - A keeper sees the number of their own entry, and so can tell how many requests have been made.
 - An alarm leaves `GET /alarms` as soon as the danger ends.
 - An open door can't be edited or removed, and nor can an area be removed while it has a door or a
-  person, or is on an animal's list.
+  person, or is an animal's `area` or on its list.
 - A name of an area, a door or an animal is 1 to 64 lower-case letters, digits, `-` or `_`. There may
   be 10,000 of each.
 - A person's name has to fit in a path, so that a supervisor can check them out. A slash is sent as
   `%2F`. The server doesn't start if a name has a dot at its start, or after `/`, `\` or `;`.
+- A restart ends the minute's pause in grants that follows a 507.
 - A retry that got its first answer is logged with the outcome `repeated`.
 - A request that's over one of the store's limits, such as CPU time, is logged as refused: `too_many`.
 - If a request can't be saved, it gets a 5xx and isn't permission. An opening that got no clear answer
