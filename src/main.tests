@@ -862,6 +862,25 @@ test "in old data, an animal may be wherever open doors lead, even once they've 
   })
 }
 
+// The server wrote this folder before an area could be reported empty. After `build_zoo`, Sue added
+// an ox to the den, Ann cycled the slide and sighted the ox in the yard, and Bo checked in to the
+// hall and was refused the gate.
+const data_before_empty = embed "../test/before-empty/data/"
+const log_before_empty: Str = embed "../test/before-empty/log.json"
+const zoo_before_empty: Str = embed "../test/before-empty/zoo.json"
+
+test "data from before areas were reported empty opens with the same lists and the same log" {
+  scenarios.run(main, autostart: false, settings: token_settings(), () => {
+    for (name, bytes) in data_before_empty { write_file("data/{name}", bytes) }
+    start([])
+    (ann, sue) = (signed_in("ann"), signed_in("sue"))
+    expect sue.get("/log").body == log_before_empty and ann.get("/zoo").body == zoo_before_empty
+
+    confirmed = `{"animal":"leo","animal_area":"den","people":["ann"],"area":"den"}`
+    expect_hazard(ann.post("/areas/den/check-in", ""), "200 alarm", confirmed)
+  })
+}
+
 test "a malformed request is logged too" {
   with_server(() => {
     build_zoo()

@@ -1,0 +1,2 @@
+
+530704079 7679 23 2 5770
