@@ -20,6 +20,7 @@ pub type Action =
   | mark_animal(MarkAnimal)
   | move_animal(MoveAnimal)
   | sight_animals(SightAnimals)
+  | report_empty(OfArea)
   | check_in(OfArea)
   | check_out(OfArea)
   | check_out_other(OfPerson)
@@ -55,7 +56,7 @@ fn Action.is_for_supervisors(self) -> Bool {
     :set_area(_) | :remove_area(_) | :set_door(_) | :remove_door(_) => true
     :add_animal(_) | :remove_animal(_) | :mark_animal(_) | :check_out_other(_) => true
     :open_door(_) | :close_door(_) | :move_animal(_) | :sight_animals(_) => false
-    :check_in(_) | :check_out(_) | :unreadable(_) => false
+    :report_empty(_) | :check_in(_) | :check_out(_) | :unreadable(_) => false
   }
 }
 
@@ -379,6 +380,7 @@ fn carry_out(edit zoo: Zoo, number: Int, person: Str, action: Action) -> Decisio
     :mark_animal(MarkAnimal { animal, dangerous }) => zoo.mark_animal(animal, dangerous)
     :move_animal(MoveAnimal { animal, to }) => zoo.move_animal(animal, to)
     :sight_animals(SightAnimals { area, animals }) => zoo.sight_animals(area, animals)
+    :report_empty(OfArea { area }) => zoo.report_empty(area)
     :check_in(OfArea { area }) => zoo.check_in(person, area)
     :check_out(OfArea { area }) => zoo.check_out(person, area)
     :check_out_other(other) => zoo.check_out(other.person, other.area)

@@ -17,6 +17,7 @@ type Step =
   | leave(Keeper, Place)
   | move(Beast, Place)
   | sight(Beast, Beast, Place)
+  | search(Place)
   | mark(Beast, Bool)
 
 data Model {
@@ -128,6 +129,16 @@ fn Model.apply(edit self, step: Step) -> Text {
     }
     :move(beast, place) => @place([beast], place)
     :sight(beast, other, place) => @place([beast, other], place)
+    :search(place) => {
+      // Rules 7 and 11 in NOTES.md: no list is left empty, and no open door leads off one.
+      for beast in 0..2 {
+        others = @may_be_in[beast].keys().filter(other => other != place)
+        if others.is_empty() or others.any(other => @connects(other, place)) { continue }
+        if @beast_at[beast] != place { @may_be_in[beast] = Set.of(others) }
+      }
+
+      "recorded"
+    }
     :mark(beast, is_dangerous) => {
       @dangerous[beast] = is_dangerous
       @report_on([beast])
@@ -161,6 +172,7 @@ fn take_step(edit zoo: Zoo, edit latest: Map<(Int, Int), Int>, number: Int, step
     :sight(beast, other, place) => {
       :sight_animals(SightAnimals { area: "a{place}", animals: ["b{beast}", "b{other}"] })
     }
+    :search(place) => :report_empty(OfArea { area: "a{place}" })
     :mark(beast, dangerous) => :mark_animal(MarkAnimal { animal: "b{beast}", dangerous })
   }
 
@@ -204,6 +216,14 @@ test "decisions and alarms agree with the model" (steps: List<Step>) { expect_ag
 // A drawn closing seldom names a grant that stands, so here each one does.
 test "they agree when a door is opened and closed between steps" (rounds: List<(Gate, Step)>) {
   expect_agreement(rounds.flat_map(((gate, step)) => [Step.open(0, gate), :close(0, gate), step]))
+}
+
+// A drawn search seldom finds an area that's on a list, so here it's at one end of that door.
+test "they agree when an area is searched after each closing" (rounds: List<(Gate, Bool, Step)>) {
+  expect_agreement(rounds.flat_map(((gate, is_near_side, step)) => {
+    place = if is_near_side { ends[gate].0 } else { ends[gate].1 }
+    [Step.open(0, gate), :close(0, gate), :search(place), step]
+  }))
 }
 
 test "they agree for every set of open doors, wherever a keeper is and whichever door is next" {

@@ -306,7 +306,7 @@ pub fn origins(zoo: Zoo, starts: [Text]) -> Map<Text, Text> {
 }
 
 // The areas that are one open door away.
-fn neighbors(zoo: Zoo, area: Str) -> List<Text> {
+pub fn neighbors(zoo: Zoo, area: Str) -> List<Text> {
   claim every other in result { joins(zoo, area, other) }
   claim every other: Text {
     if joins(zoo, area, other) { result.has(other) }

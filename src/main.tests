@@ -862,6 +862,112 @@ test "in old data, an animal may be wherever open doors lead, even once they've 
   })
 }
 
+fn build_zoo_with_hatch() {
+  build_zoo()
+  expect signed_in("sue").put("/doors/hatch", door_between("den", "hall")).status() == 200
+}
+
+fn report_empty(person: TestClient, area: Str) -> Reply { person.post("/areas/{area}/empty", "") }
+
+test "a door is granted once the area behind it has been reported empty" {
+  with_server(() => {
+    build_zoo_with_hatch()
+    ann = signed_in("ann")
+    _ = ann.post("/areas/hall/check-in", "")
+    cycle(ann, "slide")
+    expect outcome(ann.post("/doors/gate/open", "")) == "409 unsafe"
+    report = report_empty(ann, "yard")
+    expect outcome(report) == "200 recorded"
+    expect report.json_at("request") == `{"action":"report_empty","area":"yard"}`
+    expect whereabouts_of() == `den ["den"]`
+    start([])
+    expect whereabouts_of() == `den ["den"]`
+
+    confirmed = `{"animal":"leo","animal_area":"den","people":["ann"],"area":"hall"}`
+    expect_hazard(ann.post("/doors/hatch/open", ""), "409 unsafe", confirmed)
+    _ = be_granted(ann, "gate")
+  })
+}
+
+test "an empty area comes off every list, and no other area does, and nobody is checked out" {
+  with_server(() => {
+    build_zoo_with_hatch()
+    (ann, bo) = (signed_in("ann"), signed_in("bo"))
+    _ = signed_in("sue").post("/animals", `{"name":"dot","area":"den","dangerous":false}`)
+    for door in ["slide", "gate"] { cycle(ann, door) }
+    for i in 0..2 { expect whereabouts_of(i) == `den ["den","hall","yard"]` }
+    expect outcome(bo.post("/areas/yard/check-in", "")) == "200 alarm"
+
+    expect outcome(bo.post("/areas/yard/empty", `{}`)) == "200 recorded"
+    for i in 0..2 { expect whereabouts_of(i) == `den ["den","hall"]` }
+    expect ann.get("/alarms").json_at("alarms") == "[]"
+    expect ann.get("/zoo").json_at("areas.2.people") == `["bo"]`
+  })
+}
+
+test "a report that's repeated, refused or about an area on no list changes no list" {
+  with_server(() => {
+    build_zoo_with_hatch()
+    (ann, sue) = (signed_in("ann"), signed_in("sue"))
+    k1 = ann.with_header("idempotency-key", "k1")
+    cycle(ann, "slide")
+    first = report_empty(k1, "yard")
+    expect outcome(first) == "200 recorded" and first.int_at("number") == 10
+    cycle(ann, "slide")
+
+    unchanged = `den ["den","yard"]`
+    expect report_empty(k1, "yard").body == first.body and whereabouts_of() == unchanged
+    expect outcome(report_empty(ann, "pond")) == "404 no_such_area"
+    expect whereabouts_of() == unchanged
+    malformed = [`{"animals":["leo"]}`, `{"animals":[]}`, "[]", "null", " ", "empty"]
+    for body in malformed {
+      expect ann.post("/areas/yard/empty", body).status() == 400 and whereabouts_of() == unchanged
+    }
+
+    expect outcome(report_empty(ann, "hall")) == "200 recorded" and whereabouts_of() == unchanged
+
+    log = sue.get("/log?after=12")
+    expect log.int_at("entries.size") == 3 + malformed.size
+    expect log.text_at("entries.0.decision.outcome") == "repeated"
+    expect log.body.count(`"reason":"malformed"`) == malformed.size
+  })
+}
+
+test "an area stays on the lists while an animal could walk into it" {
+  area = each("den", "yard")
+  with_server(() => {
+    build_zoo()
+    (ann, bo) = (signed_in("ann"), signed_in("bo"))
+    _ = ann.post("/areas/hall/check-in", "")
+    cycle(ann, "slide")
+    grant = be_granted(ann, "slide")
+    expect outcome(report_empty(ann, area)) == "200 recorded"
+    expect whereabouts_of() == `den ["den","yard"]`
+
+    confirmed = `{"animal":"leo","animal_area":"den","people":["ann"],"area":"hall"}`
+    expect_hazard(ann.post("/doors/gate/open", ""), "409 unsafe", confirmed)
+    expect outcome(bo.post("/areas/{area}/check-in", "")) == "200 alarm"
+    _ = report_closed(ann, "slide", grant)
+    expect whereabouts_of() == `den ["den","yard"]`
+  })
+}
+
+test "if a report races a closing, it only clears the area by coming last" {
+  with_server(() => {
+    build_zoo()
+    grant = be_granted(signed_in("ann"), "slide")
+    (closed, searched) = simulate(
+      only: [],
+      () => tasks.all(
+        () => report_closed(signed_in("ann"), "slide", grant).int_at("number"),
+        () => report_empty(signed_in("bo"), "yard").int_at("number"),
+      ),
+    )
+
+    expect whereabouts_of() == if closed < searched { `den ["den"]` } else { `den ["den","yard"]` }
+  })
+}
+
 // The server wrote this folder before an area could be reported empty. After `build_zoo`, Sue added
 // an ox to the den, Ann cycled the slide and sighted the ox in the yard, and Bo checked in to the
 // hall and was refused the gate.
@@ -1056,6 +1162,7 @@ fn use_every_route(name: Str) -> Customer {
   _ = sue.post("/animals/{leo}/mark", `{"dangerous":true}`)
   _ = ann.post("/animals/{leo}/move", json.object().put("to", den).finish())
   _ = report_closed(ann, slide, be_granted(ann, slide))
+  _ = report_empty(ann, yard)
   _ = sight(ann, den, [leo])
   for verb in ["in", "out", "in"] { _ = ann.post("/areas/{yard}/check-{verb}", "") }
   _ = sue.delete("/areas/{yard}/people/ann")
@@ -1075,7 +1182,7 @@ test "each route needs a real token, and only keepers' routes take a keeper's" {
 fn with_roles(name: Str) -> Customer {
   for_keepers = [
     "/doors/:door/open", "/doors/:door/close", "/areas/:area/check-in", "/areas/:area/check-out",
-    "/animals/:animal/move", "/areas/:area/sighting", "/zoo", "/alarms",
+    "/animals/:animal/move", "/areas/:area/sighting", "/areas/:area/empty", "/zoo", "/alarms",
   ]
 
   refused = (signed_in("ann"), "/* except {for_keepers.join(" ")}")
@@ -1098,6 +1205,7 @@ test "a keeper can't tell what's in someone else's entry in the log" {
     expect outcome(bo.post("/doors/nowhere/open", "")) == "404 no_such_door"
     expect outcome(bo.delete("/areas/den")) == "403 supervisors_only"
     expect outcome(bo.post("/areas/den/check-out", "")) == "409 not_checked_in"
+    expect outcome(report_empty(bo, "yard")) == "200 recorded"
   })
 }
 
@@ -1123,6 +1231,7 @@ test "each route logs just what was sent, as its sender's, whether or not they m
       `{"animals":["x","x"]}`,
       `"sight_animals","area":"b","animals":["x","x"]`,
     ),
+    ("POST /areas/a/empty", "", `"report_empty","area":"a"`),
     ("DELETE /animals/x", "", `"remove_animal","animal":"x"`),
     ("POST /areas/a/check-in", "", `"check_in","area":"a"`),
     ("POST /areas/a/check-out", "", `"check_out","area":"a"`),

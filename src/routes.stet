@@ -32,6 +32,7 @@ pub fn add_routes(edit router: http.Router<Text>) {
     group.write("POST /animals/:animal/mark", mark)
     group.write("POST /animals/:animal/move", move)
     group.write("POST /areas/:area/sighting", sight)
+    group.write("POST /areas/:area/empty", report_empty)
     group.write("POST /areas/:area/check-in", check_in)
     group.write("POST /areas/:area/check-out", check_out)
     group.write("DELETE /areas/:area/people/:person*", check_out_other)
@@ -113,6 +114,18 @@ data SightingBody is Json { animals: Sighted }
 fn sight(by: Caller, request: Request, area: Later<Name>, body: Later<SightingBody>) -> Response {
   submit(by, request, () => {
     :sight_animals(SightAnimals { area: area.read(), animals: body.read().animals })
+  })
+}
+
+// A body is refused, so that a sighting sent here by mistake isn't taken for its opposite.
+fn report_empty(by: Caller, request: Request, area: Later<Name>, body: Later<Body>) -> Response {
+  submit(by, request, () => {
+    place = OfArea { area: area.read() }
+    if not says_nothing(body.read().bytes) {
+      fail error.bad_request(`the body must be empty or {}`)
+    }
+
+    :report_empty(place)
   })
 }
 

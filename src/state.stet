@@ -179,6 +179,7 @@ fn doubts_are_as_logged(before: State, after: State) -> Bool {
     some(:remove_animal(removed)) => removed.animal == name
     some(:move_animal(moved)) => moved.animal == name
     some(:sight_animals(seen)) => seen.animals.any(it => it == name)
+    some(:report_empty(searched)) => now == was?.filter(area => area != searched.area)
     else => false
   })
 }

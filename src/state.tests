@@ -26,6 +26,13 @@ fn small_zoo() -> State {
   state
 }
 
+// Both doors are closed, and Leo may be on either side of them.
+fn shut_zoo() -> State {
+  var state = small_zoo()
+  state.zoo.close_door("hatch", 1)
+  state
+}
+
 // Returns the rule that this edit of `small_zoo` breaks, if it's logged with `decision`.
 fn broken_rule(role: Role, decision: Decision?, make_edit: fn(edit State)) -> Text? {
   broken_as(role, some_request(), decision, make_edit)
@@ -33,7 +40,16 @@ fn broken_rule(role: Role, decision: Decision?, make_edit: fn(edit State)) -> Te
 
 // The same, with `request` in the log's entry.
 fn broken_as(role: Role, request: Action, decision: Decision?, make_edit: fn(edit State)) -> Text? {
-  before = small_zoo()
+  broken_from(small_zoo(), role, request, decision, make_edit)
+}
+
+fn broken_from(
+  before: State,
+  role: Role,
+  request: Action,
+  decision: Decision?,
+  make_edit: fn(edit State),
+) -> Text? {
   var after = copy before, tx = tx_of(role)
   make_edit(edit after)
   if decision is some(logged) { _ = after.add_entry(tx, request, logged) }
@@ -129,6 +145,17 @@ test "only a request about an animal settles where it is" {
   broken = broken_as(:keeper, request, :recorded, state => state.zoo.move_animal("leo", "den"))
   rule = "only a request about an animal settles where it is"
   expect if animal == "leo" { broken is none } else { broken == rule }
+}
+
+test "a report that an area is empty settles nothing about any other" {
+  area: Name = each("hall", "den")
+  request = Action.report_empty(OfArea { area })
+  broken = broken_from(shut_zoo(), :keeper, request, :recorded, state => {
+    state.zoo.report_empty("hall")
+  })
+
+  rule = "only a request about an animal settles where it is"
+  expect if area == "hall" { broken is none } else { broken == rule }
 }
 
 test "only supervisors check someone else out" {

@@ -60,6 +60,18 @@ fn animals_at(zoo: Zoo, area: Text) -> Set<Text> {
   found
 }
 
+// The animals whose lists lose this area when it's found empty.
+pub fn ruled_out_of(zoo: Zoo, area: Str) -> List<Text> {
+  // Any animal that may have been here may be beyond that door, and could walk straight back in.
+  if not interlock.neighbors(zoo, area).is_empty() { return [] }
+
+  // An animal keeps its last area, since one that was nowhere would make every door look safe.
+  zoo.animals.all().keys().filter(name => {
+    own_starts = starts(zoo, name)
+    own_starts.has(area) and own_starts.any(start => start != area)
+  })
+}
+
 // The areas that open doors join to each area, kept so that many animals can share one search. Use
 // it for just one zoo.
 pub type Regions = Map<Text, Frozen<List<Text>>>

@@ -254,6 +254,19 @@ spec fn has_placed(before: Zoo, after: Zoo, area: Str, names: [Name]) -> Bool {
   }
 }
 
+// Takes an area that has been searched off the animals' lists.
+pub fn Zoo.report_empty(edit self, area: Str) {
+  if not @areas.has(area) { fail Reason.no_such_area }
+  for name in whereabouts.ruled_out_of(self, area) { @rule_out(name, area) }
+}
+
+// The area stops being one of this animal's starts.
+fn Zoo.rule_out(edit self, name: Str, area: Str) {
+  if @left_in.get(name) is some(areas) and areas.has(area) {
+    @left_in.put(name, areas.filter(other => other != area))
+  }
+}
+
 // This doesn't check them out of anywhere else. They may be on the threshold, or may turn back.
 pub fn Zoo.check_in(edit self, person: Str, name: Str) {
   var area = @areas.get(name) else fail Reason.no_such_area
