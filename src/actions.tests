@@ -23,6 +23,7 @@ type Step =
 data Model {
   granted: List<(Int, Int)> = [],  // each is a keeper and a gate
   beast_at: List<Int> = [0, 2],
+  has_left: List<Bool> = [false, false],  // whether that place has come off its list since
   may_be_in: List<Set<Int>> = [Set.of([0]), Set.of([2])],
   dangerous: List<Bool> = [true, false],
   present: List<(Int, Int)> = [],  // each is a keeper and a place
@@ -74,8 +75,11 @@ fn Model.is_unsafe(self, a: Int, b: Int) -> Bool {
 }
 
 // Says whether a danger would still be there if each animal were just where it was last recorded.
+// One that has left there counts for nothing.
 fn Model.certainty(self, has_danger: fn(Model) -> Bool) -> Text {
-  as_recorded = Model { ..self, may_be_in: @beast_at.map(place => Set.of([place])) }
+  places =
+    [0, 1].map(beast => if @has_left[beast] { Set<Int>() } else { Set.of([@beast_at[beast]]) })
+  as_recorded = Model { ..self, may_be_in: places }
   if has_danger(as_recorded) { "confirmed" } else { "unconfirmed" }
 }
 
@@ -90,6 +94,7 @@ fn Model.report_on(self, beasts: [Int]) -> Text {
 fn Model.place(edit self, beasts: [Int], place: Int) -> Text {
   for beast in beasts {
     @beast_at[beast] = place
+    @has_left[beast] = false
     @may_be_in[beast] = @joined_to(place)
   }
 
@@ -134,7 +139,8 @@ fn Model.apply(edit self, step: Step) -> Text {
       for beast in 0..2 {
         others = @may_be_in[beast].keys().filter(other => other != place)
         if others.is_empty() or others.any(other => @connects(other, place)) { continue }
-        if @beast_at[beast] != place { @may_be_in[beast] = Set.of(others) }
+        @may_be_in[beast] = Set.of(others)
+        if @beast_at[beast] == place { @has_left[beast] = true }
       }
 
       "recorded"

@@ -9,7 +9,8 @@ import ./whereabouts
 import ./zoo { Door, Zoo }
 
 // `animal` is dangerous, and has a path to the `people` in `area`. The path is from `animal_area`,
-// where it was last recorded, or if it's `unconfirmed`, from somewhere else that it may be.
+// where it was last recorded, or if it's `unconfirmed`, from somewhere else that it may be. It's
+// always `unconfirmed` if the animal has left that area.
 pub data Hazard {
   animal: Text,
   animal_area: Text,
@@ -87,7 +88,10 @@ pub fn hazard_from(zoo: Zoo, name: Str) -> Hazard? {
   }
 
   survey = Survey.of(zoo)
-  if survey.confirmed(animal.area, animal.area) is some(hazard) { return hazard }
+  if not animal.has_left and survey.confirmed(animal.area, animal.area) is some(hazard) {
+    return hazard
+  }
+
   starts = whereabouts.starts(zoo, name)
   start = try starts.first_where(area => survey.people_origins.has(area))
   survey.suspect(zoo, name, start)
@@ -111,8 +115,8 @@ pub fn hazards(zoo: Zoo) -> List<Hazard> {
 
 // Where the animals and the people are, and where open doors lead from there.
 type Survey {
-  animals: Map<Text, Text>,       // a dangerous animal in each area that has any
-  strays: Map<Text, Text>,        // the same, for where a closing may have left one
+  animals: Map<Text, Text>,       // a dangerous animal in each area, unless all have left it
+  strays: Map<Text, Text>,        // one for each area where a closing may have left any
   people: Map<Text, List<Text>>,  // the people in each area that has any
   animal_origins: Map<Text, Text>,
   stray_origins: Map<Text, Text>,
@@ -197,7 +201,7 @@ fn dangerous_animals(zoo: Zoo) -> Map<Text, Text> {
 
   var found = Map<Text, Text>()
   for (name, animal) in zoo.animals.all().to_list() {
-    if animal.is_dangerous { found[animal.area] = name }
+    if animal.is_dangerous and not animal.has_left { found[animal.area] = name }
   }
 
   found

@@ -889,6 +889,98 @@ test "a door is granted once the area behind it has been reported empty" {
   })
 }
 
+test "once its own area is reported empty, decisions go by an animal's list alone" {
+  with_server(() => {
+    build_zoo_with_hatch()
+    ann = signed_in("ann")
+    _ = ann.post("/areas/hall/check-in", "")
+    cycle(ann, "slide")
+    expect outcome(report_empty(ann, "den")) == "200 recorded"
+    expect whereabouts_of() == `den ["yard"]`
+    power_loss()
+    start([])
+    expect whereabouts_of() == `den ["yard"]`
+
+    refused = ann.post("/doors/gate/open", "")
+    expect_hazard(refused, "409 unsafe", unconfirmed_hazard("leo", "ann", "hall"))
+    _ = be_granted(ann, "hatch")
+    expect outcome(ann.post("/areas/den/check-in", "")) == "200 recorded"
+    expect ann.get("/alarms").json_at("alarms") == "[]"
+    slide = ann.post("/doors/slide/open", "")
+    expect_hazard(slide, "409 unsafe", unconfirmed_hazard("leo", "ann", "den"))
+  })
+}
+
+test "an animal that may be back in its own area is unconfirmed until it's seen" {
+  with_server(() => {
+    build_zoo_with_hatch()
+    (ann, bo, sue) = (signed_in("ann"), signed_in("bo"), signed_in("sue"))
+    cycle(ann, "slide")
+    _ = report_empty(ann, "den")
+    cycle(ann, "slide")
+    expect whereabouts_of() == `den ["den","yard"]`
+    hazard = unconfirmed_hazard("leo", "bo", "den")
+    expect_hazard(bo.post("/areas/den/check-in", ""), "200 alarm", hazard)
+
+    start([])
+    expect ann.get("/alarms").json_at("alarms") == "[{hazard}]"
+    expect_hazard(sue.post("/animals/leo/mark", `{"dangerous":true}`), "200 alarm", hazard)
+
+    confirmed = `{"animal":"leo","animal_area":"den","people":["bo"],"area":"den"}`
+    expect_hazard(sight(ann, "den", ["leo"]), "200 alarm", confirmed)
+    expect whereabouts_of() == `den ["den"]`
+  })
+}
+
+test "an animal's own area can't be removed, even once it's off its list" {
+  with_server(() => {
+    build_zoo_with_hatch()
+    (ann, sue) = (signed_in("ann"), signed_in("sue"))
+    cycle(ann, "slide")
+    _ = report_empty(ann, "den")
+    for door in ["slide", "hatch"] {
+      expect outcome(sue.delete("/doors/{door}")) == "200 recorded"
+    }
+
+    expect outcome(sue.delete("/areas/den")) == "409 area_in_use"
+    _ = sight(ann, "yard", ["leo"])
+    expect outcome(sue.delete("/areas/den")) == "200 recorded"
+  })
+}
+
+test "an animal keeps the last area on its list, though the others lose it" {
+  with_server(() => {
+    build_zoo_with_hatch()
+    (ann, sue) = (signed_in("ann"), signed_in("sue"))
+    cycle(ann, "slide")
+    _ = sue.post("/animals", `{"name":"nala","area":"den","dangerous":true}`)
+    _ = ann.post("/areas/hall/check-in", "")
+    for area in ["den", "yard"] {
+      expect outcome(report_empty(ann, area)) == "200 recorded"
+      expect whereabouts_of(0) == `den ["yard"]` and whereabouts_of(1) == `den ["den"]`
+    }
+
+    gate = ann.post("/doors/gate/open", "")
+    expect_hazard(gate, "409 unsafe", unconfirmed_hazard("leo", "ann", "hall"))
+    confirmed = `{"animal":"nala","animal_area":"den","people":["ann"],"area":"hall"}`
+    expect_hazard(ann.post("/doors/hatch/open", ""), "409 unsafe", confirmed)
+  })
+}
+
+test "if both of an animal's areas are reported empty at once, it keeps the later one" {
+  with_server(() => {
+    build_zoo()
+    cycle(signed_in("ann"), "slide")
+    numbers = simulate(only: [], () => {
+      tasks.map([("ann", "den"), ("bo", "yard")], ((name, area)) => {
+        report_empty(signed_in(name), area).int_at("number")
+      })
+    })
+
+    expect whereabouts_of() == if numbers[0] < numbers[1] { `den ["yard"]` } else { `den ["den"]` }
+  })
+}
+
 test "an empty area comes off every list, and no other area does, and nobody is checked out" {
   with_server(() => {
     build_zoo_with_hatch()
@@ -984,6 +1076,11 @@ test "data from before areas were reported empty opens with the same lists and t
 
     confirmed = `{"animal":"leo","animal_area":"den","people":["ann"],"area":"den"}`
     expect_hazard(ann.post("/areas/den/check-in", ""), "200 alarm", confirmed)
+    expect outcome(report_empty(ann, "den")) == "200 recorded"
+    start([])
+    expect whereabouts_of(0) == `den ["yard"]` and whereabouts_of(1) == `yard ["yard"]`
+    expect sue.get("/log?limit=12").json_at("entries")
+      == json.parse(log_before_empty).at("entries").json()
   })
 }
 

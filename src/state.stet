@@ -5,7 +5,7 @@ import server/store
 import ./access { Role, Supervisor }
 import ./actions { Action, Decision, Refused }
 import ./paths
-import ./zoo { Zoo }
+import ./zoo { Animal, Zoo }
 
 // One request, and what was decided.
 pub data Entry is Json { at: Moment, by: Text, role: Role, request: Action, decision: Decision }
@@ -160,10 +160,17 @@ fn animals_are_as_logged(before: State, after: State) -> Bool {
     match after.log.get(after.last_entry)?.request {
       some(:add_animal(added)) => added.animal == name and was is none
       some(:remove_animal(removed)) => removed.animal == name and now is none
-      some(:mark_animal(marked)) => marked.animal == name and was?.area == now?.area
+      some(:mark_animal(marked)) => {
+        marked.animal == name and was?.area == now?.area and was?.has_left == now?.has_left
+      }
       some(:move_animal(moved)) => moved.animal == name and was?.is_dangerous == now?.is_dangerous
       some(:sight_animals(seen)) => {
         seen.animals.any(it => it == name) and was?.is_dangerous == now?.is_dangerous
+      }
+      some(:report_empty(searched)) => {
+        was is some(animal)
+          and animal.area == searched.area
+          and now == Animal { ..animal, has_left: true }
       }
       else => false
     }

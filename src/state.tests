@@ -148,14 +148,17 @@ test "only a request about an animal settles where it is" {
 }
 
 test "a report that an area is empty settles nothing about any other" {
-  area: Name = each("hall", "den")
-  request = Action.report_empty(OfArea { area })
-  broken = broken_from(shut_zoo(), :keeper, request, :recorded, state => {
-    state.zoo.report_empty("hall")
-  })
+  (area, rule) = each(
+    ("hall", "only a request about an animal settles where it is"),
+    ("den", "an animal only changes by a request about it"),
+  )
 
-  rule = "only a request about an animal settles where it is"
-  expect if area == "hall" { broken is none } else { broken == rule }
+  logged: Name = each("hall", "den")
+  request = Action.report_empty(OfArea { area: logged })
+  broken =
+    broken_from(shut_zoo(), :keeper, request, :recorded, state => { state.zoo.report_empty(area) })
+
+  expect if logged == area { broken is none } else { broken == rule }
 }
 
 test "only supervisors check someone else out" {

@@ -1,9 +1,10 @@
 // Works out where each animal may be.
 //
 // An animal's list isn't saved. It's all that open doors join to one of the animal's *starts*: the
-// area where it was last recorded, and those where a closing may have left it since. So a grant
-// lengthens lists without writing to them, and a move or a mark is a small change however many
-// doors are open, which can still be saved when the disk is full.
+// area where it was last recorded, and those where a closing may have left it since, less those
+// that a search has then ruled out. So a grant lengthens lists without writing to them, and a move
+// or a mark is a small change however many doors are open, which can still be saved when the disk
+// is full.
 import ./interlock
 import ./paths { is_cut_off, is_start, may_be_in, reaches }
 import ./zoo { Door, Zoo }
@@ -12,7 +13,8 @@ pub fn starts(zoo: Zoo, name: Str) -> List<Text> {
   claim every area: Text { result.has(area) == is_start(zoo, name, area) }
 
   animal = zoo.animals.get(name) else return []
-  (zoo.left_in.get(name) else []) + [animal.area]
+  left_in = zoo.left_in.get(name) else []
+  if animal.has_left { left_in } else { left_in + [animal.area] }
 }
 
 // Each animal that may be on just one side of this closed door, with the area on its other side.

@@ -18,8 +18,9 @@ pub Kind is Json
 // `people` is who is checked in.
 pub data Area { kind: Kind, people: List<Text> = [] }
 
-// `area` is where it was last recorded.
-pub data Animal { area: Text, is_dangerous: Bool }
+// `area` is where it was last recorded. It `has_left` if that area has come off its list since,
+// even if a grant has put it back.
+pub data Animal { area: Text, is_dangerous: Bool, has_left: Bool = false }
 
 // Permission to have a door open. `number` is its entry's, in the log.
 pub data Grant { number: Int, by: Text? }
@@ -112,6 +113,7 @@ pub fn Zoo.remove_area(edit self, name: Str) {
   area = @areas.get(name) else fail Reason.no_such_area
   is_in_use = not area.people.is_empty()
     or @doors.count_by(it => it.area, name) > 0
+    or @animals.all().to_list().any(((_, animal)) => animal.area == name)
     or @animals.all().keys().any(animal => whereabouts.starts(self, animal).has(name))
 
   if is_in_use { fail Reason.area_in_use }
@@ -198,12 +200,12 @@ pub fn Zoo.add_animal(edit self, name: Name, area: Str, is_dangerous: Bool) {
   if @animals.has(name) { fail Reason.name_taken }
   if not @areas.has(area) { fail Reason.no_such_area }
   if @animals.size() >= max_rows { fail Reason.too_many }
-  @place_animal(name, Animal { area, is_dangerous })
+  @place_animal(name, area, is_dangerous)
 }
 
 // Records where an animal is now, and forgets where else it might have been left.
-fn Zoo.place_animal(edit self, name: Str, take animal: Animal) {
-  @animals.put(name, animal)
+fn Zoo.place_animal(edit self, name: Str, area: Str, is_dangerous: Bool) {
+  @animals.put(name, Animal { area, is_dangerous, has_left: false })
   @left_in.remove(name)
 }
 
@@ -222,7 +224,7 @@ pub fn Zoo.mark_animal(edit self, name: Str, is_dangerous: Bool) {
 pub fn Zoo.move_animal(edit self, name: Str, to: Str) {
   animal = @animals.get(name) else fail Reason.no_such_animal
   if not @areas.has(to) { fail Reason.no_such_area }
-  @place_animal(name, Animal { ..animal, area: to })
+  @place_animal(name, to, animal.is_dangerous)
 }
 
 // Seeing animals in an area is as good as moving each of them there.
@@ -235,7 +237,7 @@ pub fn Zoo.sight_animals(edit self, area: Str, names: [Name]) {
     invariant has_placed(old self, self, area, names[..done])
 
     animal = @animals.get(name) else panic("every name was just found")
-    @place_animal(name, Animal { ..animal, area })
+    @place_animal(name, area, animal.is_dangerous)
   }
 }
 
@@ -262,6 +264,10 @@ pub fn Zoo.report_empty(edit self, area: Str) {
 
 // The area stops being one of this animal's starts.
 fn Zoo.rule_out(edit self, name: Str, area: Str) {
+  if @animals.get(name) is some(animal) and animal.area == area {
+    @animals.put(name, Animal { ..animal, has_left: true })
+  }
+
   if @left_in.get(name) is some(areas) and areas.has(area) {
     @left_in.put(name, areas.filter(other => other != area))
   }
