@@ -1,5 +1,5 @@
 // The most animals that there may be, with the longest names, each of which may be in 20 areas.
-// Every closing here lengthens what's saved of them all.
+// Every closing here lengthens what's saved of them all, and every empty area shortens it.
 import exec
 import json
 import tasks
@@ -50,6 +50,11 @@ fn main() {
   check(count_lists(api, areas) == animals, "the lists")
   refused = call(api, "POST", "/doors/{name(areas)}/open", status: 409)
   check(refused.at("decision").at("hazard").at("unconfirmed").bool(), "the hazard")
+
+  for i in [0, areas / 2] { _ = call(api, "POST", "/areas/{name(i)}/empty") }
+  _ = exec.stop(process, :kill, 0s)
+  process = start(["ann"])
+  check(count_lists(api, areas - 2) == animals, "the lists after two areas are reported empty")
 
   dangerous = json.object().put("animals", List.filled_by(100, i => name(i))).finish()
   _ = call(api, "POST", "/areas/{name(0)}/sighting", dangerous)
