@@ -216,7 +216,7 @@ pub fn decide(edit zoo: Zoo, number: Int, person: Str, role: Role, action: Actio
   claim if action is :mark_animal(marked)
       and role is :supervisor
       and (old zoo).animals.row(marked.animal) is some(animal) {
-    zoo.animals.row(marked.animal) == Animal { area: animal.area, is_dangerous: marked.dangerous }
+    zoo.animals.row(marked.animal) == Animal { ..animal, is_dangerous: marked.dangerous }
       and (result is :alarm(_)) == is_a_threat(zoo, marked.animal)
   }
 
@@ -240,7 +240,7 @@ pub fn decide(edit zoo: Zoo, number: Int, person: Str, role: Role, action: Actio
   }
 
   // A hazard is unconfirmed exactly when there would be none if each animal were where it was last
-  // recorded.
+  // recorded, not counting those that have left there.
   claim if action is :open_door(asked)
       and (old zoo).doors.row(asked.door) is some(door)
       and result is :refused(Refused { hazard: some(hazard), .. }) {
@@ -252,12 +252,26 @@ pub fn decide(edit zoo: Zoo, number: Int, person: Str, role: Role, action: Actio
       == if action is :check_in(place) {
         not paths.is_surely_threatened(zoo, place.area)
       } else {
-        not paths.leads_to_person(zoo, hazard.animal_area)
+        (action is :mark_animal(marked) and paths.has_left(zoo, marked.animal))
+          or not paths.leads_to_person(zoo, hazard.animal_area)
       }
   }
 
-  // Adding, moving or sighting an animal sets its list, and a grant lengthens lists. Nothing else
-  // changes one, short of the animal's removal.
+  // An animal has left just when its own area comes off its list, and until it's next placed.
+  claim every name: Text {
+    if (old zoo).animals.row(name) is some(was) and zoo.animals.row(name) is some(now) {
+      now.has_left
+        == ((action.area_of(name) is none or result is :refused(_))
+          and (was.has_left
+            or (action is :report_empty(searched)
+              and result is :recorded
+              and searched.area == was.area
+              and paths.is_ruled_out(old zoo, name, was.area))))
+    }
+  }
+
+  // Adding, moving or sighting an animal sets its list, a grant lengthens lists, and an empty area
+  // shortens them. Nothing else changes one, short of the animal's removal.
   claim every name: Text {
     if action.area_of(name) is some(area) and result is not :refused(_) {
       paths.is_placed_in(zoo, name, area)
@@ -270,24 +284,48 @@ pub fn decide(edit zoo: Zoo, number: Int, person: Str, role: Role, action: Actio
     paths.spreads_through(old zoo, zoo, door)
   }
 
+  claim if action is :report_empty(searched) {
+    if (old zoo).areas.has(searched.area) {
+      result is :recorded and paths.clears(old zoo, zoo, searched.area)
+    } else {
+      result is :refused(Refused { reason: :no_such_area, .. })
+    }
+  }
+
   claim every name: Text {
-    if result is not :granted and action.area_of(name) is none and zoo.animals.has(name) {
+    if result is not :granted
+        and action is not :report_empty(_)
+        and action.area_of(name) is none
+        and zoo.animals.has(name) {
       paths.has_same_list(old zoo, zoo, name)
     }
   }
 
   claim every name: Text {
-    if action is :remove_area(place) and may_be_in(old zoo, name, place.area) {
+    if action is :remove_area(place)
+        and (may_be_in(old zoo, name, place.area)
+          or (old zoo).animals.row(name)?.area == place.area) {
       result is :refused(_)
     }
   }
 
   // The harm of losing an animal: if it's really in an area on its list, and the request doesn't
-  // say that it's somewhere else, that area is still on its list. `paths.stays_on_list` covers its
-  // wandering between requests.
+  // say that it's somewhere else or that the area is empty, that area is still on its list.
+  // `paths.stays_on_list` covers its wandering between requests.
   claim every name: Text, really: Text {
-    if may_be_in(old zoo, name, really) and (action.area_of(name) else really) == really {
+    if may_be_in(old zoo, name, really)
+        and (action.area_of(name) else really) == really
+        and not (action is :report_empty(searched) and searched.area == really) {
       may_be_in(zoo, name, really) or not zoo.animals.has(name)
+    }
+  }
+
+  // Even if a report is false, no animal comes to be nowhere, which would make every door look
+  // safe.
+  claim every name: Text {
+    if zoo.animals.has(name)
+        and (paths.is_somewhere(old zoo, name) or not (old zoo).animals.has(name)) {
+      paths.is_somewhere(zoo, name)
     }
   }
 
@@ -333,7 +371,7 @@ pub fn decide(edit zoo: Zoo, number: Int, person: Str, role: Role, action: Actio
     }
   }
 
-  // A keeper may do just these six things, and a supervisor is never turned away for their role.
+  // A keeper may do just these seven things, and a supervisor is never turned away for their role.
   claim if action is not :unreadable(_) {
     (result is :refused(Refused { reason: :supervisors_only, .. }))
       == (role is :keeper
@@ -341,6 +379,7 @@ pub fn decide(edit zoo: Zoo, number: Int, person: Str, role: Role, action: Actio
           | :close_door(_)
           | :move_animal(_)
           | :sight_animals(_)
+          | :report_empty(_)
           | :check_in(_)
           | :check_out(_))
   }

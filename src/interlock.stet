@@ -1,7 +1,7 @@
 // Finds where a dangerous animal can get to a person.
 import json { Json }
 import ./paths {
-  is_a_threat, is_dangerous, is_dangerous_in, is_occupied, is_real, is_surely_threatened,
+  is_a_threat, is_dangerous, is_occupied, is_real, is_surely_in, is_surely_threatened,
   is_surely_unsafe, is_threatened, is_through, is_unsafe, joins, leads_to_person, reaches,
   was_left_in,
 }
@@ -51,7 +51,7 @@ pub fn hazard_at(zoo: Zoo, area: Str) -> Hazard? {
   // It names those who are in this very area, if there are any.
   claim if result is some(hazard) and is_occupied(zoo, area) { hazard.area == area }
   claim every name: Text {
-    if result is some(hazard) and is_dangerous_in(zoo, name, area) { hazard.animal_area == area }
+    if result is some(hazard) and is_surely_in(zoo, name, area) { hazard.animal_area == area }
   }
 
   hazard = try Survey.of(zoo).hazard_at(zoo, area)
@@ -71,9 +71,11 @@ pub fn hazard_from(zoo: Zoo, name: Str) -> Hazard? {
     is_real(zoo, hazard) and zoo.animals.row(name)?.area == hazard.animal_area
   }
 
-  // It's confirmed if the animal's own area leads to someone, and otherwise names that animal.
+  // It's confirmed if the animal hasn't left its own area and that leads to someone, and otherwise
+  // names that animal.
   claim if result is some(hazard) {
-    hazard.unconfirmed == not leads_to_person(zoo, hazard.animal_area)
+    hazard.unconfirmed
+        == (paths.has_left(zoo, name) or not leads_to_person(zoo, hazard.animal_area))
       and (hazard.animal == name or not hazard.unconfirmed)
   }
 
@@ -139,10 +141,10 @@ fn Survey.of(zoo: Zoo) -> Survey {
   claim every area: Text { result.people.has(area) == is_occupied(zoo, area) }
   claim every area, _ in result.people { result.people_origins.get(area) == area }
   claim every area, _ in result.animals { result.animal_origins.get(area) == area }
-  claim every area, name in result.animals { is_dangerous_in(zoo, name, area) }
+  claim every area, name in result.animals { is_surely_in(zoo, name, area) }
   claim every area, people in result.people { zoo.areas.row(area)?.people == people }
   claim every name: Text {
-    if zoo.animals.row(name) is some(animal) and animal.is_dangerous {
+    if zoo.animals.row(name) is some(animal) and animal.is_dangerous and not animal.has_left {
       result.animals.has(animal.area)
     }
   }
@@ -194,9 +196,11 @@ fn Survey.suspect(self, zoo: Zoo, name: Str, people_side: Str) -> Hazard? {
 }
 
 fn dangerous_animals(zoo: Zoo) -> Map<Text, Text> {
-  claim every area, name in result { is_dangerous_in(zoo, name, area) }
+  claim every area, name in result { is_surely_in(zoo, name, area) }
   claim every name: Text {
-    if zoo.animals.row(name) is some(animal) and animal.is_dangerous { result.has(animal.area) }
+    if zoo.animals.row(name) is some(animal) and animal.is_dangerous and not animal.has_left {
+      result.has(animal.area)
+    }
   }
 
   var found = Map<Text, Text>()

@@ -35,14 +35,24 @@ pub spec fn was_left_in(zoo: Zoo, name: Str, area: Str) -> Bool {
   zoo.left_in.row(name) is some(areas) and areas.has(area)
 }
 
-// The animal was last recorded in this area, or a closing may have left it there.
+// The area where it was last recorded has come off its list since.
+pub spec fn has_left(zoo: Zoo, name: Str) -> Bool {
+  zoo.animals.row(name) is some(animal) and animal.has_left
+}
+
+// The animal was last recorded in this area and hasn't left, or a closing may have left it there.
 pub spec fn is_start(zoo: Zoo, name: Str, area: Str) -> Bool {
-  zoo.animals.row(name) is some(animal) and (animal.area == area or was_left_in(zoo, name, area))
+  zoo.animals.row(name) is some(animal)
+    and ((animal.area == area and not animal.has_left) or was_left_in(zoo, name, area))
 }
 
 // The area is on this animal's list.
 pub spec fn may_be_in(zoo: Zoo, name: Str, area: Str) -> Bool {
   any start: Text { is_start(zoo, name, start) and reaches(zoo, start, area) }
+}
+
+pub spec fn is_somewhere(zoo: Zoo, name: Str) -> Bool {
+  any area: Text { may_be_in(zoo, name, area) }
 }
 
 pub spec fn has_same_list(before: Zoo, after: Zoo, name: Str) -> Bool {
@@ -54,6 +64,7 @@ pub spec fn has_same_list(before: Zoo, after: Zoo, name: Str) -> Bool {
 // The animal is recorded in this area, and its list is just what open doors join to that.
 pub spec fn is_placed_in(zoo: Zoo, name: Str, area: Str) -> Bool {
   zoo.animals.row(name)?.area == area
+    and not has_left(zoo, name)
     and every other: Text { may_be_in(zoo, name, other) == reaches(zoo, area, other) }
 }
 
@@ -68,12 +79,37 @@ pub spec fn spreads_through(before: Zoo, after: Zoo, door: Door) -> Bool {
   }
 }
 
+pub spec fn is_shut(zoo: Zoo, area: Str) -> Bool {
+  every other: Text { not joins(zoo, area, other) }
+}
+
+// The animal's list loses this area if it's found empty: no door of it is open, and the list has
+// another.
+pub spec fn is_ruled_out(zoo: Zoo, name: Str, area: Str) -> Bool {
+  is_shut(zoo, area)
+    and may_be_in(zoo, name, area)
+    and any other: Text { other != area and may_be_in(zoo, name, other) }
+}
+
+// Those lists have lost the area, and no list has changed in any other way.
+pub spec fn clears(before: Zoo, after: Zoo, area: Str) -> Bool {
+  every name: Text, other: Text {
+    may_be_in(after, name, other)
+      == (may_be_in(before, name, other)
+        and not (other == area and is_ruled_out(before, name, area)))
+  }
+}
+
 pub spec fn is_dangerous(zoo: Zoo, name: Str) -> Bool {
   zoo.animals.row(name) is some(animal) and animal.is_dangerous
 }
 
 pub spec fn is_dangerous_in(zoo: Zoo, name: Str, area: Str) -> Bool {
   zoo.animals.row(name) is some(animal) and animal.is_dangerous and animal.area == area
+}
+
+pub spec fn is_surely_in(zoo: Zoo, name: Str, area: Str) -> Bool {
+  is_dangerous_in(zoo, name, area) and not has_left(zoo, name)
 }
 
 pub spec fn is_occupied(zoo: Zoo, name: Str) -> Bool {
@@ -89,11 +125,12 @@ pub spec fn is_threatened(zoo: Zoo, area: Str) -> Bool {
   any name: Text { is_dangerous(zoo, name) and may_be_in(zoo, name, area) }
 }
 
-// One can get here from where it was last recorded.
+// One can get here from where it was last recorded, and that area has stayed on its list.
 pub spec fn is_surely_threatened(zoo: Zoo, area: Str) -> Bool {
   any name: Text {
     zoo.animals.row(name) is some(animal)
       and animal.is_dangerous
+      and not animal.has_left
       and reaches(zoo, animal.area, area)
   }
 }
@@ -146,12 +183,13 @@ pub spec fn has_true_names(zoo: Zoo, hazard: Hazard) -> Bool {
     and zoo.areas.row(hazard.area)?.people == hazard.people
 }
 
-// That animal has a path to this area, from where it was last recorded unless it's unconfirmed.
+// That animal has a path to this area, from where it was last recorded unless it's unconfirmed. It
+// has to be unconfirmed if the animal has left there.
 pub spec fn gets_to(zoo: Zoo, hazard: Hazard, area: Str) -> Bool {
   if hazard.unconfirmed {
     may_be_in(zoo, hazard.animal, area)
   } else {
-    reaches(zoo, hazard.animal_area, area)
+    reaches(zoo, hazard.animal_area, area) and not has_left(zoo, hazard.animal)
   }
 }
 
@@ -356,6 +394,55 @@ pub proof fn needs_a_door(zoo: Zoo, area: Str) {
   }
 }
 
+pub proof fn starts_are_listed(zoo: Zoo) {
+  claim every name: Text, start: Text {
+    if is_start(zoo, name, start) { may_be_in(zoo, name, start) }
+  } by {
+    reaches_itself(zoo, start)
+  }
+}
+
+// A shut area is on a list just if it's a start, and the rest of the list comes from other starts.
+proof fn shut_area_stands_alone(zoo: Zoo, area: Text) {
+  require is_shut(zoo, area)
+  claim every other: Text {
+    reaches(zoo, other, area) == (other == area) and reaches(zoo, area, other) == (other == area)
+  } by {
+    needs_a_door(zoo, area)
+    reaches_itself(zoo, area)
+    reaches_back(zoo, area, other)
+  }
+}
+
+pub spec fn has_other_start(zoo: Zoo, name: Str, area: Str) -> Bool {
+  any other: Text { other != area and is_start(zoo, name, other) }
+}
+
+pub proof fn starts_decide_ruling_out(zoo: Zoo, name: Text, area: Text) {
+  require is_shut(zoo, area)
+  claim is_ruled_out(zoo, name, area)
+    == (is_start(zoo, name, area) and has_other_start(zoo, name, area))
+
+  shut_area_stands_alone(zoo, area)
+  starts_are_listed(zoo)
+}
+
+// Dropping a shut area from an animal's starts takes just that area off its list.
+pub proof fn dropping_starts_clears(before: Zoo, after: Zoo, area: Text) {
+  require identical(before.doors, after.doors)
+  require every name: Text, start: Text {
+    is_start(after, name, start)
+      == (is_start(before, name, start)
+        and not (start == area and is_ruled_out(before, name, area)))
+  }
+
+  claim clears(before, after, area)
+
+  no_new_paths(before, after)
+  no_new_paths(after, before)
+  if is_shut(before, area) { shut_area_stands_alone(before, area) }
+}
+
 // Areas that open doors join all lead to the same places.
 pub proof fn shares_region(zoo: Zoo) {
   claim every a: Text, b: Text, area: Text {
@@ -469,6 +556,7 @@ pub proof fn same_doors_keep_lists(before: Zoo, after: Zoo) {
   require opens_nothing(before, after), opens_nothing(after, before)
   claim every name: Text {
     if before.animals.row(name)?.area == after.animals.row(name)?.area
+        and has_left(before, name) == has_left(after, name)
         and before.left_in.row(name) == after.left_in.row(name) {
       has_same_list(before, after, name)
     }

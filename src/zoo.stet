@@ -107,7 +107,7 @@ pub fn Zoo.set_area(edit self, name: Name, kind: Kind) {
 
 pub fn Zoo.remove_area(edit self, name: Str) {
   claim every animal: Text {
-    if paths.may_be_in(old self, animal, name) { fails }
+    if paths.may_be_in(old self, animal, name) or (old @animals).row(animal)?.area == name { fails }
   }
 
   area = @areas.get(name) else fail Reason.no_such_area
@@ -247,6 +247,7 @@ spec fn has_placed(before: Zoo, after: Zoo, area: Str, names: [Name]) -> Bool {
     if names.any(it => it == name) {
       after.animals.row(name) is some(now)
         and now.area == area
+        and not now.has_left
         and before.animals.row(name)?.is_dangerous == now.is_dangerous
         and after.left_in.row(name) is none
     } else {
@@ -258,8 +259,42 @@ spec fn has_placed(before: Zoo, after: Zoo, area: Str, names: [Name]) -> Bool {
 
 // Takes an area that has been searched off the animals' lists.
 pub fn Zoo.report_empty(edit self, area: Str) {
+  claim succeeds == (old @areas).has(area)
+  claim if succeeds { paths.clears(old self, self, area) } else { identical(self, old self) }
+  claim identical(self, Zoo { ..old self, animals: @animals, left_in: @left_in })
+  claim every name: Text {
+    has_ruled_out(old self, self, name, area, succeeds and paths.is_ruled_out(old self, name, area))
+  }
+
   if not @areas.has(area) { fail Reason.no_such_area }
-  for name in whereabouts.ruled_out_of(self, area) { @rule_out(name, area) }
+  names = whereabouts.ruled_out_of(self, area)
+  for done, name in names {
+    invariant every other: Text {
+      has_ruled_out(old self, self, other, area, names[..done].has(other))
+    }
+
+    @rule_out(name, area)
+  }
+
+  proof paths.dropping_starts_clears(old self, self, area)
+}
+
+// If `is_done`, this animal has lost that start and is otherwise the same. If not, it's unchanged.
+spec fn has_ruled_out(before: Zoo, after: Zoo, name: Str, area: Str, is_done: Bool) -> Bool {
+  (was, now) = (before.animals.row(name), after.animals.row(name))
+  (was_left, now_left) = (before.left_in.row(name), after.left_in.row(name))
+  now
+      == (if is_done and was is some(animal) and animal.area == area {
+        Animal { ..animal, has_left: true }
+      } else {
+        was
+      })
+    and now_left
+      == (if is_done and was_left is some(areas) and areas.has(area) {
+        areas.filter(other => other != area)
+      } else {
+        was_left
+      })
 }
 
 // The area stops being one of this animal's starts.
