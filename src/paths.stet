@@ -394,14 +394,6 @@ pub proof fn needs_a_door(zoo: Zoo, area: Str) {
   }
 }
 
-pub proof fn starts_are_listed(zoo: Zoo) {
-  claim every name: Text, start: Text {
-    if is_start(zoo, name, start) { may_be_in(zoo, name, start) }
-  } by {
-    reaches_itself(zoo, start)
-  }
-}
-
 // A shut area is on a list just if it's a start, and the rest of the list comes from other starts.
 proof fn shut_area_stands_alone(zoo: Zoo, area: Text) {
   require is_shut(zoo, area)
@@ -409,7 +401,6 @@ proof fn shut_area_stands_alone(zoo: Zoo, area: Text) {
     reaches(zoo, other, area) == (other == area) and reaches(zoo, area, other) == (other == area)
   } by {
     needs_a_door(zoo, area)
-    reaches_itself(zoo, area)
     reaches_back(zoo, area, other)
   }
 }
@@ -424,7 +415,6 @@ pub proof fn starts_decide_ruling_out(zoo: Zoo, name: Text, area: Text) {
     == (is_start(zoo, name, area) and has_other_start(zoo, name, area))
 
   shut_area_stands_alone(zoo, area)
-  starts_are_listed(zoo)
 }
 
 // Dropping a shut area from an animal's starts takes just that area off its list.
@@ -439,7 +429,6 @@ pub proof fn dropping_starts_clears(before: Zoo, after: Zoo, area: Text) {
   claim clears(before, after, area)
 
   no_new_paths(before, after)
-  no_new_paths(after, before)
   if is_shut(before, area) { shut_area_stands_alone(before, area) }
 }
 
