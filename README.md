@@ -38,6 +38,7 @@ A supervisor may also do all that a keeper may.
 | keeper | `POST /areas/:area/check-out` | none, or `{}` | Checks the caller out, and nobody else |
 | keeper | `POST /animals/:animal/move` | `to` | Records a move |
 | keeper | `POST /areas/:area/sighting` | `animals`: 1 to 100 names | Says that those animals are there now |
+| keeper | `POST /areas/:area/empty` | none, or `{}` | Says that the caller has searched it, and no animal is there |
 | keeper | `GET /zoo` | | Lists the areas and who's in them, the doors and their grants, and the animals and where they may be |
 | keeper | `GET /alarms` | | Lists each occupied area that a dangerous animal may be in, or can get to now |
 | supervisor | `PUT /areas/:area` | `kind`: den, yard or corridor | Adds or edits an area |
@@ -87,14 +88,37 @@ stands. `GET /zoo` lists each door's `grants`, lowest number first, as `[{"numbe
 areas. Openings, check-ins, marks and `GET /alarms` treat a dangerous animal as being in all of them.
 - Adding, moving or sighting an animal sets its list to that area, and all that open doors join to it.
 - When a door is granted, each animal that may be on either side gains all that open doors now join
-  to that door. Nothing else changes a list, and an area that's on one can't be removed.
+  to that door.
+- Reporting an area empty takes it off every list, with two exceptions, in which the report is still
+  `recorded`. While any door of that area counts as open, no list changes. And an animal that has no
+  other area on its list keeps this one.
+- Nothing else changes a list. An area that's on one can't be removed, and nor can an animal's `area`.
+- An animal's `area` stays even if it comes off its list. The animal has then *left* it, until it's
+  next moved or sighted, even if a grant puts that area back on its list.
 - A hazard has `"unconfirmed": true` if there would be none with each animal where it was last
-  recorded. Go and look. Its `animal_area` is still where that animal was last recorded.
+  recorded, not counting any that have left. So it always has if it names one of those. Go and look.
+  Its `animal_area` is still where that animal was last recorded.
 - A sighting is like a move of each animal that it names, in one entry. If the area or any of the
   animals is unknown, it's refused and none of them changes.
 - In data that was saved before lists were kept, each starts as the animal's area and all that open
   doors join to it. Doors that closed before the upgrade don't count, so check on the animals then.
   Take a backup first, since the earlier build may not start on the data afterwards.
+
+### When to report an area empty
+Use it when you can see that an area is empty, but can't see the animals to sight them. Say the lions
+have gone out and the slide is shut, but Leo is hidden in the yard's bushes. Report the den empty, and
+its hatch can be granted. If you can see an animal, sight it instead.
+1. Shut every door of the area, and report each one closed. Until then, the report changes nothing.
+2. Search all of it. The report is about every animal, harmless or not.
+3. Send `POST /areas/:area/empty`. It checks nobody in or out, and any body but an empty one or `{}`
+   gets 400.
+4. Look at `GET /zoo`. If the area is still on a list, either one of its doors counts as open, or that
+   animal should be there and nowhere else. **It has then been missed, here or in an earlier search,
+   or has got out.** Nothing raises an alarm for that, so raise one yourself, and sight the animal when
+   it's found.
+
+Take a backup before upgrading to this build, since the earlier one may not start on the data
+afterwards.
 
 ### Checking in and out
 Both act only on their sender. A check-out with any body but an empty one or `{}` gets 400. So does a
@@ -107,10 +131,11 @@ any other body. The content type makes no difference to either. Both also get 40
   yard or a corridor, and no other is.
 - **Report the door closed first, and then look and report what you see.** While a door counts as
   open, an animal may be on either side, even one that you've just reported. After the closing it
-  still may, until someone sights or moves it. Name every animal that you see.
-- **A move or a sighting is taken as true when it arrives.** If it's wrong, or the animal has gone
-  through a door since you looked, a door that lets it reach someone may be granted. So look again
-  before you resend one.
+  still may, until someone sights or moves it, or reports one side empty. Name every animal that you
+  see.
+- **A move, a sighting or a report that an area is empty is taken as true when it arrives.** If it's
+  wrong, or an animal has gone through a door since you looked, a door that lets it reach someone may
+  be granted. So look again before you resend one.
 - **If a report fails, send it again.** After a 4xx, a 5xx or no answer, only you know, and doors may
   be granted as if you had never sent it.
 - **An alarm pages nobody.** It names one animal and one area, and is only in its sender's reply and
@@ -121,8 +146,8 @@ any other body. The content type makes no difference to either. Both also get 40
   lets the animal roam further. A way out to an area where you're still checked in is refused.
 - **On a full disk nobody gets a door,** not even a supervisor: a safe opening gets 507. Reports, edits
   and refusals of up to about 1 KB are still saved, until the store's small reserve runs out. A
-  sighting or a closing that's about many animals or long lists is larger, and gets 507. For a minute
-  after any report or edit gets 507, so does every safe opening.
+  sighting, a closing or an empty area that's about many animals or long lists is larger, and gets
+  507. For a minute after any report or edit gets 507, so does every safe opening.
 - **The log holds signed-in requests to change something,** whatever the answer. It doesn't hold reads,
   the body of a malformed request, or a request that couldn't be saved. Nor does it hold what's turned
   away before a route sees it: a missing or wrong token, an unknown route, a path that can't be read,
@@ -130,7 +155,7 @@ any other body. The content type makes no difference to either. Both also get 40
 
 ## Sizes
 These were measured on four cores, with names of 64 bytes. With one animal that may be in 10,000 areas,
-or 10,000 that may each be in 20, every request took under 0.3 s. No area is ever dropped from a list,
+or 10,000 that may each be in 20, every request took under 0.4 s. No area is dropped to save room,
 so beyond those sizes:
 - **`GET /zoo` gets 507** when its reply needs over 256 MiB to build. It answered with a million
   areas on all the lists together, and not with two million. Decisions and `GET /alarms` still work,
@@ -138,8 +163,10 @@ so beyond those sizes:
 - **A closing gets 413, and its door still counts as open,** if it would write over 64 MiB. For each
   animal that it may have shut in somewhere new, it rewrites every area where closings may have left
   that animal. That's 13 MB for 10,000 animals in 20 areas, and too much at just over 100 areas.
+- **Reporting an area empty rewrites as much,** for each animal that a closing left there. It took 1 s
+  for 10,000 animals in 100 areas. Past the store's limits it's refused, and the lists stay as they were.
 
-Sightings shorten the lists, which ends both.
+Sightings shorten the lists, which ends all three.
 
 ## What's proved, and what's only tested
 The proofs hold for any layout and chains of any length. They assume that the store and the server
@@ -160,10 +187,15 @@ These are claims of `decide`, in src/actions.stet. An animal can get to wherever
 - A door joins the areas that a supervisor last gave it.
 - An animal keeps its area until it's moved or sighted, and its mark until a supervisor changes that.
   Only a supervisor adds or removes one.
-- Adding, moving, sighting and grants change lists exactly as "Where an animal may be" says, and no
-  other request changes the list of an animal that stays in the zoo. An area on a list isn't removed.
-- An animal that's in an area on its list still is after any request that doesn't remove it or report
-  it somewhere else. No chain of open doors leads off a list (`stays_on_list`, in src/paths.stet).
+- Adding, moving, sighting, grants and empty areas change lists exactly as "Where an animal may be"
+  says, and no other request changes the list of an animal that stays in the zoo. So reporting one
+  area empty takes no other off any list. An animal's `area`, or one on its list, isn't removed.
+- An animal that's in an area on its list still is after any request that doesn't remove it, report it
+  somewhere else or report that area empty. No chain of open doors leads off a list (`stays_on_list`,
+  in src/paths.stet).
+- No request leaves an animal with an empty list, even a false report.
+- A report that an area is empty is `recorded` exactly when the area exists. An animal has left its
+  `area` just from when such a report takes that off its list, until it's next moved or sighted.
 - People are checked in only by themselves, and stay so until they or a supervisor check them out.
 - A check-in, a move, a sighting, or a supervisor's mark or new animal is always recorded, if it names
   things which exist. A new animal also needs a free name, and room under the limit. Each raises an
@@ -174,14 +206,16 @@ These are claims of `decide`, in src/actions.stet. An animal can get to wherever
   unsafe comes with a hazard whose animal would get to them through that door. Others may be in danger
   too.
 - A hazard is `unconfirmed` exactly when the request would have none if each animal were where it was
-  last recorded. Otherwise its path starts from `animal_area`.
-- A keeper is refused everything but openings, closings, moves, sightings and their own check-ins and
-  check-outs. Nobody is refused those for their role, nor a supervisor anything.
+  last recorded, not counting any that have left. Otherwise its animal hasn't left, and its path starts
+  from `animal_area`.
+- A keeper is refused everything but openings, closings, moves, sightings, empty areas and their own
+  check-ins and check-outs. Nobody is refused those for their role, nor a supervisor anything.
 - A refused request changes nothing in the zoo.
 
 The list behind `GET /alarms` is proved to have exactly the occupied areas that a dangerous animal
-can get to, each with a true hazard, which is unconfirmed just if none can from its recorded area. The
-function behind `may_be_in` is proved to give exactly the areas on the animal's list.
+can get to, each with a true hazard, which is unconfirmed just if none can from a recorded area that
+it hasn't left. The function behind `may_be_in` is proved to give exactly the areas on the animal's
+list.
 
 ### Proved of every saved change
 These cover every route, including one that's added later (src/state.stet and src/main.stet).
@@ -218,10 +252,12 @@ The last three are also checked at run time, on every change.
 - That each route reads its request rightly and submits it, that the change's caller is the person
   who sent it, that a reply shows the entry with the right status, and what `GET /zoo` and `GET /log`
   show.
-- Which bodies and queries a check-in, a check-out, a closing or a sighting is refused for. The proofs
-  begin once a request has been read.
-- That `may_be_in` is sorted, and that lists survive a restart.
+- Which bodies and queries a check-in, a check-out, a closing, a sighting or an empty area is refused
+  for. The proofs begin once a request has been read.
+- That `may_be_in` is sorted, and that lists, and which animals have left, survive a restart.
 - Which animal a hazard names, where several would do.
+- That data from before areas were reported empty opens with the same lists and log
+  (test/before-empty).
 - That data from before lists were kept still opens, with its log unchanged (test/before-lists).
 - That data from before grants were kept still opens, with its log unchanged and grant 0 on each open
   door. test/before-grants has some, which the earlier build wrote.
