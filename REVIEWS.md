@@ -1,0 +1,52 @@
+# Reviews
+
+## 2027-01-06, of 199c5fc: no bug found
+
+### What was tried
+All on the built server, except the full disk, which was simulated.
+- **Rules.** 40,000 random requests of every kind, with 177 kills, against a model written for this
+  review. Every decision, list and alarm agreed with it, and the log held every reply.
+- **Input.** Strangers, wrong roles, and odd bodies, paths, queries, headers, keys and people's names.
+- **Callers at once.** Eight copies of a report under one key, 100 times. Two reports of empty areas
+  against three openings, 400 times. Ten kills under load lost none of 5,592 answered requests.
+- **Data.** A second server on the same folder doesn't start. With each file cut short, damaged or
+  removed, the server either had its whole log or didn't start. All three sets of old data open with
+  their logs unchanged.
+- **Sizes.** With 10,000 animals in 20 areas each, the requests that were timed took under 0.3 s.
+  Openings, check-ins and `GET /alarms` still worked with three million areas on all the lists.
+- **A full disk,** with retries, races and restarts, and too little memory.
+
+### Gaps for the owner to decide
+Each was seen, and could hurt someone. Worst first. The zoo is that of the ticket's cases: `slide` joins
+den and yard, `gate` yard and hall, and `hatch` den and hall. Leo is in the den. Ann has checked in to
+the hall, and has been granted the slide and closed it.
+
+1. **A lion that's found nowhere raises no alarm** (NOTES.md's first question). Ann misses Leo in the
+   den and reports it empty, and then truly reports the yard empty. The service has now been told that
+   he's in neither place that he could be. Yet both reports are `recorded`, `GET /alarms` is empty, the
+   hatch is granted, and her check-in to the den is `recorded`. His list is `["yard"]`, so only the area
+   that was searched last is guarded. Should the second report be an alarm, and should the den count
+   again?
+2. **A report that's out of date clears an area.** Ann finds the den empty. Before she reports it, Bob
+   is granted the slide and closes it, and Leo goes in. Her report is `recorded`, the hatch is granted,
+   and her check-in to the den is `recorded`. README.md warns of this, but nothing in her reply shows
+   that a door has been open since she looked. You accepted it for sightings. Is it right here too?
+3. **A report that did nothing looks like one that worked** (NOTES.md's second question). While Bob
+   still holds a grant of the slide, Ann reports the den empty: `recorded`, and Leo's list is still
+   `["den", "yard"]`. Doors stay refused, which is safe, but neither her reply nor the log says that the
+   report was set aside, and she has to send it again after his closing.
+4. **An animal that's named in the query is ignored.** `POST /areas/den/empty?animals=nala`, meant as
+   "Nala isn't here", is `recorded`. It takes the den off Leo's list, and the hatch is granted. The same
+   in the body gets 400, as does another `person` in a check-in's query.
+5. **The pause after a 507 misses an opening that's already under way.** With 16 to 28 KB of disk free,
+   a sighting of 100 animals with 64-byte names and an opening were sent together, twice. The second
+   sighting got 507, and the grant arrived 5 ms later. The two overlapped, so this isn't counted as
+   breaking NOTES.md's rule 9. Short of a restart, no opening that was sent after a 507 was granted.
+6. **A closing can fail sooner than README.md suggests.** On a full disk, ten wolves and Leo were
+   enough for it to get 507. With 10,000 animals, the closing that left them in 19 areas got 500 under
+   `STET_MEMORY=128M`, and in 45 areas under 256M. With no such limit it got 413 at just over 100, as
+   README.md says.
+
+These gaps, which earlier tickets settled, are as README.md describes them. Each ended in a grant that
+could let Leo reach someone: a sighting refused for one misspelled name, a new check-in under an old
+key, a check-in with the body `person=bob`, and an opening by a keeper who hadn't checked in.
