@@ -170,37 +170,44 @@ Sightings shorten the lists, which ends all three.
 
 ## What's proved, and what's only tested
 The proofs hold for any layout and chains of any length. They assume that the store and the server
-library work as documented. They're about the zoo as it's recorded, so a report that's turned away or
-can't be saved protects nobody.
+library work as documented. They're about the zoo as it's recorded, so they protect nobody from a
+report that's wrong, out of date, turned away or not saved.
 
 ### Proved of each decision
-These are claims of `decide`, in src/actions.stet. An animal can get to wherever is on its list.
+These are claims of `decide`, in src/actions.stet. So "always" and "exactly" leave out a request that's
+malformed, has a bad key or can't be saved, and a retry that gets its first answer. An animal counts as
+able to get to every area on its list.
 - No request puts anyone within a dangerous animal's reach without raising an alarm, and an opening
   never does at all.
 - An opening is granted exactly when the door exists, and it isn't so that a dangerous animal can get
   to one side of it while the other side leads to a person.
 - A grant stands until a closing of that door names it, or its holder is granted that door again.
   While any stands, the door counts as open, between the same areas.
-- A door only opens by a grant. A new grant has the number that it's decided under, and is its
-  holder's only one of that door.
+- A door only opens by a grant. A new grant has its entry's number, and is its holder's only one of
+  that door.
 - A closing is recorded exactly when it names a standing grant of that door, which then ends.
 - A door joins the areas that a supervisor last gave it.
 - An animal keeps its area until it's moved or sighted, and its mark until a supervisor changes that.
   Only a supervisor adds or removes one.
-- Adding, moving, sighting, grants and empty areas change lists exactly as "Where an animal may be"
-  says, and no other request changes the list of an animal that stays in the zoo. So reporting one
-  area empty takes no other off any list. An animal's `area`, or one on its list, isn't removed.
-- An animal that's in an area on its list still is after any request that doesn't remove it, report it
-  somewhere else or report that area empty. No chain of open doors leads off a list (`stays_on_list`,
-  in src/paths.stet).
-- No request leaves an animal with an empty list, even a false report.
-- A report that an area is empty is `recorded` exactly when the area exists. An animal has left its
-  `area` just from when such a report takes that off its list, until it's next moved or sighted.
+- Adding, moving or sighting an animal sets its list, and a grant lengthens lists, exactly as "Where an
+  animal may be" says.
+- Reporting an area empty takes it off each list that has another area, unless one of its doors counts
+  as open. It takes no other area off any list. It's `recorded` whenever the area exists, even if it
+  changes nothing.
+- No other request changes the list of an animal that stays in the zoo.
+- An animal can't walk off its list by any chain of open doors (`stays_on_list`, in src/paths.stet).
+- No request leaves an animal with an empty list. After a wrong report, though, the animal may be in
+  none of the areas that are left.
+- Removing an area is refused if it's an animal's `area`, or is on its list.
+- An animal counts as having left its `area` from when a report that it's empty takes it off the list,
+  until the animal is next moved or sighted, and at no other time.
 - People are checked in only by themselves, and stay so until they or a supervisor check them out.
 - A check-in, a move, a sighting, or a supervisor's mark or new animal is always recorded, if it names
-  things which exist. A new animal also needs a free name, and room under the limit. Each raises an
-  alarm exactly when that person can be reached by a dangerous animal, or an animal that it names is
-  dangerous and can reach someone. A person's own check-out is always recorded too.
+  things which exist. A new animal also needs a free name, and room under the limit. A person's own
+  check-out is always recorded, if they're checked in there.
+- A check-in is an alarm exactly when a dangerous animal can get to that area. It says nothing of other
+  areas where that person is still checked in. A move, a sighting, a mark or a new animal is an alarm
+  exactly when an animal that it names is dangerous and can get to someone.
 - A hazard is true. Its `animal` is dangerous and was last recorded in `animal_area`, and its `people`
   are all who are in `area`. In an alarm, the animal can get to them now. A door that's refused as
   unsafe comes with a hazard whose animal would get to them through that door. Others may be in danger
@@ -208,14 +215,13 @@ These are claims of `decide`, in src/actions.stet. An animal can get to wherever
 - A hazard is `unconfirmed` exactly when the request would have none if each animal were where it was
   last recorded, not counting any that have left. Otherwise its animal hasn't left, and its path starts
   from `animal_area`.
-- A keeper is refused everything but openings, closings, moves, sightings, empty areas and their own
-  check-ins and check-outs. Nobody is refused those for their role, nor a supervisor anything.
+- A keeper may only open and close doors, report moves, sightings and empty areas, and check themselves
+  in and out. A supervisor is never refused for their role, and nor is a keeper who asks for those.
 - A refused request changes nothing in the zoo.
 
 The list behind `GET /alarms` is proved to have exactly the occupied areas that a dangerous animal
-can get to, each with a true hazard, which is unconfirmed just if none can from a recorded area that
-it hasn't left. The function behind `may_be_in` is proved to give exactly the areas on the animal's
-list.
+can get to. Each has a true hazard, which is `unconfirmed` by the rule above. The function behind
+`may_be_in` is proved to give exactly the areas on the animal's list.
 
 ### Proved of every saved change
 These cover every route, including one that's added later (src/state.stet and src/main.stet).
@@ -223,8 +229,8 @@ These cover every route, including one that's added later (src/state.stet and sr
   the request. `decide` is given the zoo as it stands in the change, with the change's caller and
   role and the next entry's number. The log gets that very request, caller and decision, under that
   number. No module but src/actions.stet may call the methods that edit the zoo.
-- `submit` also sends to the log each request that's repeated, or that it turns away for any reason
-  but a fault of the server.
+- `submit` also sends to the log each request that's repeated, or that it turns away with a 4xx. One
+  that gets a 5xx, as on a full disk, may not be logged.
 - No change puts anyone in danger, unless its entry is an alarm with a true hazard.
 - Starting from a new zoo, each door's grants stay in the order of their numbers, and none has the
   number of an entry that's still to come. So a late closing can't end a newer grant.
@@ -237,7 +243,8 @@ The last three are also checked at run time, on every change.
 
 ### Proved of access
 - Every route that `add_routes` adds needs a token.
-- Whoever signs in gets their token's name, and the role of the list that it's in.
+- Whoever signs in gets the name of a token that was verified, and the role of the list that it's in.
+  That it's the token which they sent is only tested.
 - Outside src/state.stet, the compiler only lets the log's entries be read for a caller whose rank
   the server library has checked. That only supervisors have that rank is only tested.
 
@@ -263,7 +270,7 @@ The last three are also checked at run time, on every change.
   door. test/before-grants has some, which the earlier build wrote.
 - Retries, and that an opening is never answered from an earlier one.
 - That valid edits of the layout, an animal's removal and checking someone else out are accepted and
-  take effect, and that an area in use can't be removed.
+  take effect, and that an area with a door can't be removed.
 - That no reply to a keeper gives away what someone else was refused.
 - The size limits, at which test/largest.stet and test/herd.stet run the built server. The
   times and limits under "Sizes" were measured by hand.
