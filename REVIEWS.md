@@ -50,3 +50,20 @@ the hall, and has been granted the slide and closed it.
 These gaps, which earlier tickets settled, are as README.md describes them. Each ended in a grant that
 could let Leo reach someone: a sighting refused for one misspelled name, a new check-in under an old
 key, a check-in with the body `person=bob`, and an opening by a keeper who hadn't checked in.
+
+## 2027-01-06, of a51fb4f: a second look
+
+### What was tried
+All on the built server, and where the review above didn't look.
+- **HTTP.** Chunked and cut-off bodies, pipelined requests from different callers, HTTP/1.0, half-closed
+  connections, byte order marks, lone surrogates and huge numbers.
+- **Retries.** Two people with one key, the largest sighting, and a token or a role that changes between tries.
+- **Load at the largest sizes.** Up to 54 callers against 10,000 animals in 20 areas, and 900 check-ins at
+  once among 10,000 areas, which took 37 s in all. Every write was answered and logged. Also 2,000 keepers
+  in one area, and one lion let through 9,999 doors in turn, with no opening or closing over 0.1 s.
+- **A long log.** A million keyed check-ins under `STET_MEMORY=128M`. It restarted in 0.1 s, every entry was
+  there, and a retry of the first request still got its answer.
+- **Data in use.** With its folder removed, moved, replaced, overwritten or relinked, the server answered 503
+  and accepted nothing. Twelve copies that were taken under load all opened.
+- **Signals and failing writes.** SIGTERM, SIGINT, SIGHUP and a 35 s freeze under load lost none of 19,193
+  accepted requests. After a check-in got 507 from a real limit on file size, grants paused for the minute.
