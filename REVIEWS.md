@@ -51,7 +51,7 @@ These gaps, which earlier tickets settled, are as README.md describes them. Each
 could let Leo reach someone: a sighting refused for one misspelled name, a new check-in under an old
 key, a check-in with the body `person=bob`, and an opening by a keeper who hadn't checked in.
 
-## 2027-01-06, of a51fb4f: a second look
+## 2027-01-06, of a51fb4f: no bug found on a second look
 
 ### What was tried
 All on the built server, and where the review above didn't look.
@@ -67,3 +67,34 @@ All on the built server, and where the review above didn't look.
   and accepted nothing. Twelve copies that were taken under load all opened.
 - **Signals and failing writes.** SIGTERM, SIGINT, SIGHUP and a 35 s freeze under load lost none of 19,193
   accepted requests. After a check-in got 507 from a real limit on file size, grants paused for the minute.
+- **Upgrades.** 42 random histories, taken through the three earlier builds in every combination, with kills
+  at startup. Each log and zoo carried over, and 14,163 retries got their first answers. On today's data, an
+  earlier build either didn't start or showed the right list, and left the zoo and the log as they were.
+
+Not tried: a change of the clock, a key that's a day old, or a disk that's really full.
+
+### More gaps for the owner to decide
+Each was seen. Worst first. The zoo is that of the ticket's cases, fresh each time.
+
+1. **A late check-out cancels a newer check-in.** Ann leaves the yard, and her check-out stalls on the
+   network for 20 s. She turns back and checks in again, under a new key: `recorded`. Then the check-out
+   arrives. Bob is granted the slide with Ann in the yard, and `GET /alarms` is empty. Her reports were all
+   true when sent, and she retried none. README.md says that the proofs don't cover late reports, but its
+   warning to keepers leaves out check-outs. Should a check-out name its check-in, as a closing does its grant?
+2. **After a backup is restored, an old grant's number can end someone else's.** Back up at entry 7. Ann is
+   granted the gate (8). Restore. Bob is granted the gate (8 again), and Cat checks in to the hall. Ann's
+   closing with grant 8 is `recorded`, and the slide is granted while Bob has the gate open. README.md says
+   to take backups, but not what keepers must do after a restore.
+3. **A refused report stays refused under its key.** Ann checks in to a new `pen` before Sue has added it:
+   `no_such_area`. Sue adds it, with a door to the den. Ann resends with the same key, and is again told
+   `no_such_area`. Bob is granted that door. README.md says to resend after a 4xx, and to keep the key for
+   retries. Should it say that a refusal needs a new key?
+4. **A check-in for someone else acts on its sender if the body isn't plain JSON.** Ann posts
+   `{"person":"bob"}` to the yard's check-in, gzipped with `Content-Encoding: gzip`, or in UTF-16, or with a
+   trailing comma. Each is `recorded`, and checks in Ann. Once she checks out, the slide is granted. You
+   settled that other bodies are ignored. Does that go for a JSON object in another encoding?
+5. **Not every report that gets 507 starts the pause,** though README.md says that any does. While writes
+   fail, Ann retries a check-in that was saved earlier, and gets 507 in place of her first answer. Writes work
+   again, and 3 s later Bob is granted the slide. The same goes for a malformed report, or one with a reused
+   key. This isn't counted as a bug, since none of the three would have changed the zoo, and the ticket says
+   to keep the pause as it's built. Should README.md's sentence be narrowed?
