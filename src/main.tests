@@ -1084,6 +1084,24 @@ test "data from before areas were reported empty opens with the same lists and t
   })
 }
 
+// The server wrote this folder before an animal could be missing, or a check-in had a number. After
+// `build_zoo_with_hatch`, Ann checked in to the yard. Bo checked in to the hall, checked out and
+// reported the den empty. Sue and then Cat checked in to the den, which raised two alarms.
+const data_before_missing = embed "../test/before-missing/data/"
+const log_before_missing: Str = embed "../test/before-missing/log.json"
+
+test "data from before animals went missing opens with the same people and the same log" {
+  scenarios.run(main, autostart: false, settings: token_settings(), () => {
+    for (name, bytes) in data_before_missing { write_file("data/{name}", bytes) }
+    start([])
+    (ann, sue) = (signed_in("ann"), signed_in("sue"))
+    expect sue.get("/log").body == log_before_missing
+    zoo = ann.get("/zoo")
+    expect zoo.json_at("areas.0.people") == `["sue","cat"]`
+    expect zoo.json_at("areas.2.people") == `["ann"]`
+  })
+}
+
 test "a malformed request is logged too" {
   with_server(() => {
     build_zoo()

@@ -1,0 +1,2 @@
+
+1112107604 7928 23 2 5941
