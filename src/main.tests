@@ -1084,6 +1084,38 @@ test "data from before areas were reported empty opens with the same lists and t
   })
 }
 
+fn expect_missing_alarm(reply: Reply, animal: Str) {
+  expect outcome(reply) == "200 alarm"
+  expect reply.json_at("decision")
+    == json.object().put("outcome", "alarm").put("missing", animal).finish()
+}
+
+test "a lion that's found nowhere raises an alarm, and no keeper gets a door until he's seen" {
+  with_server(() => {
+    build_zoo_with_hatch()
+    (ann, bo, sue) = (signed_in("ann"), signed_in("bo"), signed_in("sue"))
+    _ = ann.post("/areas/hall/check-in", "")
+    cycle(ann, "slide")
+    expect outcome(report_empty(ann, "den")) == "200 recorded"
+    expect_missing_alarm(report_empty(ann, "yard"), "leo")
+    for _ in 0..2 {
+      expect ann.get("/zoo").json_at("animals.0.missing") == "true"
+      expect whereabouts_of() == `den ["yard"]`
+      expect ann.get("/alarms").body == `{"alarms":[],"missing":["leo"]}`
+      start([])
+    }
+
+    expect outcome(bo.post("/doors/hatch/open", "")) == "409 animal_missing"
+    for person in [bo, sue] {
+      expect outcome(person.post("/doors/gate/open", "")) == "409 unsafe"
+    }
+
+    expect outcome(sight(ann, "den", ["leo"])) == "200 recorded"
+    expect ann.get("/alarms").body == `{"alarms":[],"missing":[]}`
+    _ = be_granted(bo, "gate")
+  })
+}
+
 // The server wrote this folder before an animal could be missing, or a check-in had a number. After
 // `build_zoo_with_hatch`, Ann checked in to the yard. Bo checked in to the hall, checked out and
 // reported the den empty. Sue and then Cat checked in to the den, which raised two alarms.
