@@ -1116,6 +1116,81 @@ test "a lion that's found nowhere raises an alarm, and no keeper gets a door unt
   })
 }
 
+type AreaName = den | hall | yard
+type AnimalName = kai | leo
+
+type SearchStep =
+  | search(AreaName)
+  | pass_through(Person, DoorName)
+  | see(AnimalName, AreaName)
+  | mark(AnimalName, is_dangerous: Bool)
+  | lose_power
+
+// The animals with nowhere but this area on their lists.
+fn only_in(area: AreaName) -> List<AnimalName> {
+  zoo = signed_in("ann").get("/zoo")
+  AnimalName.all.filter(animal => zoo.json_at("animals.{Int(animal)}.may_be_in") == "[\"{area}\"]")
+}
+
+// Nobody is checked in, so there's never a hazard, and every door would be safe.
+test "whatever arrives, an animal that's found nowhere is missing until it's seen" (
+  steps: [SearchStep; 16],
+) {
+  set_time_limit(120s)
+  with_server(() => {
+    build_zoo()
+    (ann, sue) = (signed_in("ann"), signed_in("sue"))
+    _ = sue.post("/animals", `{"name":"kai","area":"yard","dangerous":true}`)
+    var missing = Set<AnimalName>(), dangerous = Set.of(AnimalName.all)
+    for step in steps {
+      match step {
+        :search(area) => {
+          found_nowhere = only_in(area)
+          missing.extend(found_nowhere)
+          reply = report_empty(ann, area.name)
+          expect_alarm_for_first(reply, found_nowhere.filter(animal => dangerous.has(animal)))
+        }
+        :pass_through(person, door) => if person is :sue or not missing.has_any(dangerous) {
+          cycle(signed_in(person.name), door.name)
+        } else {
+          reply = signed_in(person.name).post("/doors/{door}/open", "")
+          expect outcome(reply) == "409 animal_missing"
+        }
+        :see(animal, area) => {
+          expect outcome(sight(ann, area.name, [animal.name])) == "200 recorded"
+          missing.retain(other => other != animal)
+        }
+        :mark(animal, is_dangerous) => {
+          body = json.object().put("dangerous", is_dangerous).finish()
+          reply = sue.post("/animals/{animal}/mark", body)
+          expect_alarm_for_first(reply, [animal].filter(it => is_dangerous and missing.has(it)))
+          if is_dangerous { dangerous.add(animal) } else { dangerous.retain(it => it != animal) }
+        }
+        :lose_power => {
+          power_loss()
+          start([])
+        }
+      }
+    }
+
+    (zoo, alarms) = (ann.get("/zoo"), ann.get("/alarms"))
+    for i, animal in AnimalName.all {
+      expect zoo.json_at("animals.{i}.missing") == "{missing.has(animal)}"
+    }
+
+    named = AnimalName.all.filter(animal => missing.has(animal) and dangerous.has(animal))
+    expect alarms.json_at("missing") == json.encode(named.map(animal => "{animal}"))
+  })
+}
+
+// The reply is an alarm for the first of these animals, or if there are none, is recorded.
+fn expect_alarm_for_first(reply: Reply, animals: [AnimalName]) {
+  match animals.first() {
+    some(animal) => expect_missing_alarm(reply, animal.name)
+    none => expect outcome(reply) == "200 recorded"
+  }
+}
+
 // The server wrote this folder before an animal could be missing, or a check-in had a number. After
 // `build_zoo_with_hatch`, Ann checked in to the yard. Bo checked in to the hall, checked out and
 // reported the den empty. Sue and then Cat checked in to the den, which raised two alarms.
