@@ -1,10 +1,6 @@
 # Notes
 
 ## Open questions about the spec
-- **What should happen when the only area on an animal's list is reported empty?** The ticket would
-  leave the list empty, and then no door would be refused for that animal, against rules 7 and 11.
-  So the report is `recorded`, but that animal keeps the area. It has been missed or has got out, and
-  nothing tells the keeper so but `GET /zoo`. Should that be a refusal, or an alarm of its own?
 - **What should happen when an area is reported empty while one of its doors counts as open?** The
   ticket would take it off every list, though an animal could walk straight in, against rules 1, 4
   and 11. So the report is `recorded`, but changes no list. Should it be refused instead?
@@ -33,6 +29,8 @@
 11. If animals only pass through doors that count as open, and reports of where they are and aren't
     are true, every animal is in an area on its list, across restarts too.
 12. Reporting one area empty takes no other area off any list, and what it changed survives a restart.
+13. No keeper is granted a door while a dangerous animal is missing, and `GET /alarms` names it,
+    across restarts too.
 
 ## Other rules
 - Checking in to one area doesn't check a person out of another. They count as being in both.
@@ -54,6 +52,7 @@
 - An unconfirmed alarm for a mark names the animal that was marked.
 - A sighting with a name that no animal could have, such as `Leo`, is malformed.
 - A keeper sees the number of their own entry, and so can tell how many requests have been made.
+- Each report that finds a dangerous animal nowhere is an alarm, even if it was missing already.
 - An alarm leaves `GET /alarms` as soon as the danger ends.
 - An open door can't be edited or removed, and nor can an area be removed while it has a door or a
   person, or is an animal's `area` or on its list.

@@ -6,6 +6,7 @@ import ./paths {
   adds_no_danger, is_a_threat, is_checked_in, is_real, is_threatened, is_through, is_unsafe,
   may_be_in, stands,
 }
+import ./whereabouts
 import ./zoo { Animal, Door, Grant, Kind, Name, Reason, Zoo }
 
 pub type Action =
@@ -48,7 +49,9 @@ pub data CloseDoor { door: Name, grant: Int? = none }
 pub type Decision = granted | recorded | alarm(Alarm) | refused(Refused) | repeated
 pub Decision is Json { tag = :member("outcome") }
 
-pub data Alarm { hazard: Hazard }
+// It has either a hazard, or the name of a dangerous animal that's missing.
+pub data Alarm { hazard: Hazard? = none, missing: Text? = none }
+
 pub data Refused { reason: Reason, hazard: Hazard? = none }
 
 fn Action.is_for_supervisors(self) -> Bool {
@@ -73,13 +76,15 @@ spec fn Action.area_of(self, name: Str) -> Text? {
 // Decides a request, and changes the zoo to match. `number` is the one that its entry will have.
 pub fn decide(edit zoo: Zoo, number: Int, person: Str, role: Role, action: Action) -> Decision {
   // The harm itself: whatever is asked, nobody is put in danger without an alarm.
-  claim result is :alarm(_) or paths.puts_nobody_in_danger(old zoo, zoo)
+  claim result is :alarm(Alarm { hazard: some(_), .. }) or paths.puts_nobody_in_danger(old zoo, zoo)
 
-  // An opening is granted exactly when it's safe, and the door then counts as open.
+  // An opening is granted exactly when it's safe, unless it's a keeper's while a dangerous animal
+  // is missing. The door then counts as open.
   claim (result is :granted)
     == (action is :open_door(asked)
       and (old zoo).doors.row(asked.door) is some(door)
-      and not is_unsafe(old zoo, door))
+      and not is_unsafe(old zoo, door)
+      and (role is :supervisor or not paths.has_danger_missing(old zoo)))
 
   claim if action is :open_door(asked) {
     if result is :granted {
@@ -217,11 +222,17 @@ pub fn decide(edit zoo: Zoo, number: Int, person: Str, role: Role, action: Actio
       and role is :supervisor
       and (old zoo).animals.row(marked.animal) is some(animal) {
     zoo.animals.row(marked.animal) == Animal { ..animal, is_dangerous: marked.dangerous }
-      and (result is :alarm(_)) == is_a_threat(zoo, marked.animal)
+      and if is_a_threat(zoo, marked.animal) {
+        result is :alarm(Alarm { hazard: some(_), .. })
+      } else if marked.dangerous and animal.is_missing {
+        result is :alarm(Alarm { missing: some(name), .. }) and name == marked.animal
+      } else {
+        result is :recorded
+      }
   }
 
   // An alarm's hazard is true, and is about the person or the animal's area in the report.
-  claim if result is :alarm(Alarm { hazard }) {
+  claim if result is :alarm(Alarm { hazard: some(hazard), .. }) {
     is_real(zoo, hazard) and match action {
       :check_in(place) => hazard.area == place.area and hazard.people.has(person)
       :add_animal(added) => hazard.animal_area == added.area
@@ -232,11 +243,28 @@ pub fn decide(edit zoo: Zoo, number: Int, person: Str, role: Role, action: Actio
     }
   }
 
-  // A door that's refused always comes with a hazard, which opening it would make true.
+  // An alarm has a hazard, or else names a dangerous animal that's missing. Only an empty area or a
+  // mark gives the second kind.
+  claim if result is :alarm(alarm) {
+    if alarm.missing is some(name) {
+      alarm.hazard is none
+        and paths.is_dangerous(zoo, name)
+        and paths.is_missing(zoo, name)
+        and action is :report_empty(_) | :mark_animal(_)
+    } else {
+      alarm.hazard is not none
+    }
+  }
+
+  // A door that's unsafe is refused with a hazard, which opening it would make true.
   claim if action is :open_door(asked)
       and (old zoo).doors.row(asked.door) is some(door)
       and result is :refused(refused) {
-    refused.reason is :unsafe and refused.hazard is some(hazard) and is_through(zoo, door, hazard)
+    if is_unsafe(old zoo, door) {
+      refused.reason is :unsafe and refused.hazard is some(hazard) and is_through(zoo, door, hazard)
+    } else {
+      refused.reason is :animal_missing and refused.hazard is none
+    }
   }
 
   // A hazard is unconfirmed exactly when there would be none if each animal were where it was last
@@ -247,7 +275,7 @@ pub fn decide(edit zoo: Zoo, number: Int, person: Str, role: Role, action: Actio
     hazard.unconfirmed == not paths.is_surely_unsafe(zoo, door)
   }
 
-  claim if result is :alarm(Alarm { hazard }) {
+  claim if result is :alarm(Alarm { hazard: some(hazard), .. }) {
     hazard.unconfirmed
       == if action is :check_in(place) {
         not paths.is_surely_threatened(zoo, place.area)
@@ -264,7 +292,7 @@ pub fn decide(edit zoo: Zoo, number: Int, person: Str, role: Role, action: Actio
         == ((action.area_of(name) is none or result is :refused(_))
           and (was.has_left
             or (action is :report_empty(searched)
-              and result is :recorded
+              and result is not :refused(_)
               and searched.area == was.area
               and paths.is_ruled_out(old zoo, name, was.area))))
     }
@@ -286,7 +314,7 @@ pub fn decide(edit zoo: Zoo, number: Int, person: Str, role: Role, action: Actio
 
   claim if action is :report_empty(searched) {
     if (old zoo).areas.has(searched.area) {
-      result is :recorded and paths.clears(old zoo, zoo, searched.area)
+      result is :recorded | :alarm(_) and paths.clears(old zoo, zoo, searched.area)
     } else {
       result is :refused(Refused { reason: :no_such_area, .. })
     }
@@ -388,7 +416,7 @@ pub fn decide(edit zoo: Zoo, number: Int, person: Str, role: Role, action: Actio
     return :refused(Refused { reason: :supervisors_only })
   }
 
-  decision = carry_out(edit zoo, number, person, action) catch failure {
+  decision = carry_out(edit zoo, number, person, role, action) catch failure {
     return :refused(match failure {
       Reason(reason) => Refused { reason }
       Hazard(hazard) => Refused { reason: :unsafe, hazard }
@@ -403,14 +431,14 @@ pub fn decide(edit zoo: Zoo, number: Int, person: Str, role: Role, action: Actio
   decision
 }
 
-fn carry_out(edit zoo: Zoo, number: Int, person: Str, action: Action) -> Decision {
+fn carry_out(edit zoo: Zoo, number: Int, person: Str, role: Role, action: Action) -> Decision {
   match action {
     :set_area(SetArea { area, kind }) => zoo.set_area(area, kind)
     :remove_area(OfArea { area }) => zoo.remove_area(area)
     :set_door(SetDoor { door, from, to }) => zoo.set_door(door, from, to)
     :remove_door(OfDoor { door }) => zoo.remove_door(door)
     :open_door(OfDoor { door }) => {
-      zoo.open_door(door, number, person)
+      zoo.open_door(door, number, person, role)
       return :granted
     }
     :close_door(CloseDoor { door, grant }) => zoo.close_door(door, grant else fail Reason.malformed)
@@ -426,7 +454,9 @@ fn carry_out(edit zoo: Zoo, number: Int, person: Str, action: Action) -> Decisio
     :unreadable(_) => fail Reason.malformed
   }
 
-  if hazard_revealed(zoo, action) is some(hazard) { :alarm(Alarm { hazard }) } else { :recorded }
+  if hazard_revealed(zoo, action) is some(hazard) { return :alarm(Alarm { hazard }) }
+  if missing_revealed(zoo, action) is some(missing) { return :alarm(Alarm { missing }) }
+  :recorded
 }
 
 // The hazard that the person or the animal in a report is part of, once it has been recorded.
@@ -443,6 +473,22 @@ fn hazard_revealed(zoo: Zoo, action: Action) -> Hazard? {
     :sight_animals(seen) => {
       name = try seen.animals.first_where(it => zoo.animals.get(it)?.is_dangerous == true)
       interlock.hazard_from(zoo, name)
+    }
+    else => none
+  }
+}
+
+// The first dangerous, missing animal that a report is about, once it has been recorded.
+fn missing_revealed(zoo: Zoo, action: Action) -> Text? {
+  match action {
+    // Only the animals that it found nowhere still have that area.
+    :report_empty(searched) if interlock.neighbors(zoo, searched.area).is_empty() => {
+      whereabouts.dangerous_and_missing(zoo)
+        .first_where(name => whereabouts.starts(zoo, name).has(searched.area))
+    }
+    :mark_animal(marked) => {
+      animal = try zoo.animals.get(marked.animal)
+      if animal.is_dangerous and animal.is_missing { marked.animal } else { none }
     }
     else => none
   }

@@ -10,6 +10,7 @@ type Keeper = Int where 0 <= it < 2
 const ends: List<(Int, Int)> = [(0, 1), (1, 2), (3, 2), (3, 4), (4, 0), (1, 3), (1, 0)]
 
 // A closing names the number of a keeper's latest grant of that gate, which may have ended already.
+// Keeper 0 is a supervisor too.
 type Step =
   | open(Keeper, Gate)
   | close(Keeper, Gate)
@@ -24,6 +25,7 @@ data Model {
   granted: List<(Int, Int)> = [],  // each is a keeper and a gate
   beast_at: List<Int> = [0, 2],
   has_left: List<Bool> = [false, false],  // whether that place has come off its list since
+  is_missing: List<Bool> = [false, false],
   may_be_in: List<Set<Int>> = [Set.of([0]), Set.of([2])],
   dangerous: List<Bool> = [true, false],
   present: List<(Int, Int)> = [],  // each is a keeper and a place
@@ -70,6 +72,10 @@ fn Model.dangers(self) -> Set<(Int, Int)> {
   found
 }
 
+fn Model.missing_dangers(self) -> List<Int> {
+  [0, 1].filter(beast => @dangerous[beast] and @is_missing[beast])
+}
+
 fn Model.is_unsafe(self, a: Int, b: Int) -> Bool {
   (@is_threatened(a) and @leads_to_keeper(b)) or (@is_threatened(b) and @leads_to_keeper(a))
 }
@@ -95,6 +101,7 @@ fn Model.place(edit self, beasts: [Int], place: Int) -> Text {
   for beast in beasts {
     @beast_at[beast] = place
     @has_left[beast] = false
+    @is_missing[beast] = false
     @may_be_in[beast] = @joined_to(place)
   }
 
@@ -110,6 +117,7 @@ fn Model.apply(edit self, step: Step) -> Text {
         return "refused {@certainty(model => model.is_unsafe(a, b))}"
       }
 
+      if keeper != 0 and not @missing_dangers().is_empty() { return "refused" }
       @granted.push((keeper, gate))
       joined = @joined_to(a)
       for edit places in @may_be_in {
@@ -135,6 +143,9 @@ fn Model.apply(edit self, step: Step) -> Text {
     :move(beast, place) => @place([beast], place)
     :sight(beast, other, place) => @place([beast, other], place)
     :search(place) => {
+      found_nowhere = [0, 1].filter(beast => @may_be_in[beast].all(other => other == place))
+      for beast in found_nowhere { @is_missing[beast] = true }
+
       // Rules 7 and 11 in NOTES.md: no list is left empty, and no open door leads off one.
       for beast in 0..2 {
         others = @may_be_in[beast].keys().filter(other => other != place)
@@ -143,11 +154,17 @@ fn Model.apply(edit self, step: Step) -> Text {
         if @beast_at[beast] == place { @has_left[beast] = true }
       }
 
-      "recorded"
+      first = found_nowhere.first_where(beast => @dangerous[beast]) else return "recorded"
+      "alarm for b{first}"
     }
     :mark(beast, is_dangerous) => {
       @dangerous[beast] = is_dangerous
-      @report_on([beast])
+      outcome = @report_on([beast])
+      if outcome == "recorded" and @missing_dangers().has(beast) {
+        "alarm for b{beast}"
+      } else {
+        outcome
+      }
     }
   }
 }
@@ -188,13 +205,16 @@ fn take_step(edit zoo: Zoo, edit latest: Map<(Int, Int), Int>, number: Int, step
     "sue"
   }
 
-  match decide(edit zoo, number, person, :supervisor, action) {
+  role: Role = if person == "k1" { :keeper } else { :supervisor }
+  match decide(edit zoo, number, person, role, action) {
     :granted => {
       if step is :open(keeper, gate) { latest[(keeper, gate)] = number }
       "granted"
     }
     :recorded => "recorded"
-    :alarm(Alarm { hazard }) => "alarm {certainty_of(hazard)}"
+    :alarm(Alarm { hazard: some(hazard), missing: none }) => "alarm {certainty_of(hazard)}"
+    :alarm(Alarm { hazard: none, missing: some(name) }) => "alarm for {name}"
+    :alarm(_) => "alarm of neither kind"
     :refused(Refused { hazard: some(hazard), .. }) => "refused {certainty_of(hazard)}"
     :refused(_) => "refused"
     :repeated => "repeated"
@@ -214,6 +234,10 @@ fn expect_agreement(steps: [Step]) {
 
     expect views.of_zoo(zoo).animals.map(animal => copy animal.may_be_in)
       == model.may_be_in.map(places => places.keys().sorted().map(place => "a{place}"))
+
+    expect views.of_zoo(zoo).animals.map(animal => animal.missing) == model.is_missing
+    expect whereabouts.dangerous_and_missing(zoo)
+      == model.missing_dangers().map(beast => "b{beast}")
   }
 }
 

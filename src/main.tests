@@ -137,7 +137,7 @@ test "keepers move animals, and supervisors add, mark and remove them" {
 
     expect ann.post("/animals/leo/move", `{"to":"yard"}`).status() == 200
     expect ann.get("/zoo").json_at("animals")
-      == `[{"name":"leo","area":"yard","dangerous":true,"may_be_in":["yard"]}]`
+      == `[{"name":"leo","area":"yard","dangerous":true,"may_be_in":["yard"],"missing":false}]`
     expect sue.post("/animals/leo/mark", harmless).status() == 200
     expect ann.get("/zoo").json_at("animals.0.dangerous") == "false"
     expect sue.delete("/animals/leo").status() == 200
@@ -955,8 +955,8 @@ test "an animal keeps the last area on its list, though the others lose it" {
     cycle(ann, "slide")
     _ = sue.post("/animals", `{"name":"nala","area":"den","dangerous":true}`)
     _ = ann.post("/areas/hall/check-in", "")
-    for area in ["den", "yard"] {
-      expect outcome(report_empty(ann, area)) == "200 recorded"
+    for (area, missing) in [("den", "nala"), ("yard", "leo")] {
+      expect_missing_alarm(report_empty(ann, area), missing)
       expect whereabouts_of(0) == `den ["yard"]` and whereabouts_of(1) == `den ["den"]`
     }
 
@@ -1072,7 +1072,8 @@ test "data from before areas were reported empty opens with the same lists and t
     for (name, bytes) in data_before_empty { write_file("data/{name}", bytes) }
     start([])
     (ann, sue) = (signed_in("ann"), signed_in("sue"))
-    expect sue.get("/log").body == log_before_empty and ann.get("/zoo").body == zoo_before_empty
+    expect sue.get("/log").body == log_before_empty
+    expect ann.get("/zoo").body.replace(`,"missing":false`, "") == zoo_before_empty
 
     confirmed = `{"animal":"leo","animal_area":"den","people":["ann"],"area":"den"}`
     expect_hazard(ann.post("/areas/den/check-in", ""), "200 alarm", confirmed)
@@ -1206,6 +1207,7 @@ test "data from before animals went missing opens with the same people and the s
     zoo = ann.get("/zoo")
     expect zoo.json_at("areas.0.people") == `["sue","cat"]`
     expect zoo.json_at("areas.2.people") == `["ann"]`
+    expect zoo.json_at("animals.0.missing") == "false"
   })
 }
 

@@ -91,6 +91,12 @@ pub spec fn is_ruled_out(zoo: Zoo, name: Str, area: Str) -> Bool {
     and any other: Text { other != area and may_be_in(zoo, name, other) }
 }
 
+// The animal's list has this area and no other.
+pub spec fn is_only_in(zoo: Zoo, name: Str, area: Str) -> Bool {
+  may_be_in(zoo, name, area)
+    and not any other: Text { other != area and may_be_in(zoo, name, other) }
+}
+
 // Those lists have lost the area, and no list has changed in any other way.
 pub spec fn clears(before: Zoo, after: Zoo, area: Str) -> Bool {
   every name: Text, other: Text {
@@ -102,6 +108,15 @@ pub spec fn clears(before: Zoo, after: Zoo, area: Str) -> Bool {
 
 pub spec fn is_dangerous(zoo: Zoo, name: Str) -> Bool {
   zoo.animals.row(name) is some(animal) and animal.is_dangerous
+}
+
+pub spec fn is_missing(zoo: Zoo, name: Str) -> Bool {
+  zoo.animals.row(name) is some(animal) and animal.is_missing
+}
+
+// Some dangerous animal is missing.
+pub spec fn has_danger_missing(zoo: Zoo) -> Bool {
+  any name: Text { is_dangerous(zoo, name) and is_missing(zoo, name) }
 }
 
 pub spec fn is_dangerous_in(zoo: Zoo, name: Str, area: Str) -> Bool {
@@ -409,10 +424,14 @@ pub spec fn has_other_start(zoo: Zoo, name: Str, area: Str) -> Bool {
   any other: Text { other != area and is_start(zoo, name, other) }
 }
 
-pub proof fn starts_decide_ruling_out(zoo: Zoo, name: Text, area: Text) {
+pub proof fn starts_decide_search(zoo: Zoo, area: Text) {
   require is_shut(zoo, area)
-  claim is_ruled_out(zoo, name, area)
-    == (is_start(zoo, name, area) and has_other_start(zoo, name, area))
+  claim every name: Text {
+    is_ruled_out(zoo, name, area)
+      == (is_start(zoo, name, area) and has_other_start(zoo, name, area))
+  }
+
+  claim every name: Text { may_be_in(zoo, name, area) == is_start(zoo, name, area) }
 
   shut_area_stands_alone(zoo, area)
 }

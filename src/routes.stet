@@ -13,6 +13,7 @@ import ./interlock { Hazard }
 import ./state { database }
 import ./submission { NumberedEntry, submit }
 import ./views
+import ./whereabouts
 import ./zoo { Kind, Name }
 
 pub fn add_routes(edit router: http.Router<Text>) {
@@ -194,10 +195,13 @@ fn read_zoo(_: Caller, request: Request) -> views.ZooView {
   database.read(request, state => views.of_zoo(state.zoo))
 }
 
-data Alarms is Json { alarms: List<Hazard> }
+data Alarms is Json { alarms: List<Hazard>, missing: List<Text> }
 
 fn read_alarms(_: Caller, request: Request) -> Alarms {
-  database.read(request, state => Alarms { alarms: interlock.hazards(state.zoo) })
+  database.read(request, state => Alarms {
+    alarms: interlock.hazards(state.zoo),
+    missing: whereabouts.dangerous_and_missing(state.zoo),
+  })
 }
 
 type PageSize = Int where 1 <= it <= 200

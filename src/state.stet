@@ -161,7 +161,9 @@ fn animals_are_as_logged(before: State, after: State) -> Bool {
       some(:add_animal(added)) => added.animal == name and was is none
       some(:remove_animal(removed)) => removed.animal == name and now is none
       some(:mark_animal(marked)) => {
-        marked.animal == name and was?.area == now?.area and was?.has_left == now?.has_left
+        marked.animal == name
+          and was is some(animal)
+          and now == Animal { ..animal, is_dangerous: marked.dangerous }
       }
       some(:move_animal(moved)) => moved.animal == name and was?.is_dangerous == now?.is_dangerous
       some(:sight_animals(seen)) => {
@@ -169,8 +171,8 @@ fn animals_are_as_logged(before: State, after: State) -> Bool {
       }
       some(:report_empty(searched)) => {
         was is some(animal)
-          and animal.area == searched.area
-          and now == Animal { ..animal, has_left: true }
+          and (now == Animal { ..animal, is_missing: true }
+            or (animal.area == searched.area and now == Animal { ..animal, has_left: true }))
       }
       else => false
     }
@@ -216,7 +218,8 @@ pub proof fn new_state_has_grants_in_order() { claim has_grants_in_order(State {
 
 spec fn logs_alarm(after: State) -> Bool {
   after.log.row(after.last_entry)?.decision is some(:alarm(alarm))
-    and paths.is_real(after.zoo, alarm.hazard)
+    and alarm.hazard is some(hazard)
+    and paths.is_real(after.zoo, hazard)
 }
 
 pub State is saved_state.Stored {

@@ -6,7 +6,14 @@ import ./zoo { Grant, Kind, Zoo }
 pub data ZooView is Json { areas: List<AreaView>, doors: List<DoorView>, animals: List<AnimalView> }
 pub data AreaView { name: Text, kind: Kind, people: List<Text> }
 pub data DoorView { name: Text, from: Text, to: Text, open: Bool, grants: List<Grant> }
-pub data AnimalView { name: Text, area: Text, dangerous: Bool, may_be_in: List<Text> }
+
+pub data AnimalView {
+  name: Text,
+  area: Text,
+  dangerous: Bool,
+  may_be_in: List<Text>,
+  missing: Bool,
+}
 
 pub fn of_zoo(zoo: Zoo) -> ZooView {
   var regions: whereabouts.Regions = Map()
@@ -19,7 +26,13 @@ pub fn of_zoo(zoo: Zoo) -> ZooView {
     }),
     animals: zoo.animals.all().to_list().map(((name, animal)) => {
       may_be_in = whereabouts.list(zoo, name, edit regions)
-      AnimalView { name, area: animal.area, dangerous: animal.is_dangerous, may_be_in }
+      AnimalView {
+        name,
+        area: animal.area,
+        dangerous: animal.is_dangerous,
+        may_be_in,
+        missing: animal.is_missing,
+      }
     }),
   }
 }

@@ -62,23 +62,14 @@ fn animals_at(zoo: Zoo, area: Text) -> Set<Text> {
   found
 }
 
-// The animals whose lists lose this area when it's found empty.
-pub fn ruled_out_of(zoo: Zoo, area: Str) -> List<Text> {
-  claim every name: Text { result.has(name) == paths.is_ruled_out(zoo, name, area) }
+// The dangerous animals that are missing, sorted by name.
+pub fn dangerous_and_missing(zoo: Zoo) -> List<Text> {
+  var found = List<Text>()
+  for (name, animal) in zoo.animals.all().to_list() {
+    if animal.is_dangerous and animal.is_missing { found.push(name) }
+  }
 
-  // Any animal that may have been here may be beyond that door, and could walk straight back in.
-  if not interlock.neighbors(zoo, area).is_empty() { return [] }
-  zoo.animals.all().keys().filter(name => can_lose(zoo, name, area))
-}
-
-// An animal keeps its last area, since one that was nowhere would make every door look safe.
-fn can_lose(zoo: Zoo, name: Str, area: Str) -> Bool {
-  proved require paths.is_shut(zoo, area)
-  claim result == paths.is_ruled_out(zoo, name, area)
-
-  proof paths.starts_decide_ruling_out(zoo, name, area)
-  own_starts = starts(zoo, name)
-  own_starts.has(area) and own_starts.any(start => start != area)
+  found
 }
 
 // The areas that open doors join to each area, kept so that many animals can share one search. Use

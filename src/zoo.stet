@@ -1,6 +1,7 @@
 // The zoo as it was last reported.
 import json { Json }
 import server/store
+import ./access { Role }
 import ./interlock
 import ./paths
 import ./whereabouts
@@ -19,8 +20,9 @@ pub Kind is Json
 pub data Area { kind: Kind, people: List<Text> = [] }
 
 // `area` is where it was last recorded. It `has_left` if that area has come off its list since,
-// even if a grant has put it back.
-pub data Animal { area: Text, is_dangerous: Bool, has_left: Bool = false }
+// even if a grant has put it back. It `is_missing` if the only area on its list has been reported
+// empty since.
+pub data Animal { area: Text, is_dangerous: Bool, has_left: Bool = false, is_missing: Bool = false }
 
 // Permission to have a door open. `number` is its entry's, in the log.
 pub data Grant { number: Int, by: Text? }
@@ -94,6 +96,7 @@ pub table Reason   | status: u16 {
   area_in_use      | 409
   door_is_open     | 409
   too_many         | 409
+  animal_missing   | 409
 }
 
 pub Reason is Json
@@ -141,8 +144,12 @@ pub fn Zoo.remove_door(edit self, name: Str) {
 
 // This is the only way that a door opens. It fails with the Hazard if that isn't safe. The new
 // grant takes the place of any that this person had.
-pub fn Zoo.open_door(edit self, name: Str, number: Int, person: Str) {
-  claim succeeds == ((old @doors).row(name) is some(was) and not paths.is_unsafe(old self, was))
+pub fn Zoo.open_door(edit self, name: Str, number: Int, person: Str, role: Role = :keeper) {
+  claim succeeds
+    == ((old @doors).row(name) is some(was)
+      and not paths.is_unsafe(old self, was)
+      and (role is :supervisor or not paths.has_danger_missing(old self)))
+
   claim if succeeds { paths.adds_no_danger(old self, self) } else { identical(self, old self) }
   claim if succeeds and (old @doors).row(name) is some(was) {
     paths.spreads_through(old self, self, was)
@@ -156,6 +163,12 @@ pub fn Zoo.open_door(edit self, name: Str, number: Int, person: Str) {
 
   door = @doors.get(name) else fail Reason.no_such_door
   if interlock.hazard_of_opening(self, door) is some(hazard) { fail hazard }
+
+  // A missing animal's list may be wrong. A supervisor still goes by it, so as to lead the search.
+  if role is not :supervisor and not whereabouts.dangerous_and_missing(self).is_empty() {
+    fail Reason.animal_missing
+  }
+
   spec opened = door
   others = door.grants.filter(grant => grant.by != person)
   @doors.put(name, Door { ..door, grants: Frozen.of(others + [Grant { number, by: person }]) })
@@ -205,7 +218,7 @@ pub fn Zoo.add_animal(edit self, name: Name, area: Str, is_dangerous: Bool) {
 
 // Records where an animal is now, and forgets where else it might have been left.
 fn Zoo.place_animal(edit self, name: Str, area: Str, is_dangerous: Bool) {
-  @animals.put(name, Animal { area, is_dangerous, has_left: false })
+  @animals.put(name, Animal { area, is_dangerous, has_left: false, is_missing: false })
   @left_in.remove(name)
 }
 
@@ -248,6 +261,7 @@ spec fn has_placed(before: Zoo, after: Zoo, area: Str, names: [Name]) -> Bool {
       after.animals.row(name) is some(now)
         and now.area == area
         and not now.has_left
+        and not now.is_missing
         and before.animals.row(name)?.is_dangerous == now.is_dangerous
         and after.left_in.row(name) is none
     } else {
@@ -257,52 +271,67 @@ spec fn has_placed(before: Zoo, after: Zoo, area: Str, names: [Name]) -> Bool {
   }
 }
 
-// Takes an area that has been searched off the animals' lists.
+// Takes an area that has been searched off the animals' lists. An animal that has no other area
+// is missing, but keeps this one, since one that was nowhere would make every door look safe.
 pub fn Zoo.report_empty(edit self, area: Str) {
   claim succeeds == (old @areas).has(area)
   claim if succeeds { paths.clears(old self, self, area) } else { identical(self, old self) }
   claim identical(self, Zoo { ..old self, animals: @animals, left_in: @left_in })
   claim every name: Text {
-    has_ruled_out(old self, self, name, area, succeeds and paths.is_ruled_out(old self, name, area))
+    has_noted_absence(old self, self, name, area, succeeds and paths.is_shut(old self, area))
   }
 
   if not @areas.has(area) { fail Reason.no_such_area }
-  names = whereabouts.ruled_out_of(self, area)
+
+  // Any animal that may have been here may be beyond that door, and could walk straight back in.
+  if not interlock.neighbors(self, area).is_empty() { return }
+  proof paths.starts_decide_search(self, area)
+  names = @animals.all().keys()
   for done, name in names {
     invariant every other: Text {
-      has_ruled_out(old self, self, other, area, names[..done].has(other))
+      has_noted_absence(old self, self, other, area, names[..done].has(other))
     }
 
-    @rule_out(name, area)
+    @note_absence(name, area)
   }
 
   proof paths.dropping_starts_clears(old self, self, area)
 }
 
-// If `is_done`, this animal has lost that start and is otherwise the same. If not, it's unchanged.
-spec fn has_ruled_out(before: Zoo, after: Zoo, name: Str, area: Str, is_done: Bool) -> Bool {
+// If `is_done`, this animal has lost that start or gone missing, as its list calls for, and is
+// otherwise the same. If not, it's unchanged.
+spec fn has_noted_absence(before: Zoo, after: Zoo, name: Str, area: Str, is_done: Bool) -> Bool {
   (was, now) = (before.animals.row(name), after.animals.row(name))
   (was_left, now_left) = (before.left_in.row(name), after.left_in.row(name))
+  is_ruled_out = is_done and paths.is_ruled_out(before, name, area)
   now
-      == (if is_done and was is some(animal) and animal.area == area {
+      == (if is_ruled_out and was is some(animal) and animal.area == area {
         Animal { ..animal, has_left: true }
+      } else if is_done and paths.is_only_in(before, name, area) and was is some(animal) {
+        Animal { ..animal, is_missing: true }
       } else {
         was
       })
     and now_left
-      == (if is_done and was_left is some(areas) and areas.has(area) {
+      == (if is_ruled_out and was_left is some(areas) and areas.has(area) {
         areas.filter(other => other != area)
       } else {
         was_left
       })
 }
 
-// The area stops being one of this animal's starts.
-fn Zoo.rule_out(edit self, name: Str, area: Str) {
-  if @animals.get(name) is some(animal) and animal.area == area {
-    @animals.put(name, Animal { ..animal, has_left: true })
+// The area, whose doors are all closed, stops being one of this animal's starts, unless it's the
+// last.
+fn Zoo.note_absence(edit self, name: Str, area: Str) {
+  starts = whereabouts.starts(self, name)
+  if not starts.has(area) { return }
+  animal = @animals.get(name) else panic("only an animal has starts")
+  if starts.all(start => start == area) {
+    if not animal.is_missing { @animals.put(name, Animal { ..animal, is_missing: true }) }
+    return
   }
 
+  if animal.area == area { @animals.put(name, Animal { ..animal, has_left: true }) }
   if @left_in.get(name) is some(areas) and areas.has(area) {
     @left_in.put(name, areas.filter(other => other != area))
   }
