@@ -1117,6 +1117,94 @@ test "a lion that's found nowhere raises an alarm, and no keeper gets a door unt
   })
 }
 
+fn add_animal(name: Str, area: Str, dangerous: Bool) {
+  body = json.object().put("name", name).put("area", area).put("dangerous", dangerous).finish()
+  expect outcome(signed_in("sue").post("/animals", body)) == "200 recorded"
+}
+
+fn missing_animals() -> List<Text> {
+  zoo = signed_in("ann").get("/zoo")
+  List
+    .filled_by(zoo.int_at("animals.size"), i => i)
+    .filter(i => zoo.json_at("animals.{i}.missing") == "true")
+    .map(i => zoo.text_at("animals.{i}.name"))
+}
+
+test "keepers wait just while a dangerous animal is missing, and a supervisor doesn't" {
+  with_server(() => {
+    build_zoo_with_hatch()
+    (ann, sue) = (signed_in("ann"), signed_in("sue"))
+    add_animal("kai", "den", dangerous: true)
+    add_animal("dot", "den", dangerous: false)
+    expect_missing_alarm(report_empty(ann, "den"), "kai")
+    expect missing_animals() == ["dot", "kai", "leo"]
+    expect ann.get("/alarms").json_at("missing") == `["kai","leo"]`
+    refused = ann.post("/doors/gate/open", "")
+    expect outcome(refused) == "409 animal_missing"
+    expect refused.json_at("decision") == `{"outcome":"refused","reason":"animal_missing"}`
+    expect outcome(report_closed(ann, "gate", be_granted(sue, "gate"))) == "200 recorded"
+
+    expect outcome(ann.post("/animals/kai/move", `{"to":"den"}`)) == "200 recorded"
+    expect outcome(sue.post("/animals/leo/mark", `{"dangerous":false}`)) == "200 recorded"
+    expect missing_animals() == ["dot", "leo"]
+    expect be_granted(ann, "gate") == 16
+
+    expect_missing_alarm(sue.post("/animals/dot/mark", `{"dangerous":true}`), "dot")
+    expect outcome(ann.post("/doors/gate/open", "")) == "409 animal_missing"
+    expect ann.get("/zoo").json_at("doors.0.grants") == `[{"number":16,"by":"ann"}]`
+    expect outcome(sue.delete("/animals/dot")) == "200 recorded"
+    _ = be_granted(ann, "gate")
+  })
+}
+
+test "a harmless animal goes missing with no alarm, and a mark's hazard comes first" {
+  with_server(() => {
+    build_zoo_with_hatch()
+    (ann, bo, sue) = (signed_in("ann"), signed_in("bo"), signed_in("sue"))
+    add_animal("dot", "hall", dangerous: false)
+    expect outcome(report_empty(ann, "hall")) == "200 recorded"
+    expect missing_animals() == ["dot"] and whereabouts_of(0) == `hall ["hall"]`
+    expect ann.get("/alarms").body == `{"alarms":[],"missing":[]}`
+    expect outcome(bo.post("/areas/hall/check-in", "")) == "200 recorded"
+
+    marked = sue.post("/animals/dot/mark", `{"dangerous":true}`)
+    hazard = `{"animal":"dot","animal_area":"hall","people":["bo"],"area":"hall"}`
+    expect outcome(marked) == "200 alarm"
+    expect marked.json_at("decision") == "\{\"outcome\":\"alarm\",\"hazard\":{hazard}\}"
+    expect ann.get("/alarms").body == "\{\"alarms\":[{hazard}],\"missing\":[\"dot\"]\}"
+  })
+}
+
+test "an animal stays missing while a search lengthens and shortens its list" {
+  with_server(() => {
+    build_zoo()
+    (ann, sue) = (signed_in("ann"), signed_in("sue"))
+    for _ in 0..2 { expect_missing_alarm(report_empty(ann, "den"), "leo") }
+    cycle(sue, "slide")
+    expect whereabouts_of() == `den ["den","yard"]` and missing_animals() == ["leo"]
+    expect outcome(report_empty(ann, "den")) == "200 recorded"
+    expect whereabouts_of() == `den ["yard"]` and missing_animals() == ["leo"]
+    expect outcome(ann.post("/doors/gate/open", "")) == "409 animal_missing"
+  })
+}
+
+test "if an opening races the report that loses a lion, it's only granted by coming first" {
+  with_server(() => {
+    build_zoo()
+    (opening, report) = simulate(
+      only: [],
+      () => tasks.all(
+        () => signed_in("bo").post("/doors/gate/open", ""),
+        () => report_empty(signed_in("ann"), "den"),
+      ),
+    )
+
+    expect_missing_alarm(report, "leo")
+    is_first = opening.int_at("number") < report.int_at("number")
+    expect outcome(opening) == if is_first { "200 granted" } else { "409 animal_missing" }
+  })
+}
+
 type AreaName = den | hall | yard
 type AnimalName = kai | leo
 
@@ -1141,7 +1229,7 @@ test "whatever arrives, an animal that's found nowhere is missing until it's see
   with_server(() => {
     build_zoo()
     (ann, sue) = (signed_in("ann"), signed_in("sue"))
-    _ = sue.post("/animals", `{"name":"kai","area":"yard","dangerous":true}`)
+    add_animal("kai", "yard", dangerous: true)
     var missing = Set<AnimalName>(), dangerous = Set.of(AnimalName.all)
     for step in steps {
       match step {

@@ -161,6 +161,16 @@ test "a report that an area is empty settles nothing about any other" {
   expect if logged == area { broken is none } else { broken == rule }
 }
 
+test "a mark or a check-in can't make an animal missing" {
+  var before = shut_zoo()
+  before.zoo.move_animal("leo", "den")
+  (_, mark, _) = requests_about("leo")
+  request = each(Action.report_empty(OfArea { area: "den" }), mark, some_request())
+  broken = broken_from(before, :keeper, request, :recorded, state => state.zoo.report_empty("den"))
+  rule = "an animal only changes by a request about it"
+  expect if request is :report_empty(_) { broken is none } else { broken == rule }
+}
+
 test "only supervisors check someone else out" {
   expect broken_rule(:supervisor, :recorded, state => state.zoo.check_out("ann", "hall")) is none
   expect broken_rule(:keeper, :recorded, state => state.zoo.check_out("ann", "hall"))
