@@ -163,6 +163,42 @@ test "people check themselves in and out, and a supervisor can check anyone out"
   })
 }
 
+// Checks in, and returns the check-in's number.
+fn check_in(person: TestClient, area: Str) -> Int {
+  reply = person.post("/areas/{area}/check-in", "")
+  expect reply.status() == 200
+  reply.int_at("number")
+}
+
+fn naming(check_in_number: Int) -> Text { json.object().put("check_in", check_in_number).finish() }
+
+fn check_out(person: TestClient, area: Str, number: Int) -> Reply {
+  person.post("/areas/{area}/check-out", naming(number))
+}
+
+test "a late check-out doesn't cancel a newer check-in" {
+  with_server(() => {
+    build_zoo_with_hatch()
+    (ann, bo) = (signed_in("ann"), signed_in("bo"))
+    expect check_in(ann, "yard") == 8 and check_in(ann, "yard") == 9
+    _ = ann.post("/areas/yard/check-out", "")
+    expect outcome(bo.post("/doors/slide/open", "")) == "409 unsafe"
+
+    expect outcome(check_out(ann, "yard", 8)) == "409 no_such_check_in"
+    start([])
+    expect ann.get("/zoo").json_at("areas.2")
+      == `{"name":"yard","kind":"yard","people":["ann"],"check_ins":[{"number":9,"by":"ann"}]}`
+
+    expect outcome(bo.post("/doors/slide/open", "")) == "409 unsafe"
+
+    left = check_out(ann, "yard", 9)
+    expect outcome(left) == "200 recorded"
+    expect left.json_at("request") == `{"action":"check_out","area":"yard","check_in":9}`
+    expect outcome(check_out(ann, "yard", 9)) == "409 not_checked_in"
+    _ = be_granted(bo, "slide")
+  })
+}
+
 // Expects a request to be turned away for naming someone, and to be the last entry in the log.
 fn expect_only_for_sender(reply: Reply) {
   expect reply.status() == 400
