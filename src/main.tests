@@ -573,6 +573,62 @@ test "whatever arrives, a door is open just while someone's latest grant of it h
   })
 }
 
+// A check-out names one of the latest check-ins' numbers, or none. So it may be of one that has
+// been replaced or has ended, of another area's, or of someone else's.
+type PresenceStep =
+  | enter(Person, AreaName)
+  | leave(Person, AreaName, back: Recent?)
+  | be_removed(Person, AreaName)
+  | lose_power
+
+type Recent = Int where 0 <= it < 4
+
+test "whatever arrives, I'm checked in until I name my latest check-in or a supervisor removes me" (
+  rounds: [(Person, AreaName, Recent?, PresenceStep); 8],
+) {
+  // A drawn check-out is seldom from where its sender is, so each round has one that is.
+  steps = rounds.flat_map(((person, area, back, step)) => {
+    [PresenceStep.enter(person, area), :leave(person, area, back), step]
+  })
+
+  set_time_limit(120s)
+  with_server(() => {
+    build_zoo()
+    var latest = Map<(AreaName, Person), Int>(), answered: List<Int> = [0]
+    for step in steps {
+      match step {
+        :enter(person, area) => {
+          number = check_in(signed_in(person.name), area.name)
+          answered.push(number)
+          latest[(area, person)] = number
+        }
+        :leave(person, area, back) => {
+          named = back.map(count => answered.reversed()[count % answered.size])
+          _ = signed_in(person.name)
+            .post("/areas/{area}/check-out", named.map(n => naming(n)) else "")
+          latest.retain((key, number) => key != (area, person) or number != named)
+        }
+        :be_removed(person, area) => {
+          _ = signed_in("sue").delete("/areas/{area}/people/{person}")
+          latest.retain((key, _) => key != (area, person))
+        }
+        :lose_power => {
+          power_loss()
+          start([])
+        }
+      }
+
+      zoo = signed_in("cat").get("/zoo")
+      for i, area in AreaName.all {
+        people = zoo.json_at("areas.{i}.people")
+        for person in Person.all {
+          expect people.contains(person.name) == latest.has((area, person))
+        }
+      }
+    }
+  })
+}
+
 test "an idempotency key never replays a grant" {
   with_server(() => {
     build_zoo()
