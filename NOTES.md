@@ -31,17 +31,20 @@
 12. Reporting one area empty takes no other area off any list, and what it changed survives a restart.
 13. No keeper is granted a door while a dangerous animal is missing, and `GET /alarms` names it,
     across restarts too.
+14. A person stays checked in to an area until their check-out names their latest check-in there, or
+    a supervisor checks them out, whatever else arrives, in any order.
 
 ## Other rules
 - Checking in to one area doesn't check a person out of another. They count as being in both.
 - Asking to open a door doesn't place anyone anywhere. Only a check-in does.
 - Doors can be passed in both directions. A new door counts as closed.
 - Asking to open a door that's already open is decided afresh, and a refusal leaves it open.
-- A closing's body may have nothing but `grant`. A number of 2^63 or more, or one that's written with
-  an exponent, is malformed.
-- A closing that was first sent with no body, before grants were kept, is malformed if it's retried.
-- The `{}` of a check-out, or of a report that an area is empty, may have any spacing, but a body of
-  only spaces is malformed.
+- A closing's body may have nothing but `grant`, and a check-out's nothing but `check_in`. A number
+  of 2^63 or more, or one that's written with an exponent, is malformed.
+- A closing or a check-out that was first sent before it needed a number is malformed if it's retried.
+- An area's `people` are in the order that they came. Checking in again keeps a person's place.
+- The `{}` of a report that an area is empty may have any spacing, but a body of only spaces is
+  malformed.
 - A check-in is malformed if any `person` of its object isn't exactly the caller's name, even a null
   or a repeated one. Bytes that aren't UTF-8 don't stop the body from counting as an object.
 - The same goes for a check-in's or a check-out's query, even if its `person` is empty. It's decoded

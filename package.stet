@@ -7,5 +7,5 @@ limits src/main.stet
   // `including` lets an operator link a subfolder to another disk, which they name in MORE_DATA.
   may edit ($DATA or data) including $MORE_DATA
   // The zoo is only edited by `decide`, and no change is let off the proofs of `State.rules`.
-  only src/actions may use src/zoo.stet except src/zoo.Zoo.new, src/zoo.DoorIndexes.add_keys, src/zoo.Door.is_open, src/zoo.Door.upgrade
+  only src/actions may use src/zoo.stet except src/zoo.Zoo.new, src/zoo.DoorIndexes.add_keys, src/zoo.Door.is_open, src/zoo.Door.upgrade, src/zoo.Area.upgrade
   nobody may use saved_state.Tx.skip_proof

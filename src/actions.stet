@@ -3,8 +3,8 @@ import json { Json }
 import ./access { Role }
 import ./interlock { Hazard }
 import ./paths {
-  adds_no_danger, is_a_threat, is_checked_in, is_real, is_threatened, is_through, is_unsafe,
-  may_be_in, stands,
+  adds_no_danger, check_in_of, is_a_threat, is_checked_in, is_real, is_threatened, is_through,
+  is_unsafe, may_be_in, stands,
 }
 import ./whereabouts
 import ./zoo { Animal, Door, Grant, Kind, Name, Reason, Zoo }
@@ -23,7 +23,7 @@ pub type Action =
   | sight_animals(SightAnimals)
   | report_empty(OfArea)
   | check_in(OfArea)
-  | check_out(OfArea)
+  | check_out(CheckOut)
   | check_out_other(OfPerson)
   | unreadable(Unreadable)
 
@@ -43,6 +43,9 @@ pub data Unreadable { method: Text, path: Text }
 
 // `grant` is only none in old entries, from before a closing had to name one.
 pub data CloseDoor { door: Name, grant: Int? = none }
+
+// The same goes for `check_in`.
+pub data CheckOut { area: Name, check_in: Int? = none }
 
 // An `alarm` is a report that was recorded, and that reveals danger. A request is `repeated`
 // if it was sent again under the same idempotency key, and so just got its first answer.
@@ -180,7 +183,7 @@ pub fn decide(edit zoo: Zoo, number: Int, person: Str, role: Role, action: Actio
 
   // Danger never keeps a check-in or a move from being recorded, and always raises an alarm.
   claim if action is :check_in(place) and (old zoo).areas.has(place.area) {
-    is_checked_in(zoo, person, place.area)
+    check_in_of(zoo, person, place.area) == number
       and (result is :alarm(_)) == is_threatened(zoo, place.area)
   }
 
@@ -377,19 +380,31 @@ pub fn decide(edit zoo: Zoo, number: Int, person: Str, role: Role, action: Actio
     }
   }
 
-  // People stay checked in until they, or a supervisor, check them out.
+  // The harm to whoever is in an area: their check-in stands until their own check-out names it, a
+  // supervisor checks them out, or they check in there again.
   claim every who: Text, area: Text {
-    if is_checked_in(old zoo, who, area) and not is_checked_in(zoo, who, area) {
-      (action is :check_out(place) and place.area == area and who == person)
-        or (action is :check_out_other(other)
-          and other.area == area
-          and other.person == who
-          and role is :supervisor)
+    if check_in_of(old zoo, who, area) is some(latest) and check_in_of(zoo, who, area) != latest {
+      match action {
+        :check_out(left) => left.area == area and who == person and left.check_in == latest
+        :check_out_other(other) =>
+          other.area == area and other.person == who and role is :supervisor
+        :check_in(place) => place.area == area and who == person
+        else => false
+      }
     }
   }
 
-  claim if action is :check_out(place) and is_checked_in(old zoo, person, place.area) {
-    result is :recorded and not is_checked_in(zoo, person, place.area)
+  // A check-out is recorded exactly when it names its sender's latest check-in there.
+  claim if action is :check_out(left) and left.check_in is some(named) {
+    if not (old zoo).areas.has(left.area) {
+      result is :refused(Refused { reason: :no_such_area, .. })
+    } else if not is_checked_in(old zoo, person, left.area) {
+      result is :refused(Refused { reason: :not_checked_in, .. })
+    } else if check_in_of(old zoo, person, left.area) != named {
+      result is :refused(Refused { reason: :no_such_check_in, .. })
+    } else {
+      result is :recorded and not is_checked_in(zoo, person, left.area)
+    }
   }
 
   // Nobody is checked in by anyone else.
@@ -448,9 +463,10 @@ fn carry_out(edit zoo: Zoo, number: Int, person: Str, role: Role, action: Action
     :move_animal(MoveAnimal { animal, to }) => zoo.move_animal(animal, to)
     :sight_animals(SightAnimals { area, animals }) => zoo.sight_animals(area, animals)
     :report_empty(OfArea { area }) => zoo.report_empty(area)
-    :check_in(OfArea { area }) => zoo.check_in(person, area)
-    :check_out(OfArea { area }) => zoo.check_out(person, area)
-    :check_out_other(other) => zoo.check_out(other.person, other.area)
+    :check_in(OfArea { area }) => zoo.check_in(person, area, number)
+    :check_out(CheckOut { area, check_in }) =>
+      zoo.check_out(person, area, check_in else fail Reason.malformed)
+    :check_out_other(other) => zoo.remove_person(other.person, other.area)
     :unreadable(_) => fail Reason.malformed
   }
 

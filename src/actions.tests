@@ -10,12 +10,13 @@ type Keeper = Int where 0 <= it < 2
 const ends: List<(Int, Int)> = [(0, 1), (1, 2), (3, 2), (3, 4), (4, 0), (1, 3), (1, 0)]
 
 // A closing names the number of a keeper's latest grant of that gate, which may have ended already.
-// Keeper 0 is a supervisor too.
+// A check-out names their latest check-in there, unless it's late, and names the one before. Keeper
+// 0 is a supervisor too.
 type Step =
   | open(Keeper, Gate)
   | close(Keeper, Gate)
   | enter(Keeper, Place)
-  | leave(Keeper, Place)
+  | leave(Keeper, Place, is_late: Bool)
   | move(Beast, Place)
   | sight(Beast, Beast, Place)
   | search(Place)
@@ -135,8 +136,8 @@ fn Model.apply(edit self, step: Step) -> Text {
       @present.push((keeper, place))
       @alarm_if(model => model.is_threatened(place))
     }
-    :leave(keeper, place) => {
-      if not @present.has((keeper, place)) { return "refused" }
+    :leave(keeper, place, is_late) => {
+      if is_late or not @present.has((keeper, place)) { return "refused" }
       @present.retain(pair => pair != (keeper, place))
       "recorded"
     }
@@ -182,15 +183,26 @@ fn certainty_of(hazard: Hazard) -> Text {
   if hazard.unconfirmed { "unconfirmed" } else { "confirmed" }
 }
 
-// `latest` has the number of each keeper's latest grant of each gate.
-fn take_step(edit zoo: Zoo, edit latest: Map<(Int, Int), Int>, number: Int, step: Step) -> Text {
+// The numbers that each keeper has been told.
+data Told {
+  grant: Map<(Int, Int), Int> = Map(),            // their latest, of each gate
+  check_ins: Map<(Int, Int), List<Int>> = Map(),  // to each place, latest first
+}
+
+fn take_step(edit zoo: Zoo, edit told: Told, number: Int, step: Step) -> Text {
   action: Action = match step {
     :open(_, gate) => :open_door(OfDoor { door: "d{gate}" })
     :close(keeper, gate) => {
-      :close_door(CloseDoor { door: "d{gate}", grant: (latest.get((keeper, gate)) else 0) })
+      :close_door(CloseDoor { door: "d{gate}", grant: (told.grant.get((keeper, gate)) else 0) })
     }
-    :enter(_, place) => :check_in(OfArea { area: "a{place}" })
-    :leave(_, place) => :check_out(OfArea { area: "a{place}" })
+    :enter(keeper, place) => {
+      told.check_ins.get_or_insert((keeper, place), []).insert(0, number)
+      :check_in(OfArea { area: "a{place}" })
+    }
+    :leave(keeper, place, is_late) => {
+      named = told.check_ins.get((keeper, place))?.get(if is_late { 1 } else { 0 })
+      :check_out(CheckOut { area: "a{place}", check_in: (named else 0) })
+    }
     :move(beast, place) => :move_animal(MoveAnimal { animal: "b{beast}", to: "a{place}" })
     :sight(beast, other, place) => {
       :sight_animals(SightAnimals { area: "a{place}", animals: ["b{beast}", "b{other}"] })
@@ -199,7 +211,7 @@ fn take_step(edit zoo: Zoo, edit latest: Map<(Int, Int), Int>, number: Int, step
     :mark(beast, dangerous) => :mark_animal(MarkAnimal { animal: "b{beast}", dangerous })
   }
 
-  person = if step is :open(keeper, _) | :enter(keeper, _) | :leave(keeper, _) {
+  person = if step is :open(keeper, _) | :enter(keeper, _) | :leave(keeper, _, _) {
     "k{keeper}"
   } else {
     "sue"
@@ -208,7 +220,7 @@ fn take_step(edit zoo: Zoo, edit latest: Map<(Int, Int), Int>, number: Int, step
   role: Role = if person == "k1" { :keeper } else { :supervisor }
   match decide(edit zoo, number, person, role, action) {
     :granted => {
-      if step is :open(keeper, gate) { latest[(keeper, gate)] = number }
+      if step is :open(keeper, gate) { told.grant[(keeper, gate)] = number }
       "granted"
     }
     :recorded => "recorded"
@@ -222,10 +234,10 @@ fn take_step(edit zoo: Zoo, edit latest: Map<(Int, Int), Int>, number: Int, step
 }
 
 fn expect_agreement(steps: [Step]) {
-  var zoo = ring_zoo(), model = Model {}, latest = Map<(Int, Int), Int>()
+  var zoo = ring_zoo(), model = Model {}, told = Told {}
   for i, step in steps {
     dangers = model.dangers()
-    expect take_step(edit zoo, edit latest, i + 1, step) == model.apply(step)
+    expect take_step(edit zoo, edit told, i + 1, step) == model.apply(step)
     if step is :open(_, _) { expect dangers.has_all(model.dangers()) }
 
     in_danger = Set.of(model.dangers().keys().map(((_, place)) => place)).keys().sorted()

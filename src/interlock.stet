@@ -142,7 +142,7 @@ fn Survey.of(zoo: Zoo) -> Survey {
   claim every area, _ in result.people { result.people_origins.get(area) == area }
   claim every area, _ in result.animals { result.animal_origins.get(area) == area }
   claim every area, name in result.animals { is_surely_in(zoo, name, area) }
-  claim every area, people in result.people { zoo.areas.row(area)?.people == people }
+  claim every area, people in result.people { paths.are_all_in(zoo, people, area) }
   claim every name: Text {
     if zoo.animals.row(name) is some(animal) and animal.is_dangerous and not animal.has_left {
       result.animals.has(animal.area)
@@ -241,11 +241,11 @@ fn dangerous_strays(zoo: Zoo) -> Map<Text, Text> {
 
 fn people_by_area(zoo: Zoo) -> Map<Text, List<Text>> {
   claim every name: Text { result.has(name) == is_occupied(zoo, name) }
-  claim every name, people in result { zoo.areas.row(name)?.people == people }
+  claim every name, people in result { paths.are_all_in(zoo, people, name) }
 
   var found = Map<Text, List<Text>>()
   for (name, area) in zoo.areas.all().to_list() {
-    if not area.people.is_empty() { found[name] = area.people }
+    if not area.check_ins.is_empty() { found[name] = area.check_ins.keys() }
   }
 
   found

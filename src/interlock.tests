@@ -11,7 +11,7 @@ fn row_of_areas(length: Int) -> Zoo {
 
 test "the door that would complete a chain is refused, wherever it is in the chain" {
   var zoo = row_of_areas(5)
-  zoo.check_in("ann", "a5")
+  zoo.check_in("ann", "a5", 1)
   last = each(0..5)
   for i in 0..5 {
     if i != last { zoo.open_door("d{i}", 1, "ann") }
@@ -26,13 +26,13 @@ test "the door that would complete a chain is refused, wherever it is in the cha
 test "a door is as dangerous in one direction as in the other" {
   var zoo = row_of_areas(1)
   zoo.set_door("back", "a1", "a0")
-  zoo.check_in("ann", "a1")
+  zoo.check_in("ann", "a1", 1)
   expect zoo.open_door(each("d0", "back"), 1, "ann") fails Hazard { .. }
 }
 
 test "a harmless animal may be let in to a person" {
   var zoo = row_of_areas(1)
-  zoo.check_in("ann", "a1")
+  zoo.check_in("ann", "a1", 1)
   zoo.mark_animal("leo", false)
   zoo.open_door("d0", 1, "ann")
 }
@@ -40,7 +40,7 @@ test "a harmless animal may be let in to a person" {
 test "a closed door is no help if there's an open one beside it" {
   var zoo = row_of_areas(2)
   zoo.set_door("hatch", "a0", "a1")
-  zoo.check_in("ann", "a2")
+  zoo.check_in("ann", "a2", 1)
   for door in ["d0", "hatch"] { zoo.open_door(door, 1, "ann") }
   zoo.close_door("d0", 1)
   expect zoo.open_door("d1", 1, "ann") fails Hazard { .. }
@@ -48,8 +48,8 @@ test "a closed door is no help if there's an open one beside it" {
 
 test "someone in danger may open a way out, but not towards another person" {
   var zoo = row_of_areas(3)
-  zoo.check_in("ann", "a0")
-  zoo.check_in("bo", "a3")
+  zoo.check_in("ann", "a0", 1)
+  zoo.check_in("bo", "a3", 1)
   zoo.open_door("d0", 1, "ann")
   zoo.open_door("d1", 1, "ann")
   expect zoo.open_door("d2", 1, "ann") fails Hazard(hazard) and hazard.people == ["bo"]
@@ -58,7 +58,7 @@ test "someone in danger may open a way out, but not towards another person" {
 test "asking again for an open door is decided afresh, and leaves it open" {
   var zoo = row_of_areas(1)
   for _ in 0..2 { zoo.open_door("d0", 1, "ann") }
-  zoo.check_in("ann", "a1")
+  zoo.check_in("ann", "a1", 1)
   expect zoo.open_door("d0", 1, "ann") fails Hazard { .. }
   expect zoo.doors.get("d0")?.is_open() == true
 }
@@ -68,7 +68,7 @@ test "each area in danger is listed once, with the nearest animal" {
   for i in 0..3 { zoo.open_door("d{i}", 1, "ann") }
   zoo.add_animal("zara", "a3", is_dangerous: true)
   for (person, area) in [("ann", "a1"), ("bo", "a1"), ("cy", "a2"), ("di", "a4")] {
-    zoo.check_in(person, area)
+    zoo.check_in(person, area, 1)
   }
 
   expect hazards(zoo) == [

@@ -155,8 +155,8 @@ test "people check themselves in and out, and a supervisor can check anyone out"
 
     expect ann.get("/zoo").json_at("areas.1.people") == `["ann","bo","sue"]`
 
-    expect ann.post("/areas/hall/check-out", "").status() == 200
-    expect outcome(ann.post("/areas/hall/check-out", "")) == "409 not_checked_in"
+    expect check_out(ann, "hall", 7).status() == 200
+    expect outcome(check_out(ann, "hall", 7)) == "409 not_checked_in"
     expect outcome(ann.delete("/areas/hall/people/bo")) == "403 supervisors_only"
     expect sue.delete("/areas/hall/people/bo").status() == 200
     expect ann.get("/zoo").json_at("areas.1.people") == `["sue"]`
@@ -199,6 +199,62 @@ test "a late check-out doesn't cancel a newer check-in" {
   })
 }
 
+test "a check-out has to name its sender's own check-in, and nothing else" {
+  with_server(() => {
+    build_zoo_with_hatch()
+    (ann, sue) = (signed_in("ann"), signed_in("sue"))
+    k1 = ann.with_header("idempotency-key", "k1")
+    expect [signed_in("bo"), k1, k1].map(person => check_in(person, "yard")) == [8, 9, 9]
+    for number in [0, 8, 10, Int.max_value()] {
+      expect outcome(check_out(ann, "yard", number)) == "409 no_such_check_in"
+    }
+
+    expect outcome(check_out(ann, "hall", 9)) == "409 not_checked_in"
+    expect outcome(check_out(ann, "pond", 9)) == "404 no_such_area"
+    malformed = [
+      "",
+      `{}`,
+      `{"check_in":-1}`,
+      `{"check_in":"9"}`,
+      `{"check_in":null}`,
+      `{"check_in":9.5}`,
+      `{"check_in":9e0}`,
+      `{"check_in":9223372036854775808}`,
+      `{"check_in":8,"check_in":9}`,
+      `{"check_in":9,"person":"bo"}`,
+      `{"check_in":9,"person":"ann"}`,
+      "9",
+    ]
+
+    for body in malformed {
+      expect_only_for_sender(ann.post("/areas/yard/check-out", body))
+    }
+
+    expect_only_for_sender(ann.post("/areas/yard/check-out?person=bo", naming(9)))
+    expect ann.get("/zoo").json_at("areas.2.people") == `["bo","ann"]`
+    expect ann.get("/zoo").json_at("areas.2.check_ins")
+      == `[{"number":9,"by":"ann"},{"number":8,"by":"bo"}]`
+
+    expect outcome(sue.delete("/areas/yard/people/bo")) == "200 recorded"
+    expect outcome(check_out(ann, "yard", 9)) == "200 recorded"
+    expect ann.get("/zoo").json_at("areas.2.check_ins") == "[]"
+  })
+}
+
+test "if a check-out races a new check-in, its sender stays checked in" {
+  with_server(() => {
+    build_zoo()
+    ann = signed_in("ann")
+    first = check_in(ann, "yard")
+    (_, second) = simulate(
+      only: [],
+      () => tasks.all(() => check_out(ann, "yard", first), () => check_in(ann, "yard")),
+    )
+
+    expect ann.get("/zoo").int_at("areas.2.check_ins.0.number") == second
+  })
+}
+
 // Expects a request to be turned away for naming someone, and to be the last entry in the log.
 fn expect_only_for_sender(reply: Reply) {
   expect reply.status() == 400
@@ -213,14 +269,14 @@ test "a check-out that names someone else doesn't check out its sender" {
     build_zoo()
     (ann, sue) = (signed_in("ann"), signed_in("sue"))
     for person in [sue, ann] { _ = person.post("/areas/yard/check-in", "") }
-    for body in [`{"person":"ann"}`, `{"name":"ann"}`] {
+    for body in [`{"person":"ann"}`, `{"check_in":7,"name":"ann"}`] {
       expect_only_for_sender(sue.post("/areas/yard/check-out", body))
     }
 
     expect sue.get("/log").int_at("last") == 10
     expect ann.get("/zoo").json_at("areas.2.people") == `["sue","ann"]`
 
-    expect outcome(ann.post("/areas/yard/check-out", `{}`)) == "200 recorded"
+    expect outcome(check_out(ann, "yard", 8)) == "200 recorded"
     refused = ann.post("/doors/slide/open", "")
     expect outcome(refused) == "409 unsafe"
     expect refused.json_at("decision.hazard")
@@ -248,7 +304,7 @@ test "a check-in or a check-out whose query names someone else changes nothing" 
     build_zoo()
     (ann, sue) = (signed_in("ann"), signed_in("sue"))
     for person in [sue, ann] { _ = person.post("/areas/yard/check-in", "") }
-    expect_only_for_sender(sue.post("/areas/yard/check-out?person=ann", ""))
+    expect_only_for_sender(sue.post("/areas/yard/check-out?person=ann", naming(7)))
     queries = [
       "person=bo", "person=Ann", "person=", "person", "p%65rson=bo", "person=ann&person=bo",
       "person=bo&person=ann", "note=%FF&person=bo", "person=%FF", "person=ann+",
@@ -263,9 +319,9 @@ test "a check-in or a check-out whose query names someone else changes nothing" 
     expect ann.get("/zoo").json_at("areas.1.people") == "[]"
 
     for query in ["person=ann", "person=%61nn&person=ann", "", "name=bo", "note=%FF&%FF=%"] {
-      for verb in ["out", "in"] {
-        expect outcome(ann.post("/areas/yard/check-{verb}?{query}", "")) == "200 recorded"
-      }
+      entered = ann.post("/areas/yard/check-in?{query}", "")
+      left = ann.post("/areas/yard/check-out?{query}", naming(entered.int_at("number")))
+      expect outcome(entered) == "200 recorded" and outcome(left) == "200 recorded"
     }
   })
 }
@@ -312,6 +368,7 @@ table ContentType | header: Str {
 data PresenceReport {
   is_supervisor: Bool,
   is_check_in: Bool,
+  has_number: Bool,
   members: [(MemberName, MemberValue)?; 2],
   wrapping: Wrapping,
   content_type: ContentType,
@@ -326,16 +383,18 @@ test "whatever the body, a check-in or a check-out acts on its sender only if it
     for report in reports {
       name = if report.is_supervisor { "sue" } else { "ann" }
       (members, wrapping) = (report.members.filter_map(member => member), report.wrapping)
-      written = members.map(((key, value)) => concat([key.written, ":", value.written(name)]))
+      var written = members.map(((key, value)) => concat([key.written, ":", value.written(name)]))
+      number = check_in(signed_in(name), "yard")
+      if report.is_check_in { _ = check_out(signed_in(name), "yard", number) }
+      if report.has_number { written.push(concat([`"check_in":`, "{number}"])) }
       body = concat([wrapping.before, written.join([',']), wrapping.after])
       is_for_sender = if report.is_check_in {
         not wrapping.is_object or members.all(((key, value)) => key is :note or value is :sender)
       } else {
-        body.is_empty() or (wrapping.is_object and members.is_empty())
+        report.has_number and wrapping.is_object and members.is_empty()
       }
 
-      (verb, opposite) = if report.is_check_in { ("in", "out") } else { ("out", "in") }
-      _ = signed_in(name).post("/areas/yard/check-{opposite}", "")
+      verb = if report.is_check_in { "in" } else { "out" }
       before = signed_in(name).get("/zoo")
       sender = signed_in(name).with_header("content-type", report.content_type.header)
       reply = sender.call_with_bytes("POST", "/areas/yard/check-{verb}", body)
@@ -1165,7 +1224,8 @@ test "data from before areas were reported empty opens with the same lists and t
     start([])
     (ann, sue) = (signed_in("ann"), signed_in("sue"))
     expect sue.get("/log").body == log_before_empty
-    expect ann.get("/zoo").body.replace(`,"missing":false`, "") == zoo_before_empty
+    zoo = ann.get("/zoo").body.replace(`,"missing":false`, "").replace(`,"check_ins":[]`, "")
+    expect zoo.replace(`,"check_ins":[{"number":0,"by":"bo"}]`, "") == zoo_before_empty
 
     confirmed = `{"animal":"leo","animal_area":"den","people":["ann"],"area":"den"}`
     expect_hazard(ann.post("/areas/den/check-in", ""), "200 alarm", confirmed)
@@ -1388,6 +1448,19 @@ test "data from before animals went missing opens with the same people and the s
     expect zoo.json_at("areas.0.people") == `["sue","cat"]`
     expect zoo.json_at("areas.2.people") == `["ann"]`
     expect zoo.json_at("animals.0.missing") == "false"
+    expect zoo.json_at("areas.2.check_ins") == `[{"number":0,"by":"ann"}]`
+
+    expect outcome(check_out(ann, "yard", 8)) == "409 no_such_check_in"
+    expect outcome(check_out(ann, "yard", 0)) == "200 recorded"
+    expect check_in(sue, "den") == 16
+    expect outcome(check_out(sue, "den", 0)) == "409 no_such_check_in"
+    start([])
+    expect ann.get("/zoo").json_at("areas.0.people") == `["sue","cat"]`
+    expect ann.get("/zoo").json_at("areas.0.check_ins")
+      == `[{"number":0,"by":"cat"},{"number":16,"by":"sue"}]`
+
+    expect sue.get("/log?limit=13").json_at("entries")
+      == json.parse(log_before_missing).at("entries").json()
   })
 }
 
@@ -1461,9 +1534,9 @@ test "a full disk doesn't let a supervisor open a door on someone who has just c
   with_server(() => {
     build_zoo()
     set_free_bytes(0)
-    check_in = signed_in("ann").post("/areas/yard/check-in", "")
+    entered = signed_in("ann").post("/areas/yard/check-in", "")
     expect outcome(signed_in("sue").post("/doors/slide/open", "")) == "409 unsafe"
-    expect outcome(check_in) == "200 recorded"
+    expect outcome(entered) == "200 recorded"
   })
 }
 
@@ -1568,7 +1641,8 @@ fn use_every_route(name: Str) -> Customer {
   _ = report_closed(ann, slide, be_granted(ann, slide))
   _ = report_empty(ann, yard)
   _ = sight(ann, den, [leo])
-  for verb in ["in", "out", "in"] { _ = ann.post("/areas/{yard}/check-{verb}", "") }
+  _ = check_out(ann, yard, check_in(ann, yard))
+  _ = check_in(ann, yard)
   _ = sue.delete("/areas/{yard}/people/ann")
   Customer { people: [sue, ann] }
 }
@@ -1608,7 +1682,7 @@ test "a keeper can't tell what's in someone else's entry in the log" {
 
     expect outcome(bo.post("/doors/nowhere/open", "")) == "404 no_such_door"
     expect outcome(bo.delete("/areas/den")) == "403 supervisors_only"
-    expect outcome(bo.post("/areas/den/check-out", "")) == "409 not_checked_in"
+    expect outcome(check_out(bo, "den", 1)) == "409 not_checked_in"
     expect outcome(report_empty(bo, "yard")) == "200 recorded"
   })
 }
@@ -1638,7 +1712,7 @@ test "each route logs just what was sent, as its sender's, whether or not they m
     ("POST /areas/a/empty", "", `"report_empty","area":"a"`),
     ("DELETE /animals/x", "", `"remove_animal","animal":"x"`),
     ("POST /areas/a/check-in", "", `"check_in","area":"a"`),
-    ("POST /areas/a/check-out", "", `"check_out","area":"a"`),
+    ("POST /areas/a/check-out", `{"check_in":13}`, `"check_out","area":"a","check_in":13`),
     ("DELETE /areas/a/people/bo", "", `"check_out_other","area":"a","person":"bo"`),
     ("DELETE /areas/a", "", `"remove_area","area":"a"`),
   ]

@@ -128,11 +128,22 @@ pub spec fn is_surely_in(zoo: Zoo, name: Str, area: Str) -> Bool {
 }
 
 pub spec fn is_occupied(zoo: Zoo, name: Str) -> Bool {
-  zoo.areas.row(name) is some(area) and not area.people.is_empty()
+  zoo.areas.row(name) is some(area) and not area.check_ins.is_empty()
 }
 
 pub spec fn is_checked_in(zoo: Zoo, person: Str, name: Str) -> Bool {
-  zoo.areas.row(name) is some(area) and area.people.has(person)
+  zoo.areas.row(name) is some(area) and area.check_ins.has(person)
+}
+
+// The number of this person's latest check-in to the area, if they're still there.
+pub spec fn check_in_of(zoo: Zoo, person: Str, name: Str) -> Int? {
+  area = try zoo.areas.row(name)
+  area.check_ins.get(person)
+}
+
+// These are just the people who are checked in to the area.
+pub spec fn are_all_in(zoo: Zoo, people: [Text], name: Str) -> Bool {
+  zoo.areas.row(name) is some(area) and area.check_ins.keys() == people
 }
 
 // A dangerous animal may be in this area.
@@ -195,7 +206,7 @@ pub spec fn puts_nobody_in_danger(before: Zoo, after: Zoo) -> Bool {
 pub spec fn has_true_names(zoo: Zoo, hazard: Hazard) -> Bool {
   is_dangerous_in(zoo, hazard.animal, hazard.animal_area)
     and is_occupied(zoo, hazard.area)
-    and zoo.areas.row(hazard.area)?.people == hazard.people
+    and are_all_in(zoo, hazard.people, hazard.area)
 }
 
 // That animal has a path to this area, from where it was last recorded unless it's unconfirmed. It

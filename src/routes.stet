@@ -6,8 +6,8 @@ import server/http { Body, Later, Request, Response, SignedIn, WithSlashes }
 import server/verbs { Verbs }
 import ./access { Supervisor }
 import ./actions {
-  AddAnimal, CloseDoor, MarkAnimal, MoveAnimal, OfAnimal, OfArea, OfDoor, OfPerson, SetArea,
-  SetDoor, SightAnimals,
+  AddAnimal, CheckOut, CloseDoor, MarkAnimal, MoveAnimal, OfAnimal, OfArea, OfDoor, OfPerson,
+  SetArea, SetDoor, SightAnimals,
 }
 import ./interlock { Hazard }
 import ./state { database }
@@ -74,8 +74,8 @@ fn open_door(by: Caller, request: Request, door: Later<Name>) -> Response {
   submit(by, request, () => :open_door(OfDoor { door: door.read() }))
 }
 
-type GrantNumber = Int where it >= 0
-data CloseBody is Json { grant: GrantNumber }
+type EntryNumber = Int where it >= 0
+data CloseBody is Json { grant: EntryNumber }
 
 fn close_door(by: Caller, request: Request, door: Later<Name>, body: Later<CloseBody>) -> Response {
   submit(by, request, () => :close_door(CloseDoor { door: door.read(), grant: body.read().grant }))
@@ -140,12 +140,24 @@ fn check_in(by: Caller, request: Request, area: Later<Name>, body: Later<Body>) 
   })
 }
 
-fn check_out(by: Caller, request: Request, area: Later<Name>, body: Later<Body>) -> Response {
+data CheckOutBody is Json { check_in: EntryNumber }
+
+fn check_out(
+  by: Caller,
+  request: Request,
+  area: Later<Name>,
+  body: Later<CheckOutBody>,
+) -> Response {
   submit(by, request, () => {
-    place = OfArea { area: area.read() }
-    if not says_nothing(body.read().bytes) { fail only_for_sender() }
+    name = area.read()
+    named = body.read() catch _ {
+      fail error.bad_request(
+        `the body must be {"check_in": N}, and check-ins and check-outs act only on their sender`
+      )
+    }
+
     if query_names_someone_else(request.target(), by.id) { fail only_for_sender() }
-    :check_out(place)
+    :check_out(CheckOut { area: name, check_in: named.check_in })
   })
 }
 

@@ -137,7 +137,9 @@ fn has_same_marks(before: Zoo, after: Zoo) -> Bool {
 fn others_stay(before: Zoo, after: Zoo, caller: Str) -> Bool {
   after.areas.all_changes(before.areas, (_, was, now) => {
     old_area = was else return true
-    old_area.people.all(person => person == caller or now?.people.has(person) == true)
+    old_area.check_ins.all(
+      (person, number) => person == caller or now?.check_ins.get(person) == number
+    )
   })
 }
 

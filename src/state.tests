@@ -21,7 +21,7 @@ fn small_zoo() -> State {
   state.zoo.close_door("gate", 1)
   state.zoo.set_door("hatch", "den", "hall")
   state.zoo.open_door("hatch", 1, "ann")
-  state.zoo.check_in("ann", "hall")
+  state.zoo.check_in("ann", "hall", 1)
   state.log_only(tx_of(:keeper), some_request(), :repeated)
   state
 }
@@ -172,8 +172,12 @@ test "a mark or a check-in can't make an animal missing" {
 }
 
 test "only supervisors check someone else out" {
-  expect broken_rule(:supervisor, :recorded, state => state.zoo.check_out("ann", "hall")) is none
-  expect broken_rule(:keeper, :recorded, state => state.zoo.check_out("ann", "hall"))
+  expect broken_rule(:supervisor, :recorded, state => state.zoo.check_out("ann", "hall", 1)) is none
+  expect broken_rule(:keeper, :recorded, state => state.zoo.check_out("ann", "hall", 1))
+    == "only supervisors check someone else out"
+
+  // Nor may a keeper renumber her check-in, which would let a stale check-out end it.
+  expect broken_rule(:keeper, :recorded, state => state.zoo.check_in("ann", "hall", 0))
     == "only supervisors check someone else out"
 }
 

@@ -4,7 +4,8 @@ import ./whereabouts
 import ./zoo { Grant, Kind, Zoo }
 
 pub data ZooView is Json { areas: List<AreaView>, doors: List<DoorView>, animals: List<AnimalView> }
-pub data AreaView { name: Text, kind: Kind, people: List<Text> }
+pub data AreaView { name: Text, kind: Kind, people: List<Text>, check_ins: List<CheckInView> }
+pub data CheckInView { number: Int, by: Text }
 pub data DoorView { name: Text, from: Text, to: Text, open: Bool, grants: List<Grant> }
 
 pub data AnimalView {
@@ -18,9 +19,11 @@ pub data AnimalView {
 pub fn of_zoo(zoo: Zoo) -> ZooView {
   var regions: whereabouts.Regions = Map()
   ZooView {
-    areas: zoo.areas.all()
-      .to_list()
-      .map(((name, area)) => { AreaView { name, kind: area.kind, people: area.people } }),
+    areas: zoo.areas.all().to_list().map(((name, area)) => {
+      people = area.check_ins.keys()
+      check_ins = people.sorted().map(by => CheckInView { number: area.check_ins[by], by })
+      AreaView { name, kind: area.kind, people, check_ins }
+    }),
     doors: zoo.doors.all().to_list().map(((name, door)) => {
       DoorView { name, from: door.from, to: door.to, open: door.is_open(), grants: door.grants }
     }),

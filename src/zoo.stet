@@ -16,8 +16,22 @@ fn is_name(text: Str) -> Bool {
 pub type Kind = den | yard | corridor
 pub Kind is Json
 
-// `people` is who is checked in.
-pub data Area { kind: Kind, people: List<Text> = [] }
+// `check_ins` has everyone who is checked in, in the order that they came, with the number of their
+// latest check-in's entry in the log.
+pub data Area { kind: Kind, check_ins: Map<Text, Int> = Map() }
+
+pub Area is store.Row {
+  version = 2
+
+  // No entry has the number 0, so a check-out that names it can't end a newer check-in.
+  fn upgrade(take old: AreaV1) -> Area {
+    Area { kind: old.kind, check_ins: Map.of(old.people, person => (person, 0)) }
+  }
+}
+
+// An area as it was saved before check-ins had numbers.
+data AreaV1 { kind: Kind, people: List<Text> = [] }
+pub AreaV1 is store.Row
 
 // `area` is where it was last recorded. It `has_left` if that area has come off its list since,
 // even if a grant has put it back. It `is_missing` if the only area on its list has been reported
@@ -97,6 +111,7 @@ pub table Reason   | status: u16 {
   door_is_open     | 409
   too_many         | 409
   animal_missing   | 409
+  no_such_check_in | 409
 }
 
 pub Reason is Json
@@ -114,7 +129,7 @@ pub fn Zoo.remove_area(edit self, name: Str) {
   }
 
   area = @areas.get(name) else fail Reason.no_such_area
-  is_in_use = not area.people.is_empty()
+  is_in_use = not area.check_ins.is_empty()
     or @doors.count_by(it => it.area, name) > 0
     or @animals.all().to_list().any(((_, animal)) => animal.area == name)
     or @animals.all().keys().any(animal => whereabouts.starts(self, animal).has(name))
@@ -337,16 +352,28 @@ fn Zoo.note_absence(edit self, name: Str, area: Str) {
   }
 }
 
-// This doesn't check them out of anywhere else. They may be on the threshold, or may turn back.
-pub fn Zoo.check_in(edit self, person: Str, name: Str) {
+// This replaces their earlier check-in there. It doesn't check them out of anywhere else, since
+// they may be on the threshold, or may turn back.
+pub fn Zoo.check_in(edit self, person: Str, name: Str, number: Int) {
   var area = @areas.get(name) else fail Reason.no_such_area
-  if not area.people.has(person) { area.people.push(person) }
+  area.check_ins[person] = number
   @areas.put(name, area)
 }
 
-pub fn Zoo.check_out(edit self, person: Str, name: Str) {
+// It has to name their latest check-in there, since they may have come back while it was on its
+// way.
+pub fn Zoo.check_out(edit self, person: Str, name: Str, number: Int) {
+  if @areas.get(name) is some(area) and area.check_ins.get(person) is some(latest) {
+    if latest != number { fail Reason.no_such_check_in }
+  }
+
+  @remove_person(person, name)
+}
+
+// Checks someone out, whichever check-in they have.
+pub fn Zoo.remove_person(edit self, person: Str, name: Str) {
   var area = @areas.get(name) else fail Reason.no_such_area
-  if not area.people.has(person) { fail Reason.not_checked_in }
-  area.people.retain(other => other != person)
+  if not area.check_ins.has(person) { fail Reason.not_checked_in }
+  area.check_ins.retain((other, _) => other != person)
   @areas.put(name, area)
 }

@@ -44,21 +44,22 @@ test "an area can't be removed with a person or an animal in it" {
   var zoo = den_and_yard()
   zoo.remove_door("slide")
   zoo.add_animal("leo", "den", is_dangerous: false)
-  zoo.check_in("ann", "yard")
+  zoo.check_in("ann", "yard", 1)
   expect zoo.remove_area(each("den", "yard")) fails :area_in_use
 }
 
 test "a person stays in each area until they check out of it" {
   var zoo = den_and_yard()
-  for area in ["den", "den", "yard"] { zoo.check_in("ann", area) }
-  zoo.check_in("bo", "den")
+  for area in ["den", "den", "yard"] { zoo.check_in("ann", area, 1) }
+  zoo.check_in("bo", "den", 1)
   zoo.set_area("den", :corridor)
-  expect zoo.areas.get("den")?.people == ["ann", "bo"]
+  expect zoo.areas.get("den")?.check_ins.keys() == ["ann", "bo"]
 
-  zoo.check_out("ann", "den")
-  expect zoo.check_out("ann", "den") fails :not_checked_in
-  expect zoo.areas.get("den")?.people == ["bo"] and zoo.areas.get("yard")?.people == ["ann"]
-  expect zoo.check_in("ann", "moon") fails :no_such_area
+  zoo.check_out("ann", "den", 1)
+  expect zoo.check_out("ann", "den", 1) fails :not_checked_in
+  expect zoo.areas.get("den")?.check_ins.keys() == ["bo"]
+    and zoo.areas.get("yard")?.check_ins.keys() == ["ann"]
+  expect zoo.check_in("ann", "moon", 1) fails :no_such_area
 }
 
 test "an animal is always in an area that exists, and a move keeps its mark" {
