@@ -1195,6 +1195,32 @@ test "an area stays on the lists while an animal could walk into it" {
   })
 }
 
+test "a report that an area is empty is refused while a door of it counts as open" {
+  with_server(() => {
+    build_zoo_with_hatch()
+    (ann, bo) = (signed_in("ann"), signed_in("bo"))
+    (k1, k2) = (ann.with_header("idempotency-key", "k1"), ann.with_header("idempotency-key", "k2"))
+    unchanged = `den ["den","yard"]`
+    expect be_granted(bo, "slide") == 8
+    refused = report_empty(k1, "den")
+    expect outcome(refused) == "409 door_is_open" and refused.int_at("number") == 9
+    expect whereabouts_of() == unchanged
+
+    expect outcome(report_closed(bo, "slide", 8)) == "200 recorded"
+    again = report_empty(k1, "den")
+    expect again.status() == 409 and again.body == refused.body and whereabouts_of() == unchanged
+
+    expect outcome(report_empty(k2, "den")) == "200 recorded"
+    expect whereabouts_of() == `den ["yard"]` and missing_animals().is_empty()
+
+    // It makes no difference that no animal could be there.
+    _ = be_granted(bo, "hatch")
+    for area in ["den", "hall"] {
+      expect outcome(report_empty(ann, area)) == "409 door_is_open"
+    }
+  })
+}
+
 test "if a report races a closing, it only clears the area by coming last" {
   with_server(() => {
     build_zoo()
