@@ -323,6 +323,11 @@ pub fn decide(edit zoo: Zoo, number: Int, person: Str, role: Role, action: Actio
     }
   }
 
+  // The harm of a search that misleads: if it's just recorded, no dangerous animal may be there.
+  claim if action is :report_empty(searched) and result is :recorded {
+    not is_threatened(zoo, searched.area)
+  }
+
   claim every name: Text {
     if result is not :granted
         and action is not :report_empty(_)

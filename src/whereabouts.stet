@@ -64,12 +64,13 @@ fn animals_at(zoo: Zoo, area: Text) -> Set<Text> {
 
 // The dangerous animals that are missing, sorted by name.
 pub fn dangerous_and_missing(zoo: Zoo) -> List<Text> {
-  var found = List<Text>()
-  for (name, animal) in zoo.animals.all().to_list() {
-    if animal.is_dangerous and animal.is_missing { found.push(name) }
+  claim every name: Text {
+    result.has(name) == (paths.is_dangerous(zoo, name) and paths.is_missing(zoo, name))
   }
 
-  found
+  zoo.animals.all().to_list().filter_map(((name, animal)) => {
+    if animal.is_dangerous and animal.is_missing { name } else { none }
+  })
 }
 
 // The areas that open doors join to each area, kept so that many animals can share one search. Use
