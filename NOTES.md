@@ -1,9 +1,7 @@
 # Notes
 
 ## Open questions about the spec
-- **What should happen when an area is reported empty while one of its doors counts as open?** The
-  ticket would take it off every list, though an animal could walk straight in, against rules 1, 4
-  and 11. So the report is `recorded`, but changes no list. Should it be refused instead?
+None.
 
 ## Rules that must always hold
 1. No opening is granted that gives a dangerous animal a path to a person, through any chain of open
@@ -33,6 +31,7 @@
     across restarts too.
 14. A person stays checked in to an area until their check-out names their latest check-in there, or
     a supervisor checks them out, whatever else arrives, in any order.
+15. If a report that an area is empty is `recorded`, that area is then on no dangerous animal's list.
 
 ## Other rules
 - Checking in to one area doesn't check a person out of another. They count as being in both.

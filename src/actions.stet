@@ -316,10 +316,12 @@ pub fn decide(edit zoo: Zoo, number: Int, person: Str, role: Role, action: Actio
   }
 
   claim if action is :report_empty(searched) {
-    if (old zoo).areas.has(searched.area) {
-      result is :recorded | :alarm(_) and paths.clears(old zoo, zoo, searched.area)
-    } else {
+    if not (old zoo).areas.has(searched.area) {
       result is :refused(Refused { reason: :no_such_area, .. })
+    } else if not paths.is_shut(old zoo, searched.area) {
+      result is :refused(Refused { reason: :door_is_open, .. })
+    } else {
+      result is :recorded | :alarm(_) and paths.clears(old zoo, zoo, searched.area)
     }
   }
 
@@ -503,7 +505,7 @@ fn hazard_revealed(zoo: Zoo, action: Action) -> Hazard? {
 fn missing_revealed(zoo: Zoo, action: Action) -> Text? {
   match action {
     // Only the animals that it found nowhere still have that area.
-    :report_empty(searched) if interlock.neighbors(zoo, searched.area).is_empty() => {
+    :report_empty(searched) => {
       whereabouts.dangerous_and_missing(zoo)
         .first_where(name => whereabouts.starts(zoo, name).has(searched.area))
     }

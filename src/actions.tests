@@ -144,13 +144,14 @@ fn Model.apply(edit self, step: Step) -> Text {
     :move(beast, place) => @place([beast], place)
     :sight(beast, other, place) => @place([beast, other], place)
     :search(place) => {
+      if @joined_to(place).size > 1 { return "refused" }
       found_nowhere = [0, 1].filter(beast => @may_be_in[beast].all(other => other == place))
       for beast in found_nowhere { @is_missing[beast] = true }
 
-      // Rules 7 and 11 in NOTES.md: no list is left empty, and no open door leads off one.
+      // Rule 7 in NOTES.md: no list is left empty.
       for beast in 0..2 {
         others = @may_be_in[beast].keys().filter(other => other != place)
-        if others.is_empty() or others.any(other => @connects(other, place)) { continue }
+        if others.is_empty() { continue }
         @may_be_in[beast] = Set.of(others)
         if @beast_at[beast] == place { @has_left[beast] = true }
       }

@@ -1184,7 +1184,7 @@ test "an area stays on the lists while an animal could walk into it" {
     _ = ann.post("/areas/hall/check-in", "")
     cycle(ann, "slide")
     grant = be_granted(ann, "slide")
-    expect outcome(report_empty(ann, area)) == "200 recorded"
+    expect outcome(report_empty(ann, area)) == "409 door_is_open"
     expect whereabouts_of() == `den ["den","yard"]`
 
     confirmed = `{"animal":"leo","animal_area":"den","people":["ann"],"area":"hall"}`
@@ -1229,11 +1229,13 @@ test "if a report races a closing, it only clears the area by coming last" {
       only: [],
       () => tasks.all(
         () => report_closed(signed_in("ann"), "slide", grant).int_at("number"),
-        () => report_empty(signed_in("bo"), "yard").int_at("number"),
+        () => report_empty(signed_in("bo"), "yard"),
       ),
     )
 
-    expect whereabouts_of() == if closed < searched { `den ["den"]` } else { `den ["den","yard"]` }
+    is_last = closed < searched.int_at("number")
+    expect outcome(searched) == if is_last { "200 recorded" } else { "409 door_is_open" }
+    expect whereabouts_of() == if is_last { `den ["den"]` } else { `den ["den","yard"]` }
   })
 }
 

@@ -289,17 +289,15 @@ spec fn has_placed(before: Zoo, after: Zoo, area: Str, names: [Name]) -> Bool {
 // Takes an area that has been searched off the animals' lists. An animal that has no other area
 // is missing, but keeps this one, since one that was nowhere would make every door look safe.
 pub fn Zoo.report_empty(edit self, area: Str) {
-  claim succeeds == (old @areas).has(area)
+  claim succeeds == ((old @areas).has(area) and paths.is_shut(old self, area))
   claim if succeeds { paths.clears(old self, self, area) } else { identical(self, old self) }
   claim identical(self, Zoo { ..old self, animals: @animals, left_in: @left_in })
-  claim every name: Text {
-    has_noted_absence(old self, self, name, area, succeeds and paths.is_shut(old self, area))
-  }
+  claim every name: Text { has_noted_absence(old self, self, name, area, succeeds) }
 
   if not @areas.has(area) { fail Reason.no_such_area }
 
   // Any animal that may have been here may be beyond that door, and could walk straight back in.
-  if not interlock.neighbors(self, area).is_empty() { return }
+  if not interlock.neighbors(self, area).is_empty() { fail Reason.door_is_open }
   proof paths.starts_decide_search(self, area)
   names = @animals.all().keys()
   for done, name in names {

@@ -79,8 +79,9 @@ fn main() {
   zoo = call(api, "GET", "/zoo")
   check(zoo.at("animals").item(0).at("may_be_in").items().count() == most - 1, "the lion's list")
 
-  // Its own area is shut, and comes off its list. The next has an open door, and so stays on.
-  for i in [0, 1] { _ = call(api, "POST", "/areas/{name(i)}/empty") }
+  // Its own area is shut, and comes off its list. The next has an open door, and is refused.
+  _ = call(api, "POST", "/areas/{name(0)}/empty")
+  _ = call(api, "POST", "/areas/{name(1)}/empty", status: 409)
   left = call(api, "GET", "/zoo").at("animals").item(0).at("may_be_in").items().count()
   check(left == most - 2, "the lion's list after two areas are reported empty")
 
