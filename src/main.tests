@@ -255,13 +255,18 @@ test "if a check-out races a new check-in, its sender stays checked in" {
   })
 }
 
-// Expects a request to be turned away for naming someone, and to be the last entry in the log.
-fn expect_only_for_sender(reply: Reply) {
+// Expects a request to be malformed, and to be the last entry in the log.
+fn expect_malformed(reply: Reply) {
   expect reply.status() == 400
-  expect reply.text_at("message").contains("act only on their sender")
   sue = signed_in("sue")
   log = sue.get("/log?after={sue.get("/log").int_at("last") - 1}")
   expect log.json_at("entries.0.decision") == `{"outcome":"refused","reason":"malformed"}`
+}
+
+// The same, for naming someone.
+fn expect_only_for_sender(reply: Reply) {
+  expect_malformed(reply)
+  expect reply.text_at("message").contains("act only on their sender")
 }
 
 test "a check-out that names someone else doesn't check out its sender" {
@@ -1218,6 +1223,17 @@ test "a report that an area is empty is refused while a door of it counts as ope
     for area in ["den", "hall"] {
       expect outcome(report_empty(ann, area)) == "409 door_is_open"
     }
+  })
+}
+
+test "a report that names an animal in its query doesn't clear the area of the others" {
+  with_server(() => {
+    build_zoo()
+    ann = signed_in("ann")
+    cycle(ann, "slide")
+    reply = ann.post("/areas/den/empty?animals=nala", "")
+    expect whereabouts_of() == `den ["den","yard"]`
+    expect_malformed(reply)
   })
 }
 
