@@ -1237,6 +1237,40 @@ test "a report that names an animal in its query doesn't clear the area of the o
   })
 }
 
+table QueryPart | written: Str {
+  animals       | "animals"
+  person        | "person=ann"
+  nala          | "nala"
+  equals        | "="
+  ampersand     | "&"
+  semicolon     | ";"
+  question_mark | "?"
+  space         | "%20"
+  not_utf_8     | "%FF"
+  cut_off       | "%"
+}
+
+test "a report only counts if it says nothing but that the area is empty" (
+  reports: [([QueryPart?; 3], Bool); 8],
+) {
+  set_time_limit(120s)
+  with_server(() => {
+    build_zoo()
+    ann = signed_in("ann")
+    for (parts, has_body) in reports {
+      cycle(ann, "slide")
+      query = parts.filter_map(part => part?.written).join("")
+      reply = ann.post("/areas/den/empty?{query}", if has_body { `{}` } else { "" })
+      if query.is_empty() {
+        expect outcome(reply) == "200 recorded" and whereabouts_of() == `den ["yard"]`
+      } else {
+        expect whereabouts_of() == `den ["den","yard"]`
+        expect_malformed(reply)
+      }
+    }
+  })
+}
+
 test "if a report races a closing, it only clears the area by coming last" {
   with_server(() => {
     build_zoo()
