@@ -118,12 +118,17 @@ fn sight(by: Caller, request: Request, area: Later<Name>, body: Later<SightingBo
   })
 }
 
-// A body is refused, so that a sighting sent here by mistake isn't taken for its opposite.
+// A body or a query is refused, so that a sighting sent here by mistake isn't taken for its
+// opposite, nor a report about one animal for one about them all.
 fn report_empty(by: Caller, request: Request, area: Later<Name>, body: Later<Body>) -> Response {
   submit(by, request, () => {
     place = OfArea { area: area.read() }
     if not says_nothing(body.read().bytes) {
       fail error.bad_request(`the body must be empty or {}`)
+    }
+
+    if request.target().cut('?').1 is some(query) and not query.is_empty() {
+      fail error.bad_request("the report is about every animal, and takes no query")
     }
 
     :report_empty(place)
