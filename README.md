@@ -67,10 +67,13 @@ A refusal has the header `x-partly-done`, which only means that its entry was sa
 
 A malformed request, a wrong token or a fault of the server gets `{"error": …, "message": …}` instead.
 
-Send a new `Idempotency-Key` header with each report, and keep it for retries. If the first try was
-saved, a retry within a day changes nothing and gets the first answer, which may be out of date by
-then. If it wasn't saved, the retry counts as a new report, so only retry one that's still true. An
-opening ignores the header, and is always decided afresh.
+Send a new `Idempotency-Key` header with each report. An opening ignores it, and is always decided
+afresh.
+- **After a refusal or any other 4xx, send a new report with a new key, if it's still true.** The old
+  key would get the same refusal, even once its cause has been mended.
+- **After a 5xx or no answer, retry with the same key.** If the first try was saved, a retry within a
+  day changes nothing and gets the first answer, which may be out of date by then. If it wasn't saved,
+  the retry counts as a new report, so only retry one that's still true.
 
 ### Grants
 A grant is known by its entry's `number`, and a door counts as open exactly while some grant of it
@@ -136,8 +139,9 @@ any other body. The content type makes no difference to either. Both also get 40
 - **A move, a sighting or a report that an area is empty is taken as true when it arrives.** If it's
   wrong, or an animal has gone through a door since you looked, a door that lets it reach someone may
   be granted. So look again before you resend one.
-- **If a report fails, send it again.** After a 4xx, a 5xx or no answer, only you know, and doors may
-  be granted as if you had never sent it.
+- **If a report fails and is still true, send it again:** with a new key after a refusal or any other
+  4xx, and with the same key after a 5xx or no answer. Until then only you know, and doors may be
+  granted as if you had never sent it.
 - **An alarm pages nobody.** It names one animal and one area, and is only in its sender's reply and
   the log. A retry gets its first answer, even if a lion has been moved in since. `GET /alarms` has
   the current, full list.

@@ -1580,6 +1580,30 @@ test "a late retry of a closing is logged, and doesn't close a door that was gra
   })
 }
 
+// README.md's advice on resending rests on this.
+test "a refused report stays refused under its key, and counts under a new one" {
+  (path, body) = each(
+    ("/areas/pen/check-in", ""),
+    ("/areas/pen/sighting", `{"animals":["leo"]}`),
+    ("/areas/pen/empty", ""),
+    ("/animals/leo/move", `{"to":"pen"}`),
+  )
+
+  with_server(() => {
+    build_zoo()
+    ann = signed_in("ann")
+    (k1, k2) = (ann.with_header("idempotency-key", "k1"), ann.with_header("idempotency-key", "k2"))
+    refused = k1.post(path, body)
+    expect outcome(refused) == "404 no_such_area"
+    _ = signed_in("sue").put("/areas/pen", `{"kind":"den"}`)
+
+    before = ann.get("/zoo").body
+    again = k1.post(path, body)
+    expect again.status() == 404 and again.body == refused.body and ann.get("/zoo").body == before
+    expect outcome(k2.post(path, body)) == "200 recorded"
+  })
+}
+
 // This runs many times, each with a different fault inside `simulate`: a crash, a power loss, a
 // full disk or a failed sync, at each write and sync in turn.
 test "whatever fails, an answer that was sent is in the log, and the doors agree with the log" {
