@@ -3,8 +3,8 @@ import json { Json }
 import ./access { Role }
 import ./interlock { Hazard }
 import ./paths {
-  adds_no_danger, check_in_of, is_a_threat, is_checked_in, is_real, is_threatened, is_through,
-  is_unsafe, may_be_in, stands,
+  adds_no_danger, check_in_of, is_a_threat, is_checked_in, is_dangerous, is_missing, is_real,
+  is_threatened, is_through, is_unsafe, may_be_in, stands,
 }
 import ./whereabouts
 import ./zoo { Animal, Door, Grant, Kind, Name, Reason, Zoo }
@@ -251,8 +251,8 @@ pub fn decide(edit zoo: Zoo, number: Int, person: Str, role: Role, action: Actio
   claim if result is :alarm(alarm) {
     if alarm.missing is some(name) {
       alarm.hazard is none
-        and paths.is_dangerous(zoo, name)
-        and paths.is_missing(zoo, name)
+        and is_dangerous(zoo, name)
+        and is_missing(zoo, name)
         and action is :report_empty(_) | :mark_animal(_)
     } else {
       alarm.hazard is not none
@@ -298,6 +298,47 @@ pub fn decide(edit zoo: Zoo, number: Int, person: Str, role: Role, action: Actio
               and result is not :refused(_)
               and searched.area == was.area
               and paths.is_ruled_out(old zoo, name, was.area))))
+    }
+  }
+
+  // It's missing just from when the only area on its list is reported empty, until it's next
+  // placed.
+  claim every name: Text {
+    if zoo.animals.has(name) {
+      is_missing(zoo, name)
+        == if result is :refused(_) {
+          is_missing(old zoo, name)
+        } else if action is :report_empty(searched) {
+          is_missing(old zoo, name) or paths.is_only_in(old zoo, name, searched.area)
+        } else {
+          is_missing(old zoo, name) and action.area_of(name) is none
+        }
+    }
+  }
+
+  // That report is an alarm exactly when it finds a dangerous animal nowhere, and names one of
+  // those.
+  claim if action is :report_empty(searched) and result is not :refused(_) {
+    if result is :alarm(alarm) {
+      alarm.missing is some(name) and paths.is_only_in(old zoo, name, searched.area)
+    } else {
+      every name: Text {
+        not (is_dangerous(old zoo, name) and paths.is_only_in(old zoo, name, searched.area))
+      }
+    }
+  }
+
+  // The harm of a lion on the loose: no request leaves a dangerous animal newly missing without an
+  // alarm, and while any is missing, a keeper's request makes no door's grant appear.
+  claim every name: Text {
+    if is_dangerous(zoo, name) and is_missing(zoo, name) {
+      result is :alarm(_) or (is_dangerous(old zoo, name) and is_missing(old zoo, name))
+    }
+  }
+
+  claim every name: Text, grant: Grant {
+    if role is :keeper and paths.has_danger_missing(old zoo) and stands(zoo, name, grant) {
+      stands(old zoo, name, grant)
     }
   }
 

@@ -62,6 +62,37 @@ fn animals_at(zoo: Zoo, area: Text) -> Set<Text> {
   found
 }
 
+// The animals that may have been in this area until it was found empty: those whose lists have
+// another area, and those whose lists don't.
+pub fn search(zoo: Zoo, area: Str) -> (List<Text>, List<Text>) {
+  proved require paths.is_shut(zoo, area)
+  claim every name: Text { result.0.has(name) == paths.is_ruled_out(zoo, name, area) }
+  claim every name: Text { result.1.has(name) == paths.is_only_in(zoo, name, area) }
+
+  var ruled_out = List<Text>(), found_nowhere = List<Text>()
+  names = zoo.animals.all().keys()
+  for done, name in names {
+    invariant every other: Text {
+      ruled_out.has(other) == (names[..done].has(other) and paths.is_ruled_out(zoo, other, area))
+    }
+
+    invariant every other: Text {
+      found_nowhere.has(other) == (names[..done].has(other) and paths.is_only_in(zoo, other, area))
+    }
+
+    proof paths.starts_decide_search(zoo, area)
+    own_starts = starts(zoo, name)
+    if not own_starts.has(area) { continue }
+    if own_starts.any(start => start != area) {
+      ruled_out.push(name)
+    } else {
+      found_nowhere.push(name)
+    }
+  }
+
+  (ruled_out, found_nowhere)
+}
+
 // The dangerous animals that are missing, sorted by name.
 pub fn dangerous_and_missing(zoo: Zoo) -> List<Text> {
   claim every name: Text {

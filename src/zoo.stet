@@ -292,61 +292,84 @@ pub fn Zoo.report_empty(edit self, area: Str) {
   claim succeeds == ((old @areas).has(area) and paths.is_shut(old self, area))
   claim if succeeds { paths.clears(old self, self, area) } else { identical(self, old self) }
   claim identical(self, Zoo { ..old self, animals: @animals, left_in: @left_in })
-  claim every name: Text { has_noted_absence(old self, self, name, area, succeeds) }
+  claim every name: Text {
+    if succeeds and paths.is_only_in(old self, name, area) {
+      has_gone_missing(old self, self, name, true)
+    } else {
+      has_ruled_out(
+        old self,
+        self,
+        name,
+        area,
+        succeeds and paths.is_ruled_out(old self, name, area),
+      )
+    }
+  }
 
   if not @areas.has(area) { fail Reason.no_such_area }
 
   // Any animal that may have been here may be beyond that door, and could walk straight back in.
   if not interlock.neighbors(self, area).is_empty() { fail Reason.door_is_open }
-  proof paths.starts_decide_search(self, area)
-  names = @animals.all().keys()
-  for done, name in names {
+  (ruled_out, found_nowhere) = whereabouts.search(self, area)
+  for done, name in ruled_out {
     invariant every other: Text {
-      has_noted_absence(old self, self, other, area, names[..done].has(other))
+      has_ruled_out(old self, self, other, area, ruled_out[..done].has(other))
     }
 
-    @note_absence(name, area)
+    @rule_out(name, area)
   }
 
+  @count_as_missing(found_nowhere)
   proof paths.dropping_starts_clears(old self, self, area)
 }
 
-// If `is_done`, this animal has lost that start or gone missing, as its list calls for, and is
-// otherwise the same. If not, it's unchanged.
-spec fn has_noted_absence(before: Zoo, after: Zoo, name: Str, area: Str, is_done: Bool) -> Bool {
+// If `is_done`, this animal has lost that start and is otherwise the same. If not, it's unchanged.
+spec fn has_ruled_out(before: Zoo, after: Zoo, name: Str, area: Str, is_done: Bool) -> Bool {
   (was, now) = (before.animals.row(name), after.animals.row(name))
   (was_left, now_left) = (before.left_in.row(name), after.left_in.row(name))
-  is_ruled_out = is_done and paths.is_ruled_out(before, name, area)
   now
-      == (if is_ruled_out and was is some(animal) and animal.area == area {
+      == (if is_done and was is some(animal) and animal.area == area {
         Animal { ..animal, has_left: true }
-      } else if is_done and paths.is_only_in(before, name, area) and was is some(animal) {
-        Animal { ..animal, is_missing: true }
       } else {
         was
       })
     and now_left
-      == (if is_ruled_out and was_left is some(areas) and areas.has(area) {
+      == (if is_done and was_left is some(areas) and areas.has(area) {
         areas.filter(other => other != area)
       } else {
         was_left
       })
 }
 
-// The area, whose doors are all closed, stops being one of this animal's starts, unless it's the
-// last.
-fn Zoo.note_absence(edit self, name: Str, area: Str) {
-  starts = whereabouts.starts(self, name)
-  if not starts.has(area) { return }
-  animal = @animals.get(name) else panic("only an animal has starts")
-  if starts.all(start => start == area) {
-    if not animal.is_missing { @animals.put(name, Animal { ..animal, is_missing: true }) }
-    return
+// The area stops being one of this animal's starts.
+fn Zoo.rule_out(edit self, name: Str, area: Str) {
+  if @animals.get(name) is some(animal) and animal.area == area {
+    @animals.put(name, Animal { ..animal, has_left: true })
   }
 
-  if animal.area == area { @animals.put(name, Animal { ..animal, has_left: true }) }
   if @left_in.get(name) is some(areas) and areas.has(area) {
     @left_in.put(name, areas.filter(other => other != area))
+  }
+}
+
+// If `is_done`, this animal is missing and is otherwise the same. If not, it's unchanged.
+spec fn has_gone_missing(before: Zoo, after: Zoo, name: Str, is_done: Bool) -> Bool {
+  (was, now) = (before.animals.row(name), after.animals.row(name))
+  now == (if is_done and was is some(animal) { Animal { ..animal, is_missing: true } } else { was })
+    and after.left_in.row(name) == before.left_in.row(name)
+}
+
+fn Zoo.count_as_missing(edit self, names: [Text]) {
+  claim identical(self, Zoo { ..old self, animals: @animals })
+  claim every name: Text { has_gone_missing(old self, self, name, names.has(name)) }
+
+  for done, name in names {
+    invariant every other: Text {
+      has_gone_missing(old self, self, other, names[..done].has(other))
+    }
+
+    animal = @animals.get(name) else panic("the search was of this zoo")
+    if not animal.is_missing { @animals.put(name, Animal { ..animal, is_missing: true }) }
   }
 }
 
