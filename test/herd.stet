@@ -35,6 +35,15 @@ fn count_lists(api: web.Client, size: Int) -> Int {
   count
 }
 
+fn count_missing(api: web.Client) -> Int {
+  var count = 0
+  for animal in call(api, "GET", "/zoo").at("animals").items() {
+    if animal.at("missing").bool() { count += 1 }
+  }
+
+  count
+}
+
 fn main() {
   api = signed_in("sue")
   var process = start(["ann"])
@@ -60,5 +69,22 @@ fn main() {
   _ = call(api, "POST", "/areas/{name(0)}/sighting", dangerous)
   check(count_lists(api, 1) == 100, "the lists after a sighting")
   _ = call(api, "POST", "/doors/{name(areas)}/open")
+
+  // Every animal is sighted in one area, and then found nowhere.
+  for from in 0..animals by 100 {
+    seen = json.object().put("animals", List.filled_by(100, i => name(from + i))).finish()
+    _ = call(api, "POST", "/areas/{name(0)}/sighting", seen)
+  }
+
+  lost = call(api, "POST", "/areas/{name(0)}/empty")
+  check(lost.at("decision").at("missing").text() == name(0), "the alarm")
+  _ = exec.stop(process, :kill, 0s)
+  process = start(["ann"])
+  check(count_missing(api) == animals, "which animals are missing")
+  check(call(api, "GET", "/alarms").at("missing").items().count() == 100, "the alarms")
+  waiting = call(signed_in("ann"), "POST", "/doors/{name(2)}/open", status: 409)
+  check(waiting.at("decision").at("reason").text() == "animal_missing", "the refusal")
+  _ = call(api, "POST", "/areas/{name(0)}/sighting", dangerous)
+  _ = call(signed_in("ann"), "POST", "/doors/{name(2)}/open")
   check(exec.stop(process, :term, 10s) is :exited(0), "how the server stopped")
 }

@@ -51,7 +51,7 @@ fn main() {
   var process = start(["ann"])
   fill(api)
   _ = call(api, "POST", "/animals/{name(0)}/mark", `{"dangerous":true}`)
-  _ = call(api, "POST", "/areas/{name(most - 1)}/check-in")
+  entered = call(api, "POST", "/areas/{name(most - 1)}/check-in").at("number").int()
 
   _ = exec.stop(process, :kill, 0s)
   process = start(["ann"])
@@ -88,5 +88,8 @@ fn main() {
   seen = json.object().put("animals", List.filled_by(100, i => name(i))).finish()
   _ = call(api, "POST", "/areas/{name(0)}/sighting", seen)
   check(call(api, "GET", "/alarms").at("alarms").items().count() == 0, "the alarms once it's seen")
+
+  leaving = json.object().put("check_in", entered).finish().pad_end(65_536)
+  _ = call(api, "POST", "/areas/{name(most - 1)}/check-out", leaving)
   check(exec.stop(process, :term, 10s) is :exited(0), "how the server stopped")
 }
