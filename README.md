@@ -19,9 +19,9 @@ It listens on `HOST` and `PORT` (127.0.0.1:8080), and keeps its data in the fold
     sue /areas/yard -X PUT --json '{"kind": "yard"}'
     sue /doors/slide -X PUT --json '{"from": "den", "to": "yard"}'
     sue /animals --json '{"name": "leo", "area": "den", "dangerous": true}'
-    ann /areas/yard/check-in -X POST
+    ann /areas/yard/check-in -X POST    # entry 5
     ann /doors/slide/open -X POST       # refused, since Leo could get to Ann
-    ann /areas/yard/check-out -X POST
+    ann /areas/yard/check-out --json '{"check_in": 5}'
     ann /doors/slide/open -X POST       # granted, as entry 8
     ann /doors/slide/close --json '{"grant": 8}'
     ann /areas/yard/sighting --json '{"animals": ["leo"]}'    # until now, he may be on either side
@@ -35,12 +35,12 @@ A supervisor may also do all that a keeper may.
 | keeper | `POST /doors/:door/open` | | Asks to open a door |
 | keeper | `POST /doors/:door/close` | `grant` | Ends that grant of it |
 | keeper | `POST /areas/:area/check-in` | | Checks the caller in, and nobody else |
-| keeper | `POST /areas/:area/check-out` | none, or `{}` | Checks the caller out, and nobody else |
+| keeper | `POST /areas/:area/check-out` | `check_in` | Ends that check-in of the caller's, and nobody else's |
 | keeper | `POST /animals/:animal/move` | `to` | Records a move |
 | keeper | `POST /areas/:area/sighting` | `animals`: 1 to 100 names | Says that those animals are there now |
 | keeper | `POST /areas/:area/empty` | none, or `{}` | Says that the caller has searched it, and no animal is there |
-| keeper | `GET /zoo` | | Lists the areas and who's in them, the doors and their grants, and the animals and where they may be |
-| keeper | `GET /alarms` | | Lists each occupied area that a dangerous animal may be in, or can get to now |
+| keeper | `GET /zoo` | | Lists the areas and their check-ins, the doors and their grants, and the animals, where they may be and whether they're missing |
+| keeper | `GET /alarms` | | Gives as `alarms` each occupied area that a dangerous animal may be in, or can get to now, and as `missing` each dangerous animal that's missing |
 | supervisor | `PUT /areas/:area` | `kind`: den, yard or corridor | Adds or edits an area |
 | supervisor | `PUT /doors/:door` | `from`, `to` | Adds or edits a door |
 | supervisor | `POST /animals` | `name`, `area`, `dangerous` | Adds an animal |
@@ -60,7 +60,7 @@ A write is answered with its entry in the log:
 |-|-|-|
 | `granted` | 200 | The door may be opened. **No other answer permits that** |
 | `recorded` | 200 | The report or the edit was saved |
-| `alarm` | 200 | It was saved, and **someone is in danger now**. `hazard` names those in one area, and `GET /alarms` has everyone |
+| `alarm` | 200 | It was saved, and **someone is in danger now, or a dangerous animal is missing**. Either `hazard` names those in one area, or `missing` names one animal. `GET /alarms` has them all |
 | `refused` | 4xx | Nothing changed. `reason` says why |
 
 A refusal has the header `x-partly-done`, which only means that its entry was saved.
@@ -92,9 +92,8 @@ areas. Openings, check-ins, marks and `GET /alarms` treat a dangerous animal as 
 - Adding, moving or sighting an animal sets its list to that area, and all that open doors join to it.
 - When a door is granted, each animal that may be on either side gains all that open doors now join
   to that door.
-- Reporting an area empty takes it off every list, with two exceptions, in which the report is still
-  `recorded`. While any door of that area counts as open, no list changes. And an animal that has no
-  other area on its list keeps this one.
+- Reporting an area empty takes it off every list, except that an animal with no other area keeps this
+  one, and is then missing.
 - Nothing else changes a list. An area that's on one can't be removed, and nor can an animal's `area`.
 - An animal's `area` stays even if it comes off its list. The animal has then *left* it, until it's
   next moved or sighted, even if a grant puts that area back on its list.
@@ -111,23 +110,44 @@ areas. Openings, check-ins, marks and `GET /alarms` treat a dangerous animal as 
 Use it when you can see that an area is empty, but can't see the animals to sight them. Say the lions
 have gone out and the slide is shut, but Leo is hidden in the yard's bushes. Report the den empty, and
 its hatch can be granted. If you can see an animal, sight it instead.
-1. Shut every door of the area, and report each one closed. Until then, the report changes nothing.
+1. Shut every door of the area, and report each one closed. Until then, the report is refused with 409,
+   `door_is_open`.
 2. Search all of it. The report is about every animal, harmless or not.
-3. Send `POST /areas/:area/empty`. It checks nobody in or out, and any body but an empty one or `{}`
-   gets 400.
-4. Look at `GET /zoo`. If the area is still on a list, either one of its doors counts as open, or that
-   animal should be there and nowhere else. **It has then been missed, here or in an earlier search,
-   or has got out.** Nothing raises an alarm for that, so raise one yourself, and sight the animal when
-   it's found.
+3. Send `POST /areas/:area/empty`. It checks nobody in or out. It gets 400 if it has any body but
+   an empty one or `{}`, or if anything follows a `?`.
+4. Read the answer. `recorded` means that the area is now on no dangerous animal's list. `alarm` means
+   that a dangerous animal should have been there, and is missing.
 
-Take a backup before upgrading to this build, since the earlier one may not start on the data
-afterwards.
+### Missing animals
+An animal is *missing* from when the only area on its list is reported empty until it's next moved or
+sighted. It has been overlooked, there or in an earlier search, or has got out. `GET /zoo` gives each
+animal `missing`, true or false. Being missing changes neither its list nor any hazard.
+- That report is an alarm if any animal that it finds nowhere is dangerous, and names the first by
+  name, as in `{"outcome": "alarm", "missing": "leo"}`. Marking a missing animal dangerous gives that
+  alarm too, unless the mark has a hazard.
+- `GET /alarms` has every dangerous missing animal in `missing`, sorted by name.
+- While there's any, a keeper's opening that would be granted is refused with 409, `animal_missing`.
+  Grants that stand aren't ended. A supervisor's opening is decided as usual, so they can lead the
+  search.
+- **Check-ins and supervisors' openings still go by a list that may be wrong.** While an animal is
+  missing, neither `recorded` nor `granted` means that it isn't there.
 
 ### Checking in and out
-Both act only on their sender. A check-out with any body but an empty one or `{}` gets 400. So does a
-check-in whose body is a JSON object with a `person` that isn't the caller's name. A check-in ignores
-any other body. The content type makes no difference to either. Both also get 400 if the query has a
-`person` that isn't the caller's name. Any other way of naming someone is ignored.
+A check-in is known by its entry's `number`, and a new one replaces that person's earlier one in that
+area. `GET /zoo` lists each area's `check_ins`, sorted by person, as `[{"number": 9, "by": "ann"}]`.
+- A check-out needs the body `{"check_in": 9}`, and any other gets 400. It's refused as `no_such_area`
+  or `not_checked_in` if that's so, and otherwise with 409, `no_such_check_in`, unless the number is
+  the sender's latest check-in there. So a late check-out can't cancel a newer check-in.
+- If you've left and don't know your latest number, find it in `GET /zoo`.
+- A supervisor checks someone else out with no number.
+
+Both act only on their sender. A check-in whose body is a JSON object with a `person` that isn't the
+caller's name gets 400, and it ignores any other body. The content type makes no difference to either.
+Both also get 400 if the query has a `person` that isn't the caller's name. Any other way of naming
+someone is ignored.
+
+In data that was saved before check-ins had numbers, each has the number 0, and no animal is missing.
+Take a backup before upgrading to this build, since an earlier one may not start on the data afterwards.
 
 ## Limits that a keeper needs to know
 - **Check in wherever you are.** Any area that anyone is checked in to is protected, be it a den, a
@@ -142,12 +162,13 @@ any other body. The content type makes no difference to either. Both also get 40
 - **If a report fails and is still true, send it again:** with a new key after a refusal or any other
   4xx, and with the same key after a 5xx or no answer. Until then only you know, and doors may be
   granted as if you had never sent it.
-- **An alarm pages nobody.** It names one animal and one area, and is only in its sender's reply and
+- **An alarm pages nobody.** It names one animal and at most one area, and is only in its sender's reply and
   the log. A retry gets its first answer, even if a lion has been moved in since. `GET /alarms` has
   the current, full list.
 - **A grant doesn't mean that nobody is in danger.** Where an animal can already reach someone, a door
   that gives no animal a path to anyone is still granted, to whoever asks. It may be a way out, but it
-  lets the animal roam further. A way out to an area where you're still checked in is refused.
+  lets the animal roam further. A way out to an area where you're still checked in is refused. **While
+  a dangerous animal is missing, only a supervisor is granted one.**
 - **On a full disk nobody gets a door,** not even a supervisor: a safe opening gets 507. Reports, edits
   and refusals of up to about 1 KB are still saved, until the store's small reserve runs out. A
   sighting, a closing or an empty area that's about many animals or long lists is larger, and gets
@@ -181,10 +202,12 @@ report that's wrong, out of date, turned away or not saved.
 These are claims of `decide`, in src/actions.stet. So "always" and "exactly" leave out a request that's
 malformed, has a bad key or can't be saved, and a retry that gets its first answer. An animal counts as
 able to get to every area on its list.
-- No request puts anyone within a dangerous animal's reach without raising an alarm, and an opening
-  never does at all.
-- An opening is granted exactly when the door exists, and it isn't so that a dangerous animal can get
-  to one side of it while the other side leads to a person.
+- No request puts anyone within a dangerous animal's reach without raising an alarm that has a hazard,
+  and an opening never does at all.
+- An opening is granted exactly when the door exists, it's safe, and either a supervisor asks or no
+  dangerous animal is missing. It's unsafe if a dangerous animal can get to one side of it while the
+  other side leads to a person. A safe door that's refused is refused as `animal_missing`.
+- While a dangerous animal is missing, no request of a keeper's adds a grant to any door.
 - A grant stands until a closing of that door names it, or its holder is granted that door again.
   While any stands, the door counts as open, between the same areas.
 - A door only opens by a grant. A new grant has its entry's number, and is its holder's only one of
@@ -195,9 +218,13 @@ able to get to every area on its list.
   Only a supervisor adds or removes one.
 - Adding, moving or sighting an animal sets its list, and a grant lengthens lists, exactly as "Where an
   animal may be" says.
-- Reporting an area empty takes it off each list that has another area, unless one of its doors counts
-  as open. It takes no other area off any list. It's `recorded` whenever the area exists, even if it
-  changes nothing.
+- Reporting an area empty is refused exactly when the area doesn't exist or one of its doors counts as
+  open. Otherwise it takes the area off each list that has another, and no other area off any list. If
+  it's `recorded`, the area is then on no dangerous animal's list.
+- An animal is missing from when the only area on its list is reported empty until it's next moved or
+  sighted, and at no other time. That report is an alarm exactly when it finds a dangerous animal
+  nowhere, and it names one of those.
+- No animal comes to be both dangerous and missing without an alarm.
 - No other request changes the list of an animal that stays in the zoo.
 - An animal can't walk off its list by any chain of open doors (`stays_on_list`, in src/paths.stet).
 - No request leaves an animal with an empty list. After a wrong report, though, the animal may be in
@@ -205,13 +232,16 @@ able to get to every area on its list.
 - Removing an area is refused if it's an animal's `area`, or is on its list.
 - An animal counts as having left its `area` from when a report that it's empty takes it off the list,
   until the animal is next moved or sighted, and at no other time.
-- People are checked in only by themselves, and stay so until they or a supervisor check them out.
+- People are checked in only by themselves, and stay so until their own check-out names their latest
+  check-in there, or a supervisor checks them out. A check-in has its entry's number, and only that
+  person's next check-in there replaces it.
 - A check-in, a move, a sighting, or a supervisor's mark or new animal is always recorded, if it names
   things which exist. A new animal also needs a free name, and room under the limit. A person's own
-  check-out is always recorded, if they're checked in there.
+  check-out is recorded exactly when it names their latest check-in there, and they're then out.
 - A check-in is an alarm exactly when a dangerous animal can get to that area. It says nothing of other
   areas where that person is still checked in. A move, a sighting, a mark or a new animal is an alarm
-  exactly when an animal that it names is dangerous and can get to someone.
+  with a hazard exactly when an animal that it names is dangerous and can get to someone. Their only
+  other alarm is for marking a missing animal dangerous, which names that animal.
 - A hazard is true. Its `animal` is dangerous and was last recorded in `animal_area`, and its `people`
   are all who are in `area`. In an alarm, the animal can get to them now. A door that's refused as
   unsafe comes with a hazard whose animal would get to them through that door. Others may be in danger
@@ -223,9 +253,10 @@ able to get to every area on its list.
   in and out. A supervisor is never refused for their role, and nor is a keeper who asks for those.
 - A refused request changes nothing in the zoo.
 
-The list behind `GET /alarms` is proved to have exactly the occupied areas that a dangerous animal
-can get to. Each has a true hazard, which is `unconfirmed` by the rule above. The function behind
-`may_be_in` is proved to give exactly the areas on the animal's list.
+The list behind `alarms` in `GET /alarms` is proved to have exactly the occupied areas that a dangerous animal
+can get to. Each has a true hazard, which is `unconfirmed` by the rule above. The one behind `missing`
+is proved to have exactly the dangerous animals that are missing. The function behind `may_be_in` is
+proved to give exactly the areas on the animal's list.
 
 ### Proved of every saved change
 These cover every route, including one that's added later (src/state.stet and src/main.stet).
@@ -265,14 +296,18 @@ The last three are also checked at run time, on every change.
   show.
 - Which bodies and queries a check-in, a check-out, a closing, a sighting or an empty area is refused
   for. The proofs begin once a request has been read.
-- That `may_be_in` is sorted, and that lists, and which animals have left, survive a restart.
-- Which animal a hazard names, where several would do.
+- That `may_be_in`, `check_ins` and `missing` are sorted, and that lists, check-ins, and which animals
+  have left or are missing, survive a restart.
+- Which animal a hazard or an alarm names, where several would do.
+- That data from before check-ins had numbers opens with the same log and the same people, each with
+  check-in 0, and with no animal missing (test/before-missing).
 - That data from before areas were reported empty opens with the same lists and log
   (test/before-empty).
 - That data from before lists were kept still opens, with its log unchanged (test/before-lists).
 - That data from before grants were kept still opens, with its log unchanged and grant 0 on each open
   door. test/before-grants has some, which the earlier build wrote.
-- Retries, and that an opening is never answered from an earlier one.
+- Retries, that a refused report counts when it's sent under a new key, and that an opening is never
+  answered from an earlier one.
 - That valid edits of the layout, an animal's removal and checking someone else out are accepted and
   take effect, and that an area with a door can't be removed.
 - That no reply to a keeper gives away what someone else was refused.
