@@ -50,7 +50,7 @@ None.
 - The same goes for a check-in's or a check-out's query, even if its `person` is empty. It's decoded
   as a form is, so `+` is a space.
 - A move needs no open door, since the animal may be crated or may have escaped.
-- Adding a dangerous animal, or marking one, is recorded and raises an alarm just as a move does.
+- Adding a dangerous animal, or marking one, is recorded and reveals a hazard just as a move does.
 - If dangerous animals share an area, the alarm for moving or sighting one of them may name another.
 - An unconfirmed alarm for a mark names the animal that was marked.
 - A sighting with a name that no animal could have, such as `Leo`, is malformed.

@@ -162,9 +162,9 @@ Take a backup before upgrading to this build, since an earlier one may not start
 - **If a report fails and is still true, send it again:** with a new key after a refusal or any other
   4xx, and with the same key after a 5xx or no answer. Until then only you know, and doors may be
   granted as if you had never sent it.
-- **An alarm pages nobody.** It names one animal and at most one area, and is only in its sender's reply and
-  the log. A retry gets its first answer, even if a lion has been moved in since. `GET /alarms` has
-  the current, full list.
+- **An alarm pages nobody.** It names one animal and at most one area, and is only in its sender's
+  reply and the log. A retry gets its first answer, even if a lion has been moved in since.
+  `GET /alarms` has the current, full list.
 - **A grant doesn't mean that nobody is in danger.** Where an animal can already reach someone, a door
   that gives no animal a path to anyone is still granted, to whoever asks. It may be a way out, but it
   lets the animal roam further. A way out to an area where you're still checked in is refused. **While
@@ -253,10 +253,10 @@ able to get to every area on its list.
   in and out. A supervisor is never refused for their role, and nor is a keeper who asks for those.
 - A refused request changes nothing in the zoo.
 
-The list behind `alarms` in `GET /alarms` is proved to have exactly the occupied areas that a dangerous animal
-can get to. Each has a true hazard, which is `unconfirmed` by the rule above. The one behind `missing`
-is proved to have exactly the dangerous animals that are missing. The function behind `may_be_in` is
-proved to give exactly the areas on the animal's list.
+The two lists behind `GET /alarms` are proved to have exactly the occupied areas that a dangerous
+animal can get to, and exactly the dangerous animals that are missing. Each area has a true hazard,
+which is `unconfirmed` by the rule above. The function behind `may_be_in` is proved to give exactly the
+areas on the animal's list.
 
 ### Proved of every saved change
 These cover every route, including one that's added later (src/state.stet and src/main.stet).
