@@ -40,6 +40,7 @@ None.
 - Asking to open a door that's already open is decided afresh, and a refusal leaves it open.
 - A closing's body may have nothing but `grant`, and a check-out's nothing but `check_in`. A number
   of 2^63 or more, or one that's written with an exponent, is malformed.
+- A check-in's or a check-out's body may start with a byte order mark.
 - A closing or a check-out that was first sent before it needed a number is malformed if it's retried.
 - A report that an area is empty may end in a bare `?`.
 - An area's `people` are in the order that they came. Checking in again keeps a person's place.

@@ -241,6 +241,15 @@ test "a check-out has to name its sender's own check-in, and nothing else" {
   })
 }
 
+test "a check-out's body may have a byte order mark, and its number may be written as a grant's" {
+  body = each("\u{FEFF}\{\"check_in\":7\}", ` { "check_in": 7.0 } `)
+  with_server(() => {
+    build_zoo()
+    expect check_in(signed_in("ann"), "yard") == 7
+    expect outcome(signed_in("ann").post("/areas/yard/check-out", body)) == "200 recorded"
+  })
+}
+
 test "if a check-out races a new check-in, its sender stays checked in" {
   with_server(() => {
     build_zoo()

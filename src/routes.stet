@@ -145,25 +145,32 @@ fn check_in(by: Caller, request: Request, area: Later<Name>, body: Later<Body>) 
   })
 }
 
-data CheckOutBody is Json { check_in: EntryNumber }
-
-fn check_out(
-  by: Caller,
-  request: Request,
-  area: Later<Name>,
-  body: Later<CheckOutBody>,
-) -> Response {
+fn check_out(by: Caller, request: Request, area: Later<Name>, body: Later<Body>) -> Response {
   submit(by, request, () => {
     name = area.read()
-    named = body.read() catch _ {
-      fail error.bad_request(
-        `the body must be {"check_in": N}, and check-ins and check-outs act only on their sender`
-      )
-    }
+    number = named_check_in(body.read().bytes) else fail error.bad_request(
+      `the body must be {"check_in": N}, and check-ins and check-outs act only on their sender`
+    )
 
     if query_names_someone_else(request.target(), by.id) { fail only_for_sender() }
-    :check_out(CheckOut { area: name, check_in: named.check_in })
+    :check_out(CheckOut { area: name, check_in: number })
   })
+}
+
+data CheckOutBody is Json { check_in: EntryNumber }
+
+// The number in a body that has `check_in` and nothing else. As in a check-in, and unlike in other
+// routes' JSON, a byte order mark is skipped.
+fn named_check_in(body: [u8]) -> Int? {
+  document = json.parse(body) catch _ { return none }
+  if document.root().as_object()?.count() != 1 { return none }
+
+  // This option also takes 9.0 for 9, as a closing does.
+  named = json.decode_strict<CheckOutBody>(body, ignores_unknown_names: true) catch _ {
+    return none
+  }
+
+  named.check_in
 }
 
 fn only_for_sender() -> error.Error {
