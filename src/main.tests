@@ -9,54 +9,16 @@ import server/scenarios {
   set_disk_fault, start, wait, write_file,
 }
 import server/two_worlds
+import ./scenes/helpers {
+  AnimalName, AreaName, DoorName, Person, add_animal, be_granted, build_zoo, build_zoo_with_hatch,
+  check_in, check_out, check_out_body, cycle, door_between, expect_hazard, expect_malformed,
+  expect_missing_alarm, expect_only_for_sender, missing_animals, outcome, report_closed,
+  report_empty, sight, signed_in, token_of, token_settings, unconfirmed_hazard, whereabouts_of,
+}
 
 with scenarios
 
-// Ann, Bo and Cat are keepers, and Sue is a supervisor.
-fn token_settings() -> List<Text> {
-  keepers = "KEEPER_TOKENS=ann:{token_of("ann")},bo:{token_of("bo")},cat:{token_of("cat")}"
-  [keepers, "SUPERVISOR_TOKENS=sue:{token_of("sue")}"]
-}
-
 fn with_server(scene: fn()) { scenarios.run(main, settings: token_settings(), scene) }
-
-fn token_of(name: Str) -> Text { "{name}-0123456789abcdef" }
-
-fn signed_in(name: Str) -> TestClient {
-  as_user(name).with_header("authorization", "Bearer {token_of(name)}")
-}
-
-fn door_between(from: Str, to: Str) -> Text {
-  json.object().put("from", from).put("to", to).finish()
-}
-
-// den -slide- yard -gate- hall, with Leo the lion in the den.
-fn build_zoo() {
-  sue = signed_in("sue")
-  expect sue.put("/areas/den", `{"kind":"den"}`).status() == 200
-  expect sue.put("/areas/yard", `{"kind":"yard"}`).status() == 200
-  expect sue.put("/areas/hall", `{"kind":"corridor"}`).status() == 200
-  expect sue.put("/doors/slide", door_between("den", "yard")).status() == 200
-  expect sue.put("/doors/gate", door_between("yard", "hall")).status() == 200
-  expect sue.post("/animals", `{"name":"leo","area":"den","dangerous":true}`).status() == 200
-}
-
-// The status, and then the reason for a refusal, or else the outcome.
-fn outcome(reply: Reply) -> Text {
-  field = if reply.status() == 200 { "decision.outcome" } else { "decision.reason" }
-  "{reply.status()} {reply.text_at(field)}"
-}
-
-// Asks for a door that has to be granted, and returns the grant's number.
-fn be_granted(person: TestClient, door: Str) -> Int {
-  reply = person.post("/doors/{door}/open", "")
-  expect outcome(reply) == "200 granted"
-  reply.int_at("number")
-}
-
-fn report_closed(person: TestClient, door: Str, grant: Int) -> Reply {
-  person.post("/doors/{door}/close", json.object().put("grant", grant).finish())
-}
 
 test "only a supervisor adds an area" {
   with_server(() => {
@@ -163,19 +125,6 @@ test "people check themselves in and out, and a supervisor can check anyone out"
   })
 }
 
-// Checks in, and returns the check-in's number.
-fn check_in(person: TestClient, area: Str) -> Int {
-  reply = person.post("/areas/{area}/check-in", "")
-  expect reply.status() == 200
-  reply.int_at("number")
-}
-
-fn naming(check_in_number: Int) -> Text { json.object().put("check_in", check_in_number).finish() }
-
-fn check_out(person: TestClient, area: Str, number: Int) -> Reply {
-  person.post("/areas/{area}/check-out", naming(number))
-}
-
 test "a late check-out doesn't cancel a newer check-in" {
   with_server(() => {
     build_zoo_with_hatch()
@@ -230,7 +179,7 @@ test "a check-out has to name its sender's own check-in, and nothing else" {
       expect_only_for_sender(ann.post("/areas/yard/check-out", body))
     }
 
-    expect_only_for_sender(ann.post("/areas/yard/check-out?person=bo", naming(9)))
+    expect_only_for_sender(ann.post("/areas/yard/check-out?person=bo", check_out_body(9)))
     expect ann.get("/zoo").json_at("areas.2.people") == `["bo","ann"]`
     expect ann.get("/zoo").json_at("areas.2.check_ins")
       == `[{"number":9,"by":"ann"},{"number":8,"by":"bo"}]`
@@ -262,20 +211,6 @@ test "if a check-out races a new check-in, its sender stays checked in" {
 
     expect ann.get("/zoo").int_at("areas.2.check_ins.0.number") == second
   })
-}
-
-// Expects a request to be malformed, and to be the last entry in the log.
-fn expect_malformed(reply: Reply) {
-  expect reply.status() == 400
-  sue = signed_in("sue")
-  log = sue.get("/log?after={sue.get("/log").int_at("last") - 1}")
-  expect log.json_at("entries.0.decision") == `{"outcome":"refused","reason":"malformed"}`
-}
-
-// The same, for naming someone.
-fn expect_only_for_sender(reply: Reply) {
-  expect_malformed(reply)
-  expect reply.text_at("message").contains("act only on their sender")
 }
 
 test "a check-out that names someone else doesn't check out its sender" {
@@ -318,7 +253,7 @@ test "a check-in or a check-out whose query names someone else changes nothing" 
     build_zoo()
     (ann, sue) = (signed_in("ann"), signed_in("sue"))
     for person in [sue, ann] { _ = person.post("/areas/yard/check-in", "") }
-    expect_only_for_sender(sue.post("/areas/yard/check-out?person=ann", naming(7)))
+    expect_only_for_sender(sue.post("/areas/yard/check-out?person=ann", check_out_body(7)))
     queries = [
       "person=bo", "person=Ann", "person=", "person", "p%65rson=bo", "person=ann&person=bo",
       "person=bo&person=ann", "note=%FF&person=bo", "person=%FF", "person=ann+",
@@ -334,7 +269,7 @@ test "a check-in or a check-out whose query names someone else changes nothing" 
 
     for query in ["person=ann", "person=%61nn&person=ann", "", "name=bo", "note=%FF&%FF=%"] {
       entered = ann.post("/areas/yard/check-in?{query}", "")
-      left = ann.post("/areas/yard/check-out?{query}", naming(entered.int_at("number")))
+      left = ann.post("/areas/yard/check-out?{query}", check_out_body(entered.int_at("number")))
       expect outcome(entered) == "200 recorded" and outcome(left) == "200 recorded"
     }
   })
@@ -603,9 +538,6 @@ test "a door that was saved as open has a grant that's nobody's, and old entries
   })
 }
 
-type Person = ann | bo | sue
-type DoorName = gate | slide
-
 // A closing names one of the numbers that were answered so far, counting back from the latest. So
 // it may be of a grant that has ended, of another door's, or of an entry that's no grant at all.
 type DoorStep = ask(Person, DoorName) | close(Person, DoorName, back: u8) | lose_power
@@ -678,7 +610,7 @@ test "whatever arrives, I'm checked in until I name my latest check-in or a supe
         :leave(person, area, back) => {
           named = back.map(count => answered.reversed()[count % answered.size])
           _ = signed_in(person.name)
-            .post("/areas/{area}/check-out", named.map(n => naming(n)) else "")
+            .post("/areas/{area}/check-out", named.map(n => check_out_body(n)) else "")
           latest.retain((key, number) => key != (area, person) or number != named)
         }
         :be_removed(person, area) => {
@@ -781,16 +713,6 @@ test "if a check-in races an opening, either the door is refused or the alarm is
   })
 }
 
-fn cycle(person: TestClient, door: Str) {
-  expect outcome(report_closed(person, door, be_granted(person, door))) == "200 recorded"
-}
-
-// The `area` and the list of the animal at this position in GET /zoo.
-fn whereabouts_of(position: Int = 0) -> Text {
-  zoo = signed_in("ann").get("/zoo")
-  "{zoo.text_at("animals.{position}.area")} {zoo.json_at("animals.{position}.may_be_in")}"
-}
-
 test "an animal may be beyond doors that were never open together, until it's moved" {
   with_server(() => {
     build_zoo()
@@ -813,21 +735,6 @@ test "an animal may be beyond doors that were never open together, until it's mo
     expect whereabouts_of() == `den ["den"]`
     expect outcome(sue.delete("/areas/hall")) == "200 recorded"
   })
-}
-
-fn sight(person: TestClient, area: Str, animals: List<Text>) -> Reply {
-  person.post("/areas/{area}/sighting", json.object().put("animals", animals).finish())
-}
-
-// The hazard of an animal that was last recorded in the den.
-fn unconfirmed_hazard(animal: Str, person: Str, area: Str) -> Text {
-  from_den = json.object().put("animal", animal).put("animal_area", "den")
-  people: List<Text> = [person]
-  from_den.put("people", people).put("area", area).put("unconfirmed", true).finish()
-}
-
-fn expect_hazard(reply: Reply, expected: Str, hazard: Str) {
-  expect outcome(reply) == expected and reply.json_at("decision.hazard") == hazard
 }
 
 test "once a door has been open, the next is refused until the animal has been seen" {
@@ -1026,13 +933,6 @@ test "in old data, an animal may be wherever open doors lead, even once they've 
     expect_hazard(refused, "409 unsafe", unconfirmed_hazard("leo", "bo", "hall"))
   })
 }
-
-fn build_zoo_with_hatch() {
-  build_zoo()
-  expect signed_in("sue").put("/doors/hatch", door_between("den", "hall")).status() == 200
-}
-
-fn report_empty(person: TestClient, area: Str) -> Reply { person.post("/areas/{area}/empty", "") }
 
 test "a door is granted once the area behind it has been reported empty" {
   with_server(() => {
@@ -1324,12 +1224,6 @@ test "data from before areas were reported empty opens with the same lists and t
   })
 }
 
-fn expect_missing_alarm(reply: Reply, animal: Str) {
-  expect outcome(reply) == "200 alarm"
-  expect reply.json_at("decision")
-    == json.object().put("outcome", "alarm").put("missing", animal).finish()
-}
-
 test "a lion that's found nowhere raises an alarm, and no keeper gets a door until he's seen" {
   with_server(() => {
     build_zoo_with_hatch()
@@ -1354,19 +1248,6 @@ test "a lion that's found nowhere raises an alarm, and no keeper gets a door unt
     expect ann.get("/alarms").body == `{"alarms":[],"missing":[]}`
     _ = be_granted(bo, "gate")
   })
-}
-
-fn add_animal(name: Str, area: Str, dangerous: Bool) {
-  body = json.object().put("name", name).put("area", area).put("dangerous", dangerous).finish()
-  expect outcome(signed_in("sue").post("/animals", body)) == "200 recorded"
-}
-
-fn missing_animals() -> List<Text> {
-  zoo = signed_in("ann").get("/zoo")
-  List
-    .filled_by(zoo.int_at("animals.size"), i => i)
-    .filter(i => zoo.json_at("animals.{i}.missing") == "true")
-    .map(i => zoo.text_at("animals.{i}.name"))
 }
 
 test "keepers wait just while a dangerous animal is missing, and a supervisor doesn't" {
@@ -1443,9 +1324,6 @@ test "if an opening races the report that loses a lion, it's only granted by com
     expect outcome(opening) == if is_first { "200 granted" } else { "409 animal_missing" }
   })
 }
-
-type AreaName = den | hall | yard
-type AnimalName = kai | leo
 
 type SearchStep =
   | search(AreaName)

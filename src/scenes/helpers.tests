@@ -1,0 +1,146 @@
+// What the scenes in this folder share. A helper that just one file uses is in that file.
+import json
+import server/scenarios { Reply, TestClient, as_user }
+
+// People.
+
+// Ann, Bo and Cat are keepers, and Sue is a supervisor.
+pub fn token_settings() -> List<Text> {
+  keepers = "KEEPER_TOKENS=ann:{token_of("ann")},bo:{token_of("bo")},cat:{token_of("cat")}"
+  [keepers, "SUPERVISOR_TOKENS=sue:{token_of("sue")}"]
+}
+
+pub fn token_of(name: Str) -> Text { "{name}-0123456789abcdef" }
+
+pub fn signed_in(name: Str) -> TestClient {
+  as_user(name).with_header("authorization", "Bearer {token_of(name)}")
+}
+
+// Names for drawn tests, which need few enough that their steps overlap.
+
+pub type Person = ann | bo | sue
+pub type DoorName = gate | slide
+pub type AreaName = den | hall | yard
+pub type AnimalName = kai | leo
+
+// Setting up.
+
+// den -slide- yard -gate- hall, with Leo the lion in the den.
+pub fn build_zoo() {
+  sue = signed_in("sue")
+  expect sue.put("/areas/den", `{"kind":"den"}`).status() == 200
+  expect sue.put("/areas/yard", `{"kind":"yard"}`).status() == 200
+  expect sue.put("/areas/hall", `{"kind":"corridor"}`).status() == 200
+  expect sue.put("/doors/slide", door_between("den", "yard")).status() == 200
+  expect sue.put("/doors/gate", door_between("yard", "hall")).status() == 200
+  expect sue.post("/animals", `{"name":"leo","area":"den","dangerous":true}`).status() == 200
+}
+
+// The same, with a hatch from the den to the hall.
+pub fn build_zoo_with_hatch() {
+  build_zoo()
+  expect signed_in("sue").put("/doors/hatch", door_between("den", "hall")).status() == 200
+}
+
+pub fn door_between(from: Str, to: Str) -> Text {
+  json.object().put("from", from).put("to", to).finish()
+}
+
+pub fn add_animal(name: Str, area: Str, dangerous: Bool) {
+  body = json.object().put("name", name).put("area", area).put("dangerous", dangerous).finish()
+  expect outcome(signed_in("sue").post("/animals", body)) == "200 recorded"
+}
+
+// Requests.
+
+// Asks for a door that has to be granted, and returns the grant's number.
+pub fn be_granted(person: TestClient, door: Str) -> Int {
+  reply = person.post("/doors/{door}/open", "")
+  expect outcome(reply) == "200 granted"
+  reply.int_at("number")
+}
+
+pub fn report_closed(person: TestClient, door: Str, grant: Int) -> Reply {
+  person.post("/doors/{door}/close", json.object().put("grant", grant).finish())
+}
+
+// Is granted a door, and reports it closed.
+pub fn cycle(person: TestClient, door: Str) {
+  expect outcome(report_closed(person, door, be_granted(person, door))) == "200 recorded"
+}
+
+// Checks in, and returns the check-in's number.
+pub fn check_in(person: TestClient, area: Str) -> Int {
+  reply = person.post("/areas/{area}/check-in", "")
+  expect reply.status() == 200
+  reply.int_at("number")
+}
+
+pub fn check_out(person: TestClient, area: Str, number: Int) -> Reply {
+  person.post("/areas/{area}/check-out", check_out_body(number))
+}
+
+pub fn check_out_body(number: Int) -> Text { json.object().put("check_in", number).finish() }
+
+pub fn sight(person: TestClient, area: Str, animals: List<Text>) -> Reply {
+  person.post("/areas/{area}/sighting", json.object().put("animals", animals).finish())
+}
+
+pub fn report_empty(person: TestClient, area: Str) -> Reply {
+  person.post("/areas/{area}/empty", "")
+}
+
+// Reading GET /zoo.
+
+// The `area` and the list of the animal at this position in GET /zoo.
+pub fn whereabouts_of(position: Int = 0) -> Text {
+  zoo = signed_in("ann").get("/zoo")
+  "{zoo.text_at("animals.{position}.area")} {zoo.json_at("animals.{position}.may_be_in")}"
+}
+
+pub fn missing_animals() -> List<Text> {
+  zoo = signed_in("ann").get("/zoo")
+  List
+    .filled_by(zoo.int_at("animals.size"), i => i)
+    .filter(i => zoo.json_at("animals.{i}.missing") == "true")
+    .map(i => zoo.text_at("animals.{i}.name"))
+}
+
+// Checking a reply.
+
+// The status, and then the reason for a refusal, or else the outcome.
+pub fn outcome(reply: Reply) -> Text {
+  field = if reply.status() == 200 { "decision.outcome" } else { "decision.reason" }
+  "{reply.status()} {reply.text_at(field)}"
+}
+
+// Expects a request to be malformed, and to be the last entry in the log.
+pub fn expect_malformed(reply: Reply) {
+  expect reply.status() == 400
+  sue = signed_in("sue")
+  log = sue.get("/log?after={sue.get("/log").int_at("last") - 1}")
+  expect log.json_at("entries.0.decision") == `{"outcome":"refused","reason":"malformed"}`
+}
+
+// The same, for naming someone.
+pub fn expect_only_for_sender(reply: Reply) {
+  expect_malformed(reply)
+  expect reply.text_at("message").contains("act only on their sender")
+}
+
+pub fn expect_hazard(reply: Reply, expected: Str, hazard: Str) {
+  expect outcome(reply) == expected and reply.json_at("decision.hazard") == hazard
+}
+
+// The hazard of an animal that was last recorded in the den.
+pub fn unconfirmed_hazard(animal: Str, person: Str, area: Str) -> Text {
+  from_den = json.object().put("animal", animal).put("animal_area", "den")
+  people: List<Text> = [person]
+  from_den.put("people", people).put("area", area).put("unconfirmed", true).finish()
+}
+
+pub fn expect_missing_alarm(reply: Reply, animal: Str) {
+  expect outcome(reply) == "200 alarm"
+  expect reply.json_at("decision")
+    == json.object().put("outcome", "alarm").put("missing", animal).finish()
+}
