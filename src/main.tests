@@ -10,10 +10,11 @@ import server/scenarios {
 }
 import server/two_worlds
 import ./scenes/helpers {
-  AnimalName, AreaName, DoorName, Person, add_animal, be_granted, build_zoo, build_zoo_with_hatch,
-  check_in, check_out, check_out_body, cycle, door_between, expect_hazard, expect_malformed,
-  expect_missing_alarm, expect_only_for_sender, missing_animals, outcome, report_closed,
-  report_empty, sight, signed_in, token_of, token_settings, unconfirmed_hazard, whereabouts_of,
+  animal_named, area_named, door_named, names_in, row_named, AnimalName, AreaName, DoorName, Person,
+  add_animal, be_granted, build_zoo, build_zoo_with_hatch, check_in, check_out, check_out_body,
+  cycle, door_between, expect_hazard, expect_malformed, expect_missing_alarm,
+  expect_only_for_sender, missing_animals, outcome, report_closed, report_empty, sight, signed_in,
+  token_of, token_settings, unconfirmed_hazard, whereabouts_of,
 }
 
 with scenarios
@@ -80,10 +81,22 @@ test "a supervisor edits the layout, and a keeper can only see it" {
     expect sue.delete("/areas/hall").status() == 200
 
     zoo = ann.get("/zoo")
-    expect zoo.int_at("areas.size") == 2 and zoo.text_at("areas.1.kind") == "yard"
+    expect zoo.int_at("areas.size") == 2 and area_named("yard").text_at("kind") == "yard"
     expect zoo.json_at("doors")
       == `[{"name":"slide","from":"den","to":"yard","open":false,"grants":[]}]`
     expect anonymous().get("/zoo").status() == 401
+  })
+}
+
+test "GET /zoo lists the areas, the doors and the animals in order of their names" {
+  with_server(() => {
+    build_zoo_with_hatch()
+    add_animal("nala", "den", dangerous: true)
+    add_animal("dot", "yard", dangerous: false)
+    zoo = signed_in(each("ann", "sue")).get("/zoo")
+    expect names_in(zoo, "areas") == ["den", "hall", "yard"]
+    expect names_in(zoo, "doors") == ["gate", "hatch", "slide"]
+    expect names_in(zoo, "animals") == ["dot", "leo", "nala"]
   })
 }
 
@@ -101,7 +114,7 @@ test "keepers move animals, and supervisors add, mark and remove them" {
     expect ann.get("/zoo").json_at("animals")
       == `[{"name":"leo","area":"yard","dangerous":true,"may_be_in":["yard"],"missing":false}]`
     expect sue.post("/animals/leo/mark", harmless).status() == 200
-    expect ann.get("/zoo").json_at("animals.0.dangerous") == "false"
+    expect animal_named("leo").json_at("dangerous") == "false"
     expect sue.delete("/animals/leo").status() == 200
     expect outcome(ann.post("/animals/leo/move", `{"to":"den"}`)) == "404 no_such_animal"
   })
@@ -115,13 +128,13 @@ test "people check themselves in and out, and a supervisor can check anyone out"
       expect person.post("/areas/hall/check-in", "").status() == 200
     }
 
-    expect ann.get("/zoo").json_at("areas.1.people") == `["ann","bo","sue"]`
+    expect area_named("hall").json_at("people") == `["ann","bo","sue"]`
 
     expect check_out(ann, "hall", 7).status() == 200
     expect outcome(check_out(ann, "hall", 7)) == "409 not_checked_in"
     expect outcome(ann.delete("/areas/hall/people/bo")) == "403 supervisors_only"
     expect sue.delete("/areas/hall/people/bo").status() == 200
-    expect ann.get("/zoo").json_at("areas.1.people") == `["sue"]`
+    expect area_named("hall").json_at("people") == `["sue"]`
   })
 }
 
@@ -135,7 +148,7 @@ test "a late check-out doesn't cancel a newer check-in" {
 
     expect outcome(check_out(ann, "yard", 8)) == "409 no_such_check_in"
     start([])
-    expect ann.get("/zoo").json_at("areas.2")
+    expect area_named("yard").body
       == `{"name":"yard","kind":"yard","people":["ann"],"check_ins":[{"number":9,"by":"ann"}]}`
 
     expect outcome(bo.post("/doors/slide/open", "")) == "409 unsafe"
@@ -180,13 +193,13 @@ test "a check-out has to name its sender's own check-in, and nothing else" {
     }
 
     expect_only_for_sender(ann.post("/areas/yard/check-out?person=bo", check_out_body(9)))
-    expect ann.get("/zoo").json_at("areas.2.people") == `["bo","ann"]`
-    expect ann.get("/zoo").json_at("areas.2.check_ins")
+    expect area_named("yard").json_at("people") == `["bo","ann"]`
+    expect area_named("yard").json_at("check_ins")
       == `[{"number":9,"by":"ann"},{"number":8,"by":"bo"}]`
 
     expect outcome(sue.delete("/areas/yard/people/bo")) == "200 recorded"
     expect outcome(check_out(ann, "yard", 9)) == "200 recorded"
-    expect ann.get("/zoo").json_at("areas.2.check_ins") == "[]"
+    expect area_named("yard").json_at("check_ins") == "[]"
   })
 }
 
@@ -209,7 +222,7 @@ test "if a check-out races a new check-in, its sender stays checked in" {
       () => tasks.all(() => check_out(ann, "yard", first), () => check_in(ann, "yard")),
     )
 
-    expect ann.get("/zoo").int_at("areas.2.check_ins.0.number") == second
+    expect area_named("yard").int_at("check_ins.0.number") == second
   })
 }
 
@@ -223,7 +236,7 @@ test "a check-out that names someone else doesn't check out its sender" {
     }
 
     expect sue.get("/log").int_at("last") == 10
-    expect ann.get("/zoo").json_at("areas.2.people") == `["sue","ann"]`
+    expect area_named("yard").json_at("people") == `["sue","ann"]`
 
     expect outcome(check_out(ann, "yard", 8)) == "200 recorded"
     refused = ann.post("/doors/slide/open", "")
@@ -240,11 +253,11 @@ test "a check-in that names someone else doesn't check in its sender" {
     expect_only_for_sender(ann.post(path, `{"person":"bo"}`))
     expect_only_for_sender(ann.post(path, `{"person":"bo"}`, :text))
     expect signed_in("sue").get("/log").int_at("last") == 8
-    expect ann.get("/zoo").json_at("areas.2.people") == "[]"
+    expect area_named("yard").json_at("people") == "[]"
 
     expect outcome(ann.post(path, `{"person":"ann"}`)) == "200 recorded"
     expect outcome(bo.post(path, "hello")) == "200 recorded"
-    expect ann.get("/zoo").json_at("areas.2.people") == `["ann","bo"]`
+    expect area_named("yard").json_at("people") == `["ann","bo"]`
   })
 }
 
@@ -264,8 +277,8 @@ test "a check-in or a check-out whose query names someone else changes nothing" 
     }
 
     expect sue.get("/log").int_at("last") == 9 + queries.size
-    expect ann.get("/zoo").json_at("areas.2.people") == `["sue","ann"]`
-    expect ann.get("/zoo").json_at("areas.1.people") == "[]"
+    expect area_named("yard").json_at("people") == `["sue","ann"]`
+    expect area_named("hall").json_at("people") == "[]"
 
     for query in ["person=ann", "person=%61nn&person=ann", "", "name=bo", "note=%FF&%FF=%"] {
       entered = ann.post("/areas/yard/check-in?{query}", "")
@@ -350,7 +363,8 @@ test "whatever the body, a check-in or a check-out acts on its sender only if it
       after = signed_in(name).get("/zoo")
       if is_for_sender {
         expect outcome(reply) == "200 recorded"
-        expect after.json_at("areas.2.people").contains(name) == report.is_check_in
+        people = row_named(after, "areas", "yard").json_at("people")
+        expect people.contains(name) == report.is_check_in
       } else {
         expect after.body == before.body
         expect_only_for_sender(reply)
@@ -378,7 +392,7 @@ test "a supervisor can check someone out, whatever their name is" {
     in_query = in_path.replace("%20", "+")
     expect signed_in("ann").post("/areas/hall/check-in?person={in_query}", "").status() == 200
     expect signed_in("sue").delete("/areas/hall/people/{in_path}").status() == 200
-    expect signed_in("sue").get("/zoo").json_at("areas.1.people") == "[]"
+    expect area_named("hall").json_at("people") == "[]"
   })
 }
 
@@ -430,11 +444,11 @@ test "one keeper's closing doesn't end another's grant" {
       == `{"animal":"leo","animal_area":"den","people":["cat"],"area":"hall"}`
 
     expect closing.json_at("request") == `{"action":"close_door","door":"gate","grant":8}`
-    expect ann.get("/zoo").json_at("doors.0")
+    expect door_named("gate").body
       == `{"name":"gate","from":"yard","to":"hall","open":true,"grants":[{"number":9,"by":"bo"}]}`
 
     expect outcome(report_closed(cat, "gate", 9)) == "200 recorded"
-    expect ann.get("/zoo").json_at("doors.0")
+    expect door_named("gate").body
       == `{"name":"gate","from":"yard","to":"hall","open":false,"grants":[]}`
 
     expect outcome(ann.post("/doors/slide/open", "")) == "200 granted"
@@ -450,8 +464,8 @@ test "an earlier grant outlasts a later one's closing, and a restart" {
     expect outcome(report_closed(bo, "gate", 9)) == "200 recorded"
     start([])
 
-    expect ann.get("/zoo").json_at("doors.0.open") == "true"
-    expect ann.get("/zoo").json_at("doors.0.grants") == `[{"number":8,"by":"ann"}]`
+    expect door_named("gate").json_at("open") == "true"
+    expect door_named("gate").json_at("grants") == `[{"number":8,"by":"ann"}]`
     expect outcome(bo.post("/doors/slide/open", "")) == "409 unsafe"
     expect outcome(signed_in("sue").delete("/doors/gate")) == "409 door_is_open"
   })
@@ -469,9 +483,9 @@ test "if a closing races other openings of its door, their grants stand" {
       ),
     )
 
-    zoo = signed_in("cat").get("/zoo")
-    expect zoo.int_at("doors.0.grants.size") == 2
-    for i, number in grants.sorted() { expect zoo.int_at("doors.0.grants.{i}.number") == number }
+    gate = door_named("gate")
+    expect gate.int_at("grants.size") == 2
+    for i, number in grants.sorted() { expect gate.int_at("grants.{i}.number") == number }
   })
 }
 
@@ -481,7 +495,7 @@ test "a new grant replaces only its holder's, and a closing has to name one that
     (ann, bo) = (signed_in("ann"), signed_in("bo"))
     expect [ann, bo, ann].map(person => be_granted(person, "gate")) == [7, 8, 9]
     grants = `[{"number":8,"by":"bo"},{"number":9,"by":"ann"}]`
-    expect ann.get("/zoo").json_at("doors.0.grants") == grants
+    expect door_named("gate").json_at("grants") == grants
 
     expect outcome(report_closed(ann, "gate", 7)) == "409 no_such_grant"
     expect outcome(report_closed(ann, "slide", 9)) == "409 no_such_grant"
@@ -505,7 +519,7 @@ test "a new grant replaces only its holder's, and a closing has to name one that
     log = signed_in("sue").get("/log?after=9")
     expect log.int_at("entries.size") == 4 + malformed.size
     expect log.body.count(`"reason":"malformed"`) == malformed.size
-    expect ann.get("/zoo").json_at("doors.0.grants") == grants
+    expect door_named("gate").json_at("grants") == grants
   })
 }
 
@@ -520,19 +534,19 @@ test "a door that was saved as open has a grant that's nobody's, and old entries
     start([])
     (ann, sue) = (signed_in("ann"), signed_in("sue"))
     expect sue.get("/log").body == log_before_grants
-    expect ann.get("/zoo").json_at("doors.0.grants") == `[{"number":0,"by":null}]`
-    expect ann.get("/zoo").json_at("doors.1.grants") == "[]"
+    expect door_named("gate").json_at("grants") == `[{"number":0,"by":null}]`
+    expect door_named("slide").json_at("grants") == "[]"
 
     expect be_granted(ann, "gate") == 10
     start([])
-    expect ann.get("/zoo").json_at("doors.0.grants")
+    expect door_named("gate").json_at("grants")
       == `[{"number":0,"by":null},{"number":10,"by":"ann"}]`
 
     expect outcome(report_closed(ann, "gate", 10)) == "200 recorded"
-    expect ann.get("/zoo").json_at("doors.0.open") == "true"
+    expect door_named("gate").json_at("open") == "true"
     expect outcome(report_closed(ann, "gate", 0)) == "200 recorded"
     start([])
-    expect ann.get("/zoo").json_at("doors.0.open") == "false"
+    expect door_named("gate").json_at("open") == "false"
     expect sue.get("/log?limit=9").json_at("entries")
       == json.parse(log_before_grants).at("entries").json()
   })
@@ -569,11 +583,13 @@ test "whatever arrives, a door is open just while someone's latest grant of it h
       }
 
       zoo = signed_in("cat").get("/zoo")
-      may_be_open = DoorName.all.map(door => held.any((key, _) => key.0 == door))
-      for i, is_open in may_be_open { expect zoo.json_at("doors.{i}.open") == "{is_open}" }
+      may_be_open = DoorName.all.filter(door => held.any((key, _) => key.0 == door))
+      for door in DoorName.all {
+        expect row_named(zoo, "doors", door.name).json_at("open") == "{may_be_open.has(door)}"
+      }
 
       // With both of them open, Leo could get to Cat.
-      expect may_be_open != [true, true]
+      expect may_be_open != [:gate, :slide]
     }
   })
 }
@@ -624,8 +640,8 @@ test "whatever arrives, I'm checked in until I name my latest check-in or a supe
       }
 
       zoo = signed_in("cat").get("/zoo")
-      for i, area in AreaName.all {
-        people = zoo.json_at("areas.{i}.people")
+      for area in AreaName.all {
+        people = row_named(zoo, "areas", area.name).json_at("people")
         for person in Person.all {
           expect people.contains(person.name) == latest.has((area, person))
         }
@@ -671,7 +687,7 @@ test "a check-in that reveals danger is recorded, and its alarm lasts as long as
 
     // A refusal leaves her grant standing.
     expect outcome(ann.post("/doors/slide/open", "")) == "409 unsafe"
-    expect ann.get("/zoo").json_at("doors.1.grants") == `[{"number":7,"by":"ann"}]`
+    expect door_named("slide").json_at("grants") == `[{"number":7,"by":"ann"}]`
 
     expect outcome(report_closed(ann, "slide", grant)) == "200 recorded"
     expect ann.get("/alarms").json_at("alarms")
@@ -690,7 +706,7 @@ test "moving, adding or marking a dangerous animal raises an alarm if it can get
     _ = ann.post("/areas/hall/check-in", "")
     _ = ann.post("/doors/gate/open", "")
     expect outcome(ann.post("/animals/leo/move", `{"to":"yard"}`)) == "200 alarm"
-    expect ann.get("/zoo").text_at("animals.0.area") == "yard"
+    expect animal_named("leo").text_at("area") == "yard"
 
     ox = `{"name":"ox","area":"hall","dangerous":false}`
     expect outcome(sue.post("/animals", ox)) == "200 recorded"
@@ -718,21 +734,21 @@ test "an animal may be beyond doors that were never open together, until it's mo
     build_zoo()
     (ann, sue) = (signed_in("ann"), signed_in("sue"))
     cycle(ann, "gate")
-    expect whereabouts_of() == `den ["den"]`
+    expect whereabouts_of("leo") == `den ["den"]`
     cycle(ann, "slide")
-    expect whereabouts_of() == `den ["den","yard"]`
+    expect whereabouts_of("leo") == `den ["den","yard"]`
     cycle(ann, "gate")
-    expect whereabouts_of() == `den ["den","hall","yard"]`
+    expect whereabouts_of("leo") == `den ["den","hall","yard"]`
 
     expect outcome(sue.put("/doors/gate", door_between("den", "yard"))) == "200 recorded"
     expect outcome(sue.post("/animals/leo/mark", `{"dangerous":false}`)) == "200 recorded"
     expect outcome(sue.delete("/areas/hall")) == "409 area_in_use"
     power_loss()
     start([])
-    expect whereabouts_of() == `den ["den","hall","yard"]`
+    expect whereabouts_of("leo") == `den ["den","hall","yard"]`
 
     expect outcome(ann.post("/animals/leo/move", `{"to":"den"}`)) == "200 recorded"
-    expect whereabouts_of() == `den ["den"]`
+    expect whereabouts_of("leo") == `den ["den"]`
     expect outcome(sue.delete("/areas/hall")) == "200 recorded"
   })
 }
@@ -741,12 +757,12 @@ test "once a door has been open, the next is refused until the animal has been s
   with_server(() => {
     build_zoo()
     ann = signed_in("ann")
-    expect whereabouts_of() == `den ["den"]`
+    expect whereabouts_of("leo") == `den ["den"]`
     _ = ann.post("/areas/hall/check-in", "")
     cycle(ann, "slide")
-    expect whereabouts_of() == `den ["den","yard"]`
+    expect whereabouts_of("leo") == `den ["den","yard"]`
     start([])
-    expect whereabouts_of() == `den ["den","yard"]`
+    expect whereabouts_of("leo") == `den ["den","yard"]`
     expect_hazard(
       ann.post("/doors/gate/open", ""),
       "409 unsafe",
@@ -756,7 +772,7 @@ test "once a door has been open, the next is refused until the animal has been s
     seen = sight(ann, "den", ["leo"])
     expect outcome(seen) == "200 recorded"
     expect seen.json_at("request") == `{"action":"sight_animals","area":"den","animals":["leo"]}`
-    expect whereabouts_of() == `den ["den"]`
+    expect whereabouts_of("leo") == `den ["den"]`
     _ = be_granted(ann, "gate")
     expect outcome(ann.post("/areas/yard/check-in", "")) == "200 recorded"
   })
@@ -774,12 +790,12 @@ test "a move or a sighting settles nothing while the door is still open" {
     expect outcome(ann.post("/animals/leo/move", `{"to":"yard"}`)) == "200 recorded"
     expect outcome(sight(ann, "den", ["leo"])) == "200 recorded"
     expect outcome(report_closed(ann, "slide", grant)) == "200 recorded"
-    expect whereabouts_of() == `den ["den","yard"]`
+    expect whereabouts_of("leo") == `den ["den","yard"]`
     refused = ann.post("/doors/gate/open", "")
     expect_hazard(refused, "409 unsafe", unconfirmed_hazard("leo", "ann", "hall"))
 
     expect outcome(ann.post("/animals/leo/move", `{"to":"den"}`)) == "200 recorded"
-    expect whereabouts_of() == `den ["den"]`
+    expect whereabouts_of("leo") == `den ["den"]`
     _ = be_granted(ann, "gate")
   })
 }
@@ -794,11 +810,11 @@ test "a check-in where an animal may be is an alarm, until it's seen somewhere e
     expect ann.get("/alarms").json_at("alarms") == "[{hazard}]"
 
     expect outcome(sight(ann, "yard", ["leo"])) == "200 recorded"
-    expect whereabouts_of() == `yard ["yard"]` and ann.get("/alarms").json_at("alarms") == "[]"
+    expect whereabouts_of("leo") == `yard ["yard"]` and ann.get("/alarms").json_at("alarms") == "[]"
 
     confirmed = `{"animal":"leo","animal_area":"hall","people":["bo"],"area":"hall"}`
     expect_hazard(sight(ann, "hall", ["leo"]), "200 alarm", confirmed)
-    expect whereabouts_of() == `hall ["hall"]`
+    expect whereabouts_of("leo") == `hall ["hall"]`
   })
 }
 
@@ -832,7 +848,7 @@ test "each animal has to be seen, and a sighting that's refused settles none of 
     log = sue.get("/log?after={seen + 1}")
     expect log.int_at("entries.size") == 3 + malformed.size
     expect log.body.count(`"reason":"malformed"`) == 1 + malformed.size
-    expect whereabouts_of(1) == `den ["den","yard"]`
+    expect whereabouts_of("nala") == `den ["den","yard"]`
 
     both = sight(ann, "den", ["nala", "leo", "nala"])
     expect outcome(both) == "200 recorded"
@@ -848,7 +864,7 @@ test "marking an animal counts where it may be, and a confirmed hazard comes fir
     _ = sue.post("/animals/leo/mark", `{"dangerous":false}`)
     cycle(ann, "slide")
     expect outcome(bo.post("/areas/yard/check-in", "")) == "200 recorded"
-    expect whereabouts_of() == `den ["den","yard"]`
+    expect whereabouts_of("leo") == `den ["den","yard"]`
     marked = sue.post("/animals/leo/mark", `{"dangerous":true}`)
     expect_hazard(marked, "200 alarm", unconfirmed_hazard("leo", "bo", "yard"))
 
@@ -872,7 +888,7 @@ test "a late retry of a sighting doesn't settle where an animal is" {
       expect outcome(sue.delete("/doors/{door}")) == "200 recorded"
     }
 
-    expect whereabouts_of() == `den ["den","yard"]`
+    expect whereabouts_of("leo") == `den ["den","yard"]`
     expect outcome(sue.delete("/areas/yard")) == "409 area_in_use"
 
     expect outcome(sight(k2, "den", ["leo"])) == "200 recorded"
@@ -887,9 +903,9 @@ test "a sighting is saved wherever it is, and is an alarm only for the animals t
     _ = sue.post("/animals", `{"name":"ox","area":"den","dangerous":false}`)
     _ = sue.post("/areas/hall/check-in", "")
     expect outcome(sight(ann, "hall", ["ox", "leo"])) == "200 alarm"
-    expect whereabouts_of(0) == `hall ["hall"]` and whereabouts_of(1) == `hall ["hall"]`
+    expect whereabouts_of("leo") == `hall ["hall"]` and whereabouts_of("ox") == `hall ["hall"]`
     expect outcome(sight(ann, "hall", List.filled_by(100, _ => "ox"))) == "200 recorded"
-    expect ann.get("/zoo").json_at("areas.1.people") == `["sue"]`
+    expect area_named("hall").json_at("people") == `["sue"]`
   })
 }
 
@@ -905,7 +921,7 @@ test "if a sighting races a closing, it only settles where the animal is by comi
       ),
     )
 
-    expect whereabouts_of() == if closed < seen { `den ["den"]` } else { `den ["den","yard"]` }
+    expect whereabouts_of("leo") == if closed < seen { `den ["den"]` } else { `den ["den","yard"]` }
   })
 }
 
@@ -920,12 +936,12 @@ test "in old data, an animal may be wherever open doors lead, even once they've 
     start([])
     (ann, sue) = (signed_in("ann"), signed_in("sue"))
     expect sue.get("/log").body == log_before_lists
-    expect whereabouts_of() == `den ["den","yard"]`
+    expect whereabouts_of("leo") == `den ["den","yard"]`
     closing = report_closed(ann, "slide", 7)
     expect outcome(closing) == "200 recorded" and closing.int_at("number") == 10
-    expect whereabouts_of() == `den ["den","yard"]`
+    expect whereabouts_of("leo") == `den ["den","yard"]`
     start([])
-    expect whereabouts_of() == `den ["den","yard"]`
+    expect whereabouts_of("leo") == `den ["den","yard"]`
     expect sue.get("/log?limit=9").json_at("entries")
       == json.parse(log_before_lists).at("entries").json()
 
@@ -944,9 +960,9 @@ test "a door is granted once the area behind it has been reported empty" {
     report = report_empty(ann, "yard")
     expect outcome(report) == "200 recorded"
     expect report.json_at("request") == `{"action":"report_empty","area":"yard"}`
-    expect whereabouts_of() == `den ["den"]`
+    expect whereabouts_of("leo") == `den ["den"]`
     start([])
-    expect whereabouts_of() == `den ["den"]`
+    expect whereabouts_of("leo") == `den ["den"]`
 
     confirmed = `{"animal":"leo","animal_area":"den","people":["ann"],"area":"hall"}`
     expect_hazard(ann.post("/doors/hatch/open", ""), "409 unsafe", confirmed)
@@ -961,10 +977,10 @@ test "once its own area is reported empty, decisions go by an animal's list alon
     _ = ann.post("/areas/hall/check-in", "")
     cycle(ann, "slide")
     expect outcome(report_empty(ann, "den")) == "200 recorded"
-    expect whereabouts_of() == `den ["yard"]`
+    expect whereabouts_of("leo") == `den ["yard"]`
     power_loss()
     start([])
-    expect whereabouts_of() == `den ["yard"]`
+    expect whereabouts_of("leo") == `den ["yard"]`
 
     refused = ann.post("/doors/gate/open", "")
     expect_hazard(refused, "409 unsafe", unconfirmed_hazard("leo", "ann", "hall"))
@@ -983,7 +999,7 @@ test "an animal that may be back in its own area is unconfirmed until it's seen"
     cycle(ann, "slide")
     _ = report_empty(ann, "den")
     cycle(ann, "slide")
-    expect whereabouts_of() == `den ["den","yard"]`
+    expect whereabouts_of("leo") == `den ["den","yard"]`
     hazard = unconfirmed_hazard("leo", "bo", "den")
     expect_hazard(bo.post("/areas/den/check-in", ""), "200 alarm", hazard)
 
@@ -993,7 +1009,7 @@ test "an animal that may be back in its own area is unconfirmed until it's seen"
 
     confirmed = `{"animal":"leo","animal_area":"den","people":["bo"],"area":"den"}`
     expect_hazard(sight(ann, "den", ["leo"]), "200 alarm", confirmed)
-    expect whereabouts_of() == `den ["den"]`
+    expect whereabouts_of("leo") == `den ["den"]`
   })
 }
 
@@ -1022,7 +1038,7 @@ test "an animal keeps the last area on its list, though the others lose it" {
     _ = ann.post("/areas/hall/check-in", "")
     for (area, missing) in [("den", "nala"), ("yard", "leo")] {
       expect_missing_alarm(report_empty(ann, area), missing)
-      expect whereabouts_of(0) == `den ["yard"]` and whereabouts_of(1) == `den ["den"]`
+      expect whereabouts_of("leo") == `den ["yard"]` and whereabouts_of("nala") == `den ["den"]`
     }
 
     gate = ann.post("/doors/gate/open", "")
@@ -1042,7 +1058,8 @@ test "if both of an animal's areas are reported empty at once, it keeps the late
       })
     })
 
-    expect whereabouts_of() == if numbers[0] < numbers[1] { `den ["yard"]` } else { `den ["den"]` }
+    expect whereabouts_of("leo")
+      == if numbers[0] < numbers[1] { `den ["yard"]` } else { `den ["den"]` }
   })
 }
 
@@ -1052,13 +1069,13 @@ test "an empty area comes off every list, and no other area does, and nobody is 
     (ann, bo) = (signed_in("ann"), signed_in("bo"))
     _ = signed_in("sue").post("/animals", `{"name":"dot","area":"den","dangerous":false}`)
     for door in ["slide", "gate"] { cycle(ann, door) }
-    for i in 0..2 { expect whereabouts_of(i) == `den ["den","hall","yard"]` }
+    for animal in ["dot", "leo"] { expect whereabouts_of(animal) == `den ["den","hall","yard"]` }
     expect outcome(bo.post("/areas/yard/check-in", "")) == "200 alarm"
 
     expect outcome(bo.post("/areas/yard/empty", `{}`)) == "200 recorded"
-    for i in 0..2 { expect whereabouts_of(i) == `den ["den","hall"]` }
+    for animal in ["dot", "leo"] { expect whereabouts_of(animal) == `den ["den","hall"]` }
     expect ann.get("/alarms").json_at("alarms") == "[]"
-    expect ann.get("/zoo").json_at("areas.2.people") == `["bo"]`
+    expect area_named("yard").json_at("people") == `["bo"]`
   })
 }
 
@@ -1073,15 +1090,17 @@ test "a report that's repeated, refused or about an area on no list changes no l
     cycle(ann, "slide")
 
     unchanged = `den ["den","yard"]`
-    expect report_empty(k1, "yard").body == first.body and whereabouts_of() == unchanged
+    expect report_empty(k1, "yard").body == first.body and whereabouts_of("leo") == unchanged
     expect outcome(report_empty(ann, "pond")) == "404 no_such_area"
-    expect whereabouts_of() == unchanged
+    expect whereabouts_of("leo") == unchanged
     malformed = [`{"animals":["leo"]}`, `{"animals":[]}`, "[]", "null", " ", "empty"]
     for body in malformed {
-      expect ann.post("/areas/yard/empty", body).status() == 400 and whereabouts_of() == unchanged
+      expect ann.post("/areas/yard/empty", body).status() == 400
+        and whereabouts_of("leo") == unchanged
     }
 
-    expect outcome(report_empty(ann, "hall")) == "200 recorded" and whereabouts_of() == unchanged
+    expect outcome(report_empty(ann, "hall")) == "200 recorded"
+      and whereabouts_of("leo") == unchanged
 
     log = sue.get("/log?after=12")
     expect log.int_at("entries.size") == 3 + malformed.size
@@ -1099,13 +1118,13 @@ test "an area stays on the lists while an animal could walk into it" {
     cycle(ann, "slide")
     grant = be_granted(ann, "slide")
     expect outcome(report_empty(ann, area)) == "409 door_is_open"
-    expect whereabouts_of() == `den ["den","yard"]`
+    expect whereabouts_of("leo") == `den ["den","yard"]`
 
     confirmed = `{"animal":"leo","animal_area":"den","people":["ann"],"area":"hall"}`
     expect_hazard(ann.post("/doors/gate/open", ""), "409 unsafe", confirmed)
     expect outcome(bo.post("/areas/{area}/check-in", "")) == "200 alarm"
     _ = report_closed(ann, "slide", grant)
-    expect whereabouts_of() == `den ["den","yard"]`
+    expect whereabouts_of("leo") == `den ["den","yard"]`
   })
 }
 
@@ -1118,14 +1137,16 @@ test "a report that an area is empty is refused while a door of it counts as ope
     expect be_granted(bo, "slide") == 8
     refused = report_empty(k1, "den")
     expect outcome(refused) == "409 door_is_open" and refused.int_at("number") == 9
-    expect whereabouts_of() == unchanged
+    expect whereabouts_of("leo") == unchanged
 
     expect outcome(report_closed(bo, "slide", 8)) == "200 recorded"
     again = report_empty(k1, "den")
-    expect again.status() == 409 and again.body == refused.body and whereabouts_of() == unchanged
+    expect again.status() == 409
+      and again.body == refused.body
+      and whereabouts_of("leo") == unchanged
 
     expect outcome(report_empty(k2, "den")) == "200 recorded"
-    expect whereabouts_of() == `den ["yard"]` and missing_animals().is_empty()
+    expect whereabouts_of("leo") == `den ["yard"]` and missing_animals().is_empty()
 
     // It makes no difference that no animal could be there.
     _ = be_granted(bo, "hatch")
@@ -1141,7 +1162,7 @@ test "a report that names an animal in its query doesn't clear the area of the o
     ann = signed_in("ann")
     cycle(ann, "slide")
     reply = ann.post("/areas/den/empty?animals=nala", "")
-    expect whereabouts_of() == `den ["den","yard"]`
+    expect whereabouts_of("leo") == `den ["den","yard"]`
     expect_malformed(reply)
   })
 }
@@ -1171,9 +1192,9 @@ test "a report only counts if it says nothing but that the area is empty" (
       query = parts.filter_map(part => part?.written).join("")
       reply = ann.post("/areas/den/empty?{query}", if has_body { `{}` } else { "" })
       if query.is_empty() {
-        expect outcome(reply) == "200 recorded" and whereabouts_of() == `den ["yard"]`
+        expect outcome(reply) == "200 recorded" and whereabouts_of("leo") == `den ["yard"]`
       } else {
-        expect whereabouts_of() == `den ["den","yard"]`
+        expect whereabouts_of("leo") == `den ["den","yard"]`
         expect_malformed(reply)
       }
     }
@@ -1194,7 +1215,7 @@ test "if a report races a closing, it only clears the area by coming last" {
 
     is_last = closed < searched.int_at("number")
     expect outcome(searched) == if is_last { "200 recorded" } else { "409 door_is_open" }
-    expect whereabouts_of() == if is_last { `den ["den"]` } else { `den ["den","yard"]` }
+    expect whereabouts_of("leo") == if is_last { `den ["den"]` } else { `den ["den","yard"]` }
   })
 }
 
@@ -1218,7 +1239,7 @@ test "data from before areas were reported empty opens with the same lists and t
     expect_hazard(ann.post("/areas/den/check-in", ""), "200 alarm", confirmed)
     expect outcome(report_empty(ann, "den")) == "200 recorded"
     start([])
-    expect whereabouts_of(0) == `den ["yard"]` and whereabouts_of(1) == `yard ["yard"]`
+    expect whereabouts_of("leo") == `den ["yard"]` and whereabouts_of("ox") == `yard ["yard"]`
     expect sue.get("/log?limit=12").json_at("entries")
       == json.parse(log_before_empty).at("entries").json()
   })
@@ -1233,8 +1254,8 @@ test "a lion that's found nowhere raises an alarm, and no keeper gets a door unt
     expect outcome(report_empty(ann, "den")) == "200 recorded"
     expect_missing_alarm(report_empty(ann, "yard"), "leo")
     for _ in 0..2 {
-      expect ann.get("/zoo").json_at("animals.0.missing") == "true"
-      expect whereabouts_of() == `den ["yard"]`
+      expect animal_named("leo").json_at("missing") == "true"
+      expect whereabouts_of("leo") == `den ["yard"]`
       expect ann.get("/alarms").body == `{"alarms":[],"missing":["leo"]}`
       start([])
     }
@@ -1271,7 +1292,7 @@ test "keepers wait just while a dangerous animal is missing, and a supervisor do
 
     expect_missing_alarm(sue.post("/animals/dot/mark", `{"dangerous":true}`), "dot")
     expect outcome(ann.post("/doors/gate/open", "")) == "409 animal_missing"
-    expect ann.get("/zoo").json_at("doors.0.grants") == `[{"number":16,"by":"ann"}]`
+    expect door_named("gate").json_at("grants") == `[{"number":16,"by":"ann"}]`
     expect outcome(sue.delete("/animals/dot")) == "200 recorded"
     _ = be_granted(ann, "gate")
   })
@@ -1283,7 +1304,7 @@ test "a harmless animal goes missing with no alarm, and a mark's hazard comes fi
     (ann, bo, sue) = (signed_in("ann"), signed_in("bo"), signed_in("sue"))
     add_animal("dot", "hall", dangerous: false)
     expect outcome(report_empty(ann, "hall")) == "200 recorded"
-    expect missing_animals() == ["dot"] and whereabouts_of(0) == `hall ["hall"]`
+    expect missing_animals() == ["dot"] and whereabouts_of("dot") == `hall ["hall"]`
     expect ann.get("/alarms").body == `{"alarms":[],"missing":[]}`
     expect outcome(bo.post("/areas/hall/check-in", "")) == "200 recorded"
 
@@ -1301,9 +1322,9 @@ test "an animal stays missing while a search lengthens and shortens its list" {
     (ann, sue) = (signed_in("ann"), signed_in("sue"))
     for _ in 0..2 { expect_missing_alarm(report_empty(ann, "den"), "leo") }
     cycle(sue, "slide")
-    expect whereabouts_of() == `den ["den","yard"]` and missing_animals() == ["leo"]
+    expect whereabouts_of("leo") == `den ["den","yard"]` and missing_animals() == ["leo"]
     expect outcome(report_empty(ann, "den")) == "200 recorded"
-    expect whereabouts_of() == `den ["yard"]` and missing_animals() == ["leo"]
+    expect whereabouts_of("leo") == `den ["yard"]` and missing_animals() == ["leo"]
     expect outcome(ann.post("/doors/gate/open", "")) == "409 animal_missing"
   })
 }
@@ -1334,8 +1355,7 @@ type SearchStep =
 
 // The animals with nowhere but this area on their lists.
 fn only_in(area: AreaName) -> List<AnimalName> {
-  zoo = signed_in("ann").get("/zoo")
-  AnimalName.all.filter(animal => zoo.json_at("animals.{Int(animal)}.may_be_in") == "[\"{area}\"]")
+  AnimalName.all.filter(animal => animal_named(animal.name).json_at("may_be_in") == "[\"{area}\"]")
 }
 
 // Nobody is checked in, so there's never a hazard, and every door would be safe.
@@ -1379,13 +1399,12 @@ test "whatever arrives, an animal that's found nowhere is missing until it's see
       }
     }
 
-    (zoo, alarms) = (ann.get("/zoo"), ann.get("/alarms"))
-    for i, animal in AnimalName.all {
-      expect zoo.json_at("animals.{i}.missing") == "{missing.has(animal)}"
+    for animal in AnimalName.all {
+      expect animal_named(animal.name).json_at("missing") == "{missing.has(animal)}"
     }
 
     named = AnimalName.all.filter(animal => missing.has(animal) and dangerous.has(animal))
-    expect alarms.json_at("missing") == json.encode(named.map(animal => "{animal}"))
+    expect ann.get("/alarms").json_at("missing") == json.encode(named.map(animal => "{animal}"))
   })
 }
 
@@ -1409,19 +1428,18 @@ test "data from before animals went missing opens with the same people and the s
     start([])
     (ann, sue) = (signed_in("ann"), signed_in("sue"))
     expect sue.get("/log").body == log_before_missing
-    zoo = ann.get("/zoo")
-    expect zoo.json_at("areas.0.people") == `["sue","cat"]`
-    expect zoo.json_at("areas.2.people") == `["ann"]`
-    expect zoo.json_at("animals.0.missing") == "false"
-    expect zoo.json_at("areas.2.check_ins") == `[{"number":0,"by":"ann"}]`
+    expect area_named("den").json_at("people") == `["sue","cat"]`
+    expect area_named("yard").json_at("people") == `["ann"]`
+    expect animal_named("leo").json_at("missing") == "false"
+    expect area_named("yard").json_at("check_ins") == `[{"number":0,"by":"ann"}]`
 
     expect outcome(check_out(ann, "yard", 8)) == "409 no_such_check_in"
     expect outcome(check_out(ann, "yard", 0)) == "200 recorded"
     expect check_in(sue, "den") == 16
     expect outcome(check_out(sue, "den", 0)) == "409 no_such_check_in"
     start([])
-    expect ann.get("/zoo").json_at("areas.0.people") == `["sue","cat"]`
-    expect ann.get("/zoo").json_at("areas.0.check_ins")
+    expect area_named("den").json_at("people") == `["sue","cat"]`
+    expect area_named("den").json_at("check_ins")
       == `[{"number":0,"by":"cat"},{"number":16,"by":"sue"}]`
 
     expect sue.get("/log?limit=13").json_at("entries")
@@ -1458,8 +1476,8 @@ test "a late retry of a closing is logged, and doesn't close a door that was gra
     expect report_closed(k1, "gate", 7).body == first.body
     expect report_closed(k1, "slide", 7).status() == 409
     expect outcome(report_closed(k2, "gate", 7)) == "409 no_such_grant"
-    expect ann.get("/zoo").json_at("doors.0.open") == "true"
-    expect ann.get("/zoo").json_at("doors.0.grants") == `[{"number":9,"by":"ann"}]`
+    expect door_named("gate").json_at("open") == "true"
+    expect door_named("gate").json_at("grants") == `[{"number":9,"by":"ann"}]`
 
     log = signed_in("sue").get("/log?after=9")
     expect log.text_at("entries.0.decision.outcome") == "repeated"
@@ -1507,9 +1525,9 @@ test "whatever fails, an answer that was sent is in the log, and the doors agree
       if reply.end is :status(200 | 409) { expect log.contains(reply.body) }
     }
 
-    for i, door in doors {
+    for door in doors {
       grant = "\"door\":\"{door}\"},\"decision\":\{\"outcome\":\"granted\""
-      expect zoo.json_at("doors.{i}.open") == "{log.contains(grant)}"
+      expect row_named(zoo, "doors", door).json_at("open") == "{log.contains(grant)}"
     }
 
     expect zoo.body.count(`"open":true`) <= 1

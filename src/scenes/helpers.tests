@@ -92,18 +92,31 @@ pub fn report_empty(person: TestClient, area: Str) -> Reply {
 
 // Reading GET /zoo.
 
-// The `area` and the list of the animal at this position in GET /zoo.
-pub fn whereabouts_of(position: Int = 0) -> Text {
-  zoo = signed_in("ann").get("/zoo")
-  "{zoo.text_at("animals.{position}.area")} {zoo.json_at("animals.{position}.may_be_in")}"
+// `table` is "areas", "doors" or "animals".
+pub fn names_in(zoo: Reply, table: Str) -> List<Text> {
+  List.filled_by(zoo.int_at("{table}.size"), i => zoo.text_at("{table}.{i}.name"))
+}
+
+// One row of that table, as if it were the whole reply.
+pub fn row_named(zoo: Reply, table: Str, name: Str) -> Reply {
+  position = names_in(zoo, table).find(name) else panic("{name} isn't among the {table}")
+  Reply { ..zoo, body: zoo.json_at("{table}.{position}") }
+}
+
+pub fn area_named(name: Str) -> Reply { row_named(signed_in("ann").get("/zoo"), "areas", name) }
+pub fn door_named(name: Str) -> Reply { row_named(signed_in("ann").get("/zoo"), "doors", name) }
+pub fn animal_named(name: Str) -> Reply { row_named(signed_in("ann").get("/zoo"), "animals", name) }
+
+// The animal's `area`, and then its list.
+pub fn whereabouts_of(name: Str) -> Text {
+  animal = animal_named(name)
+  "{animal.text_at("area")} {animal.json_at("may_be_in")}"
 }
 
 pub fn missing_animals() -> List<Text> {
   zoo = signed_in("ann").get("/zoo")
-  List
-    .filled_by(zoo.int_at("animals.size"), i => i)
-    .filter(i => zoo.json_at("animals.{i}.missing") == "true")
-    .map(i => zoo.text_at("animals.{i}.name"))
+  names_in(zoo, "animals")
+    .filter(name => row_named(zoo, "animals", name).json_at("missing") == "true")
 }
 
 // Checking a reply.
