@@ -10,9 +10,9 @@ import server/scenarios {
 }
 import server/two_worlds
 import ./scenes/helpers {
-  animal_named, area_named, door_named, names_in, row_named, AnimalName, AreaName, DoorName, Person,
-  add_animal, be_granted, build_zoo, build_zoo_with_hatch, check_in, check_out, check_out_body,
-  cycle, door_between, expect_hazard, expect_malformed, expect_missing_alarm,
+  animal_named, area_named, confirmed_hazard, door_named, names_in, row_named, AnimalName, AreaName,
+  DoorName, Person, add_animal, be_granted, build_zoo, build_zoo_with_hatch, check_in, check_out,
+  check_out_body, cycle, door_between, expect_hazard, expect_malformed, expect_missing_alarm,
   expect_only_for_sender, missing_animals, outcome, report_closed, report_empty, sight, signed_in,
   token_of, token_settings, unconfirmed_hazard, whereabouts_of,
 }
@@ -240,9 +240,7 @@ test "a check-out that names someone else doesn't check out its sender" {
 
     expect outcome(check_out(ann, "yard", 8)) == "200 recorded"
     refused = ann.post("/doors/slide/open", "")
-    expect outcome(refused) == "409 unsafe"
-    expect refused.json_at("decision.hazard")
-      == `{"animal":"leo","animal_area":"den","people":["sue"],"area":"yard"}`
+    expect_hazard(refused, "409 unsafe", confirmed_hazard("leo", "sue", "yard"))
   })
 }
 
@@ -417,9 +415,7 @@ test "a granted door counts as open until it's reported closed, even after a pow
     move_clock(day * 400)
 
     refused = bo.post("/doors/gate/open", "")
-    expect outcome(refused) == "409 unsafe"
-    expect refused.json_at("decision.hazard")
-      == `{"animal":"leo","animal_area":"den","people":["bo"],"area":"hall"}`
+    expect_hazard(refused, "409 unsafe", confirmed_hazard("leo", "bo", "hall"))
 
     expect signed_in("sue").get("/log").contains(refused.body)
     expect outcome(report_closed(ann, "slide", grant)) == "200 recorded"
@@ -439,9 +435,7 @@ test "one keeper's closing doesn't end another's grant" {
     expect outcome(closing) == "200 recorded"
 
     refused = ann.post("/doors/slide/open", "")
-    expect outcome(refused) == "409 unsafe"
-    expect refused.json_at("decision.hazard")
-      == `{"animal":"leo","animal_area":"den","people":["cat"],"area":"hall"}`
+    expect_hazard(refused, "409 unsafe", confirmed_hazard("leo", "cat", "hall"))
 
     expect closing.json_at("request") == `{"action":"close_door","door":"gate","grant":8}`
     expect door_named("gate").body
@@ -680,8 +674,8 @@ test "a check-in that reveals danger is recorded, and its alarm lasts as long as
     (ann, bo) = (signed_in("ann"), signed_in("bo"))
     grant = be_granted(ann, "slide")
     alarm = bo.post("/areas/yard/check-in", "")
-    hazard = `{"animal":"leo","animal_area":"den","people":["bo"],"area":"yard"}`
-    expect outcome(alarm) == "200 alarm" and alarm.json_at("decision.hazard") == hazard
+    hazard = confirmed_hazard("leo", "bo", "yard")
+    expect_hazard(alarm, "200 alarm", hazard)
     expect ann.get("/alarms").json_at("alarms") == "[{hazard}]"
     expect anonymous().get("/alarms").status() == 401
 
@@ -690,8 +684,8 @@ test "a check-in that reveals danger is recorded, and its alarm lasts as long as
     expect door_named("slide").json_at("grants") == `[{"number":7,"by":"ann"}]`
 
     expect outcome(report_closed(ann, "slide", grant)) == "200 recorded"
-    expect ann.get("/alarms").json_at("alarms")
-      == `[{"animal":"leo","animal_area":"den","people":["bo"],"area":"yard","unconfirmed":true}]`
+    unconfirmed = unconfirmed_hazard("leo", "bo", "yard")
+    expect ann.get("/alarms").json_at("alarms") == "[{unconfirmed}]"
 
     expect outcome(sight(ann, "den", ["leo"])) == "200 recorded"
     expect ann.get("/alarms").json_at("alarms") == "[]"
@@ -763,11 +757,8 @@ test "once a door has been open, the next is refused until the animal has been s
     expect whereabouts_of("leo") == `den ["den","yard"]`
     start([])
     expect whereabouts_of("leo") == `den ["den","yard"]`
-    expect_hazard(
-      ann.post("/doors/gate/open", ""),
-      "409 unsafe",
-      `{"animal":"leo","animal_area":"den","people":["ann"],"area":"hall","unconfirmed":true}`,
-    )
+    refused = ann.post("/doors/gate/open", "")
+    expect_hazard(refused, "409 unsafe", unconfirmed_hazard("leo", "ann", "hall"))
 
     seen = sight(ann, "den", ["leo"])
     expect outcome(seen) == "200 recorded"
@@ -784,7 +775,7 @@ test "a move or a sighting settles nothing while the door is still open" {
     ann = signed_in("ann")
     _ = ann.post("/areas/hall/check-in", "")
     grant = be_granted(ann, "slide")
-    confirmed = `{"animal":"leo","animal_area":"den","people":["ann"],"area":"hall"}`
+    confirmed = confirmed_hazard("leo", "ann", "hall")
     expect_hazard(ann.post("/doors/gate/open", ""), "409 unsafe", confirmed)
 
     expect outcome(ann.post("/animals/leo/move", `{"to":"yard"}`)) == "200 recorded"
@@ -812,7 +803,7 @@ test "a check-in where an animal may be is an alarm, until it's seen somewhere e
     expect outcome(sight(ann, "yard", ["leo"])) == "200 recorded"
     expect whereabouts_of("leo") == `yard ["yard"]` and ann.get("/alarms").json_at("alarms") == "[]"
 
-    confirmed = `{"animal":"leo","animal_area":"hall","people":["bo"],"area":"hall"}`
+    confirmed = confirmed_hazard("leo", "bo", "hall", from: "hall")
     expect_hazard(sight(ann, "hall", ["leo"]), "200 alarm", confirmed)
     expect whereabouts_of("leo") == `hall ["hall"]`
   })
@@ -870,8 +861,8 @@ test "marking an animal counts where it may be, and a confirmed hazard comes fir
 
     kai = `{"name":"kai","area":"yard","dangerous":true}`
     expect outcome(sue.post("/animals", kai)) == "200 alarm"
-    expect ann.get("/alarms").json_at("alarms")
-      == `[{"animal":"kai","animal_area":"yard","people":["bo"],"area":"yard"}]`
+    confirmed = confirmed_hazard("kai", "bo", "yard", from: "yard")
+    expect ann.get("/alarms").json_at("alarms") == "[{confirmed}]"
   })
 }
 
@@ -964,7 +955,7 @@ test "a door is granted once the area behind it has been reported empty" {
     start([])
     expect whereabouts_of("leo") == `den ["den"]`
 
-    confirmed = `{"animal":"leo","animal_area":"den","people":["ann"],"area":"hall"}`
+    confirmed = confirmed_hazard("leo", "ann", "hall")
     expect_hazard(ann.post("/doors/hatch/open", ""), "409 unsafe", confirmed)
     _ = be_granted(ann, "gate")
   })
@@ -1007,7 +998,7 @@ test "an animal that may be back in its own area is unconfirmed until it's seen"
     expect ann.get("/alarms").json_at("alarms") == "[{hazard}]"
     expect_hazard(sue.post("/animals/leo/mark", `{"dangerous":true}`), "200 alarm", hazard)
 
-    confirmed = `{"animal":"leo","animal_area":"den","people":["bo"],"area":"den"}`
+    confirmed = confirmed_hazard("leo", "bo", "den")
     expect_hazard(sight(ann, "den", ["leo"]), "200 alarm", confirmed)
     expect whereabouts_of("leo") == `den ["den"]`
   })
@@ -1043,7 +1034,7 @@ test "an animal keeps the last area on its list, though the others lose it" {
 
     gate = ann.post("/doors/gate/open", "")
     expect_hazard(gate, "409 unsafe", unconfirmed_hazard("leo", "ann", "hall"))
-    confirmed = `{"animal":"nala","animal_area":"den","people":["ann"],"area":"hall"}`
+    confirmed = confirmed_hazard("nala", "ann", "hall")
     expect_hazard(ann.post("/doors/hatch/open", ""), "409 unsafe", confirmed)
   })
 }
@@ -1120,7 +1111,7 @@ test "an area stays on the lists while an animal could walk into it" {
     expect outcome(report_empty(ann, area)) == "409 door_is_open"
     expect whereabouts_of("leo") == `den ["den","yard"]`
 
-    confirmed = `{"animal":"leo","animal_area":"den","people":["ann"],"area":"hall"}`
+    confirmed = confirmed_hazard("leo", "ann", "hall")
     expect_hazard(ann.post("/doors/gate/open", ""), "409 unsafe", confirmed)
     expect outcome(bo.post("/areas/{area}/check-in", "")) == "200 alarm"
     _ = report_closed(ann, "slide", grant)
@@ -1235,7 +1226,7 @@ test "data from before areas were reported empty opens with the same lists and t
     zoo = ann.get("/zoo").body.replace(`,"missing":false`, "").replace(`,"check_ins":[]`, "")
     expect zoo.replace(`,"check_ins":[{"number":0,"by":"bo"}]`, "") == zoo_before_empty
 
-    confirmed = `{"animal":"leo","animal_area":"den","people":["ann"],"area":"den"}`
+    confirmed = confirmed_hazard("leo", "ann", "den")
     expect_hazard(ann.post("/areas/den/check-in", ""), "200 alarm", confirmed)
     expect outcome(report_empty(ann, "den")) == "200 recorded"
     start([])
@@ -1309,7 +1300,7 @@ test "a harmless animal goes missing with no alarm, and a mark's hazard comes fi
     expect outcome(bo.post("/areas/hall/check-in", "")) == "200 recorded"
 
     marked = sue.post("/animals/dot/mark", `{"dangerous":true}`)
-    hazard = `{"animal":"dot","animal_area":"hall","people":["bo"],"area":"hall"}`
+    hazard = confirmed_hazard("dot", "bo", "hall", from: "hall")
     expect outcome(marked) == "200 alarm"
     expect marked.json_at("decision") == "\{\"outcome\":\"alarm\",\"hazard\":{hazard}\}"
     expect ann.get("/alarms").body == "\{\"alarms\":[{hazard}],\"missing\":[\"dot\"]\}"

@@ -145,11 +145,16 @@ pub fn expect_hazard(reply: Reply, expected: Str, hazard: Str) {
   expect outcome(reply) == expected and reply.json_at("decision.hazard") == hazard
 }
 
-// The hazard of an animal that was last recorded in the den.
-pub fn unconfirmed_hazard(animal: Str, person: Str, area: Str) -> Text {
-  from_den = json.object().put("animal", animal).put("animal_area", "den")
+// The JSON of a hazard to one person. `from` is where the animal was last recorded.
+pub fn confirmed_hazard(animal: Str, person: Str, area: Str, from: Str = "den") -> Text {
   people: List<Text> = [person]
-  from_den.put("people", people).put("area", area).put("unconfirmed", true).finish()
+  of_animal = json.object().put("animal", animal).put("animal_area", from)
+  of_animal.put("people", people).put("area", area).finish()
+}
+
+// The same, with one more member.
+pub fn unconfirmed_hazard(animal: Str, person: Str, area: Str) -> Text {
+  confirmed_hazard(animal, person, area).trim_suffix(`}`) + `,"unconfirmed":true}`
 }
 
 pub fn expect_missing_alarm(reply: Reply, animal: Str) {
