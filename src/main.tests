@@ -143,7 +143,9 @@ test "a late check-out doesn't cancel a newer check-in" {
     build_zoo_with_hatch()
     (ann, bo) = (signed_in("ann"), signed_in("bo"))
     expect check_in(ann, "yard") == 8 and check_in(ann, "yard") == 9
-    _ = ann.post("/areas/yard/check-out", "")
+
+    // A handset that hasn't been updated still checks out with no number, which could be as late.
+    expect_malformed(ann.post("/areas/yard/check-out", ""))
     expect outcome(bo.post("/doors/slide/open", "")) == "409 unsafe"
 
     expect outcome(check_out(ann, "yard", 8)) == "409 no_such_check_in"
