@@ -21,6 +21,11 @@ with scenarios
 
 fn with_server(scene: fn()) { scenarios.run(main, settings: token_settings(), scene) }
 
+// The scene starts it, by `start([])`.
+pub fn with_stopped_server(scene: fn()) {
+  scenarios.run(main, autostart: false, settings: token_settings(), scene)
+}
+
 test "only a supervisor adds an area" {
   with_server(() => {
     den = `{"kind":"den"}`
@@ -519,35 +524,6 @@ test "a new grant replaces only its holder's, and a closing has to name one that
   })
 }
 
-// The server wrote this folder before it kept grants. After `build_zoo`, Ann was granted the gate,
-// closed it and was granted it again. `log_before_grants` is what GET /log then gave.
-const data_before_grants = embed "../test/before-grants/data/"
-const log_before_grants: Str = embed "../test/before-grants/log.json"
-
-test "a door that was saved as open has a grant that's nobody's, and old entries read as before" {
-  scenarios.run(main, autostart: false, settings: token_settings(), () => {
-    for (name, bytes) in data_before_grants { write_file("data/{name}", bytes) }
-    start([])
-    (ann, sue) = (signed_in("ann"), signed_in("sue"))
-    expect sue.get("/log").body == log_before_grants
-    expect door_named("gate").json_at("grants") == `[{"number":0,"by":null}]`
-    expect door_named("slide").json_at("grants") == "[]"
-
-    expect be_granted(ann, "gate") == 10
-    start([])
-    expect door_named("gate").json_at("grants")
-      == `[{"number":0,"by":null},{"number":10,"by":"ann"}]`
-
-    expect outcome(report_closed(ann, "gate", 10)) == "200 recorded"
-    expect door_named("gate").json_at("open") == "true"
-    expect outcome(report_closed(ann, "gate", 0)) == "200 recorded"
-    start([])
-    expect door_named("gate").json_at("open") == "false"
-    expect sue.get("/log?limit=9").json_at("entries")
-      == json.parse(log_before_grants).at("entries").json()
-  })
-}
-
 // A closing names one of the numbers that were answered so far, counting back from the latest. So
 // it may be of a grant that has ended, of another door's, or of an entry that's no grant at all.
 type DoorStep = ask(Person, DoorName) | close(Person, DoorName, back: u8) | lose_power
@@ -918,31 +894,6 @@ test "if a sighting races a closing, it only settles where the animal is by comi
   })
 }
 
-// The server wrote this folder before it knew where an animal may be. After `build_zoo`, Ann was
-// granted the slide, and Bo checked in to the hall and was refused the gate.
-const data_before_lists = embed "../test/before-lists/data/"
-const log_before_lists: Str = embed "../test/before-lists/log.json"
-
-test "in old data, an animal may be wherever open doors lead, even once they've closed" {
-  scenarios.run(main, autostart: false, settings: token_settings(), () => {
-    for (name, bytes) in data_before_lists { write_file("data/{name}", bytes) }
-    start([])
-    (ann, sue) = (signed_in("ann"), signed_in("sue"))
-    expect sue.get("/log").body == log_before_lists
-    expect whereabouts_of("leo") == `den ["den","yard"]`
-    closing = report_closed(ann, "slide", 7)
-    expect outcome(closing) == "200 recorded" and closing.int_at("number") == 10
-    expect whereabouts_of("leo") == `den ["den","yard"]`
-    start([])
-    expect whereabouts_of("leo") == `den ["den","yard"]`
-    expect sue.get("/log?limit=9").json_at("entries")
-      == json.parse(log_before_lists).at("entries").json()
-
-    refused = ann.post("/doors/gate/open", "")
-    expect_hazard(refused, "409 unsafe", unconfirmed_hazard("leo", "bo", "hall"))
-  })
-}
-
 test "a door is granted once the area behind it has been reported empty" {
   with_server(() => {
     build_zoo_with_hatch()
@@ -1212,32 +1163,6 @@ test "if a report races a closing, it only clears the area by coming last" {
   })
 }
 
-// The server wrote this folder before an area could be reported empty. After `build_zoo`, Sue added
-// an ox to the den, Ann cycled the slide and sighted the ox in the yard, and Bo checked in to the
-// hall and was refused the gate.
-const data_before_empty = embed "../test/before-empty/data/"
-const log_before_empty: Str = embed "../test/before-empty/log.json"
-const zoo_before_empty: Str = embed "../test/before-empty/zoo.json"
-
-test "data from before areas were reported empty opens with the same lists and the same log" {
-  scenarios.run(main, autostart: false, settings: token_settings(), () => {
-    for (name, bytes) in data_before_empty { write_file("data/{name}", bytes) }
-    start([])
-    (ann, sue) = (signed_in("ann"), signed_in("sue"))
-    expect sue.get("/log").body == log_before_empty
-    zoo = ann.get("/zoo").body.replace(`,"missing":false`, "").replace(`,"check_ins":[]`, "")
-    expect zoo.replace(`,"check_ins":[{"number":0,"by":"bo"}]`, "") == zoo_before_empty
-
-    confirmed = confirmed_hazard("leo", "ann", "den")
-    expect_hazard(ann.post("/areas/den/check-in", ""), "200 alarm", confirmed)
-    expect outcome(report_empty(ann, "den")) == "200 recorded"
-    start([])
-    expect whereabouts_of("leo") == `den ["yard"]` and whereabouts_of("ox") == `yard ["yard"]`
-    expect sue.get("/log?limit=12").json_at("entries")
-      == json.parse(log_before_empty).at("entries").json()
-  })
-}
-
 test "a lion that's found nowhere raises an alarm, and no keeper gets a door until he's seen" {
   with_server(() => {
     build_zoo_with_hatch()
@@ -1407,37 +1332,6 @@ fn expect_alarm_for_first(reply: Reply, animals: [AnimalName]) {
     some(animal) => expect_missing_alarm(reply, animal.name)
     none => expect outcome(reply) == "200 recorded"
   }
-}
-
-// The server wrote this folder before an animal could be missing, or a check-in had a number. After
-// `build_zoo_with_hatch`, Ann checked in to the yard. Bo checked in to the hall, checked out and
-// reported the den empty. Sue and then Cat checked in to the den, which raised two alarms.
-const data_before_missing = embed "../test/before-missing/data/"
-const log_before_missing: Str = embed "../test/before-missing/log.json"
-
-test "data from before animals went missing opens with the same people and the same log" {
-  scenarios.run(main, autostart: false, settings: token_settings(), () => {
-    for (name, bytes) in data_before_missing { write_file("data/{name}", bytes) }
-    start([])
-    (ann, sue) = (signed_in("ann"), signed_in("sue"))
-    expect sue.get("/log").body == log_before_missing
-    expect area_named("den").json_at("people") == `["sue","cat"]`
-    expect area_named("yard").json_at("people") == `["ann"]`
-    expect animal_named("leo").json_at("missing") == "false"
-    expect area_named("yard").json_at("check_ins") == `[{"number":0,"by":"ann"}]`
-
-    expect outcome(check_out(ann, "yard", 8)) == "409 no_such_check_in"
-    expect outcome(check_out(ann, "yard", 0)) == "200 recorded"
-    expect check_in(sue, "den") == 16
-    expect outcome(check_out(sue, "den", 0)) == "409 no_such_check_in"
-    start([])
-    expect area_named("den").json_at("people") == `["sue","cat"]`
-    expect area_named("den").json_at("check_ins")
-      == `[{"number":0,"by":"cat"},{"number":16,"by":"sue"}]`
-
-    expect sue.get("/log?limit=13").json_at("entries")
-      == json.parse(log_before_missing).at("entries").json()
-  })
 }
 
 test "a malformed request is logged too" {
