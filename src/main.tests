@@ -5,21 +5,23 @@ import tasks
 import server/access_test { Customer }
 import server/request_search
 import server/scenarios {
-  Reply, TestClient, anonymous, as_user, day, kill, main_host, move_clock, power_loss, run_command,
-  set_disk_fault, start, wait, write_file,
+  Reply, anonymous, day, main_host, move_clock, power_loss, run_command, set_disk_fault, start,
+  wait,
 }
 import server/two_worlds
 import ./scenes/helpers {
-  animal_named, area_named, confirmed_hazard, door_named, names_in, row_named, AnimalName, AreaName,
-  DoorName, Person, add_animal, be_granted, build_zoo, build_zoo_with_hatch, check_in, check_out,
-  check_out_body, cycle, door_between, expect_hazard, expect_malformed, expect_missing_alarm,
-  expect_only_for_sender, missing_animals, outcome, report_closed, report_empty, sight, signed_in,
-  token_of, token_settings, unconfirmed_hazard, whereabouts_of,
+  AnimalName, AreaName, DoorName, Person, add_animal, animal_named, area_named, be_granted,
+  build_zoo, build_zoo_with_hatch, check_in, check_out, confirmed_hazard, cycle, door_between,
+  door_named, expect_hazard, expect_malformed, expect_missing_alarm, missing_animals, names_in,
+  outcome, report_closed, report_empty, row_named, sight, signed_in, token_of, token_settings,
+  unconfirmed_hazard, whereabouts_of,
 }
 
 with scenarios
 
-fn with_server(scene: fn()) { scenarios.run(main, settings: token_settings(), scene) }
+pub fn with_server(scene: fn()) { with_tokens(token_settings(), scene) }
+
+pub fn with_tokens(settings: [Str], scene: fn()) { scenarios.run(main, settings: settings, scene) }
 
 // The scene starts it, by `start([])`.
 pub fn with_stopped_server(scene: fn()) {
@@ -122,282 +124,6 @@ test "keepers move animals, and supervisors add, mark and remove them" {
     expect animal_named("leo").json_at("dangerous") == "false"
     expect sue.delete("/animals/leo").status() == 200
     expect outcome(ann.post("/animals/leo/move", `{"to":"den"}`)) == "404 no_such_animal"
-  })
-}
-
-test "people check themselves in and out, and a supervisor can check anyone out" {
-  with_server(() => {
-    build_zoo()
-    (ann, bo, sue) = (signed_in("ann"), signed_in("bo"), signed_in("sue"))
-    for person in [ann, bo, sue] {
-      expect person.post("/areas/hall/check-in", "").status() == 200
-    }
-
-    expect area_named("hall").json_at("people") == `["ann","bo","sue"]`
-
-    expect check_out(ann, "hall", 7).status() == 200
-    expect outcome(check_out(ann, "hall", 7)) == "409 not_checked_in"
-    expect outcome(ann.delete("/areas/hall/people/bo")) == "403 supervisors_only"
-    expect sue.delete("/areas/hall/people/bo").status() == 200
-    expect area_named("hall").json_at("people") == `["sue"]`
-  })
-}
-
-test "a late check-out doesn't cancel a newer check-in" {
-  with_server(() => {
-    build_zoo_with_hatch()
-    (ann, bo) = (signed_in("ann"), signed_in("bo"))
-    expect check_in(ann, "yard") == 8 and check_in(ann, "yard") == 9
-
-    // A handset that hasn't been updated still checks out with no number, which could be as late.
-    expect_malformed(ann.post("/areas/yard/check-out", ""))
-    expect outcome(bo.post("/doors/slide/open", "")) == "409 unsafe"
-
-    expect outcome(check_out(ann, "yard", 8)) == "409 no_such_check_in"
-    start([])
-    expect area_named("yard").body
-      == `{"name":"yard","kind":"yard","people":["ann"],"check_ins":[{"number":9,"by":"ann"}]}`
-
-    expect outcome(bo.post("/doors/slide/open", "")) == "409 unsafe"
-
-    left = check_out(ann, "yard", 9)
-    expect outcome(left) == "200 recorded"
-    expect left.json_at("request") == `{"action":"check_out","area":"yard","check_in":9}`
-    expect outcome(check_out(ann, "yard", 9)) == "409 not_checked_in"
-    _ = be_granted(bo, "slide")
-  })
-}
-
-test "a check-out has to name its sender's own check-in, and nothing else" {
-  with_server(() => {
-    build_zoo_with_hatch()
-    (ann, sue) = (signed_in("ann"), signed_in("sue"))
-    k1 = ann.with_header("idempotency-key", "k1")
-    expect [signed_in("bo"), k1, k1].map(person => check_in(person, "yard")) == [8, 9, 9]
-    for number in [0, 8, 10, Int.max_value()] {
-      expect outcome(check_out(ann, "yard", number)) == "409 no_such_check_in"
-    }
-
-    expect outcome(check_out(ann, "hall", 9)) == "409 not_checked_in"
-    expect outcome(check_out(ann, "pond", 9)) == "404 no_such_area"
-    malformed = [
-      "",
-      `{}`,
-      `{"check_in":-1}`,
-      `{"check_in":"9"}`,
-      `{"check_in":null}`,
-      `{"check_in":9.5}`,
-      `{"check_in":9e0}`,
-      `{"check_in":9223372036854775808}`,
-      `{"check_in":8,"check_in":9}`,
-      `{"check_in":9,"person":"bo"}`,
-      `{"check_in":9,"person":"ann"}`,
-      "9",
-    ]
-
-    for body in malformed {
-      expect_only_for_sender(ann.post("/areas/yard/check-out", body))
-    }
-
-    expect_only_for_sender(ann.post("/areas/yard/check-out?person=bo", check_out_body(9)))
-    expect area_named("yard").json_at("people") == `["bo","ann"]`
-    expect area_named("yard").json_at("check_ins")
-      == `[{"number":9,"by":"ann"},{"number":8,"by":"bo"}]`
-
-    expect outcome(sue.delete("/areas/yard/people/bo")) == "200 recorded"
-    expect outcome(check_out(ann, "yard", 9)) == "200 recorded"
-    expect area_named("yard").json_at("check_ins") == "[]"
-  })
-}
-
-test "a check-out's body may have a byte order mark, and its number may be written as a grant's" {
-  body = each("\u{FEFF}\{\"check_in\":7\}", ` { "check_in": 7.0 } `)
-  with_server(() => {
-    build_zoo()
-    expect check_in(signed_in("ann"), "yard") == 7
-    expect outcome(signed_in("ann").post("/areas/yard/check-out", body)) == "200 recorded"
-  })
-}
-
-test "if a check-out races a new check-in, its sender stays checked in" {
-  with_server(() => {
-    build_zoo()
-    ann = signed_in("ann")
-    first = check_in(ann, "yard")
-    (_, second) = simulate(
-      only: [],
-      () => tasks.all(() => check_out(ann, "yard", first), () => check_in(ann, "yard")),
-    )
-
-    expect area_named("yard").int_at("check_ins.0.number") == second
-  })
-}
-
-test "a check-out that names someone else doesn't check out its sender" {
-  with_server(() => {
-    build_zoo()
-    (ann, sue) = (signed_in("ann"), signed_in("sue"))
-    for person in [sue, ann] { _ = person.post("/areas/yard/check-in", "") }
-    for body in [`{"person":"ann"}`, `{"check_in":7,"name":"ann"}`] {
-      expect_only_for_sender(sue.post("/areas/yard/check-out", body))
-    }
-
-    expect sue.get("/log").int_at("last") == 10
-    expect area_named("yard").json_at("people") == `["sue","ann"]`
-
-    expect outcome(check_out(ann, "yard", 8)) == "200 recorded"
-    refused = ann.post("/doors/slide/open", "")
-    expect_hazard(refused, "409 unsafe", confirmed_hazard("leo", "sue", "yard"))
-  })
-}
-
-test "a check-in that names someone else doesn't check in its sender" {
-  with_server(() => {
-    build_zoo()
-    (ann, bo, path) = (signed_in("ann"), signed_in("bo"), "/areas/yard/check-in")
-    expect_only_for_sender(ann.post(path, `{"person":"bo"}`))
-    expect_only_for_sender(ann.post(path, `{"person":"bo"}`, :text))
-    expect signed_in("sue").get("/log").int_at("last") == 8
-    expect area_named("yard").json_at("people") == "[]"
-
-    expect outcome(ann.post(path, `{"person":"ann"}`)) == "200 recorded"
-    expect outcome(bo.post(path, "hello")) == "200 recorded"
-    expect area_named("yard").json_at("people") == `["ann","bo"]`
-  })
-}
-
-test "a check-in or a check-out whose query names someone else changes nothing" {
-  with_server(() => {
-    build_zoo()
-    (ann, sue) = (signed_in("ann"), signed_in("sue"))
-    for person in [sue, ann] { _ = person.post("/areas/yard/check-in", "") }
-    expect_only_for_sender(sue.post("/areas/yard/check-out?person=ann", check_out_body(7)))
-    queries = [
-      "person=bo", "person=Ann", "person=", "person", "p%65rson=bo", "person=ann&person=bo",
-      "person=bo&person=ann", "note=%FF&person=bo", "person=%FF", "person=ann+",
-    ]
-
-    for query in queries {
-      expect_only_for_sender(ann.post("/areas/hall/check-in?{query}", ""))
-    }
-
-    expect sue.get("/log").int_at("last") == 9 + queries.size
-    expect area_named("yard").json_at("people") == `["sue","ann"]`
-    expect area_named("hall").json_at("people") == "[]"
-
-    for query in ["person=ann", "person=%61nn&person=ann", "", "name=bo", "note=%FF&%FF=%"] {
-      entered = ann.post("/areas/yard/check-in?{query}", "")
-      left = ann.post("/areas/yard/check-out?{query}", check_out_body(entered.int_at("number")))
-      expect outcome(entered) == "200 recorded" and outcome(left) == "200 recorded"
-    }
-  })
-}
-
-table MemberName | written: Str {
-  person         | `"person"`
-  escaped_person | `"p\u0065rson"`
-  note           | `"note"`
-}
-
-type MemberValue = sender | other | capitals | null | sender_in_list | nested | deep | latin_1
-
-fn MemberValue.written(self, sender: Str) -> List<u8> {
-  match self {
-    :sender => copy json.quote(sender).bytes
-    :other => copy `"bo"`.bytes
-    :capitals => copy json.quote(sender.upper_ascii()).bytes
-    :null => copy "null".bytes
-    :sender_in_list => concat(["[", json.quote(sender), "]"])
-    :nested => copy `{"person":"bo"}`.bytes
-    :deep => concat(["[".repeat(12_000), "]".repeat(12_000)])
-    :latin_1 => ['"', 'z', 'o', 0xEB, '"']
-  }
-}
-
-// What's written around an object's members, and whether the body is then a JSON object.
-table Wrapping         | before: Str  | after: Str | is_object: Bool {
-  plain                | `{`          | `}`        | true
-  spaced               | " \{\n"      | "\}\r\n"   | true
-  with_byte_order_mark | "\u{FEFF}\{" | `}`        | true
-  cut_off              | `{`          | ""         | false
-  in_list              | `[{`         | `}]`       | false
-  bare                 | ""           | ""         | false
-}
-
-table ContentType | header: Str {
-  json            | "application/json"
-  text            | "text/plain"
-  form            | "application/x-www-form-urlencoded"
-  multipart       | "multipart/form-data"
-  nonsense        | `;;"`
-}
-
-data PresenceReport {
-  is_supervisor: Bool,
-  is_check_in: Bool,
-  has_number: Bool,
-  members: [(MemberName, MemberValue)?; 2],
-  wrapping: Wrapping,
-  content_type: ContentType,
-}
-
-test "whatever the body, a check-in or a check-out acts on its sender only if it's meant for them" (
-  reports: [PresenceReport; 8],
-) {
-  set_time_limit(120s)
-  with_server(() => {
-    build_zoo()
-    for report in reports {
-      name = if report.is_supervisor { "sue" } else { "ann" }
-      (members, wrapping) = (report.members.filter_map(member => member), report.wrapping)
-      var written = members.map(((key, value)) => concat([key.written, ":", value.written(name)]))
-      number = check_in(signed_in(name), "yard")
-      if report.is_check_in { _ = check_out(signed_in(name), "yard", number) }
-      if report.has_number { written.push(concat([`"check_in":`, "{number}"])) }
-      body = concat([wrapping.before, written.join([',']), wrapping.after])
-      is_for_sender = if report.is_check_in {
-        not wrapping.is_object or members.all(((key, value)) => key is :note or value is :sender)
-      } else {
-        report.has_number and wrapping.is_object and members.is_empty()
-      }
-
-      verb = if report.is_check_in { "in" } else { "out" }
-      before = signed_in(name).get("/zoo")
-      sender = signed_in(name).with_header("content-type", report.content_type.header)
-      reply = sender.call_with_bytes("POST", "/areas/yard/check-{verb}", body)
-      after = signed_in(name).get("/zoo")
-      if is_for_sender {
-        expect outcome(reply) == "200 recorded"
-        people = row_named(after, "areas", "yard").json_at("people")
-        expect people.contains(name) == report.is_check_in
-      } else {
-        expect after.body == before.body
-        expect_only_for_sender(reply)
-      }
-    }
-  })
-}
-
-test "a supervisor can check someone out, whatever their name is" {
-  (name, in_path) = each(
-    ("vet/ann", "vet%2Fann"),
-    ("Ann Lee?", "Ann%20Lee%3F"),
-    ("zoë%", "zo%C3%AB%25"),
-    ("vet\\ann", "vet%5Cann"),
-    ("a//b.", "a%2F%2Fb."),
-    ("a.;b", "a.%3Bb"),
-    ("%2E", "%252E"),
-    ("/", "%2F"),
-  )
-
-  settings = ["KEEPER_TOKENS={name}:{token_of("ann")}", "SUPERVISOR_TOKENS=sue:{token_of("sue")}"]
-  scenarios.run(main, settings: settings, () => {
-    build_zoo()
-    expect signed_in("ann").post("/areas/hall/check-in", "").text_at("by") == name
-    in_query = in_path.replace("%20", "+")
-    expect signed_in("ann").post("/areas/hall/check-in?person={in_query}", "").status() == 200
-    expect signed_in("sue").delete("/areas/hall/people/{in_path}").status() == 200
-    expect area_named("hall").json_at("people") == "[]"
   })
 }
 
@@ -562,62 +288,6 @@ test "whatever arrives, a door is open just while someone's latest grant of it h
 
       // With both of them open, Leo could get to Cat.
       expect may_be_open != [:gate, :slide]
-    }
-  })
-}
-
-// A check-out names one of the latest check-ins' numbers, or none. So it may be of one that has
-// been replaced or has ended, of another area's, or of someone else's.
-type PresenceStep =
-  | enter(Person, AreaName)
-  | leave(Person, AreaName, back: Recent?)
-  | be_removed(Person, AreaName)
-  | lose_power
-
-type Recent = Int where 0 <= it < 4
-
-test "whatever arrives, I'm checked in until I name my latest check-in or a supervisor removes me" (
-  rounds: [(Person, AreaName, Recent?, PresenceStep); 8],
-) {
-  // A drawn check-out is seldom from where its sender is, so each round has one that is.
-  steps = rounds.flat_map(((person, area, back, step)) => {
-    [PresenceStep.enter(person, area), :leave(person, area, back), step]
-  })
-
-  set_time_limit(120s)
-  with_server(() => {
-    build_zoo()
-    var latest = Map<(AreaName, Person), Int>(), answered: List<Int> = [0]
-    for step in steps {
-      match step {
-        :enter(person, area) => {
-          number = check_in(signed_in(person.name), area.name)
-          answered.push(number)
-          latest[(area, person)] = number
-        }
-        :leave(person, area, back) => {
-          named = back.map(count => answered.reversed()[count % answered.size])
-          _ = signed_in(person.name)
-            .post("/areas/{area}/check-out", named.map(n => check_out_body(n)) else "")
-          latest.retain((key, number) => key != (area, person) or number != named)
-        }
-        :be_removed(person, area) => {
-          _ = signed_in("sue").delete("/areas/{area}/people/{person}")
-          latest.retain((key, _) => key != (area, person))
-        }
-        :lose_power => {
-          power_loss()
-          start([])
-        }
-      }
-
-      zoo = signed_in("cat").get("/zoo")
-      for area in AreaName.all {
-        people = row_named(zoo, "areas", area.name).json_at("people")
-        for person in Person.all {
-          expect people.contains(person.name) == latest.has((area, person))
-        }
-      }
     }
   })
 }

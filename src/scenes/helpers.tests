@@ -135,12 +135,6 @@ pub fn expect_malformed(reply: Reply) {
   expect log.json_at("entries.0.decision") == `{"outcome":"refused","reason":"malformed"}`
 }
 
-// The same, for naming someone.
-pub fn expect_only_for_sender(reply: Reply) {
-  expect_malformed(reply)
-  expect reply.text_at("message").contains("act only on their sender")
-}
-
 pub fn expect_hazard(reply: Reply, expected: Str, hazard: Str) {
   expect outcome(reply) == expected and reply.json_at("decision.hazard") == hazard
 }
