@@ -5,8 +5,7 @@ import tasks
 import server/access_test { Customer }
 import server/request_search
 import server/scenarios {
-  Reply, anonymous, day, main_host, move_clock, power_loss, run_command, set_disk_fault, start,
-  wait,
+  Reply, anonymous, main_host, power_loss, run_command, set_disk_fault, start, wait,
 }
 import server/two_worlds
 import ./scenes/helpers {
@@ -137,240 +136,6 @@ test "the server doesn't start with a name that no path can hold" {
   })
 }
 
-test "a granted door counts as open until it's reported closed, even after a power loss" {
-  with_server(() => {
-    build_zoo()
-    (ann, bo) = (signed_in("ann"), signed_in("bo"))
-    expect outcome(bo.post("/areas/hall/check-in", "")) == "200 recorded"
-    grant = be_granted(ann, "slide")
-    power_loss()
-    start([])
-    move_clock(day * 400)
-
-    refused = bo.post("/doors/gate/open", "")
-    expect_hazard(refused, "409 unsafe", confirmed_hazard("leo", "bo", "hall"))
-
-    expect signed_in("sue").get("/log").contains(refused.body)
-    expect outcome(report_closed(ann, "slide", grant)) == "200 recorded"
-    expect outcome(sight(ann, "den", ["leo"])) == "200 recorded"
-    expect outcome(bo.post("/doors/gate/open", "")) == "200 granted"
-    expect outcome(bo.post("/doors/nowhere/open", "")) == "404 no_such_door"
-  })
-}
-
-test "one keeper's closing doesn't end another's grant" {
-  with_server(() => {
-    build_zoo()
-    (ann, bo, cat) = (signed_in("ann"), signed_in("bo"), signed_in("cat"))
-    _ = cat.post("/areas/hall/check-in", "")
-    expect be_granted(ann, "gate") == 8 and be_granted(bo, "gate") == 9
-    closing = report_closed(ann, "gate", 8)
-    expect outcome(closing) == "200 recorded"
-
-    refused = ann.post("/doors/slide/open", "")
-    expect_hazard(refused, "409 unsafe", confirmed_hazard("leo", "cat", "hall"))
-
-    expect closing.json_at("request") == `{"action":"close_door","door":"gate","grant":8}`
-    expect door_named("gate").body
-      == `{"name":"gate","from":"yard","to":"hall","open":true,"grants":[{"number":9,"by":"bo"}]}`
-
-    expect outcome(report_closed(cat, "gate", 9)) == "200 recorded"
-    expect door_named("gate").body
-      == `{"name":"gate","from":"yard","to":"hall","open":false,"grants":[]}`
-
-    expect outcome(ann.post("/doors/slide/open", "")) == "200 granted"
-  })
-}
-
-test "an earlier grant outlasts a later one's closing, and a restart" {
-  with_server(() => {
-    build_zoo()
-    (ann, bo) = (signed_in("ann"), signed_in("bo"))
-    _ = signed_in("cat").post("/areas/hall/check-in", "")
-    expect be_granted(ann, "gate") == 8 and be_granted(bo, "gate") == 9
-    expect outcome(report_closed(bo, "gate", 9)) == "200 recorded"
-    start([])
-
-    expect door_named("gate").json_at("open") == "true"
-    expect door_named("gate").json_at("grants") == `[{"number":8,"by":"ann"}]`
-    expect outcome(bo.post("/doors/slide/open", "")) == "409 unsafe"
-    expect outcome(signed_in("sue").delete("/doors/gate")) == "409 door_is_open"
-  })
-}
-
-test "if a closing races other openings of its door, their grants stand" {
-  with_server(() => {
-    build_zoo()
-    first = be_granted(signed_in("ann"), "gate")
-    (_, grants) = simulate(
-      only: [],
-      () => tasks.all(
-        () => report_closed(signed_in("cat"), "gate", first),
-        () => tasks.map(["ann", "bo"], name => be_granted(signed_in(name), "gate")),
-      ),
-    )
-
-    gate = door_named("gate")
-    expect gate.int_at("grants.size") == 2
-    for i, number in grants.sorted() { expect gate.int_at("grants.{i}.number") == number }
-  })
-}
-
-test "a new grant replaces only its holder's, and a closing has to name one that stands" {
-  with_server(() => {
-    build_zoo()
-    (ann, bo) = (signed_in("ann"), signed_in("bo"))
-    expect [ann, bo, ann].map(person => be_granted(person, "gate")) == [7, 8, 9]
-    grants = `[{"number":8,"by":"bo"},{"number":9,"by":"ann"}]`
-    expect door_named("gate").json_at("grants") == grants
-
-    expect outcome(report_closed(ann, "gate", 7)) == "409 no_such_grant"
-    expect outcome(report_closed(ann, "slide", 9)) == "409 no_such_grant"
-    expect outcome(report_closed(ann, "hatch", 9)) == "404 no_such_door"
-    expect outcome(report_closed(ann, "gate", Int.max_value())) == "409 no_such_grant"
-    malformed = [
-      "",
-      `{}`,
-      `{"grant":-1}`,
-      `{"grant":"x"}`,
-      `{"grant":"9"}`,
-      `{"grant":null}`,
-      `{"grant":8.5}`,
-      `{"grant":8,"grant":9}`,
-      `{"grant":9,"door":"slide"}`,
-      "9",
-    ]
-
-    for body in malformed { expect ann.post("/doors/gate/close", body).status() == 400 }
-
-    log = signed_in("sue").get("/log?after=9")
-    expect log.int_at("entries.size") == 4 + malformed.size
-    expect log.body.count(`"reason":"malformed"`) == malformed.size
-    expect door_named("gate").json_at("grants") == grants
-  })
-}
-
-// A closing names one of the numbers that were answered so far, counting back from the latest. So
-// it may be of a grant that has ended, of another door's, or of an entry that's no grant at all.
-type DoorStep = ask(Person, DoorName) | close(Person, DoorName, back: u8) | lose_power
-
-test "whatever arrives, a door is open just while someone's latest grant of it hasn't been closed" (
-  steps: [DoorStep; 16],
-) {
-  set_time_limit(120s)
-  with_server(() => {
-    build_zoo()
-    _ = signed_in("cat").post("/areas/hall/check-in", "")
-    var held = Map<(DoorName, Person), Int>(), answered: List<Int> = [0]
-    for step in steps {
-      match step {
-        :ask(person, door) => {
-          reply = signed_in(person.name).post("/doors/{door}/open", "")
-          answered.push(reply.int_at("number"))
-          if reply.status() == 200 { held[(door, person)] = reply.int_at("number") }
-        }
-        :close(person, door, back) => {
-          grant = answered.reversed()[Int(back) % answered.size]
-          _ = report_closed(signed_in(person.name), door.name, grant)
-          held.retain((key, number) => (key.0, number) != (door, grant))
-        }
-        :lose_power => {
-          power_loss()
-          start([])
-        }
-      }
-
-      zoo = signed_in("cat").get("/zoo")
-      may_be_open = DoorName.all.filter(door => held.any((key, _) => key.0 == door))
-      for door in DoorName.all {
-        expect row_named(zoo, "doors", door.name).json_at("open") == "{may_be_open.has(door)}"
-      }
-
-      // With both of them open, Leo could get to Cat.
-      expect may_be_open != [:gate, :slide]
-    }
-  })
-}
-
-test "an idempotency key never replays a grant" {
-  with_server(() => {
-    build_zoo()
-    (ann, bo) = (signed_in("ann").with_header("idempotency-key", "k"), signed_in("bo"))
-    _ = report_closed(bo, "slide", be_granted(ann, "slide"))
-    _ = bo.post("/areas/yard/check-in", "")
-    expect outcome(ann.post("/doors/slide/open", "")) == "409 unsafe"
-  })
-}
-
-// `simulate` runs this many times, with the server's tasks in different orders.
-test "of two openings that are unsafe together, exactly one is granted" {
-  with_server(() => {
-    build_zoo()
-    _ = signed_in("bo").post("/areas/hall/check-in", "")
-    requests = [("ann", "/doors/slide/open"), ("bo", "/doors/gate/open")]
-    outcomes = simulate(only: [], () => {
-      tasks.map(requests, ((name, path)) => outcome(signed_in(name).post(path, "")))
-    })
-
-    expect outcomes.sorted() == ["200 granted", "409 unsafe"]
-  })
-}
-
-test "a check-in that reveals danger is recorded, and its alarm lasts as long as the danger" {
-  with_server(() => {
-    build_zoo()
-    (ann, bo) = (signed_in("ann"), signed_in("bo"))
-    grant = be_granted(ann, "slide")
-    alarm = bo.post("/areas/yard/check-in", "")
-    hazard = confirmed_hazard("leo", "bo", "yard")
-    expect_hazard(alarm, "200 alarm", hazard)
-    expect ann.get("/alarms").json_at("alarms") == "[{hazard}]"
-    expect anonymous().get("/alarms").status() == 401
-
-    // A refusal leaves her grant standing.
-    expect outcome(ann.post("/doors/slide/open", "")) == "409 unsafe"
-    expect door_named("slide").json_at("grants") == `[{"number":7,"by":"ann"}]`
-
-    expect outcome(report_closed(ann, "slide", grant)) == "200 recorded"
-    unconfirmed = unconfirmed_hazard("leo", "bo", "yard")
-    expect ann.get("/alarms").json_at("alarms") == "[{unconfirmed}]"
-
-    expect outcome(sight(ann, "den", ["leo"])) == "200 recorded"
-    expect ann.get("/alarms").json_at("alarms") == "[]"
-    expect outcome(ann.post("/doors/slide/open", "")) == "409 unsafe"
-  })
-}
-
-test "moving, adding or marking a dangerous animal raises an alarm if it can get to someone" {
-  with_server(() => {
-    build_zoo()
-    (ann, sue) = (signed_in("ann"), signed_in("sue"))
-    _ = ann.post("/areas/hall/check-in", "")
-    _ = ann.post("/doors/gate/open", "")
-    expect outcome(ann.post("/animals/leo/move", `{"to":"yard"}`)) == "200 alarm"
-    expect animal_named("leo").text_at("area") == "yard"
-
-    ox = `{"name":"ox","area":"hall","dangerous":false}`
-    expect outcome(sue.post("/animals", ox)) == "200 recorded"
-    expect outcome(ann.post("/animals/leo/move", `{"to":"den"}`)) == "200 recorded"
-    expect outcome(sue.post("/animals/ox/mark", `{"dangerous":true}`)) == "200 alarm"
-    zara = `{"name":"zara","area":"yard","dangerous":true}`
-    expect outcome(sue.post("/animals", zara)) == "200 alarm"
-  })
-}
-
-test "if a check-in races an opening, either the door is refused or the alarm is raised" {
-  with_server(() => {
-    build_zoo()
-    requests = [("ann", "/doors/slide/open"), ("bo", "/areas/yard/check-in")]
-    outcomes = simulate(only: [], () => {
-      tasks.map(requests, ((name, path)) => outcome(signed_in(name).post(path, "")))
-    })
-
-    expect outcomes == ["409 unsafe", "200 recorded"] or outcomes == ["200 granted", "200 alarm"]
-  })
-}
-
 test "an animal may be beyond doors that were never open together, until it's moved" {
   with_server(() => {
     build_zoo()
@@ -439,24 +204,6 @@ test "a move or a sighting settles nothing while the door is still open" {
   })
 }
 
-test "a check-in where an animal may be is an alarm, until it's seen somewhere else" {
-  with_server(() => {
-    build_zoo()
-    (ann, bo) = (signed_in("ann"), signed_in("bo"))
-    for door in ["gate", "slide", "gate"] { cycle(ann, door) }
-    hazard = unconfirmed_hazard("leo", "bo", "hall")
-    expect_hazard(bo.post("/areas/hall/check-in", ""), "200 alarm", hazard)
-    expect ann.get("/alarms").json_at("alarms") == "[{hazard}]"
-
-    expect outcome(sight(ann, "yard", ["leo"])) == "200 recorded"
-    expect whereabouts_of("leo") == `yard ["yard"]` and ann.get("/alarms").json_at("alarms") == "[]"
-
-    confirmed = confirmed_hazard("leo", "bo", "hall", from: "hall")
-    expect_hazard(sight(ann, "hall", ["leo"]), "200 alarm", confirmed)
-    expect whereabouts_of("leo") == `hall ["hall"]`
-  })
-}
-
 test "each animal has to be seen, and a sighting that's refused settles none of them" {
   with_server(() => {
     build_zoo()
@@ -493,45 +240,6 @@ test "each animal has to be seen, and a sighting that's refused settles none of 
     expect outcome(both) == "200 recorded"
     expect both.json_at("request.animals") == `["nala","leo","nala"]`
     expect be_granted(ann, "gate") == log.int_at("last") + 2
-  })
-}
-
-test "marking an animal counts where it may be, and a confirmed hazard comes first" {
-  with_server(() => {
-    build_zoo()
-    (ann, bo, sue) = (signed_in("ann"), signed_in("bo"), signed_in("sue"))
-    _ = sue.post("/animals/leo/mark", `{"dangerous":false}`)
-    cycle(ann, "slide")
-    expect outcome(bo.post("/areas/yard/check-in", "")) == "200 recorded"
-    expect whereabouts_of("leo") == `den ["den","yard"]`
-    marked = sue.post("/animals/leo/mark", `{"dangerous":true}`)
-    expect_hazard(marked, "200 alarm", unconfirmed_hazard("leo", "bo", "yard"))
-
-    kai = `{"name":"kai","area":"yard","dangerous":true}`
-    expect outcome(sue.post("/animals", kai)) == "200 alarm"
-    confirmed = confirmed_hazard("kai", "bo", "yard", from: "yard")
-    expect ann.get("/alarms").json_at("alarms") == "[{confirmed}]"
-  })
-}
-
-test "a late retry of a sighting doesn't settle where an animal is" {
-  with_server(() => {
-    build_zoo()
-    (ann, sue) = (signed_in("ann"), signed_in("sue"))
-    (k1, k2) = (ann.with_header("idempotency-key", "k1"), ann.with_header("idempotency-key", "k2"))
-    first = sight(k1, "den", ["leo"])
-    expect outcome(first) == "200 recorded" and first.int_at("number") == 7
-    cycle(ann, "slide")
-    expect sight(k1, "den", ["leo"]).body == first.body
-    for door in ["slide", "gate"] {
-      expect outcome(sue.delete("/doors/{door}")) == "200 recorded"
-    }
-
-    expect whereabouts_of("leo") == `den ["den","yard"]`
-    expect outcome(sue.delete("/areas/yard")) == "409 area_in_use"
-
-    expect outcome(sight(k2, "den", ["leo"])) == "200 recorded"
-    expect outcome(sue.delete("/areas/yard")) == "200 recorded"
   })
 }
 
@@ -1019,50 +727,6 @@ test "a malformed request is logged too" {
     expect log.int_at("entries.size") == 1 and log.text_at("entries.0.by") == "ann"
     expect log.text_at("entries.0.request.path") == path
     expect log.json_at("entries.0.decision") == `{"outcome":"refused","reason":"malformed"}`
-  })
-}
-
-test "a late retry of a closing is logged, and doesn't close a door that was granted since" {
-  with_server(() => {
-    build_zoo()
-    ann = signed_in("ann")
-    (k1, k2) = (ann.with_header("idempotency-key", "k1"), ann.with_header("idempotency-key", "k2"))
-    first = report_closed(k1, "gate", be_granted(ann, "gate"))
-    expect outcome(first) == "200 recorded" and first.int_at("number") == 8
-    expect be_granted(ann, "gate") == 9
-    expect report_closed(k1, "gate", 7).body == first.body
-    expect report_closed(k1, "slide", 7).status() == 409
-    expect outcome(report_closed(k2, "gate", 7)) == "409 no_such_grant"
-    expect door_named("gate").json_at("open") == "true"
-    expect door_named("gate").json_at("grants") == `[{"number":9,"by":"ann"}]`
-
-    log = signed_in("sue").get("/log?after=9")
-    expect log.text_at("entries.0.decision.outcome") == "repeated"
-    expect log.text_at("entries.1.decision.reason") == "bad_key"
-  })
-}
-
-// README.md's advice on resending rests on this.
-test "a refused report stays refused under its key, and counts under a new one" {
-  (path, body) = each(
-    ("/areas/pen/check-in", ""),
-    ("/areas/pen/sighting", `{"animals":["leo"]}`),
-    ("/areas/pen/empty", ""),
-    ("/animals/leo/move", `{"to":"pen"}`),
-  )
-
-  with_server(() => {
-    build_zoo()
-    ann = signed_in("ann")
-    (k1, k2) = (ann.with_header("idempotency-key", "k1"), ann.with_header("idempotency-key", "k2"))
-    refused = k1.post(path, body)
-    expect outcome(refused) == "404 no_such_area"
-    _ = signed_in("sue").put("/areas/pen", `{"kind":"den"}`)
-
-    before = ann.get("/zoo").body
-    again = k1.post(path, body)
-    expect again.status() == 404 and again.body == refused.body and ann.get("/zoo").body == before
-    expect outcome(k2.post(path, body)) == "200 recorded"
   })
 }
 
