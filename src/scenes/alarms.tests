@@ -3,8 +3,9 @@ import tasks
 import server/scenarios { anonymous }
 import ../main { with_server }
 import ./helpers {
-  animal_named, be_granted, build_zoo, confirmed_hazard, cycle, door_named, expect_hazard, outcome,
-  report_closed, sight, signed_in, unconfirmed_hazard, whereabouts_of,
+  add_animal, animal_named, be_granted, build_zoo, build_zoo_with_hatch, check_in, confirmed_hazard,
+  cycle, door_named, expect_hazard, outcome, report_closed, sight, signed_in, unconfirmed_hazard,
+  whereabouts_of,
 }
 
 with scenarios
@@ -97,5 +98,19 @@ test "if a check-in races an opening, either the door is refused or the alarm is
     })
 
     expect outcomes == ["409 unsafe", "200 recorded"] or outcomes == ["200 granted", "200 alarm"]
+  })
+}
+
+test "of the dangerous animals in one area, a hazard names the last by name" {
+  with_server(() => {
+    build_zoo_with_hatch()
+    (ann, bo) = (signed_in("ann"), signed_in("bo"))
+    for animal in ["zara", "kai"] { add_animal(animal, "den", dangerous: true) }
+    _ = check_in(ann, "yard")
+    refused = bo.post("/doors/slide/open", "")
+    expect_hazard(refused, "409 unsafe", confirmed_hazard("zara", "ann", "yard"))
+
+    seen = sight(ann, "yard", ["kai", "leo"])
+    expect_hazard(seen, "200 alarm", confirmed_hazard("leo", "ann", "yard", from: "yard"))
   })
 }

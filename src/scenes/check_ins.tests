@@ -144,3 +144,20 @@ test "whatever arrives, I'm checked in until I name my latest check-in or a supe
     }
   })
 }
+
+test "check-ins outlast an edit of their area, and a refused attempt to check someone out" {
+  with_server(() => {
+    build_zoo_with_hatch()
+    (ann, bo, sue) = (signed_in("ann"), signed_in("bo"), signed_in("sue"))
+    expect [bo, ann, bo].map(person => check_in(person, "hall")) == [8, 9, 10]
+    expect outcome(sue.put("/areas/hall", `{"kind":"yard"}`)) == "200 recorded"
+    hall = `{"name":"hall","kind":"yard","people":["bo","ann"],`
+      + `"check_ins":[{"number":9,"by":"ann"},{"number":10,"by":"bo"}]}`
+
+    expect area_named("hall").body == hall
+    expect outcome(sue.delete("/areas/pond/people/bo")) == "404 no_such_area"
+    expect outcome(sue.delete("/areas/yard/people/bo")) == "409 not_checked_in"
+    expect outcome(ann.delete("/areas/hall/people/ann")) == "403 supervisors_only"
+    expect area_named("hall").body == hall
+  })
+}

@@ -128,8 +128,8 @@ pub fn outcome(reply: Reply) -> Text {
 }
 
 // Expects a request to be malformed, and to be the last entry in the log.
-pub fn expect_malformed(reply: Reply) {
-  expect reply.status() == 400
+pub fn expect_malformed(reply: Reply, status: Int = 400) {
+  expect reply.status() == status
   sue = signed_in("sue")
   log = sue.get("/log?after={sue.get("/log").int_at("last") - 1}")
   expect log.json_at("entries.0.decision") == `{"outcome":"refused","reason":"malformed"}`

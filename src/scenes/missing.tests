@@ -115,6 +115,44 @@ test "an animal stays missing while a search lengthens and shortens its list" {
   })
 }
 
+test "a closing counts while a lion is missing, and a late retry doesn't lose him again" {
+  with_server(() => {
+    build_zoo_with_hatch()
+    (ann, bo) = (signed_in("ann"), signed_in("bo"))
+    k1 = ann.with_header("idempotency-key", "k1")
+    expect be_granted(bo, "gate") == 8
+    lost = report_empty(k1, "den")
+    expect_missing_alarm(lost, "leo")
+    expect lost.int_at("number") == 9
+    expect outcome(bo.post("/doors/flap/open", "")) == "404 no_such_door"
+    expect outcome(report_closed(bo, "gate", 8)) == "200 recorded"
+
+    expect outcome(sight(ann, "den", ["leo"])) == "200 recorded"
+    expect report_empty(k1, "den").body == lost.body
+    expect missing_animals().is_empty()
+    _ = be_granted(bo, "gate")
+  })
+}
+
+test "a new animal takes nothing over from a missing one that had its name" {
+  with_server(() => {
+    build_zoo_with_hatch()
+    (ann, sue) = (signed_in("ann"), signed_in("sue"))
+    cycle(ann, "slide")
+    expect outcome(report_empty(ann, "den")) == "200 recorded"
+    expect_missing_alarm(report_empty(ann, "yard"), "leo")
+    expect outcome(sue.delete("/animals/leo")) == "200 recorded"
+    add_animal("leo", "den", dangerous: true)
+    start([])
+
+    expect animal_named("leo").body
+      == `{"name":"leo","area":"den","dangerous":true,"may_be_in":["den"],"missing":false}`
+
+    entered = ann.post("/areas/den/check-in", "")
+    expect_hazard(entered, "200 alarm", confirmed_hazard("leo", "ann", "den"))
+  })
+}
+
 test "if both of an animal's areas are reported empty at once, it keeps the later one" {
   with_server(() => {
     build_zoo()
