@@ -3,7 +3,7 @@
 import exec
 import tasks
 import web
-import ./server { call, check, signed_in, start }
+import ./server { add_animal, add_area, add_door, call, check, signed_in, start }
 
 const reports = 100_000
 
@@ -17,9 +17,9 @@ fn report(api: web.Client, path: Url, body: Str, key: Str) {
 fn main() {
   (ann, sue) = (signed_in("ann"), signed_in("sue"))
   process = start(["ann"])
-  for area in ["den", "yard"] { _ = call(sue, "PUT", "/areas/{area}", `{"kind":"den"}`) }
-  _ = call(sue, "PUT", "/doors/slide", `{"from":"den","to":"yard"}`)
-  _ = call(sue, "POST", "/animals", `{"name":"leo","area":"den","dangerous":true}`)
+  for area in ["den", "yard"] { add_area(sue, area) }
+  add_door(sue, "slide", "den", "yard")
+  add_animal(sue, "leo", "den", dangerous: true)
 
   _ = tasks.map_index(reports, 64, i => report(ann, "/animals/leo/move", `{"to":"den"}`, "{i}"))
   report(ann, "/areas/yard/check-in", "", "last")

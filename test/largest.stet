@@ -4,20 +4,17 @@ import exec
 import json
 import tasks
 import web
-import ./server { call, check, signed_in, start }
+import ./server {
+  add_animal, add_area, add_door, be_granted, call, check, report_closed, sight, signed_in, start,
+}
 
 const most = 10_000
 
 fn name(i: Int) -> Text { i.zero_pad(64) }
 
 // Sends the requests for one batch of rows, from several callers at once.
-fn each_of(from: Int, to: Int, send: concurrent fn(Int) -> json.Doc fails json.Error) {
+fn each_of(from: Int, to: Int, send: concurrent fn(Int) fails json.Error) {
   _ = tasks.map_index(to - from, 16, i => send(from + i))
-}
-
-fn add_door(api: web.Client, i: Int) -> json.Doc {
-  ends = json.object().put("from", name((i + most - 1) % most)).put("to", name(i))
-  call(api, "PUT", "/doors/{name(i)}", ends.finish())
 }
 
 // Door i leads to area i from the one before. All are open except the last, and door 0, which
@@ -25,16 +22,15 @@ fn add_door(api: web.Client, i: Int) -> json.Doc {
 fn fill(api: web.Client) {
   for from in 0..most by 500 {
     (first_door, to) = (max(from, 1), from + 500)
-    each_of(from, to, i => call(api, "PUT", "/areas/{name(i)}", `{"kind":"den"}`))
-    each_of(first_door, to, i => add_door(api, i))
-    each_of(first_door, min(to, most - 1), i => call(api, "POST", "/doors/{name(i)}/open"))
+    each_of(from, to, i => add_area(api, name(i)))
+    each_of(first_door, to, i => add_door(api, name(i), name(i - 1), name(i)))
+    each_of(first_door, min(to, most - 1), i => { _ = be_granted(api, name(i)) })
   }
 
-  _ = add_door(api, 0)
+  add_door(api, name(0), name(most - 1), name(0))
   each_of(0, most, i => {
     area = if i == 0 { 0 } else { most - 1 }  // Only the first animal has the run of the row.
-    animal = json.object().put("name", name(i)).put("area", name(area)).put("dangerous", false)
-    call(api, "POST", "/animals", animal.finish())
+    add_animal(api, name(i), name(area), dangerous: false)
   })
 
   _ = call(api, "PUT", "/areas/more", `{"kind":"den"}`, 409)
@@ -74,7 +70,7 @@ fn main() {
 
   // Door 1 is the lion's only way out.
   grant = call(api, "GET", "/zoo").at("doors").item(1).at("grants").item(0).at("number").int()
-  _ = call(api, "POST", "/doors/{name(1)}/close", json.object().put("grant", grant).finish())
+  report_closed(api, name(1), grant)
   check(call(api, "GET", "/alarms").at("alarms").items().count() == 1, "the alarms after a closing")
   zoo = call(api, "GET", "/zoo")
   check(zoo.at("animals").item(0).at("may_be_in").items().count() == most - 1, "the lion's list")
@@ -85,8 +81,7 @@ fn main() {
   left = call(api, "GET", "/zoo").at("animals").item(0).at("may_be_in").items().count()
   check(left == most - 2, "the lion's list after two areas are reported empty")
 
-  seen = json.object().put("animals", List.filled_by(100, i => name(i))).finish()
-  _ = call(api, "POST", "/areas/{name(0)}/sighting", seen)
+  sight(api, name(0), List.filled_by(100, i => name(i)))
   check(call(api, "GET", "/alarms").at("alarms").items().count() == 0, "the alarms once it's seen")
 
   leaving = json.object().put("check_in", entered).finish().pad_end(65_536)

@@ -4,10 +4,11 @@
 // area where someone checks in. Whichever of those requests is decided last would complete the
 // path.
 import exec
-import json
 import tasks
 import web
-import ./server { call, check, signed_in, start }
+import ./server {
+  add_animal, add_area, add_door, call, check, report_closed, sight, signed_in, start,
+}
 
 const longest = 8
 
@@ -18,13 +19,9 @@ data Answer { number: Int, outcome: Text, entry: Text }
 const names: List<Literal> = ["k0", "k1", "k2", "k3", "k4", "k5", "k6", "k7", "k8"]
 
 fn build_zoo(sue: web.Client) {
-  for i in 0..=longest { _ = call(sue, "PUT", "/areas/a{i}", `{"kind":"corridor"}`) }
-  for i in 0..longest {
-    ends = json.object().put("from", "a{i}").put("to", "a{i + 1}")
-    _ = call(sue, "PUT", "/doors/d{i}", ends.finish())
-  }
-
-  _ = call(sue, "POST", "/animals", `{"name":"leo","area":"a0","dangerous":true}`)
+  for i in 0..=longest { add_area(sue, "a{i}", kind: "corridor") }
+  for i in 0..longest { add_door(sue, "d{i}", "a{i}", "a{i + 1}") }
+  add_animal(sue, "leo", "a0", dangerous: true)
 }
 
 // The last keeper checks in at the end of the row, and each of the others asks for their door. This
@@ -50,12 +47,11 @@ fn open_doors(sue: web.Client) -> List<Text> {
 fn clear_up(sue: web.Client, length: Int) {
   for door in call(sue, "GET", "/zoo").at("doors").items() {
     for grant in door.at("grants").items() {
-      body = json.object().put("grant", grant.at("number").int()).finish()
-      _ = call(sue, "POST", "/doors/{door.at("name").text()}/close", body)
+      report_closed(sue, door.at("name").text(), grant.at("number").int())
     }
   }
 
-  _ = call(sue, "POST", "/areas/a0/sighting", `{"animals":["leo"]}`)
+  sight(sue, "a0", ["leo"])
   _ = call(sue, "DELETE", "/areas/a{length}/people/k{length}")
 }
 

@@ -45,6 +45,34 @@ pub fn call(
   response.json()
 }
 
+// These requests have to be accepted.
+
+pub fn add_area(api: web.Client, name: Str, kind: Str = "den") {
+  _ = call(api, "PUT", "/areas/{name}", json.object().put("kind", kind).finish())
+}
+
+pub fn add_door(api: web.Client, name: Str, from: Str, to: Str) {
+  _ = call(api, "PUT", "/doors/{name}", json.object().put("from", from).put("to", to).finish())
+}
+
+pub fn add_animal(api: web.Client, name: Str, area: Str, dangerous: Bool) {
+  body = json.object().put("name", name).put("area", area).put("dangerous", dangerous)
+  _ = call(api, "POST", "/animals", body.finish())
+}
+
+// Returns the grant's number.
+pub fn be_granted(api: web.Client, door: Str) -> Int {
+  call(api, "POST", "/doors/{door}/open").at("number").int()
+}
+
+pub fn report_closed(api: web.Client, door: Str, grant: Int) {
+  _ = call(api, "POST", "/doors/{door}/close", json.object().put("grant", grant).finish())
+}
+
+pub fn sight(api: web.Client, area: Str, animals: List<Text>) {
+  _ = call(api, "POST", "/areas/{area}/sighting", json.object().put("animals", animals).finish())
+}
+
 pub fn check(is_right: Bool, what: Literal) {
   if not is_right { panic("wrong: {what}") }
 }
