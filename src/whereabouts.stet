@@ -5,8 +5,8 @@
 // that a search has then ruled out. So a grant lengthens lists without writing to them, and a move
 // or a mark is a small change however many doors are open, which can still be saved when the disk
 // is full.
-import ./interlock
 import ./paths { is_cut_off, is_start, may_be_in, reaches }
+import ./walks
 import ./zoo { Door, Zoo }
 
 pub fn starts(zoo: Zoo, name: Str) -> List<Text> {
@@ -43,7 +43,7 @@ pub fn cut_off_by(zoo: Zoo, door: Door) -> List<(Text, Text)> {
 fn animals_at(zoo: Zoo, area: Text) -> Set<Text> {
   claim every name: Text { result.has(name) == may_be_in(zoo, name, area) }
 
-  joined = interlock.origins(zoo, [area])
+  joined = walks.origins(zoo, [area])
   prove every start: Text { joined.has(start) == reaches(zoo, start, area) } by {
     paths.reaches_back(zoo, start, area)
     paths.reaches_back(zoo, area, start)
@@ -141,7 +141,7 @@ fn region(zoo: Zoo, start: Text, edit regions: Regions) -> Frozen<List<Text>> {
   claim every area: Text { result.has(area) == reaches(zoo, start, area) }
 
   if regions.get(start) is some(known) { return known }
-  areas = Frozen.of(interlock.origins(zoo, [start]).keys())
+  areas = Frozen.of(walks.origins(zoo, [start]).keys())
   proof paths.shares_region(zoo)
   for area in areas {
     invariant are_true(regions, zoo)

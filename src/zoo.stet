@@ -4,6 +4,7 @@ import server/store
 import ./access { Role }
 import ./interlock
 import ./paths
+import ./walks
 import ./whereabouts
 
 // There's one spelling of each name, so "Den" can't be mistaken for a second "den".
@@ -309,7 +310,7 @@ pub fn Zoo.report_empty(edit self, area: Str) {
   if not @areas.has(area) { fail Reason.no_such_area }
 
   // Any animal that may have been here may be beyond that door, and could walk straight back in.
-  if not interlock.neighbors(self, area).is_empty() { fail Reason.door_is_open }
+  if not walks.neighbors(self, area).is_empty() { fail Reason.door_is_open }
   (ruled_out, found_nowhere) = whereabouts.search(self, area)
   for done, name in ruled_out {
     invariant every other: Text {
