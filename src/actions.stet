@@ -133,7 +133,7 @@ pub fn decide(edit zoo: Zoo, number: Int, person: Str, role: Role, action: Actio
   // A grant moves nobody, and gives no animal a path to a person.
   claim if result is :granted {
     identical(zoo.animals, (old zoo).animals)
-      and identical(zoo.left_in, (old zoo).left_in)
+      and identical(zoo.extra_starts, (old zoo).extra_starts)
       and identical(zoo.areas, (old zoo).areas)
       and adds_no_danger(old zoo, zoo)
   }

@@ -2,7 +2,7 @@
 import json { Json }
 import ./paths {
   is_a_threat, is_dangerous, is_occupied, is_real, is_surely_in, is_surely_threatened,
-  is_surely_unsafe, is_threatened, is_through, is_unsafe, leads_to_person, reaches, was_left_in,
+  is_surely_unsafe, is_threatened, is_through, is_unsafe, leads_to_person, reaches, is_extra_start,
 }
 import ./walks
 import ./whereabouts
@@ -118,10 +118,10 @@ pub fn hazards(zoo: Zoo) -> List<Hazard> {
 // Where the animals and the people are, and where open doors lead from there.
 type Survey {
   animals: Map<Text, Text>,       // a dangerous animal in each area, unless all have left it
-  strays: Map<Text, Text>,        // one for each area where a closing may have left any
+  extra_starts: Map<Text, Text>,  // a dangerous animal for each area that is an extra start
   people: Map<Text, List<Text>>,  // the people in each area that has any
   animal_origins: Map<Text, Text>,
-  stray_origins: Map<Text, Text>,
+  extra_origins: Map<Text, Text>,
   people_origins: Map<Text, Text>,
 }
 
@@ -131,7 +131,7 @@ fn Survey.of(zoo: Zoo) -> Survey {
   }
 
   claim every area: Text {
-    (result.animal_origins.has(area) or result.stray_origins.has(area)) == is_threatened(zoo, area)
+    (result.animal_origins.has(area) or result.extra_origins.has(area)) == is_threatened(zoo, area)
   }
 
   claim every area: Text {
@@ -153,8 +153,8 @@ fn Survey.of(zoo: Zoo) -> Survey {
     result.animals.has(origin) and reaches(zoo, origin, area)
   }
 
-  claim every area, origin in result.stray_origins {
-    result.strays.get(origin) is some(name)
+  claim every area, origin in result.extra_origins {
+    result.extra_starts.get(origin) is some(name)
       and is_dangerous(zoo, name)
       and paths.may_be_in(zoo, name, area)
   }
@@ -163,11 +163,13 @@ fn Survey.of(zoo: Zoo) -> Survey {
     result.people.has(origin) and reaches(zoo, origin, area)
   }
 
-  (animals, strays, people) = (dangerous_animals(zoo), dangerous_strays(zoo), people_by_area(zoo))
+  animals = dangerous_animals(zoo)
+  extra_starts = dangerous_by_extra_start(zoo)
+  people = people_by_area(zoo)
   animal_origins = walks.origins(zoo, animals.keys())
-  stray_origins = walks.origins(zoo, strays.keys())
+  extra_origins = walks.origins(zoo, extra_starts.keys())
   people_origins = walks.origins(zoo, people.keys())
-  Survey { animals, strays, people, animal_origins, stray_origins, people_origins }
+  Survey { animals, extra_starts, people, animal_origins, extra_origins, people_origins }
 }
 
 fn Survey.hazard_at(self, zoo: Zoo, area: Str) -> Hazard? {
@@ -182,10 +184,10 @@ fn Survey.confirmed(self, animal_side: Str, people_side: Str) -> Hazard? {
   Hazard { animal: @animals[animal_area], animal_area, people: @people[area], area }
 }
 
-// The same, from where a closing may have left it.
+// The same, from one of its extra starts.
 fn Survey.unconfirmed(self, zoo: Zoo, animal_side: Str, people_side: Str) -> Hazard? {
-  start = try @stray_origins.get(animal_side)
-  @suspect(zoo, @strays[start], people_side)
+  start = try @extra_origins.get(animal_side)
+  @suspect(zoo, @extra_starts[start], people_side)
 }
 
 // An unconfirmed hazard that names this animal, and people that `people_side` leads to.
@@ -211,14 +213,14 @@ fn dangerous_animals(zoo: Zoo) -> Map<Text, Text> {
   found
 }
 
-fn dangerous_strays(zoo: Zoo) -> Map<Text, Text> {
-  claim every area, name in result { is_dangerous(zoo, name) and was_left_in(zoo, name, area) }
+fn dangerous_by_extra_start(zoo: Zoo) -> Map<Text, Text> {
+  claim every area, name in result { is_dangerous(zoo, name) and is_extra_start(zoo, name, area) }
   claim every name: Text, area: Text {
-    if is_dangerous(zoo, name) and was_left_in(zoo, name, area) { result.has(area) }
+    if is_dangerous(zoo, name) and is_extra_start(zoo, name, area) { result.has(area) }
   }
 
   var found = Map<Text, Text>()
-  rows = zoo.left_in.all().to_list()
+  rows = zoo.extra_starts.all().to_list()
   for done, (name, areas) in rows {
     invariant every i in 0..done {
       if is_dangerous(zoo, rows[i].0) {

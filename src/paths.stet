@@ -31,8 +31,9 @@ pub spec fn reaches(zoo: Zoo, from: Str, to: Str) -> Bool {
   any walk: Walk { leads(zoo, from, walk.via, to) }
 }
 
-pub spec fn was_left_in(zoo: Zoo, name: Str, area: Str) -> Bool {
-  zoo.left_in.row(name) is some(areas) and areas.has(area)
+// A closing may have shut the animal in on this side of its door.
+pub spec fn is_extra_start(zoo: Zoo, name: Str, area: Str) -> Bool {
+  zoo.extra_starts.row(name) is some(areas) and areas.has(area)
 }
 
 // The area where it was last recorded has come off its list since.
@@ -40,10 +41,10 @@ pub spec fn has_left(zoo: Zoo, name: Str) -> Bool {
   zoo.animals.row(name) is some(animal) and animal.has_left
 }
 
-// The animal was last recorded in this area and hasn't left, or a closing may have left it there.
+// The animal was last recorded in this area and hasn't left, or a closing has added the area since.
 pub spec fn is_start(zoo: Zoo, name: Str, area: Str) -> Bool {
   zoo.animals.row(name) is some(animal)
-    and ((animal.area == area and not animal.has_left) or was_left_in(zoo, name, area))
+    and ((animal.area == area and not animal.has_left) or is_extra_start(zoo, name, area))
 }
 
 // The area is on this animal's list.
@@ -366,7 +367,7 @@ proof fn walk_splits(before: Zoo, after: Zoo, door: Door, from: Text, via: [Text
 pub proof fn safe_door_adds_no_danger(before: Zoo, after: Zoo, door: Door) {
   require opens_only(before, after, door), not is_unsafe(before, door)
   require identical(before.animals, after.animals), identical(before.areas, after.areas)
-  require identical(before.left_in, after.left_in)
+  require identical(before.extra_starts, after.extra_starts)
   claim adds_no_danger(before, after)
   prove every from: Text, to: Text, walk: Walk {
     if leads(after, from, walk.via, to) {
@@ -522,7 +523,8 @@ proof fn paths_with_door(narrower: Zoo, wider: Zoo, door: Door, from: Text, to: 
 // A grant lengthens the lists as it should, though it changes no animal's starts.
 pub proof fn opening_spreads(before: Zoo, after: Zoo, door: Door) {
   require adds_door(before, after, door)
-  require identical(before.animals, after.animals), identical(before.left_in, after.left_in)
+  require identical(before.animals, after.animals),
+    identical(before.extra_starts, after.extra_starts)
   claim spreads_through(before, after, door)
 
   reaches_itself(before, door.from)
@@ -553,7 +555,7 @@ pub spec fn adds_cut_off_starts(shut: Zoo, after: Zoo, door: Door) -> Bool {
 // Those starts make up for just the paths that shutting the door took away.
 pub proof fn closing_keeps_lists(before: Zoo, shut: Zoo, after: Zoo, door: Door) {
   require adds_door(shut, before, door), adds_cut_off_starts(shut, after, door)
-  require identical(before.animals, shut.animals), identical(before.left_in, shut.left_in)
+  require identical(before.animals, shut.animals), identical(before.extra_starts, shut.extra_starts)
   require identical(shut.doors, after.doors)
   claim every name: Text { has_same_list(before, after, name) }
 
@@ -576,7 +578,7 @@ pub proof fn same_doors_keep_lists(before: Zoo, after: Zoo) {
   claim every name: Text {
     if before.animals.row(name)?.area == after.animals.row(name)?.area
         and has_left(before, name) == has_left(after, name)
-        and before.left_in.row(name) == after.left_in.row(name) {
+        and before.extra_starts.row(name) == after.extra_starts.row(name) {
       has_same_list(before, after, name)
     }
   }

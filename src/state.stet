@@ -118,7 +118,7 @@ fn changes_are_logged(before: State, after: State) -> Bool {
   zoo_has_changed = has_changed(before.zoo.areas, after.zoo.areas)
     or has_changed(before.zoo.doors, after.zoo.doors)
     or has_changed(before.zoo.animals, after.zoo.animals)
-    or has_changed(before.zoo.left_in, after.zoo.left_in)
+    or has_changed(before.zoo.extra_starts, after.zoo.extra_starts)
 
   is_accepted or not zoo_has_changed
 }
@@ -181,10 +181,10 @@ fn animals_are_as_logged(before: State, after: State) -> Bool {
   })
 }
 
-// So would forgetting somewhere that it may have been left.
-fn doubts_are_as_logged(before: State, after: State) -> Bool {
+// So would forgetting one of its extra starts.
+fn extra_starts_are_as_logged(before: State, after: State) -> Bool {
   request = after.log.get(after.last_entry)?.request
-  after.zoo.left_in.all_changes(before.zoo.left_in, (name, was, now) => match request {
+  after.zoo.extra_starts.all_changes(before.zoo.extra_starts, (name, was, now) => match request {
     some(:close_door(_)) => (now?.size else 0) > (was?.size else 0)
     some(:add_animal(added)) => added.animal == name
     some(:remove_animal(removed)) => removed.animal == name
@@ -253,9 +253,12 @@ pub State is saved_state.Stored {
     kept_animals = tx.keeps_rule("an animal only changes by a request about it", animals_match)
     proved require kept_animals
 
-    doubts_match = doubts_are_as_logged(before, after)
-    kept_doubts = tx.keeps_rule("only a request about an animal settles where it is", doubts_match)
-    proved require kept_doubts
+    starts_match = extra_starts_are_as_logged(before, after)
+    kept_starts = tx.keeps_rule(
+      "an animal's extra starts only change by a closing, a search or a request about it",
+      starts_match,
+    )
+    proved require kept_starts
 
     is_supervisor = tx.role == Role.supervisor.rank
     layout_is_fair = is_supervisor or has_same_layout(before.zoo, after.zoo)

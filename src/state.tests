@@ -138,18 +138,18 @@ test "an animal only changes by a request about it" {
   }
 }
 
-test "only a request about an animal settles where it is" {
+test "an animal's extra starts only change by a closing, a search or a request about it" {
   animal: Name = each("leo", "ox")
   (move, _, _) = requests_about(animal)
   request = each(move, sighting_of(animal))
   broken = broken_as(:keeper, request, :recorded, state => state.zoo.move_animal("leo", "den"))
-  rule = "only a request about an animal settles where it is"
+  rule = "an animal's extra starts only change by a closing, a search or a request about it"
   expect if animal == "leo" { broken is none } else { broken == rule }
 }
 
 test "a report that an area is empty settles nothing about any other" {
   (area, rule) = each(
-    ("hall", "only a request about an animal settles where it is"),
+    ("hall", "an animal's extra starts only change by a closing, a search or a request about it"),
     ("den", "an animal only changes by a request about it"),
   )
 

@@ -1,10 +1,14 @@
 // Works out where each animal may be.
 //
-// An animal's list isn't saved. It's all that open doors join to one of the animal's *starts*: the
-// area where it was last recorded, and those where a closing may have left it since, less those
-// that a search has then ruled out. So a grant lengthens lists without writing to them, and a move
-// or a mark is a small change however many doors are open, which can still be saved when the disk
-// is full.
+// An animal's *list* of areas isn't saved. It's all that open doors join to one of its *starts*:
+// - The area where it was last recorded, unless it has *left* that, which means that a search has
+//   ruled it out.
+// - Its *extra starts*. A closing adds one when the animal may be shut in on a side of the door
+//   that its other starts no longer lead to. A search removes one, and a move or a sighting removes
+//   all.
+//
+// So a grant lengthens lists without writing to them, and a move or a mark is a small change
+// however many doors are open, which can still be saved when the disk is full.
 import ./paths { is_cut_off, is_start, may_be_in, reaches }
 import ./walks
 import ./zoo { Door, Zoo }
@@ -13,8 +17,8 @@ pub fn starts(zoo: Zoo, name: Str) -> List<Text> {
   claim every area: Text { result.has(area) == is_start(zoo, name, area) }
 
   animal = zoo.animals.get(name) else return []
-  left_in = zoo.left_in.get(name) else []
-  if animal.has_left { left_in } else { left_in + [animal.area] }
+  extra = zoo.extra_starts.get(name) else []
+  if animal.has_left { extra } else { extra + [animal.area] }
 }
 
 // Each animal that may be on just one side of this closed door, with the area on its other side.

@@ -84,11 +84,11 @@ pub type Zoo {
   pub readonly areas: store.Table<Text, Area> = store.Table(),
   pub readonly doors: store.Table<Text, Door, store.InMemory, DoorIndexes> = store.Table(),
   pub readonly animals: store.Table<Text, Animal> = store.Table(),
-  // The areas where a closing may have left each animal, since it was last recorded.
-  pub readonly left_in: store.Table<Text, List<Text>> = store.Table(),
+  // Where closings may have shut each animal in, since it was last recorded. See whereabouts.stet.
+  pub readonly extra_starts: store.Table<Text, List<Text>> = store.Table(),
 }
 
-pub Zoo is store.Tables
+pub Zoo is store.Tables { extra_starts as "left_in" }
 
 pub fn Zoo.new() -> Zoo { Zoo {} }
 
@@ -202,7 +202,7 @@ pub fn Zoo.close_door(edit self, name: Str, number: Int) {
   @doors.put(name, Door { ..door, grants: Frozen.of(others) })
   spec shut = self
   if others.is_empty() {
-    @leave_animals_on_both_sides(door)
+    @add_extra_starts(door)
     proof paths.closing_keeps_lists(old self, shut, self, door)
   } else {
     proof paths.same_doors_keep_lists(old self, self)
@@ -210,18 +210,18 @@ pub fn Zoo.close_door(edit self, name: Str, number: Int) {
 }
 
 // Any animal that could get to this door before it closed may now be on either side of it.
-fn Zoo.leave_animals_on_both_sides(edit self, door: Door) {
+fn Zoo.add_extra_starts(edit self, door: Door) {
   claim paths.adds_cut_off_starts(old self, self, door)
-  claim identical(self, Zoo { ..old self, left_in: @left_in })
+  claim identical(self, Zoo { ..old self, extra_starts: @extra_starts })
 
   cut_off = whereabouts.cut_off_by(self, door)
   for done, (name, side) in cut_off {
     invariant every other: Text, area: Text {
-      paths.was_left_in(self, other, area)
-        == (paths.was_left_in(old self, other, area) or cut_off[..done].has((other, area)))
+      paths.is_extra_start(self, other, area)
+        == (paths.is_extra_start(old self, other, area) or cut_off[..done].has((other, area)))
     }
 
-    @left_in.put(name, (@left_in.get(name) else []) + [side])
+    @extra_starts.put(name, (@extra_starts.get(name) else []) + [side])
   }
 }
 
@@ -232,16 +232,16 @@ pub fn Zoo.add_animal(edit self, name: Name, area: Str, is_dangerous: Bool) {
   @place_animal(name, area, is_dangerous)
 }
 
-// Records where an animal is now, and forgets where else it might have been left.
+// Records where an animal is now, and forgets its extra starts.
 fn Zoo.place_animal(edit self, name: Str, area: Str, is_dangerous: Bool) {
   @animals.put(name, Animal { area, is_dangerous, has_left: false, is_missing: false })
-  @left_in.remove(name)
+  @extra_starts.remove(name)
 }
 
 pub fn Zoo.remove_animal(edit self, name: Str) {
   if not @animals.has(name) { fail Reason.no_such_animal }
   @animals.remove(name)
-  @left_in.remove(name)
+  @extra_starts.remove(name)
 }
 
 pub fn Zoo.mark_animal(edit self, name: Str, is_dangerous: Bool) {
@@ -279,10 +279,10 @@ spec fn has_placed(before: Zoo, after: Zoo, area: Str, names: [Name]) -> Bool {
         and not now.has_left
         and not now.is_missing
         and before.animals.row(name)?.is_dangerous == now.is_dangerous
-        and after.left_in.row(name) is none
+        and after.extra_starts.row(name) is none
     } else {
       after.animals.row(name) == before.animals.row(name)
-        and after.left_in.row(name) == before.left_in.row(name)
+        and after.extra_starts.row(name) == before.extra_starts.row(name)
     }
   }
 }
@@ -292,7 +292,7 @@ spec fn has_placed(before: Zoo, after: Zoo, area: Str, names: [Name]) -> Bool {
 pub fn Zoo.report_empty(edit self, area: Str) {
   claim succeeds == ((old @areas).has(area) and paths.is_shut(old self, area))
   claim if succeeds { paths.clears(old self, self, area) } else { identical(self, old self) }
-  claim identical(self, Zoo { ..old self, animals: @animals, left_in: @left_in })
+  claim identical(self, Zoo { ..old self, animals: @animals, extra_starts: @extra_starts })
   claim every name: Text {
     if succeeds and paths.is_only_in(old self, name, area) {
       has_gone_missing(old self, self, name, true)
@@ -327,18 +327,18 @@ pub fn Zoo.report_empty(edit self, area: Str) {
 // If `is_done`, this animal has lost that start and is otherwise the same. If not, it's unchanged.
 spec fn has_ruled_out(before: Zoo, after: Zoo, name: Str, area: Str, is_done: Bool) -> Bool {
   (was, now) = (before.animals.row(name), after.animals.row(name))
-  (was_left, now_left) = (before.left_in.row(name), after.left_in.row(name))
+  (was_extra, now_extra) = (before.extra_starts.row(name), after.extra_starts.row(name))
   now
       == (if is_done and was is some(animal) and animal.area == area {
         Animal { ..animal, has_left: true }
       } else {
         was
       })
-    and now_left
-      == (if is_done and was_left is some(areas) and areas.has(area) {
+    and now_extra
+      == (if is_done and was_extra is some(areas) and areas.has(area) {
         areas.filter(other => other != area)
       } else {
-        was_left
+        was_extra
       })
 }
 
@@ -348,8 +348,8 @@ fn Zoo.rule_out(edit self, name: Str, area: Str) {
     @animals.put(name, Animal { ..animal, has_left: true })
   }
 
-  if @left_in.get(name) is some(areas) and areas.has(area) {
-    @left_in.put(name, areas.filter(other => other != area))
+  if @extra_starts.get(name) is some(areas) and areas.has(area) {
+    @extra_starts.put(name, areas.filter(other => other != area))
   }
 }
 
@@ -357,7 +357,7 @@ fn Zoo.rule_out(edit self, name: Str, area: Str) {
 spec fn has_gone_missing(before: Zoo, after: Zoo, name: Str, is_done: Bool) -> Bool {
   (was, now) = (before.animals.row(name), after.animals.row(name))
   now == (if is_done and was is some(animal) { Animal { ..animal, is_missing: true } } else { was })
-    and after.left_in.row(name) == before.left_in.row(name)
+    and after.extra_starts.row(name) == before.extra_starts.row(name)
 }
 
 fn Zoo.count_as_missing(edit self, names: [Text]) {
