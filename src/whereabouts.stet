@@ -66,12 +66,21 @@ fn animals_at(zoo: Zoo, area: Text) -> Set<Text> {
   found
 }
 
-// The animals that may have been in this area until it was found empty: those whose lists have
-// another area, and those whose lists don't.
-pub fn search(zoo: Zoo, area: Str) -> (List<Text>, List<Text>) {
+// The animals that may have been in an area until it was found empty, in order of their names.
+pub data Search {
+  ruled_out: List<Text>,      // those whose lists have another area
+  found_nowhere: List<Text>,  // those whose lists don't
+}
+
+pub fn search(zoo: Zoo, area: Str) -> Search {
   proved require paths.is_shut(zoo, area)
-  claim every name: Text { result.0.has(name) == paths.is_ruled_out(zoo, name, area) }
-  claim every name: Text { result.1.has(name) == paths.is_only_in(zoo, name, area) }
+  claim every name: Text {
+    result.ruled_out.has(name) == paths.is_ruled_out(zoo, name, area)
+  }
+
+  claim every name: Text {
+    result.found_nowhere.has(name) == paths.is_only_in(zoo, name, area)
+  }
 
   var ruled_out = List<Text>(), found_nowhere = List<Text>()
   names = zoo.animals.all().keys()
@@ -94,7 +103,7 @@ pub fn search(zoo: Zoo, area: Str) -> (List<Text>, List<Text>) {
     }
   }
 
-  (ruled_out, found_nowhere)
+  Search { ruled_out, found_nowhere }
 }
 
 // The dangerous animals that are missing, sorted by name.

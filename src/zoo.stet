@@ -5,7 +5,7 @@ import ./access { Role }
 import ./interlock
 import ./paths
 import ./walks
-import ./whereabouts
+import ./whereabouts { Search }
 
 // There's one spelling of each name, so "Den" can't be mistaken for a second "den".
 pub type Name = Text where is_name(it), "must be 1 to 64 lower-case letters, digits, - or _"
@@ -281,10 +281,15 @@ spec fn has_placed(before: Zoo, after: Zoo, area: Str, names: [Name]) -> Bool {
         and before.animals.row(name)?.is_dangerous == now.is_dangerous
         and after.extra_starts.row(name) is none
     } else {
-      after.animals.row(name) == before.animals.row(name)
-        and after.extra_starts.row(name) == before.extra_starts.row(name)
+      is_unchanged(before, after, name)
     }
   }
+}
+
+// Nothing that's saved about this animal has changed.
+spec fn is_unchanged(before: Zoo, after: Zoo, name: Str) -> Bool {
+  after.animals.row(name) == before.animals.row(name)
+    and after.extra_starts.row(name) == before.extra_starts.row(name)
 }
 
 // Takes an area that has been searched off the animals' lists. An animal that has no other area
@@ -295,15 +300,11 @@ pub fn Zoo.report_empty(edit self, area: Str) {
   claim identical(self, Zoo { ..old self, animals: @animals, extra_starts: @extra_starts })
   claim every name: Text {
     if succeeds and paths.is_only_in(old self, name, area) {
-      has_gone_missing(old self, self, name, true)
+      has_gone_missing(old self, self, name)
+    } else if succeeds and paths.is_ruled_out(old self, name, area) {
+      has_lost_start(old self, self, name, area)
     } else {
-      has_ruled_out(
-        old self,
-        self,
-        name,
-        area,
-        succeeds and paths.is_ruled_out(old self, name, area),
-      )
+      is_unchanged(old self, self, name)
     }
   }
 
@@ -311,10 +312,14 @@ pub fn Zoo.report_empty(edit self, area: Str) {
 
   // Any animal that may have been here may be beyond that door, and could walk straight back in.
   if not walks.neighbors(self, area).is_empty() { fail Reason.door_is_open }
-  (ruled_out, found_nowhere) = whereabouts.search(self, area)
+  Search { ruled_out, found_nowhere } = whereabouts.search(self, area)
   for done, name in ruled_out {
     invariant every other: Text {
-      has_ruled_out(old self, self, other, area, ruled_out[..done].has(other))
+      if ruled_out[..done].has(other) {
+        has_lost_start(old self, self, other, area)
+      } else {
+        is_unchanged(old self, self, other)
+      }
     }
 
     @rule_out(name, area)
@@ -324,18 +329,18 @@ pub fn Zoo.report_empty(edit self, area: Str) {
   proof paths.dropping_starts_clears(old self, self, area)
 }
 
-// If `is_done`, this animal has lost that start and is otherwise the same. If not, it's unchanged.
-spec fn has_ruled_out(before: Zoo, after: Zoo, name: Str, area: Str, is_done: Bool) -> Bool {
+// The area is no longer one of this animal's starts, and the animal is otherwise the same.
+spec fn has_lost_start(before: Zoo, after: Zoo, name: Str, area: Str) -> Bool {
   (was, now) = (before.animals.row(name), after.animals.row(name))
   (was_extra, now_extra) = (before.extra_starts.row(name), after.extra_starts.row(name))
   now
-      == (if is_done and was is some(animal) and animal.area == area {
+      == (if was is some(animal) and animal.area == area {
         Animal { ..animal, has_left: true }
       } else {
         was
       })
     and now_extra
-      == (if is_done and was_extra is some(areas) and areas.has(area) {
+      == (if was_extra is some(areas) and areas.has(area) {
         areas.filter(other => other != area)
       } else {
         was_extra
@@ -353,20 +358,30 @@ fn Zoo.rule_out(edit self, name: Str, area: Str) {
   }
 }
 
-// If `is_done`, this animal is missing and is otherwise the same. If not, it's unchanged.
-spec fn has_gone_missing(before: Zoo, after: Zoo, name: Str, is_done: Bool) -> Bool {
+// This animal is missing, and is otherwise the same.
+spec fn has_gone_missing(before: Zoo, after: Zoo, name: Str) -> Bool {
   (was, now) = (before.animals.row(name), after.animals.row(name))
-  now == (if is_done and was is some(animal) { Animal { ..animal, is_missing: true } } else { was })
+  now == (if was is some(animal) { Animal { ..animal, is_missing: true } } else { was })
     and after.extra_starts.row(name) == before.extra_starts.row(name)
 }
 
 fn Zoo.count_as_missing(edit self, names: [Text]) {
   claim identical(self, Zoo { ..old self, animals: @animals })
-  claim every name: Text { has_gone_missing(old self, self, name, names.has(name)) }
+  claim every name: Text {
+    if names.has(name) {
+      has_gone_missing(old self, self, name)
+    } else {
+      is_unchanged(old self, self, name)
+    }
+  }
 
   for done, name in names {
     invariant every other: Text {
-      has_gone_missing(old self, self, other, names[..done].has(other))
+      if names[..done].has(other) {
+        has_gone_missing(old self, self, other)
+      } else {
+        is_unchanged(old self, self, other)
+      }
     }
 
     animal = @animals.get(name) else panic("the search was of this zoo")
