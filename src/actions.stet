@@ -6,7 +6,6 @@ import ./paths {
   adds_no_danger, check_in_of, is_a_threat, is_checked_in, is_dangerous, is_missing, is_real,
   is_threatened, is_through, is_unsafe, may_be_in, stands,
 }
-import ./whereabouts
 import ./zoo { Animal, Door, Grant, Kind, Name, Reason, Zoo }
 
 pub type Action =
@@ -549,7 +548,10 @@ fn carry_out(edit zoo: Zoo, number: Int, person: Str, role: Role, action: Action
     :mark_animal(MarkAnimal { animal, dangerous }) => zoo.mark_animal(animal, dangerous)
     :move_animal(MoveAnimal { animal, to }) => zoo.move_animal(animal, to)
     :sight_animals(SightAnimals { area, animals }) => zoo.sight_animals(area, animals)
-    :report_empty(OfArea { area }) => zoo.report_empty(area)
+    :report_empty(OfArea { area }) => {
+      found_nowhere = zoo.report_empty(area)
+      return alarm_if_missing(zoo, found_nowhere)
+    }
     :check_in(OfArea { area }) => zoo.check_in(person, area, number)
     :check_out(CheckOut { area, check_in }) =>
       zoo.check_out(person, area, check_in else fail Reason.malformed)
@@ -558,7 +560,7 @@ fn carry_out(edit zoo: Zoo, number: Int, person: Str, role: Role, action: Action
   }
 
   if hazard_revealed(zoo, action) is some(hazard) { return :alarm(Alarm { hazard }) }
-  if missing_revealed(zoo, action) is some(missing) { return :alarm(Alarm { missing }) }
+  if action is :mark_animal(marked) { return alarm_if_missing(zoo, [marked.animal]) }
   :recorded
 }
 
@@ -581,18 +583,11 @@ fn hazard_revealed(zoo: Zoo, action: Action) -> Hazard? {
   }
 }
 
-// The first dangerous, missing animal that a report is about, once it has been recorded.
-fn missing_revealed(zoo: Zoo, action: Action) -> Text? {
-  match action {
-    // Only the animals that it found nowhere still have that area.
-    :report_empty(searched) => {
-      whereabouts.dangerous_and_missing(zoo)
-        .first_where(name => whereabouts.starts(zoo, name).has(searched.area))
-    }
-    :mark_animal(marked) => {
-      animal = try zoo.animals.get(marked.animal)
-      if animal.is_dangerous and animal.is_missing { marked.animal } else { none }
-    }
-    else => none
-  }
+// A report about these animals is an alarm for the first that's dangerous and missing, if any is.
+fn alarm_if_missing(zoo: Zoo, names: [Text]) -> Decision {
+  missing = names.first_where(name => {
+    zoo.animals.get(name) is some(animal) and animal.is_dangerous and animal.is_missing
+  })
+
+  if missing is some(name) { :alarm(Alarm { missing: name }) } else { :recorded }
 }

@@ -1,5 +1,6 @@
 // Compares decisions with a slow model, written from the spec, that uses none of the real code.
 import ./views
+import ./whereabouts
 
 type Place = Int where 0 <= it < 5
 type Gate = Int where 0 <= it < 7

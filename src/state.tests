@@ -155,8 +155,9 @@ test "a report that an area is empty settles nothing about any other" {
 
   logged: Name = each("hall", "den")
   request = Action.report_empty(OfArea { area: logged })
-  broken =
-    broken_from(shut_zoo(), :keeper, request, :recorded, state => { state.zoo.report_empty(area) })
+  broken = broken_from(shut_zoo(), :keeper, request, :recorded, state => {
+    _ = state.zoo.report_empty(area)
+  })
 
   expect if logged == area { broken is none } else { broken == rule }
 }
@@ -166,7 +167,8 @@ test "a mark or a check-in can't make an animal missing" {
   before.zoo.move_animal("leo", "den")
   (_, mark, _) = requests_about("leo")
   request = each(Action.report_empty(OfArea { area: "den" }), mark, some_request())
-  broken = broken_from(before, :keeper, request, :recorded, state => state.zoo.report_empty("den"))
+  broken =
+    broken_from(before, :keeper, request, :recorded, state => { _ = state.zoo.report_empty("den") })
   rule = "an animal only changes by a request about it"
   expect if request is :report_empty(_) { broken is none } else { broken == rule }
 }

@@ -294,9 +294,14 @@ spec fn is_unchanged(before: Zoo, after: Zoo, name: Str) -> Bool {
 
 // Takes an area that has been searched off the animals' lists. An animal that has no other area
 // is missing, but keeps this one, since one that was nowhere would make every door look safe.
-pub fn Zoo.report_empty(edit self, area: Str) {
+// Returns the animals that were found nowhere, in order of their names.
+pub fn Zoo.report_empty(edit self, area: Str) -> List<Text> {
   claim succeeds == ((old @areas).has(area) and paths.is_shut(old self, area))
   claim if succeeds { paths.clears(old self, self, area) } else { identical(self, old self) }
+  claim if succeeds {
+    every name: Text { result.has(name) == paths.is_only_in(old self, name, area) }
+  }
+
   claim identical(self, Zoo { ..old self, animals: @animals, extra_starts: @extra_starts })
   claim every name: Text {
     if succeeds and paths.is_only_in(old self, name, area) {
@@ -327,6 +332,7 @@ pub fn Zoo.report_empty(edit self, area: Str) {
 
   @count_as_missing(found_nowhere)
   proof paths.dropping_starts_clears(old self, self, area)
+  found_nowhere
 }
 
 // The area is no longer one of this animal's starts, and the animal is otherwise the same.
