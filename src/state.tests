@@ -17,10 +17,10 @@ fn small_zoo() -> State {
   state.zoo.set_area("hall", :corridor)
   state.zoo.set_door("gate", "den", "hall")
   state.zoo.add_animal("leo", "den", is_dangerous: true)
-  state.zoo.open_door("gate", 1, "ann")
+  state.zoo.open_door("gate", 1, "ann", :keeper)
   state.zoo.close_door("gate", 1)
   state.zoo.set_door("hatch", "den", "hall")
-  state.zoo.open_door("hatch", 1, "ann")
+  state.zoo.open_door("hatch", 1, "ann", :keeper)
   state.zoo.check_in("ann", "hall", 1)
   state.log_only(tx_of(:keeper), some_request(), :repeated)
   state
@@ -193,6 +193,6 @@ test "a door only opens or closes by a request to do so" {
   expect broken_rule(:keeper, :recorded, state => state.zoo.close_door("hatch", 1)) == rule
   expect broken_rule(:supervisor, :recorded, state => {
     state.zoo.mark_animal("leo", false)
-    state.zoo.open_door("gate", 1, "ann")
+    state.zoo.open_door("gate", 1, "ann", :keeper)
   }) == rule
 }

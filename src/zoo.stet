@@ -160,7 +160,7 @@ pub fn Zoo.remove_door(edit self, name: Str) {
 
 // This is the only way that a door opens. It fails with the Hazard if that isn't safe. The new
 // grant takes the place of any that this person had.
-pub fn Zoo.open_door(edit self, name: Str, number: Int, person: Str, role: Role = :keeper) {
+pub fn Zoo.open_door(edit self, name: Str, number: Int, person: Str, role: Role) {
   claim succeeds
     == ((old @doors).row(name) is some(was)
       and not paths.is_unsafe(old self, was)
@@ -406,10 +406,9 @@ pub fn Zoo.check_in(edit self, person: Str, name: Str, number: Int) {
 // It has to name their latest check-in there, since they may have come back while it was on its
 // way.
 pub fn Zoo.check_out(edit self, person: Str, name: Str, number: Int) {
-  if @areas.get(name) is some(area) and area.check_ins.get(person) is some(latest) {
-    if latest != number { fail Reason.no_such_check_in }
-  }
-
+  area = @areas.get(name) else fail Reason.no_such_area
+  latest = area.check_ins.get(person) else fail Reason.not_checked_in
+  if latest != number { fail Reason.no_such_check_in }
   @remove_person(person, name)
 }
 

@@ -81,7 +81,7 @@ test "the number of animals is limited" {
 
 test "an open door can't be moved or removed" {
   var zoo = den_and_yard()
-  zoo.open_door("slide", 1, "ann")
+  zoo.open_door("slide", 1, "ann", :keeper)
   expect zoo.set_door("slide", "den", "yard") fails Reason.door_is_open
   expect zoo.remove_door("slide") fails Reason.door_is_open
   zoo.close_door("slide", 1)
