@@ -1,5 +1,4 @@
 // The HTTP API.
-import error
 import format
 import json { Json }
 import server/http { Body, Later, Request, Response, SignedIn, WithSlashes }
@@ -10,6 +9,7 @@ import ./actions {
   SetArea, SetDoor, SightAnimals,
 }
 import ./interlock { Hazard }
+import ./raw_input { EntryNumber }
 import ./state { database }
 import ./submission { NumberedEntry, submit }
 import ./views
@@ -74,7 +74,6 @@ fn open_door(by: Caller, request: Request, door: Later<Name>) -> Response {
   submit(by, request, () => :open_door(OfDoor { door: door.read() }))
 }
 
-type EntryNumber = Int where it >= 0
 data CloseBody is Json { grant: EntryNumber }
 
 fn close_door(by: Caller, request: Request, door: Later<Name>, body: Later<CloseBody>) -> Response {
@@ -118,29 +117,18 @@ fn sight(by: Caller, request: Request, area: Later<Name>, body: Later<SightingBo
   })
 }
 
-// A body or a query is refused, so that a sighting sent here by mistake isn't taken for its
-// opposite, nor a report about one animal for one about them all.
 fn report_empty(by: Caller, request: Request, area: Later<Name>, body: Later<Body>) -> Response {
   submit(by, request, () => {
     place = OfArea { area: area.read() }
-    if not says_nothing(body.read().bytes) {
-      fail error.bad_request(`the body must be empty or {}`)
-    }
-
-    if request.target().cut('?').1 is some(query) and not query.is_empty() {
-      fail error.bad_request("the report is about every animal, and takes no query")
-    }
-
+    raw_input.read_empty_area(body.read().bytes, request.target())
     :report_empty(place)
   })
 }
 
-// Any body that doesn't name someone else is ignored, so that a stray one loses no check-in.
 fn check_in(by: Caller, request: Request, area: Later<Name>, body: Later<Body>) -> Response {
   submit(by, request, () => {
     place = OfArea { area: area.read() }
-    if names_someone_else(body.read().bytes, by.id) { fail only_for_sender() }
-    if query_names_someone_else(request.target(), by.id) { fail only_for_sender() }
+    raw_input.read_check_in(body.read().bytes, request.target(), by.id)
     :check_in(place)
   })
 }
@@ -148,58 +136,9 @@ fn check_in(by: Caller, request: Request, area: Later<Name>, body: Later<Body>) 
 fn check_out(by: Caller, request: Request, area: Later<Name>, body: Later<Body>) -> Response {
   submit(by, request, () => {
     name = area.read()
-    number = named_check_in(body.read().bytes) else fail error.bad_request(
-      `the body must be {"check_in": N}, and check-ins and check-outs act only on their sender`
-    )
-
-    if query_names_someone_else(request.target(), by.id) { fail only_for_sender() }
+    number = raw_input.read_check_out(body.read().bytes, request.target(), by.id)
     :check_out(CheckOut { area: name, check_in: number })
   })
-}
-
-data CheckOutBody is Json { check_in: EntryNumber }
-
-// The number in a body that has `check_in` and nothing else. As in a check-in, and unlike in other
-// routes' JSON, a byte order mark is skipped.
-fn named_check_in(body: [u8]) -> Int? {
-  document = json.parse(body) catch _ { return none }
-  if document.root().as_object()?.count() != 1 { return none }
-
-  // This option also takes 9.0 for 9, as a closing does.
-  named = json.decode_strict<CheckOutBody>(body, ignores_unknown_names: true) catch _ {
-    return none
-  }
-
-  named.check_in
-}
-
-fn only_for_sender() -> error.Error {
-  error.bad_request("check-ins and check-outs act only on their sender")
-}
-
-// Whether the body is a JSON object with a `person` other than the sender. It's read leniently, so
-// that a repeated name, deep nesting or a byte that isn't UTF-8 can't hide one.
-fn names_someone_else(body: [u8], sender: Str) -> Bool {
-  options = json.Options { allow_duplicates: true, keep_deeper_raw: true }
-  document = json.parse_with(body.utf8_lossy(), options) catch _ { return false }
-  members = document.root().as_object() else return false
-  members.any(member => member.name == "person" and member.value.as_text() != sender)
-}
-
-// Whether the query has a `person` other than the sender. Each field is decoded by itself, so that
-// a stray one that can't be decoded neither hides a person nor loses a check-in.
-fn query_names_someone_else(target: Str, sender: Str) -> Bool {
-  query = target.cut('?').1 else return false
-  query.split('&').any(field => {
-    (name, value) = field.cut('=')
-    name.percent_decode() == "person" and value?.percent_decode(plus_is_space: true) != sender
-  })
-}
-
-// Whether the body is empty, or is `{}` with any spacing.
-fn says_nothing(body: [u8]) -> Bool {
-  document = json.parse(body) catch _ { return body.is_empty() }
-  document.json() == `{}`
 }
 
 // Without this, someone who went home checked in would keep doors shut for good.
