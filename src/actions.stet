@@ -2,7 +2,9 @@
 import json { Json }
 import ./access { Role }
 import ./interlock { Hazard }
-import ./paths {
+import ./lemmas
+import ./paths
+import ./terms {
   adds_no_danger, check_in_of, is_a_threat, is_checked_in, is_dangerous, is_missing, is_real,
   is_threatened, is_through, is_unsafe, may_be_in, stands,
 }
@@ -80,7 +82,7 @@ pub fn decide(edit zoo: Zoo, number: Int, person: Str, role: Role, action: Actio
   // ---- Every request ----
 
   // The harm itself: whatever is asked, nobody is put in danger without an alarm.
-  claim result is :alarm(Alarm { hazard: some(_), .. }) or paths.puts_nobody_in_danger(old zoo, zoo)
+  claim result is :alarm(Alarm { hazard: some(_), .. }) or terms.puts_nobody_in_danger(old zoo, zoo)
 
   // A refusal changes nothing.
   claim if result is :refused(_) { identical(zoo, old zoo) }
@@ -106,7 +108,7 @@ pub fn decide(edit zoo: Zoo, number: Int, person: Str, role: Role, action: Actio
     == (action is :open_door(asked)
       and (old zoo).doors.row(asked.door) is some(door)
       and not is_unsafe(old zoo, door)
-      and (role is :supervisor or not paths.has_danger_missing(old zoo)))
+      and (role is :supervisor or not terms.has_danger_missing(old zoo)))
 
   // An opening is either refused or granted, and a granted door counts as open.
   claim if action is :open_door(asked) {
@@ -345,7 +347,7 @@ pub fn decide(edit zoo: Zoo, number: Int, person: Str, role: Role, action: Actio
   // Adding, moving or sighting an animal sets its list.
   claim every name: Text {
     if action.area_of(name) is some(area) and result is not :refused(_) {
-      paths.is_placed_in(zoo, name, area)
+      terms.is_placed_in(zoo, name, area)
     }
   }
 
@@ -353,7 +355,7 @@ pub fn decide(edit zoo: Zoo, number: Int, person: Str, role: Role, action: Actio
   claim if action is :open_door(asked)
       and (old zoo).doors.row(asked.door) is some(door)
       and result is :granted {
-    paths.spreads_through(old zoo, zoo, door)
+    terms.spreads_through(old zoo, zoo, door)
   }
 
   // No other request changes the list of an animal that stays in the zoo, except a report that an
@@ -363,13 +365,13 @@ pub fn decide(edit zoo: Zoo, number: Int, person: Str, role: Role, action: Actio
         and action is not :report_empty(_)
         and action.area_of(name) is none
         and zoo.animals.has(name) {
-      paths.has_same_list(old zoo, zoo, name)
+      terms.has_same_list(old zoo, zoo, name)
     }
   }
 
   // The harm of losing an animal: if it's really in an area on its list, and the request doesn't
   // say that it's somewhere else or that the area is empty, that area is still on its list.
-  // `paths.stays_on_list` covers its wandering between requests.
+  // `lemmas.stays_on_list` covers its wandering between requests.
   claim every name: Text, really: Text {
     if may_be_in(old zoo, name, really)
         and (action.area_of(name) else really) == really
@@ -382,8 +384,8 @@ pub fn decide(edit zoo: Zoo, number: Int, person: Str, role: Role, action: Actio
   // safe.
   claim every name: Text {
     if zoo.animals.has(name)
-        and (paths.is_somewhere(old zoo, name) or not (old zoo).animals.has(name)) {
-      paths.is_somewhere(zoo, name)
+        and (terms.is_somewhere(old zoo, name) or not (old zoo).animals.has(name)) {
+      terms.is_somewhere(zoo, name)
     }
   }
 
@@ -397,7 +399,7 @@ pub fn decide(edit zoo: Zoo, number: Int, person: Str, role: Role, action: Actio
     } else if not paths.is_shut(old zoo, searched.area) {
       result is :refused(Refused { reason: :door_is_open, .. })
     } else {
-      result is :recorded | :alarm(_) and paths.clears(old zoo, zoo, searched.area)
+      result is :recorded | :alarm(_) and terms.clears(old zoo, zoo, searched.area)
     }
   }
 
@@ -415,7 +417,7 @@ pub fn decide(edit zoo: Zoo, number: Int, person: Str, role: Role, action: Actio
             or (action is :report_empty(searched)
               and result is not :refused(_)
               and searched.area == was.area
-              and paths.is_ruled_out(old zoo, name, was.area))))
+              and terms.is_ruled_out(old zoo, name, was.area))))
     }
   }
 
@@ -429,7 +431,7 @@ pub fn decide(edit zoo: Zoo, number: Int, person: Str, role: Role, action: Actio
         == if result is :refused(_) {
           is_missing(old zoo, name)
         } else if action is :report_empty(searched) {
-          is_missing(old zoo, name) or paths.is_only_in(old zoo, name, searched.area)
+          is_missing(old zoo, name) or terms.is_only_in(old zoo, name, searched.area)
         } else {
           is_missing(old zoo, name) and action.area_of(name) is none
         }
@@ -440,10 +442,10 @@ pub fn decide(edit zoo: Zoo, number: Int, person: Str, role: Role, action: Actio
   // and names one of those.
   claim if action is :report_empty(searched) and result is not :refused(_) {
     if result is :alarm(alarm) {
-      alarm.missing is some(name) and paths.is_only_in(old zoo, name, searched.area)
+      alarm.missing is some(name) and terms.is_only_in(old zoo, name, searched.area)
     } else {
       every name: Text {
-        not (is_dangerous(old zoo, name) and paths.is_only_in(old zoo, name, searched.area))
+        not (is_dangerous(old zoo, name) and terms.is_only_in(old zoo, name, searched.area))
       }
     }
   }
@@ -458,7 +460,7 @@ pub fn decide(edit zoo: Zoo, number: Int, person: Str, role: Role, action: Actio
 
   // While a dangerous animal is missing, no request of a keeper's makes a grant appear.
   claim every name: Text, grant: Grant {
-    if role is :keeper and paths.has_danger_missing(old zoo) and stands(zoo, name, grant) {
+    if role is :keeper and terms.has_danger_missing(old zoo) and stands(zoo, name, grant) {
       stands(old zoo, name, grant)
     }
   }
@@ -495,16 +497,16 @@ pub fn decide(edit zoo: Zoo, number: Int, person: Str, role: Role, action: Actio
   claim if action is :open_door(asked)
       and (old zoo).doors.row(asked.door) is some(door)
       and result is :refused(Refused { hazard: some(hazard), .. }) {
-    hazard.unconfirmed == not paths.is_surely_unsafe(zoo, door)
+    hazard.unconfirmed == not terms.is_surely_unsafe(zoo, door)
   }
 
   claim if result is :alarm(Alarm { hazard: some(hazard), .. }) {
     hazard.unconfirmed
       == if action is :check_in(place) {
-        not paths.is_surely_threatened(zoo, place.area)
+        not terms.is_surely_threatened(zoo, place.area)
       } else {
-        (action is :mark_animal(marked) and paths.has_left(zoo, marked.animal))
-          or not paths.leads_to_person(zoo, hazard.animal_area)
+        (action is :mark_animal(marked) and terms.has_left(zoo, marked.animal))
+          or not terms.leads_to_person(zoo, hazard.animal_area)
       }
   }
 
@@ -524,11 +526,11 @@ pub fn decide(edit zoo: Zoo, number: Int, person: Str, role: Role, action: Actio
   // `Zoo.open_door` and `Zoo.close_door` claim what they do to the lists. Any other request leaves
   // the same doors open, so the claims about lists only need to follow each animal's starts.
   if action is not :open_door(_) | :close_door(_) {
-    proof paths.same_doors_keep_lists(old zoo, zoo)
+    proof lemmas.same_doors_keep_lists(old zoo, zoo)
   }
 
   // An area leads to itself, so an animal's starts are on its list, and it's never nowhere.
-  prove every area: Text { paths.reaches(zoo, area, area) } by { paths.reaches_itself(zoo, area) }
+  prove every area: Text { paths.reaches(zoo, area, area) } by { lemmas.reaches_itself(zoo, area) }
   decision
 }
 
@@ -568,7 +570,7 @@ fn carry_out(edit zoo: Zoo, number: Int, person: Str, role: Role, action: Action
 fn hazard_revealed(zoo: Zoo, action: Action) -> Hazard? {
   match action {
     :check_in(place) => {
-      proof paths.reaches_itself(zoo, place.area)
+      proof lemmas.reaches_itself(zoo, place.area)
       interlock.hazard_at(zoo, place.area)
     }
     :add_animal(added) => interlock.hazard_from(zoo, added.animal)

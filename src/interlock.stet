@@ -1,8 +1,10 @@
 // Finds where a dangerous animal can get to a person.
 import json { Json }
-import ./paths {
-  is_a_threat, is_dangerous, is_occupied, is_real, is_surely_in, is_surely_threatened,
-  is_surely_unsafe, is_threatened, is_through, is_unsafe, leads_to_person, reaches, is_extra_start,
+import ./lemmas
+import ./paths { reaches }
+import ./terms {
+  is_a_threat, is_dangerous, is_extra_start, is_occupied, is_real, is_surely_in,
+  is_surely_threatened, is_surely_unsafe, is_threatened, is_through, is_unsafe, leads_to_person,
 }
 import ./walks
 import ./whereabouts
@@ -35,10 +37,10 @@ pub fn hazard_of_opening(zoo: Zoo, door: Door) -> Hazard? {
     else survey.unconfirmed(zoo, door.to, door.from))
 
   // The survey walks from the people to the door, and the animal would go the other way.
-  proof paths.reaches_back(zoo, hazard.area, door.from)
+  proof lemmas.reaches_back(zoo, hazard.area, door.from)
 
   // The people may be on either side.
-  proof paths.reaches_back(zoo, hazard.area, door.to)
+  proof lemmas.reaches_back(zoo, hazard.area, door.to)
   hazard
 }
 
@@ -55,10 +57,10 @@ pub fn hazard_at(zoo: Zoo, area: Str) -> Hazard? {
   }
 
   hazard = try Survey.of(zoo).hazard_at(zoo, area)
-  proof paths.reaches_back(zoo, hazard.area, area)
-  proof paths.stays_on_list(zoo, hazard.animal, area, hazard.area)
+  proof lemmas.reaches_back(zoo, hazard.area, area)
+  proof lemmas.stays_on_list(zoo, hazard.animal, area, hazard.area)
   if not hazard.unconfirmed {
-    proof paths.reaches_by_way_of(zoo, hazard.animal_area, area, hazard.area)
+    proof lemmas.reaches_by_way_of(zoo, hazard.animal_area, area, hazard.area)
   }
 
   hazard
@@ -75,7 +77,7 @@ pub fn hazard_from(zoo: Zoo, name: Str) -> Hazard? {
   // names that animal.
   claim if result is some(hazard) {
     hazard.unconfirmed
-        == (paths.has_left(zoo, name) or not leads_to_person(zoo, hazard.animal_area))
+        == (terms.has_left(zoo, name) or not leads_to_person(zoo, hazard.animal_area))
       and (hazard.animal == name or not hazard.unconfirmed)
   }
 
@@ -86,7 +88,7 @@ pub fn hazard_from(zoo: Zoo, name: Str) -> Hazard? {
   prove every from: Text, to: Text {
     if reaches(zoo, from, to) { reaches(zoo, to, from) }
   } by {
-    paths.reaches_back(zoo, from, to)
+    lemmas.reaches_back(zoo, from, to)
   }
 
   survey = Survey.of(zoo)
@@ -142,7 +144,7 @@ fn Survey.of(zoo: Zoo) -> Survey {
   claim every area, _ in result.people { result.people_origins.get(area) == area }
   claim every area, _ in result.animals { result.animal_origins.get(area) == area }
   claim every area, name in result.animals { is_surely_in(zoo, name, area) }
-  claim every area, people in result.people { paths.are_all_in(zoo, people, area) }
+  claim every area, people in result.people { terms.are_all_in(zoo, people, area) }
   claim every name: Text {
     if zoo.animals.row(name) is some(animal) and animal.is_dangerous and not animal.has_left {
       result.animals.has(animal.area)
@@ -156,7 +158,7 @@ fn Survey.of(zoo: Zoo) -> Survey {
   claim every area, origin in result.extra_origins {
     result.extra_starts.get(origin) is some(name)
       and is_dangerous(zoo, name)
-      and paths.may_be_in(zoo, name, area)
+      and terms.may_be_in(zoo, name, area)
   }
 
   claim every area, origin in result.people_origins {
@@ -243,7 +245,7 @@ fn dangerous_by_extra_start(zoo: Zoo) -> Map<Text, Text> {
 
 fn people_by_area(zoo: Zoo) -> Map<Text, List<Text>> {
   claim every name: Text { result.has(name) == is_occupied(zoo, name) }
-  claim every name, people in result { paths.are_all_in(zoo, people, name) }
+  claim every name, people in result { terms.are_all_in(zoo, people, name) }
 
   var found = Map<Text, List<Text>>()
   for (name, area) in zoo.areas.all().to_list() {

@@ -4,7 +4,7 @@ import server/saved_state { Tx }
 import server/store
 import ./access { Role, Supervisor }
 import ./actions { Action, Decision, Refused }
-import ./paths
+import ./terms
 import ./zoo { Animal, Zoo }
 
 // One request, and what was decided.
@@ -221,7 +221,7 @@ pub proof fn new_state_has_grants_in_order() { claim has_grants_in_order(State {
 spec fn logs_alarm(after: State) -> Bool {
   after.log.row(after.last_entry)?.decision is some(:alarm(alarm))
     and alarm.hazard is some(hazard)
-    and paths.is_real(after.zoo, hazard)
+    and terms.is_real(after.zoo, hazard)
 }
 
 pub State is saved_state.Stored {
@@ -275,7 +275,7 @@ pub State is saved_state.Stored {
 
     // These would take a search of the whole zoo, so they're proved but never run.
     if not tx.skips_proof {
-      proved require paths.puts_nobody_in_danger(before.zoo, after.zoo) or logs_alarm(after)
+      proved require terms.puts_nobody_in_danger(before.zoo, after.zoo) or logs_alarm(after)
       proved require if has_grants_in_order(before) { has_grants_in_order(after) }
     }
   }

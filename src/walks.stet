@@ -1,4 +1,5 @@
 // Walks through open doors.
+import ./lemmas
 import ./paths { joins, reaches }
 import ./zoo { Zoo }
 
@@ -18,7 +19,7 @@ pub fn origins(zoo: Zoo, starts: [Text]) -> Map<Text, Text> {
     invariant every area: Text { found.has(area) == queue.has(area) }
     invariant every area, origin in found { origin == area and reaches(zoo, origin, area) }
 
-    proof paths.reaches_itself(zoo, start)
+    proof lemmas.reaches_itself(zoo, start)
     found[start] = start
     queue.push(start)
   }
@@ -53,7 +54,7 @@ pub fn origins(zoo: Zoo, starts: [Text]) -> Map<Text, Text> {
       invariant every i in 0..at { found.has(beside[i]) }
 
       if found.has(next) { continue }
-      proof paths.reaches_next(zoo, origin, area, next)
+      proof lemmas.reaches_next(zoo, origin, area, next)
       found[next] = origin
       queue.push(next)
     }
@@ -61,7 +62,7 @@ pub fn origins(zoo: Zoo, starts: [Text]) -> Map<Text, Text> {
     done += 1
   }
 
-  proof paths.stays_in(zoo, found)
+  proof lemmas.stays_in(zoo, found)
   found
 }
 

@@ -9,7 +9,9 @@
 //
 // So a grant lengthens lists without writing to them, and a move or a mark is a small change
 // however many doors are open, which can still be saved when the disk is full.
-import ./paths { is_cut_off, is_start, may_be_in, reaches }
+import ./lemmas
+import ./paths { reaches }
+import ./terms { is_cut_off, is_start, may_be_in }
 import ./walks
 import ./zoo { Door, Zoo }
 
@@ -49,8 +51,8 @@ fn animals_at(zoo: Zoo, area: Text) -> Set<Text> {
 
   joined = walks.origins(zoo, [area])
   prove every start: Text { joined.has(start) == reaches(zoo, start, area) } by {
-    paths.reaches_back(zoo, start, area)
-    paths.reaches_back(zoo, area, start)
+    lemmas.reaches_back(zoo, start, area)
+    lemmas.reaches_back(zoo, area, start)
   }
 
   var found = Set<Text>()
@@ -75,25 +77,25 @@ pub data Search {
 pub fn search(zoo: Zoo, area: Str) -> Search {
   proved require paths.is_shut(zoo, area)
   claim every name: Text {
-    result.ruled_out.has(name) == paths.is_ruled_out(zoo, name, area)
+    result.ruled_out.has(name) == terms.is_ruled_out(zoo, name, area)
   }
 
   claim every name: Text {
-    result.found_nowhere.has(name) == paths.is_only_in(zoo, name, area)
+    result.found_nowhere.has(name) == terms.is_only_in(zoo, name, area)
   }
 
   var ruled_out = List<Text>(), found_nowhere = List<Text>()
   names = zoo.animals.all().keys()
   for done, name in names {
     invariant every other: Text {
-      ruled_out.has(other) == (names[..done].has(other) and paths.is_ruled_out(zoo, other, area))
+      ruled_out.has(other) == (names[..done].has(other) and terms.is_ruled_out(zoo, other, area))
     }
 
     invariant every other: Text {
-      found_nowhere.has(other) == (names[..done].has(other) and paths.is_only_in(zoo, other, area))
+      found_nowhere.has(other) == (names[..done].has(other) and terms.is_only_in(zoo, other, area))
     }
 
-    proof paths.starts_decide_search(zoo, area)
+    proof lemmas.starts_decide_search(zoo, area)
     own_starts = starts(zoo, name)
     if not own_starts.has(area) { continue }
     if own_starts.any(start => start != area) {
@@ -109,7 +111,7 @@ pub fn search(zoo: Zoo, area: Str) -> Search {
 // The dangerous animals that are missing, sorted by name.
 pub fn dangerous_and_missing(zoo: Zoo) -> List<Text> {
   claim every name: Text {
-    result.has(name) == (paths.is_dangerous(zoo, name) and paths.is_missing(zoo, name))
+    result.has(name) == (terms.is_dangerous(zoo, name) and terms.is_missing(zoo, name))
   }
 
   zoo.animals.all().to_list().filter_map(((name, animal)) => {
@@ -141,7 +143,7 @@ pub fn list(zoo: Zoo, name: Str, edit regions: Regions) -> List<Text> {
       found.has(area) == any i in 0..at { reaches(zoo, own_starts[i], area) }
     }
 
-    proof paths.shares_region(zoo)
+    proof lemmas.shares_region(zoo)
     if not found.has(start) { found.extend(region(zoo, start, edit regions)) }
   }
 
@@ -155,7 +157,7 @@ fn region(zoo: Zoo, start: Text, edit regions: Regions) -> Frozen<List<Text>> {
 
   if regions.get(start) is some(known) { return known }
   areas = Frozen.of(walks.origins(zoo, [start]).keys())
-  proof paths.shares_region(zoo)
+  proof lemmas.shares_region(zoo)
   for area in areas {
     invariant are_true(regions, zoo)
 

@@ -3,7 +3,9 @@ import json { Json }
 import server/store
 import ./access { Role }
 import ./interlock
+import ./lemmas
 import ./paths
+import ./terms
 import ./walks
 import ./whereabouts { Search }
 
@@ -126,7 +128,7 @@ pub fn Zoo.set_area(edit self, name: Name, kind: Kind) {
 
 pub fn Zoo.remove_area(edit self, name: Str) {
   claim every animal: Text {
-    if paths.may_be_in(old self, animal, name) or (old @animals).row(animal)?.area == name { fails }
+    if terms.may_be_in(old self, animal, name) or (old @animals).row(animal)?.area == name { fails }
   }
 
   area = @areas.get(name) else fail Reason.no_such_area
@@ -136,7 +138,7 @@ pub fn Zoo.remove_area(edit self, name: Str) {
     or @animals.all().keys().any(animal => whereabouts.starts(self, animal).has(name))
 
   if is_in_use { fail Reason.area_in_use }
-  proof paths.needs_a_door(self, name)
+  proof lemmas.needs_a_door(self, name)
   @areas.remove(name)
 }
 
@@ -163,18 +165,18 @@ pub fn Zoo.remove_door(edit self, name: Str) {
 pub fn Zoo.open_door(edit self, name: Str, number: Int, person: Str, role: Role) {
   claim succeeds
     == ((old @doors).row(name) is some(was)
-      and not paths.is_unsafe(old self, was)
-      and (role is :supervisor or not paths.has_danger_missing(old self)))
+      and not terms.is_unsafe(old self, was)
+      and (role is :supervisor or not terms.has_danger_missing(old self)))
 
-  claim if succeeds { paths.adds_no_danger(old self, self) } else { identical(self, old self) }
+  claim if succeeds { terms.adds_no_danger(old self, self) } else { identical(self, old self) }
   claim if succeeds and (old @doors).row(name) is some(was) {
-    paths.spreads_through(old self, self, was)
+    terms.spreads_through(old self, self, was)
   }
 
   claim if fails interlock.Hazard(hazard) {
     @doors.row(name) is some(door)
-      and paths.is_through(self, door, hazard)
-      and hazard.unconfirmed == not paths.is_surely_unsafe(self, door)
+      and terms.is_through(self, door, hazard)
+      and hazard.unconfirmed == not terms.is_surely_unsafe(self, door)
   }
 
   door = @doors.get(name) else fail Reason.no_such_door
@@ -188,13 +190,13 @@ pub fn Zoo.open_door(edit self, name: Str, number: Int, person: Str, role: Role)
   spec opened = door
   others = door.grants.filter(grant => grant.by != person)
   @doors.put(name, Door { ..door, grants: Frozen.of(others + [Grant { number, by: person }]) })
-  proof paths.safe_door_adds_no_danger(old self, self, opened)
-  proof paths.opening_spreads(old self, self, opened)
+  proof lemmas.safe_door_adds_no_danger(old self, self, opened)
+  proof lemmas.opening_spreads(old self, self, opened)
 }
 
 // Ends one grant. The door stays open if it has another.
 pub fn Zoo.close_door(edit self, name: Str, number: Int) {
-  claim every animal: Text { paths.has_same_list(old self, self, animal) }
+  claim every animal: Text { terms.has_same_list(old self, self, animal) }
 
   door = @doors.get(name) else fail Reason.no_such_door
   if not door.grants.any(grant => grant.number == number) { fail Reason.no_such_grant }
@@ -203,22 +205,22 @@ pub fn Zoo.close_door(edit self, name: Str, number: Int) {
   spec shut = self
   if others.is_empty() {
     @add_extra_starts(door)
-    proof paths.closing_keeps_lists(old self, shut, self, door)
+    proof lemmas.closing_keeps_lists(old self, shut, self, door)
   } else {
-    proof paths.same_doors_keep_lists(old self, self)
+    proof lemmas.same_doors_keep_lists(old self, self)
   }
 }
 
 // Any animal that could get to this door before it closed may now be on either side of it.
 fn Zoo.add_extra_starts(edit self, door: Door) {
-  claim paths.adds_cut_off_starts(old self, self, door)
+  claim terms.adds_cut_off_starts(old self, self, door)
   claim identical(self, Zoo { ..old self, extra_starts: @extra_starts })
 
   cut_off = whereabouts.cut_off_by(self, door)
   for done, (name, side) in cut_off {
     invariant every other: Text, area: Text {
-      paths.is_extra_start(self, other, area)
-        == (paths.is_extra_start(old self, other, area) or cut_off[..done].has((other, area)))
+      terms.is_extra_start(self, other, area)
+        == (terms.is_extra_start(old self, other, area) or cut_off[..done].has((other, area)))
     }
 
     @extra_starts.put(name, (@extra_starts.get(name) else []) + [side])
@@ -297,16 +299,16 @@ spec fn is_unchanged(before: Zoo, after: Zoo, name: Str) -> Bool {
 // Returns the animals that were found nowhere, in order of their names.
 pub fn Zoo.report_empty(edit self, area: Str) -> List<Text> {
   claim succeeds == ((old @areas).has(area) and paths.is_shut(old self, area))
-  claim if succeeds { paths.clears(old self, self, area) } else { identical(self, old self) }
+  claim if succeeds { terms.clears(old self, self, area) } else { identical(self, old self) }
   claim if succeeds {
-    every name: Text { result.has(name) == paths.is_only_in(old self, name, area) }
+    every name: Text { result.has(name) == terms.is_only_in(old self, name, area) }
   }
 
   claim identical(self, Zoo { ..old self, animals: @animals, extra_starts: @extra_starts })
   claim every name: Text {
-    if succeeds and paths.is_only_in(old self, name, area) {
+    if succeeds and terms.is_only_in(old self, name, area) {
       has_gone_missing(old self, self, name)
-    } else if succeeds and paths.is_ruled_out(old self, name, area) {
+    } else if succeeds and terms.is_ruled_out(old self, name, area) {
       has_lost_start(old self, self, name, area)
     } else {
       is_unchanged(old self, self, name)
@@ -331,7 +333,7 @@ pub fn Zoo.report_empty(edit self, area: Str) -> List<Text> {
   }
 
   @count_as_missing(found_nowhere)
-  proof paths.dropping_starts_clears(old self, self, area)
+  proof lemmas.dropping_starts_clears(old self, self, area)
   found_nowhere
 }
 
