@@ -149,7 +149,7 @@ fn Model.apply(edit self, step: Step) -> Text {
       found_nowhere = [0, 1].filter(beast => @may_be_in[beast].all(other => other == place))
       for beast in found_nowhere { @is_missing[beast] = true }
 
-      // Rule 7 in NOTES.md: no list is left empty.
+      // Rule 5 in NOTES.md: no list is left empty.
       for beast in 0..2 {
         others = @may_be_in[beast].keys().filter(other => other != place)
         if others.is_empty() { continue }
