@@ -530,7 +530,7 @@ pub fn decide(edit zoo: Zoo, number: Int, person: Str, role: Role, action: Actio
   }
 
   // An area leads to itself, so an animal's starts are on its list, and it's never nowhere.
-  prove every area: Text { paths.reaches(zoo, area, area) } by { lemmas.reaches_itself(zoo, area) }
+  prove every area: Text { paths.reaches(zoo, area, area) }
   decision
 }
 
